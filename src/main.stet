@@ -7,7 +7,8 @@ import screen_io { ScreenIo }
 import system
 import terminal
 import extra/term_ui as ui
-import ./drawing { Drawing, Mistake }
+import ./drawing { Mistake }
+import ./layout { Layout }
 import ./view
 
 // Runs a sugarcane harvest on a model railway.
@@ -23,10 +24,10 @@ const sandy_creek: Str = embed "../railways/sandy-creek.txt"
 const time_to_stop = 5s
 
 // Takes over the terminal, runs the view until it ends, and then puts the terminal back.
-fn run_on_screen(edit app: Drawing) -> ui.Ending {
+fn run_on_screen(edit app: Layout) -> ui.Ending {
   (ending, received) = terminal.full_screen(time_to_stop, screen => with ScreenIo = screen.io() {
     ui.run(edit app, (edit draft, edit provider) => with ui.View = edit provider {
-      view.show(draft)
+      view.show(draft.drawing)
     })
   })
 
@@ -35,9 +36,9 @@ fn run_on_screen(edit app: Drawing) -> ui.Ending {
   ending
 }
 
-fn load(options: Options) -> Drawing {
-  file = options.file else return drawing.read(sandy_creek)
-  drawing.read(io.read_text(file.path()))
+fn load(options: Options) -> Layout {
+  file = options.file else return layout.read(sandy_creek)
+  layout.read(io.read_text(file.path()))
 }
 
 fn main() -> u8 {

@@ -1,0 +1,180 @@
+// Works out what a drawing's track means: where the mill, the farms and the passing loops are, and
+// how to get from the mill to each farm.
+import ./drawing { Drawing, Mistake, Point }
+
+// One character of track, which has room for a loco or a bin. It's an index into `Layout.points`.
+pub type Cell = Size
+pub type FarmId = Size
+pub type LoopId = Size
+
+pub table Side | dx: Int | dy: Int {
+  north        | 0       | -1
+  east         | 1       | 0
+  south        | 0       | 1
+  west         | -1      | 0
+}
+
+// The track between two places, each of which is the mill, a farm, a junction or the end of a line.
+// It runs away from the mill. `main` is the cells between the ends, and a loop has a second road.
+pub data Stretch { from: Cell, main: List<Cell>, to: Cell, loop_id: LoopId? = none }
+
+// `road` is the longer way round, which is the one that can be closed.
+pub data Loop { road: List<Cell> }
+
+// `line` leads from the mill to the farm. `field` has a bin's worth of cane at each point, and is
+// in the order that it's cut.
+pub data Farm { name: Text, cell: Cell, line: List<Stretch>, field: List<Point> = [] }
+
+pub data Layout {
+  drawing: Drawing,
+  points: List<Point>,
+  // The cells that each cell is joined to.
+  joins: List<List<Cell>>,
+  mill: Cell,
+  farms: List<Farm> = [],
+  // Loops are numbered outward from the mill.
+  loops: List<Loop> = [],
+}
+
+const lines_meet = "lines may meet again only in a passing loop, which is two plain roads between the same two + signs"
+
+pub fn read(text: Str) -> Layout {
+  var layout = lay_track(drawing.read(text))
+  layout.survey()
+  layout.plant_fields()
+  layout
+}
+
+pub fn step(point: Point, side: Side) -> Point {
+  Point { x: point.x + side.dx, y: point.y + side.dy }
+}
+
+// A character is about twice as tall as it's wide.
+pub fn distance(a: Point, b: Point) -> Int { (a.x - b.x).abs() + 2 * (a.y - b.y).abs() }
+
+// The most bins that a loco can have behind it, and stand clear of both ends of the loop.
+pub fn Loop.room(self) -> Int { @road.size - 1 }
+
+pub fn Layout.farm_at(self, cell: Cell) -> FarmId? { @farms.find_where(farm => farm.cell == cell) }
+
+// Whether this is the mill or a farm.
+pub fn Layout.is_stop(self, cell: Cell) -> Bool { @drawing.at(@points[cell]) is '@' | 'A'..='Z' }
+
+// Whether the character at `point` is track that could join what's on that side of it.
+fn reaches(picture: Drawing, point: Point, side: Side) -> Bool {
+  match picture.at(point) {
+    '-' => side is :east | :west
+    '|' => side is :north | :south
+    '+' | '@' => true
+    'A'..='Z' => is_farm(picture, point)
+    else => false
+  }
+}
+
+// Any other capital letter is just part of a label.
+fn is_farm(picture: Drawing, point: Point) -> Bool {
+  Side.all.any(side => picture.at(step(point, side)) == if side.dy == 0 { '-' } else { '|' })
+}
+
+table opposite(side: Side) -> Side {
+  :north => :south
+  :east  => :west
+  :south => :north
+  :west  => :east
+}
+
+fn lay_track(take picture: Drawing) -> Layout {
+  points = picture.points().filter(point => Side.all.any(side => reaches(picture, point, side)))
+  var cells = Map<Point, Cell>(), mill: Cell? = none
+  for cell, point in points {
+    cells[point] = cell
+    if picture.at(point) != '@' { continue }
+    if mill is not none { fail picture.mistake(point, "there can be only one mill") }
+    mill = cell
+  }
+
+  joins = points.map(point => Side.all.filter_map(side => {
+    next = step(point, side)
+    is_joined = reaches(picture, point, side) and reaches(picture, next, opposite(side))
+    if is_joined { cells[next] } else { none }
+  }))
+
+  found = mill else fail Mistake { message: "there's no mill, which is drawn as @" }
+  Layout { drawing: picture, points, joins, mill: found }
+}
+
+// Walks outward from the mill, and records each loop and farm on the way.
+fn Layout.survey(edit self) {
+  var is_seen = List.filled(@points.size, false), to_visit = Deque<(Cell, List<Stretch>)>()
+  is_seen[@mill] = true
+  to_visit.push_back((@mill, []))
+  while to_visit.pop_front() is some((place, line)) {
+    if place != @mill and @is_stop(place) { @add_farm(place, line) }
+    for end, ways in @joins[place].map(cell => @follow(place, cell)).group_by(way => way.to) {
+      if line.last()?.from == end { continue }
+      stretch = @combine(ways)
+      if is_seen[end] { fail @mistake(end, lines_meet) }
+      is_seen[end] = true
+      for way in ways {
+        for cell in way.main { is_seen[cell] = true }
+      }
+
+      to_visit.push_back((end, line + [stretch]))
+    }
+  }
+
+  if is_seen.find(false) is some(cell) {
+    fail @mistake(cell, "this track isn't joined to the mill")
+  }
+
+  if @farms.is_empty() {
+    fail Mistake { message: "there's no farm, which is drawn as a capital letter on the track" }
+  }
+}
+
+// Follows the track from a place, through `first`, as far as the next place.
+fn Layout.follow(self, from: Cell, first: Cell) -> Stretch {
+  var main = List<Cell>(), behind = from, cell = first
+  while cell != from and not @is_stop(cell) and @joins[cell][..] is [a, b] {
+    main.push(cell)
+    (behind, cell) = (cell, if a == behind { b } else { a })
+  }
+
+  Stretch { from, main, to: cell }
+}
+
+// Makes one stretch of all the ways between two places. If there are two, they're a new loop.
+fn Layout.combine(edit self, ways: [Stretch]) -> Stretch {
+  if ways is [only] { return only }
+  [short, long] = ways.sorted_by(way => way.main.size) else fail @mistake(ways[0].to, lines_meet)
+  if @is_stop(short.from) or @is_stop(short.to) { fail @mistake(short.to, lines_meet) }
+  @loops.push(Loop { road: long.main })
+  Stretch { ..short, loop_id: @loops.size - 1 }
+}
+
+fn Layout.add_farm(edit self, cell: Cell, take line: List<Stretch>) {
+  letter = @drawing.at(@points[cell])
+  if @farms.any(farm => @drawing.at(@points[farm.cell]) == letter) {
+    fail @mistake(cell, "there's already a farm {letter}")
+  }
+
+  name: Text = if @drawing.farm_names.get(letter) is some(given) { given } else { "Farm {letter}" }
+  @farms.push(Farm { name, cell, line })
+}
+
+// Gives each " to the nearest farm.
+fn Layout.plant_fields(edit self) {
+  gates = @farms.map(farm => @points[farm.cell])
+  for point in @drawing.points().filter(each => @drawing.at(each) == '"') {
+    nearest = gates.find_min_by(gate => distance(gate, point)) else panic("there's a farm")
+    @farms[nearest].field.push(point)
+  }
+
+  if @farms.first_where(farm => farm.field.is_empty()) is some(bare) {
+    fail @mistake(bare.cell, "this farm has no cane, which is drawn as \" near it")
+  }
+}
+
+fn Layout.mistake(self, cell: Cell, message: Str) -> Mistake {
+  @drawing.mistake(@points[cell], message)
+}
