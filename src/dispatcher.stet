@@ -1,0 +1,113 @@
+// Hands out track. Trains move only through this module, so its claims hold whatever their drivers
+// ask for.
+import ./finishing { has_no_order, is_finishing_order }
+import ./layout { Cell }
+import ./train { Leg, Move, Train, TrainId, bins_gained }
+
+pub type Dispatcher {
+  pub readonly trains: List<Train>,
+  // Whether each cell is closed.
+  pub readonly closed: List<Bool>,
+  // Once they've made the moves that they've been granted, the trains can finish in this order.
+  pub readonly order: List<TrainId>,
+}
+  claim are_apart(@trains)
+  claim is_finishing_order(@trains, @closed, @order)
+
+pub type Answer =
+  | granted
+  // This train is on the track that was asked for, or has been granted it.
+  | held_by(TrainId)
+  | closed
+  // The track is free, but there'd be no order, and this is the first train that would be met.
+  | would_meet(TrainId)
+
+spec fn are_apart(trains: [Train]) -> Bool {
+  every a in 0..trains.size {
+    every b in 0..trains.size {
+      a == b or every cell: Cell { not (trains[a].holds(cell) and trains[b].holds(cell)) }
+    }
+  }
+}
+
+// The harm that holding track is meant to prevent.
+pub proof fn trains_never_collide(dispatcher: Dispatcher, a: TrainId, b: TrainId) {
+  require a < b < dispatcher.trains.size
+  claim every cell in dispatcher.trains[a].cars { not dispatcher.trains[b].cars.has(cell) }
+}
+
+pub spec fn bins_in(trains: [Train]) -> Int { trains.sum(train => train.bins()) }
+
+pub fn Dispatcher.new(cell_count: Size, train_count: Size) -> Dispatcher {
+  claim bins_in(result.trains) == 0
+
+  Dispatcher {
+    trains: List.filled(train_count, Train.in_shed()),
+    closed: List.filled(cell_count, false),
+    order: List.filled_by(train_count, id => id),
+  }
+}
+
+// The train, apart from `id`, that holds the cell.
+pub fn Dispatcher.holder(self, cell: Cell, id: TrainId) -> TrainId? {
+  claim if result is some(other) {
+    other != id and other < @trains.size and @trains[other].holds(cell)
+  }
+
+  claim if result is none {
+    every other in 0..@trains.size { other == id or not @trains[other].holds(cell) }
+  }
+
+  for other, train in @trains {
+    if other != id and train.holds(cell) { return other }
+  }
+
+  none
+}
+
+// Asks for a train that's standing to make these moves, after which `route` will take it home.
+pub fn Dispatcher.request(edit self, id: TrainId, moves: [Move], route: [Leg]) -> Answer {
+  require id < @trains.size and @trains[id].moves.is_empty()
+  claim bins_in(@trains) == bins_in(old @trains)
+  claim if result is :granted { @trains[id].moves == moves and @trains[id].route == route }
+  claim if result is not :granted { identical(self, old self) }
+
+  if @obstruction(id, moves) is some(refusal) { return refusal }
+  proposed = @trains[id].granted(moves, route)
+  standing = replace(edit @trains[id], proposed)
+  match finishing.search(@trains, @closed) {
+    :order(order) => {
+      @order = order
+      :granted
+    }
+    :jam(jam) => {
+      other = finishing.first_in_the_way(@trains, @closed, jam, id)
+      @trains[id] = standing
+      :would_meet(other)
+    }
+  }
+}
+
+fn Dispatcher.obstruction(self, id: TrainId, moves: [Move]) -> Answer? {
+  claim result is none | some(:held_by(_) | :closed)
+  claim if result is none {
+    every move in moves {
+      if move.target() is some(cell) { @closed.get(cell) == false and @holder(cell, id) is none }
+    }
+  }
+
+  for move in moves {
+    cell = move.target() else continue
+    if @closed[cell] { return :closed }
+    if @holder(cell, id) is some(other) { return :held_by(other) }
+  }
+
+  none
+}
+
+// Has a train make the next move that it was granted.
+pub fn Dispatcher.make_move(edit self, id: TrainId) -> Move {
+  claim bins_in(@trains) == bins_in(old @trains) + bins_gained(result)
+
+  @trains[id].make_move()
+}
