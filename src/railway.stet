@@ -1,0 +1,63 @@
+// The trains and the sidings together, which is everywhere that a bin can be.
+import ./dispatcher { Answer, Dispatcher, bins_in }
+import ./layout { FarmId }
+import ./train { Leg, Move, TrainId }
+
+pub data Bins { empty: Size = 0, full: Size = 0 }
+
+pub fn Bins.total(self) -> Int { @empty + @full }
+
+pub type Railway {
+  pub readonly dispatcher: Dispatcher,
+  pub readonly mill: Bins,
+  pub readonly farms: List<Bins>,
+  pub readonly bin_count: Size,
+}
+  // A bin in a train is counted by the track that it takes up.
+  claim @bin_count == @mill.total() + @farms.sum(farm => farm.total()) + bins_in(@dispatcher.trains)
+  claim every method { @bin_count == old @bin_count }
+
+// Each farm starts with so many full bins, and the rest of the bins are empty, at the mill.
+pub fn Railway.new(cell_count: Size, train_count: Size, bin_count: Size, full: [Size]) -> Railway {
+  claim result.bin_count == bin_count
+
+  farms = full.map(count => Bins { full: count })
+  Railway {
+    dispatcher: Dispatcher.new(cell_count, train_count),
+    mill: Bins { empty: bin_count - farms.sum(farm => farm.total()) },
+    farms,
+    bin_count,
+  }
+}
+
+pub fn Railway.request(edit self, id: TrainId, moves: [Move], route: [Leg]) -> Answer {
+  @dispatcher.request(id, moves, route)
+}
+
+// Empty bins go out to the farms, and full ones come home.
+pub fn Railway.make_move(edit self, id: TrainId) -> Move {
+  move = @dispatcher.make_move(id)
+  match move {
+    :couple(_, :mill) => @mill.empty -= 1
+    :uncouple(:farm(farm)) => @farms[farm].empty += 1
+    :couple(_, :farm(farm)) => @farms[farm].full -= 1
+    :uncouple(:mill) => @mill.full += 1
+    :leave_shed(_) | :run(_) | :turn_round | :enter_shed => {}
+  }
+
+  move
+}
+
+pub fn Railway.fill_bin(edit self, farm: FarmId) {
+  require @farms[farm].empty > 0
+
+  @farms[farm].empty -= 1
+  @farms[farm].full += 1
+}
+
+pub fn Railway.tip_bin(edit self) {
+  require @mill.full > 0
+
+  @mill.full -= 1
+  @mill.empty += 1
+}
