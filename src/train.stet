@@ -1,6 +1,6 @@
 // A train as the dispatcher sees it: where it is, what it has been granted, and where it has still
 // to go.
-import ./layout { Cell, FarmId }
+import ./layout { Cell, FarmId, LoopId }
 
 pub type TrainId = Size
 
@@ -18,8 +18,9 @@ pub type Move =
   | turn_round
   | enter_shed
 
-// The track from one signal to the next. A passing loop has two roads, and either will do.
-pub data Leg { roads: List<List<Cell>> }
+// The track from one signal to the next. A passing loop has two roads, the main one first, and
+// either will do.
+pub data Leg { roads: List<List<Cell>>, loop_id: LoopId? = none }
 
 pub type Train {
   // The cell under the loco, and then the one under each bin. In the shed, there are none.

@@ -1,0 +1,68 @@
+import ./trip { Delivery }
+
+// The loop has room for a loco and three bins.
+const picture = """
+          +--+     "          "
+  @-------+--+-----A----------B
+  """
+
+type Bench { layout: Layout, railway: Railway, trips: List<Trip> }
+
+fn Bench.new(trips: [Trip], full: [Size]) -> Bench {
+  plan = layout.read(picture)
+  Bench { layout: plan, railway: Railway.new(plan.points.size, trips.size, 40, full), trips }
+}
+
+// Asks for track, and runs over whatever is granted.
+fn Bench.go(edit self, id: TrainId) -> Wait? {
+  engine = @railway.dispatcher.trains[id]
+  legs = if engine.is_home() { trip.route(@layout, @trips[id].farm) } else { engine.route }
+  wait = ask(edit @railway, @layout, id, edit @trips[id], legs)
+  while not @railway.dispatcher.trains[id].moves.is_empty() { _ = @railway.make_move(id) }
+  wait
+}
+
+// The loco's column and row, and how many bins it has.
+fn Bench.look(self, id: TrainId) -> (Int, Int, Int) {
+  engine = @railway.dispatcher.trains[id]
+  point = @layout.points[engine.cars[0]]
+  (point.x, point.y, engine.bins())
+}
+
+fn Bench.go_to_signal(edit self, id: TrainId, count: Int) {
+  for _ in 0..count { expect @go(id) is none }
+}
+
+fn taking(bins: Size) -> Trip {
+  Trip { farm: 1, haul: 9, deliveries: [Delivery { farm: 1, bins }] }
+}
+
+test "a train leaves empties on the way out, and gathers what it can pull on the way home" {
+  deliveries = [Delivery { farm: 1, bins: 2 }, Delivery { farm: 0, bins: 3 }]
+  var bench = Bench.new([Trip { farm: 1, haul: 7, deliveries }], [5, 4])
+  var loads = List<Int>()
+  for _ in 0..7 {
+    expect bench.go(0) is none
+    loads.push(bench.look(0).2)
+  }
+
+  expect loads == [5, 5, 2, 0, 4, 7, 7]
+  expect bench.go(0) is none and bench.railway.dispatcher.trains[0].is_home()
+  expect bench.railway.farms.map(farm => (farm.empty, farm.full)) == [(3, 2), (2, 0)]
+  expect bench.railway.mill.full == 7
+}
+
+test "a short train goes into the loop, and waits there for a long one" {
+  var bench = Bench.new([taking(0), taking(3)], [0, 9])
+  bench.go_to_signal(0, 5)
+  expect bench.go(1) is none and bench.look(1) == (11, 0, 3)
+  expect bench.go(1) == Wait { other: 0, holds_track: true }
+  bench.go_to_signal(0, 3)
+  expect bench.railway.dispatcher.trains[0].is_home() and bench.go(1) is none
+}
+
+test "a train that's too long for the loop stays at the mill" {
+  var bench = Bench.new([taking(0), taking(4)], [0, 9])
+  bench.go_to_signal(0, 5)
+  expect bench.go(1) == Wait { other: 0, holds_track: false, snag: :too_short(0, 4) }
+}
