@@ -1,0 +1,137 @@
+// Runs a harvest, a tick at a time. The cutters fill bins, the mill tips them, and the trains take
+// them to and fro.
+import random
+import ./driver { Wait }
+import ./layout { Layout }
+import ./railway { Railway }
+import ./roster { Field }
+import ./train { Move, Train, TrainId }
+import ./trip { Trip }
+
+// On average, a farm fills a bin in this many ticks.
+const ticks_to_fill = 16
+const ticks_to_tip = 8
+
+pub data Crew {
+  // In the shed, this is the trip that they've asked to start, if any.
+  trip: Trip? = none,
+  wait: Wait? = none,
+  ticks_waited: Int = 0,
+  // How long until they've finished their last move.
+  ticks_busy: Int = 0,
+}
+
+pub type Harvest {
+  pub readonly layout: Frozen<Layout>,
+  pub readonly railway: Railway,
+  pub readonly crews: List<Crew>,
+  pub readonly fields: List<Field>,
+  pub readonly ticks: Int = 0,
+  pub readonly bins_crushed: Int = 0,
+  rng: random.Rng,
+}
+
+// Up to half of the bins start at the farms, already full, so that the first trains have loads.
+pub fn Harvest.new(take layout: Layout, seed: u64) -> Harvest {
+  (bins, loco_count) = (layout.drawing.bins, layout.drawing.locos.size)
+  full = layout.farms.map(farm => Size(min(farm.field.size, bins / layout.farms.size) / 2))
+  Harvest {
+    railway: Railway.new(layout.points.size, loco_count, bins, full),
+    crews: List.filled(loco_count, Crew {}),
+    fields: full.map(count => Field { sent: count, cut: count }),
+    layout: Frozen.of(layout),
+    rng: random.new(seed),
+  }
+}
+
+pub fn Harvest.train(self, id: TrainId) -> read Train { @railway.dispatcher.trains[id] }
+
+// How many bins the whole crop fills.
+pub fn Harvest.crop(self) -> Int { @layout.farms.sum(farm => farm.field.size) }
+
+pub fn Harvest.is_in(self) -> Bool {
+  @bins_crushed == @crop() and @railway.dispatcher.trains.all(each => each.is_home())
+}
+
+// A train's bins are full if it's homeward, and otherwise empty.
+pub fn Harvest.is_homeward(self, id: TrainId) -> Bool {
+  @crews[id].trip?.has_turned == true and not @train(id).moves.has(:turn_round)
+}
+
+pub fn Harvest.tick(edit self) {
+  @ticks += 1
+  @cut_cane()
+  if @ticks % ticks_to_tip == 0 and @railway.mill.full > 0 {
+    @railway.tip_bin()
+    @bins_crushed += 1
+  }
+
+  // Trains on the line ask before those in the shed, and then whoever has waited longest.
+  ids = List.filled_by(@crews.size, id => TrainId(id))
+  for id in ids.sorted_by(each => (@train(each).is_home(), -@crews[each].ticks_waited)) {
+    @work(id)
+  }
+}
+
+fn Harvest.cut_cane(edit self) {
+  for id, edit field in @fields {
+    if @rng.below(ticks_to_fill) == 0 and @railway.farms[id].empty > 0 {
+      @railway.fill_bin(id)
+      field.cut += 1
+    }
+  }
+}
+
+fn Harvest.work(edit self, id: TrainId) {
+  if @crews[id].ticks_busy > 0 {
+    @crews[id].ticks_busy -= 1
+    return
+  }
+
+  if @train(id).moves.is_empty() {
+    wait = if @train(id).is_home() { @start_trip(id) } else { @continue_trip(id) }
+    edit crew = @crews[id]
+    crew.wait = wait
+    crew.ticks_waited = if wait is none { 0 } else { crew.ticks_waited + 1 }
+  }
+
+  if @train(id).moves.is_empty() { return }
+  move = @railway.make_move(id)
+  @crews[id].ticks_busy = ticks_for(move, @is_homeward(id) and @train(id).bins() > 0) - 1
+  if move is :enter_shed { @crews[id].trip = none }
+}
+
+table ticks_for(move: Move, is_loaded: Bool) -> Int {
+  :run(_)        | false => 2
+  :run(_)        | true  => 3
+  :couple(_, _)  | _     => 3
+  :uncouple(_)   | _     => 3
+  :leave_shed(_) | _     => 4
+  :turn_round    | _     => 24
+  :enter_shed    | _     => 24
+}
+
+// The trip is chosen afresh each time, since the bins that it counts on may have gone.
+fn Harvest.start_trip(edit self, id: TrainId) -> Wait? {
+  var underway = List<Trip>()
+  for other, crew in @crews {
+    if not @train(other).is_home() and crew.trip is some(theirs) { underway.push(theirs) }
+  }
+
+  chosen = roster.next_trip(@layout, @railway, @fields, underway, @layout.drawing.locos[id].haul)
+  @crews[id].trip = chosen
+  planned = try chosen
+  edit current = @crews[id].trip else panic("it was just set")
+  wait = driver.ask(edit @railway, @layout, id, edit current, trip.route(@layout, planned.farm))
+  if wait is none {
+    for delivery in planned.deliveries { @fields[delivery.farm].sent += delivery.bins }
+  }
+
+  wait
+}
+
+fn Harvest.continue_trip(edit self, id: TrainId) -> Wait? {
+  route = copy @train(id).route
+  edit current = @crews[id].trip else panic("a train on the line has a trip")
+  driver.ask(edit @railway, @layout, id, edit current, route)
+}

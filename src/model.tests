@@ -1,0 +1,71 @@
+// Checks the rules from outside. It finds its own way along the drawing's track, and knows nothing
+// of legs, signals or berths.
+import ./harvest { Harvest }
+import ./layout { Cell, Layout }
+import ./train { Train }
+
+// Each train is in one piece, on open track, and no cell has two cars.
+pub fn check_track(state: Harvest) {
+  var is_taken = copy state.railway.dispatcher.closed
+  for train in state.railway.dispatcher.trains {
+    for at, cell in train.cars {
+      expect not is_taken[cell]
+      is_taken[cell] = true
+      if at > 0 { expect state.layout.joins[cell].has(train.cars[at - 1]) }
+    }
+  }
+}
+
+pub fn check_bins(state: Harvest) {
+  var count = state.railway.mill.empty + state.railway.mill.full
+  for farm in state.railway.farms { count += farm.empty + farm.full }
+  for id, train in state.railway.dispatcher.trains {
+    if train.cars.is_empty() { continue }
+    count += train.cars.size - 1
+    expect train.cars.size - 1 <= state.layout.drawing.locos[id].haul
+  }
+
+  expect count == state.layout.drawing.bins
+}
+
+// In the dispatcher's order, each train can reach its farm and then the mill, past the later ones.
+pub fn check_order(state: Harvest) {
+  dispatcher = state.railway.dispatcher
+  expect dispatcher.order.sorted() == List.filled_by(state.crews.size, id => Size(id))
+  stops = dispatcher.trains.map(train => where_it_stops(train))
+  for at, id in dispatcher.order {
+    loco = stops[id].first() else continue
+    var is_blocked = copy dispatcher.closed
+    for later in dispatcher.order[at + 1..] {
+      for cell in stops[later] { is_blocked[cell] = true }
+    }
+
+    trip = state.crews[id].trip else panic("a train on the line has a trip")
+    is_reached = flood(state.layout, loco, is_blocked)
+    expect is_reached[state.layout.mill]
+    expect trip.has_turned or is_reached[state.layout.farms[trip.farm].cell]
+  }
+}
+
+fn where_it_stops(train: Train) -> List<Cell> {
+  var ahead = copy train
+  while not ahead.moves.is_empty() { _ = ahead.make_move() }
+  ahead.cars
+}
+
+fn flood(layout: Layout, start: Cell, is_blocked: [Bool]) -> List<Bool> {
+  var is_reached = List.filled(is_blocked.size, false), to_visit: List<Cell> = [start]
+  while to_visit.pop() is some(cell) {
+    if is_reached[cell] or is_blocked[cell] { continue }
+    is_reached[cell] = true
+    to_visit.extend(layout.joins[cell])
+  }
+
+  is_reached
+}
+
+pub fn check_rules(state: Harvest) {
+  check_track(state)
+  check_bins(state)
+  check_order(state)
+}
