@@ -13,6 +13,7 @@ pub type Dispatcher {
 }
   claim are_apart(@trains)
   claim is_finishing_order(@trains, @closed, @order)
+  claim keep_to_open_track(@trains, @closed)
 
 pub type Answer =
   | granted
@@ -27,6 +28,12 @@ spec fn are_apart(trains: [Train]) -> Bool {
     every b in 0..trains.size {
       a == b or every cell: Cell { not (trains[a].holds(cell) and trains[b].holds(cell)) }
     }
+  }
+}
+
+spec fn keep_to_open_track(trains: [Train], closed: [Bool]) -> Bool {
+  every id in 0..trains.size {
+    every cell in 0..closed.size { not (closed[cell] and trains[id].holds(cell)) }
   }
 }
 
@@ -110,4 +117,29 @@ pub fn Dispatcher.make_move(edit self, id: TrainId) -> Move {
   claim bins_in(@trains) == bins_in(old @trains) + bins_gained(result)
 
   @trains[id].make_move()
+}
+
+// Returns false, and leaves the track open, if a train holds any of it or couldn't do without it.
+pub fn Dispatcher.close(edit self, cells: [Cell]) -> Bool {
+  claim @trains == old @trains
+  claim if result {
+    every cell in cells { @closed.get(cell) == true }
+  } else {
+    identical(self, old self)
+  }
+
+  if @trains.any(train => cells.any(cell => train.holds(cell))) { return false }
+  var closed = copy @closed
+  finishing.mark(edit closed, cells)
+  :order(order) = finishing.search(@trains, closed) else return false
+  (@closed, @order) = (closed, order)
+  true
+}
+
+pub fn Dispatcher.open(edit self, cells: [Cell]) {
+  claim @trains == old @trains
+
+  var closed = copy @closed
+  for cell in cells { closed[cell] = false }
+  @closed = closed
 }

@@ -44,3 +44,18 @@ test "a loop is refused to a train that's one bin too long for it" {
   expect dispatcher.request(1, from_east, [passing_loop, west]) == :granted
   expect dispatcher.request(0, from_west + [:couple(5, :mill), :run(6)], [east]) == :would_meet(1)
 }
+
+test "a loop can't be closed while a train holds it or needs it" {
+  var dispatcher = Dispatcher.new(10, 2)
+  expect dispatcher.request(1, from_east, [passing_loop, west]) == :granted
+  expect dispatcher.request(0, from_west + [:run(3), :run(4)], [east]) == :granted
+  expect not dispatcher.close([3, 4]) and not dispatcher.close([5, 6])
+}
+
+test "a closed loop is refused until it's opened" {
+  var dispatcher = Dispatcher.new(10, 1)
+  into_loop = from_west + [:run(5), :run(6)]
+  expect dispatcher.close([5, 6]) and dispatcher.request(0, into_loop, [east]) == :closed
+  dispatcher.open([5, 6])
+  expect dispatcher.request(0, into_loop, [east]) == :granted
+}

@@ -66,3 +66,12 @@ test "a train that's too long for the loop stays at the mill" {
   bench.go_to_signal(0, 5)
   expect bench.go(1) == Wait { other: 0, holds_track: false, snag: :too_short(0, 4) }
 }
+
+test "a train that would fit the loop stays at the mill if it's closed" {
+  var bench = Bench.new([taking(0), taking(1)], [0, 9])
+  bench.go_to_signal(0, 5)
+  expect bench.railway.close(bench.layout.loops[0].road)
+
+  // The main road would hold this train, but then nothing could get past it.
+  expect bench.go(1) == Wait { other: 0, holds_track: false, snag: :closed(0) }
+}

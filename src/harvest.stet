@@ -2,7 +2,7 @@
 // them to and fro.
 import random
 import ./driver { Wait }
-import ./layout { Layout }
+import ./layout { Layout, LoopId }
 import ./railway { Railway }
 import ./roster { Field }
 import ./train { Move, Train, TrainId }
@@ -12,12 +12,16 @@ import ./trip { Trip }
 const ticks_to_fill = 16
 const ticks_to_tip = 8
 
+// A loop is closing from when the viewer asks until the dispatcher can spare it.
+pub type LoopState = open | closing | closed
+
 pub data Crew {
   // In the shed, this is the trip that they've asked to start, if any.
   trip: Trip? = none,
   wait: Wait? = none,
   ticks_waited: Int = 0,
-  // How long until they've finished their last move.
+  last_move: Move? = none,
+  // How long until they've finished that move.
   ticks_busy: Int = 0,
 }
 
@@ -26,6 +30,7 @@ pub type Harvest {
   pub readonly railway: Railway,
   pub readonly crews: List<Crew>,
   pub readonly fields: List<Field>,
+  pub readonly loops: List<LoopState>,
   pub readonly ticks: Int = 0,
   pub readonly bins_crushed: Int = 0,
   rng: random.Rng,
@@ -39,6 +44,7 @@ pub fn Harvest.new(take layout: Layout, seed: u64) -> Harvest {
     railway: Railway.new(layout.points.size, loco_count, bins, full),
     crews: List.filled(loco_count, Crew {}),
     fields: full.map(count => Field { sent: count, cut: count }),
+    loops: List.filled(layout.loops.size, LoopState.open),
     layout: Frozen.of(layout),
     rng: random.new(seed),
   }
@@ -58,8 +64,26 @@ pub fn Harvest.is_homeward(self, id: TrainId) -> Bool {
   @crews[id].trip?.has_turned == true and not @train(id).moves.has(:turn_round)
 }
 
+// Closes a loop that's open, and opens any other.
+pub fn Harvest.toggle_loop(edit self, id: LoopId) {
+  if @loops[id] is :open {
+    @loops[id] = :closing
+    @close_loops()
+  } else {
+    @railway.open(@layout.loops[id].road)
+    @loops[id] = :open
+  }
+}
+
+fn Harvest.close_loops(edit self) {
+  for id, edit state in @loops {
+    if state is :closing and @railway.close(@layout.loops[id].road) { state = :closed }
+  }
+}
+
 pub fn Harvest.tick(edit self) {
   @ticks += 1
+  @close_loops()
   @cut_cane()
   if @ticks % ticks_to_tip == 0 and @railway.mill.full > 0 {
     @railway.tip_bin()
@@ -97,6 +121,7 @@ fn Harvest.work(edit self, id: TrainId) {
 
   if @train(id).moves.is_empty() { return }
   move = @railway.make_move(id)
+  @crews[id].last_move = move
   @crews[id].ticks_busy = ticks_for(move, @is_homeward(id) and @train(id).bins() > 0) - 1
   if move is :enter_shed { @crews[id].trip = none }
 }
@@ -121,6 +146,9 @@ fn Harvest.start_trip(edit self, id: TrainId) -> Wait? {
   chosen = roster.next_trip(@layout, @railway, @fields, underway, @layout.drawing.locos[id].haul)
   @crews[id].trip = chosen
   planned = try chosen
+
+  // With no new trains to use it, a closing loop is sure to fall free.
+  if @loops.has(:closing) { return none }
   edit current = @crews[id].trip else panic("it was just set")
   wait = driver.ask(edit @railway, @layout, id, edit current, trip.route(@layout, planned.farm))
   if wait is none {

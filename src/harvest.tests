@@ -42,3 +42,71 @@ test "a harvest comes in at the extremes" {
   var state = Harvest.new(layout.read("{picture}\n{settings}"), 0)
   state.bring_in((edit _now) => {})
 }
+
+test "every harvest comes in, however often loops are closed and opened" (seed: u64, calm: u8) {
+  var state = Harvest.new(layout.read(samples.random_railway(seed)), seed), rng = random.new(seed)
+  state.bring_in((edit now) => if not now.loops.is_empty() and rng.below(Int(calm) + 1) == 0 {
+    now.toggle_loop(rng.below(now.loops.size))
+  })
+}
+
+fn Harvest.has_train_in_loop(self) -> Bool {
+  @layout.loops.any(each => @railway.dispatcher.trains.any(train => train.cars.has(each.road[0])))
+}
+
+test "with every loop closed in the thick of it, they all close, and the harvest takes longer" {
+  var usual = Harvest.new(layout.read(samples.sandy_creek), 1)
+  for _ in 0..each(300, 600, 900) { usual.tick() }
+  while not usual.has_train_in_loop() { usual.tick() }
+  var hindered = copy usual
+  for id in 0..hindered.loops.size { hindered.toggle_loop(id) }
+  expect hindered.loops.has(:closing)
+
+  usual.bring_in((edit _now) => {})
+  hindered.bring_in((edit _now) => {})
+  expect hindered.loops.all(state => state is :closed) and hindered.ticks > usual.ticks
+}
+
+test "no train leaves the mill while a loop is closing" {
+  var state = Harvest.new(layout.read(samples.sandy_creek), 1)
+  while not state.loops.has(:closing) {
+    state.tick()
+    state.toggle_loop(0)
+    if state.loops[0] is :closed { state.toggle_loop(0) }
+  }
+
+  at_home = state.railway.dispatcher.trains.count(each => each.is_home())
+  expect at_home > 0
+  while state.loops[0] is :closing {
+    expect state.railway.dispatcher.trains.count(each => each.is_home()) >= at_home
+    state.tick()
+  }
+}
+
+// Asks again on a copy, since the other train may have moved on since the driver last asked.
+fn Harvest.check_excuse(self, id: TrainId) {
+  var again = copy self
+  is_home = @train(id).is_home()
+  wait = (if is_home { again.start_trip(id) } else { again.continue_trip(id) }) else return
+  farm = again.crews[id].trip?.farm else panic("a train that waits has a trip")
+  route = if is_home { trip.route(@layout, farm) } else { @train(id).route }
+  other = @train(wait.other)
+  expect wait.other != id
+  if wait.holds_track {
+    expect route[0].roads.any(road => road.any(cell => other.holds(cell)))
+  } else {
+    expect route.any(leg => leg.roads.any(road => road.any(cell => other.berth.has(cell))))
+
+    // Had the other train been able to finish first, it would have been no reason to wait.
+    expect not other.route.is_empty()
+  }
+}
+
+test "a driver who waits names a train that's in the way" (seed: u64) {
+  var state = Harvest.new(layout.read(samples.random_railway(seed)), seed)
+  state.bring_in(
+    (edit now) => for id, crew in now.crews {
+      if crew.wait is not none { now.check_excuse(id) }
+    }
+  )
+}

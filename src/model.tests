@@ -4,9 +4,19 @@ import ./harvest { Harvest }
 import ./layout { Cell, Layout }
 import ./train { Train }
 
+// This goes by what the viewer is told of each loop.
+fn closed_track(state: Harvest) -> List<Bool> {
+  var is_closed = List.filled(state.layout.points.size, false)
+  for id, each in state.layout.loops {
+    for cell in each.road { is_closed[cell] = state.loops[id] is :closed }
+  }
+
+  is_closed
+}
+
 // Each train is in one piece, on open track, and no cell has two cars.
 pub fn check_track(state: Harvest) {
-  var is_taken = copy state.railway.dispatcher.closed
+  var is_taken = closed_track(state)
   for train in state.railway.dispatcher.trains {
     for at, cell in train.cars {
       expect not is_taken[cell]
@@ -35,7 +45,7 @@ pub fn check_order(state: Harvest) {
   stops = dispatcher.trains.map(train => where_it_stops(train))
   for at, id in dispatcher.order {
     loco = stops[id].first() else continue
-    var is_blocked = copy dispatcher.closed
+    var is_blocked = closed_track(state)
     for later in dispatcher.order[at + 1..] {
       for cell in stops[later] { is_blocked[cell] = true }
     }

@@ -1,6 +1,6 @@
 // The trains and the sidings together, which is everywhere that a bin can be.
 import ./dispatcher { Answer, Dispatcher, bins_in }
-import ./layout { FarmId }
+import ./layout { Cell, FarmId }
 import ./train { Leg, Move, TrainId }
 
 pub data Bins { empty: Size = 0, full: Size = 0 }
@@ -33,6 +33,10 @@ pub fn Railway.new(cell_count: Size, train_count: Size, bin_count: Size, full: [
 pub fn Railway.request(edit self, id: TrainId, moves: [Move], route: [Leg]) -> Answer {
   @dispatcher.request(id, moves, route)
 }
+
+pub fn Railway.close(edit self, cells: [Cell]) -> Bool { @dispatcher.close(cells) }
+
+pub fn Railway.open(edit self, cells: [Cell]) { @dispatcher.open(cells) }
 
 // Empty bins go out to the farms, and full ones come home.
 pub fn Railway.make_move(edit self, id: TrainId) -> Move {

@@ -1,0 +1,101 @@
+// What the drivers and the signalman say.
+import ./driver { Snag, Wait }
+import ./harvest { Harvest }
+import ./layout { FarmId, LoopId }
+import ./train { TrainId }
+
+// A few words for the list of trains.
+pub fn status(state: Harvest, id: TrainId) -> Text {
+  crew = state.crews[id]
+  if crew.wait is some(wait) { return "waiting for {loco_name(state, wait.other)}" }
+  if state.train(id).is_home() { return "in the shed" }
+  match crew.last_move {
+    some(:turn_round) => "turning round"
+    some(:couple(_, :mill)) => "drawing out empties"
+    some(:couple(_, :farm(farm))) => "gathering at {farm_name(state, farm)}"
+    some(:uncouple(:mill)) => "unloading"
+    some(:uncouple(:farm(farm))) => "empties for {farm_name(state, farm)}"
+    else => if state.is_homeward(id) { "homeward" } else { "bound for {destination(state, id)}" }
+  }
+}
+
+pub fn driver_says(state: Harvest, id: TrainId) -> Text {
+  crew = state.crews[id]
+  if crew.wait is some(wait) { return explain(state, id, wait) }
+  if not state.train(id).is_home() { return "I have the road. I'm {errand(state, id)}." }
+  if crew.trip is not none and state.loops.find(:closing) is some(closing) {
+    return "I'm held at the mill until loop {closing + 1} has been closed."
+  }
+
+  if state.is_in() {
+    "That's the last of the cane."
+  } else {
+    "No job for me just now. The billy's on."
+  }
+}
+
+fn explain(state: Harvest, id: TrainId, wait: Wait) -> Text {
+  other = "{loco_name(state, wait.other)}, {errand(state, wait.other)}"
+  reason = if not wait.holds_track {
+    back = if state.is_homeward(wait.other) { "" } else { ", to come back" }
+    "I'm expecting {other}{back}. If I went on now, we couldn't all get home."
+  } else if state.is_homeward(id) == state.is_homeward(wait.other) {
+    "I'm following {other}. She hasn't cleared the track ahead."
+  } else {
+    "I'm expecting {other}. She has the track ahead."
+  }
+
+  if wait.snag is some(snag) { "{reason} {describe(state, snag)}" } else { reason }
+}
+
+fn describe(state: Harvest, snag: Snag) -> Text {
+  match snag {
+    :closed(id) => "Loop {id + 1} is closed."
+    :too_short(id, bins) => "Loop {id + 1} holds only {room(state, id)}, and I'd have {bins}."
+  }
+}
+
+fn errand(state: Harvest, id: TrainId) -> Text {
+  // A train that was being waited for may have got in since, in the same tick.
+  if state.train(id).is_home() { return "just back in the shed" }
+  if state.crews[id].last_move == :uncouple(:mill) { return "unloading at the mill" }
+  bins = state.train(id).bins()
+  if state.is_homeward(id) {
+    if bins == 0 {
+      "running home light"
+    } else {
+      "homeward with {bins.with_noun("full bin", "full bins")}"
+    }
+  } else if bins == 0 {
+    "running light to {destination(state, id)}"
+  } else {
+    "bound for {destination(state, id)} with {bins.with_noun("empty", "empties")}"
+  }
+}
+
+pub fn signalman_says(state: Harvest, id: LoopId) -> Text {
+  match state.loops[id] {
+    :open => "It's open, and holds a loco and {room(state, id)}."
+    :closing => "It'll close once no train is in it or needs it. Till then, none leaves the mill."
+    :closed => "It's closed. Trains can run by on the main road, but can't pass each other there."
+  }
+}
+
+// The dispatcher's order, without the trains that are home already.
+pub fn way_home(state: Harvest) -> Text {
+  out = state.railway.dispatcher.order.filter(id => not state.train(id).is_home())
+  if out.is_empty() { return "Every train is home." }
+  "All can finish in this order: {out.map(id => loco_name(state, id)).join(", ")}."
+}
+
+pub fn loco_name(state: Harvest, id: TrainId) -> Text { state.layout.drawing.locos[id].name }
+
+fn farm_name(state: Harvest, id: FarmId) -> Text { state.layout.farms[id].name }
+
+fn destination(state: Harvest, id: TrainId) -> Text {
+  farm_name(state, state.crews[id].trip?.farm else panic("a train on the line has a trip"))
+}
+
+fn room(state: Harvest, id: LoopId) -> Text {
+  state.layout.loops[id].room().with_noun("bin", "bins")
+}

@@ -1,0 +1,68 @@
+const one_loop = """
+            +---+         ''''''''''''''''''''''''
+  @---------+---+--------------A  ''''''''''''''''
+  farm A: Abbott
+  loco Ivy: 9
+  loco Tom: 9
+  loco Pip: 2
+  """
+
+fn new_harvest() -> Harvest { Harvest.new(layout.read(one_loop.replace("'", "\"")), 1) }
+
+// Everything that the drivers say, from now to the end of the harvest.
+fn overheard(take state: Harvest) -> Set<Text> {
+  var heard = Set<Text>()
+  while not state.is_in() {
+    state.tick()
+    for id in 0..state.crews.size {
+      heard.add("{loco_name(state, id)} ({status(state, id)}): {driver_says(state, id)}")
+    }
+  }
+
+  heard
+}
+
+test "a driver says whom they're waiting for, and why" {
+  heard = overheard(new_harvest())
+  expect heard.has(
+    each(
+      "Tom (waiting for Ivy): I'm expecting Ivy, homeward with 9 full bins. She has the track ahead.",
+      "Pip (waiting for Tom): I'm following Tom, bound for Abbott with 2 empties. She hasn't cleared the track ahead.",
+      "Pip (waiting for Ivy): I'm expecting Ivy, homeward with 5 full bins. If I went on now, we couldn't all get home.",
+      "Ivy (waiting for Tom): I'm expecting Tom, homeward with 9 full bins. If I went on now, we couldn't all get home. Loop 1 holds only 4 bins, and I'd have 9.",
+      "Ivy (gathering at Abbott): I have the road. I'm homeward with 1 full bin.",
+      "Ivy (unloading): I have the road. I'm unloading at the mill.",
+      "Pip (in the shed): That's the last of the cane.",
+    )
+  )
+}
+
+test "a driver says so if a closed loop is why there's nowhere to pass" {
+  var state = new_harvest()
+  state.toggle_loop(0)
+  expect signalman_says(state, 0).starts_with("It's closed.")
+  expect overheard(state).has(
+    "Pip (waiting for Tom): I'm expecting Tom, running light to Abbott, to come back. If I went on now, we couldn't all get home. Loop 1 is closed."
+  )
+}
+
+test "a driver says so if the mill is holding trains for a loop to close" {
+  var state = new_harvest()
+  while not state.railway.dispatcher.trains.any(
+    each => each.cars.has(state.layout.loops[0].road[0])
+  ) {
+    state.tick()
+  }
+
+  state.toggle_loop(0)
+  expect signalman_says(state, 0).starts_with("It'll close once")
+  expect overheard(state)
+    .any(line => line.ends_with("I'm held at the mill until loop 1 has been closed."))
+}
+
+test "the order names just the trains that are out" {
+  var state = new_harvest()
+  expect way_home(state) == "Every train is home."
+  state.tick()
+  expect way_home(state) == "All can finish in this order: Ivy."
+}
