@@ -1,4 +1,4 @@
-// cane-railway [DRAWING]
+// cane-railway [--seed N] [DRAWING]
 //
 // Runs a sugarcane harvest on a model railway, until the viewer quits.
 import cli
@@ -7,6 +7,7 @@ import screen_io { ScreenIo }
 import system
 import terminal
 import extra/term_ui as ui
+import ./app { App }
 import ./drawing { Mistake }
 import ./layout { Layout }
 import ./view
@@ -14,9 +15,10 @@ import ./view
 // Runs a sugarcane harvest on a model railway.
 data Options {
   file: cli.File?,  // a text drawing of a railway, in place of Sandy Creek
+  seed: u64?,       // run the same harvest each time
 }
 
-Options is cli.Cli { file as "DRAWING" }
+Options is cli.Cli { file as "DRAWING", seed as "--seed N" }
 
 const sandy_creek: Str = embed "../railways/sandy-creek.txt"
 
@@ -24,11 +26,13 @@ const sandy_creek: Str = embed "../railways/sandy-creek.txt"
 const time_to_stop = 5s
 
 // Takes over the terminal, runs the view until it ends, and then puts the terminal back.
-fn run_on_screen(edit app: Layout) -> ui.Ending {
+fn run_on_screen(edit app: App) -> ui.Ending {
   (ending, received) = terminal.full_screen(time_to_stop, screen => with ScreenIo = screen.io() {
-    ui.run(edit app, (edit draft, edit provider) => with ui.View = edit provider {
-      view.show(draft.drawing)
-    })
+    ui.run(
+      edit app,
+      ui.Options { uses_mouse: false },
+      (edit draft, edit provider) => with ui.View = edit provider { view.show(edit draft) },
+    )
   })
 
   // If a signal stopped the program, it exits by that signal once main has returned.
@@ -43,13 +47,14 @@ fn load(options: Options) -> Layout {
 
 fn main() -> u8 {
   options = cli.read<Options>("cane-railway") catch e { return cli.report(e) }
-  var app = load(options) catch e {
+  plan = load(options) catch e {
     return match e {
       io.Error(problem) => io.report(2, "cane-railway: {problem}")
       Mistake(mistake) => io.report(2, "cane-railway: {system.unquoted_line(mistake.message)}")
     }
   }
 
+  var app = App.new(plan, options.seed else Random.bytes(8).load_le64(0))
   ending = run_on_screen(edit app) catch e {
     return io.report(1, "cane-railway: can't use the terminal: {e}")
   }

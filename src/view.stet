@@ -1,15 +1,106 @@
 // What the screen shows, and what each key does.
 import extra/term_ui as ui
-import extra/tui { Style }
-import ./drawing { Drawing }
+import extra/tui { Run, Style }
+import ./app { App }
+import ./harvest { Harvest }
+import ./map { Selection }
+import ./signs
+import ./train { TrainId }
+import ./words
 
-pub fn show(drawing: Drawing) {
-  ui.label(drawing.title)
-  ui.canvas(
-    (edit frame) => for point in drawing.points() {
-      frame.put(point.x, point.y, "{drawing.at(point)}", Style {})
-    }
-  )
-  if ui.is_pressed(:char('q'), help: "quit") { ui.quit() }
-  ui.key_help()
+pub const beat = 80ms
+
+// The heading, what's said about the selection, and the keys.
+const fixed_rows = 1 + speech_rows + 1
+const speech_rows = 3
+const name_columns = 10
+const status_columns = 26
+
+const faint = Style { color: :numbered(245) }
+
+pub fn show(edit app: App) {
+  if ui.every("beat", beat) { app.beat() }
+  handle_keys(edit app)
+
+  ui.with_size((_, rows) => {
+    // The map comes first, but the list always gets a few rows.
+    train_rows =
+      min(app.harvest.crews.size, max(rows - fixed_rows - app.signs.rows, max(rows / 6, 1)))
+    heading(app)
+    ui.canvas((edit frame) => map.paint(edit frame, app.harvest, app.signs, app.selection))
+    train_list(app.harvest, app.selection, train_rows)
+    ui.column(
+      height: :fixed(speech_rows),
+      padding: (1, 0),
+      () => speech(app.harvest, app.selection),
+    )
+    ui.label(" ↑↓ train  w waiting  q quit", style: faint)
+  })
+}
+
+fn handle_keys(edit app: App) {
+  if ui.is_pressed(:down) or ui.is_pressed(:tab) { app.select_train(1) }
+  if ui.is_pressed(:up) { app.select_train(-1) }
+  if ui.is_pressed(:char('w')) { app.select_waiting_train() }
+  if ui.is_pressed(:char('q')) { ui.quit() }
+}
+
+fn heading(app: App) {
+  state = app.harvest
+  mill = state.railway.mill
+  progress = if state.is_in() {
+    "the harvest is in!"
+  } else {
+    "crushed {state.bins_crushed}/{state.crop()}"
+  }
+
+  ui.row(gap: 2, padding: (1, 0), () => {
+    ui.label(state.layout.drawing.title, style: Style { bold: true }, width: :fill)
+    ui.label("Season {app.season}, {progress}")
+    ui.label(signs.farm_text("Mill", mill.empty, mill.full), style: map.straw)
+  })
+}
+
+// If there are more trains than rows, the list scrolls to keep the selected one in sight.
+fn train_list(state: Harvest, selection: Selection, rows: Int) {
+  first = if selection is :train(id) { max(id + 1 - rows, 0) } else { 0 }
+  for id in first..first + rows { train_row(state, id, selection) }
+}
+
+fn train_row(state: Harvest, id: TrainId, selection: Selection) {
+  livery = Style { color: map.livery(id) }
+  is_selected = selection == :train(id)
+  is_waiting = state.crews[id].wait is not none
+  bins = state.train(id).bins()
+  ui.row(gap: 1, () => {
+    ui.label(if is_selected { "▸" } else { " " }, style: livery)
+    ui.label(map.initial(state, id), style: Style { ..livery, reverse: true, bold: true })
+    ui.label(
+      words.loco_name(state, id),
+      style: Style { ..livery, bold: is_selected },
+      width: :fixed(name_columns),
+    )
+    ui.label(
+      words.status(state, id),
+      style: if is_waiting { Style {} } else { faint },
+      width: :fixed(status_columns),
+    )
+    ui.label("{bins}/{state.layout.drawing.locos[id].haul}".pad_start(5), style: faint)
+    ui.label(map.bin_glyph(state, id).repeat(bins), style: livery, width: :fill)
+    if map.is_expected(state, selection, id) { ui.label("◂ expected ", style: livery) }
+  })
+}
+
+fn speech(state: Harvest, selection: Selection) {
+  (speaker, color, said) = match selection {
+    :train(id) =>
+      ("{words.loco_name(state, id)}'s driver", map.livery(id), words.driver_says(state, id))
+    :passing_loop(id) => ("Loop {id + 1}", tui.Color.usual, words.signalman_says(state, id))
+  }
+
+  ui.column(height: :fixed(speech_rows - 1), () => ui.styled_text([
+    Run { text: "{speaker}: ", style: Style { color, bold: true } },
+    Run { text: said },
+  ]))
+  ui.label("Dispatcher: {words.way_home(state)}", style: faint)
 }

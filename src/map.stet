@@ -1,0 +1,178 @@
+// Paints the railway: its scenery, track, signs and trains.
+import extra/tui { Color, Frame, Style }
+import ./drawing { Point }
+import ./harvest { Harvest }
+import ./layout { Cell, Layout, LoopId, Side }
+import ./signs { Signs }
+import ./train { TrainId }
+
+// What the viewer has picked out.
+pub type Selection = train(TrainId) | passing_loop(LoopId)
+
+const liveries: List<u8> = [203, 39, 214, 177, 44, 211, 105, 185]
+const rail = Style { color: :numbered(244) }
+const warning = Style { color: :numbered(196) }
+pub const straw = Style { color: :numbered(179) }
+
+pub fn livery(id: TrainId) -> Color { :numbered(liveries[id % liveries.size]) }
+
+// `origin` is the point of the drawing that's at the frame's top left.
+type Brush { origin: Point }
+
+fn Brush.put(self, edit frame: Frame, point: Point, text: Str, style: Style) {
+  frame.put(point.x - @origin.x, point.y - @origin.y, text, style)
+}
+
+pub fn paint(edit frame: Frame, state: Harvest, places: Signs, selection: Selection) {
+  focus = state.layout.points[cell_of(state, selection)]
+  brush = Brush {
+    origin: Point {
+      x: first_shown(places.columns, frame.columns, focus.x),
+      y: first_shown(places.rows, frame.rows, focus.y),
+    },
+  }
+
+  brush.scenery(edit frame, state)
+  brush.track(edit frame, state)
+  brush.signs(edit frame, state, places, selection)
+  for id in 0..state.crews.size { brush.train(edit frame, state, id, selection) }
+  brush.put(edit frame, state.layout.points[state.layout.mill], "▓", straw)
+}
+
+// A picture that fits is centered. One that doesn't scrolls, to keep the selection in sight.
+fn first_shown(size: Int, room: Int, focus: Int) -> Int {
+  if size <= room { (size - room) / 2 } else { (focus - room / 2).clamp(0, size - room) }
+}
+
+fn cell_of(state: Harvest, selection: Selection) -> Cell {
+  match selection {
+    :train(id) => state.train(id).cars.first() else state.layout.mill
+    :passing_loop(id) => state.layout.loops[id].road[state.layout.loops[id].road.size / 2]
+  }
+}
+
+fn Brush.scenery(self, edit frame: Frame, state: Harvest) {
+  is_crushing = state.railway.mill.full > 0
+  for y, row in state.layout.drawing.rows {
+    for x, char in row {
+      if char == ' ' { continue }
+      (glyph, color) = scenery_glyph(char, (state.ticks / 6 + x + 3 * y) % 4, is_crushing)
+      @put(edit frame, Point { x, y }, "{glyph}", Style { color })
+    }
+  }
+
+  for id, farm in state.layout.farms {
+    for point in farm.field[..state.fields[id].cut] {
+      @put(edit frame, point, ".", Style { color: :numbered(137) })
+    }
+  }
+}
+
+// `phase` goes round with the time, so that water ripples and smoke drifts.
+fn scenery_glyph(char: Char, phase: Int, is_crushing: Bool) -> (Char, Color) {
+  match char {
+    '"' => ('ψ', :numbered(if phase == 0 { 76 } else { 70 }))
+    '~' => (if phase == 0 { '≈' } else { '~' }, :numbered(32))
+    '%' => (if not is_crushing { ' ' } else if phase < 2 { '░' } else { '▒' }, :numbered(246))
+    '&' => ('♣', :numbered(28))
+    '^' => ('^', :numbered(101))
+    else => (char, :numbered(138))
+  }
+}
+
+fn Brush.track(self, edit frame: Frame, state: Harvest) {
+  plan = state.layout
+  for cell, point in plan.points {
+    @put(edit frame, point, rails(plan, cell, is_granted: false), rail)
+  }
+
+  for id, each in plan.loops {
+    if state.loops[id] is :open { continue }
+    for at, cell in each.road {
+      is_crossed = state.loops[id] is :closed and 0 < at < each.road.size - 1
+      glyph = if is_crossed { "×" } else { rails(plan, cell, is_granted: false) }
+      @put(edit frame, plan.points[cell], glyph, warning)
+    }
+  }
+
+  for id, each in state.railway.dispatcher.trains {
+    for cell in each.moves.filter_map(move => move.target()) {
+      @put(edit frame, plan.points[cell], rails(plan, cell, is_granted: true), Style {
+        color: livery(id),
+      })
+    }
+  }
+}
+
+// These are indexed by the sides that are joined, with a bit for each, and north the lowest.
+const light_rails = "·╵╶╰╷│╭├╴╯─┴╮┤┬┼".char_list()
+const heavy_rails = "•╹╺┗╻┃┏┣╸┛━┻┓┫┳╋".char_list()
+
+fn rails(plan: Layout, cell: Cell, is_granted: Bool) -> Text {
+  if plan.is_stop(cell) { return "◆" }
+  var sides = 0
+  for bit, side in Side.all {
+    next = layout.step(plan.points[cell], side)
+    if plan.joins[cell].any(other => plan.points[other] == next) { sides += 1 << bit }
+  }
+
+  "{if is_granted { heavy_rails[sides] } else { light_rails[sides] }}"
+}
+
+// A loop's sign is red if the selected train is too long for it.
+fn Brush.signs(self, edit frame: Frame, state: Harvest, places: Signs, selection: Selection) {
+  for id, farm in state.layout.farms {
+    bins = state.railway.farms[id]
+    @put(edit frame, places.farms[id], signs.farm_text(farm.name, bins.empty, bins.full), straw)
+  }
+
+  for id, each in state.layout.loops {
+    is_closed = state.loops[id] is :closed
+    text = if is_closed {
+      signs.closed_loop_text(id)
+    } else {
+      signs.open_loop_text(id, each.room())
+    }
+
+    is_too_short = selection is :train(chosen) and state.train(chosen).bins() > each.room()
+    style = if is_closed or is_too_short { warning } else { rail }
+    @put(edit frame, places.loops[id], text, Style {
+      ..style,
+      reverse: selection == :passing_loop(id),
+    })
+  }
+}
+
+fn Brush.train(self, edit frame: Frame, state: Harvest, id: TrainId, selection: Selection) {
+  style = Style {
+    color: livery(id),
+    background: if selection == :train(id) { :numbered(239) } else { :usual },
+    reverse: is_expected(state, selection, id),
+  }
+
+  for at, cell in state.train(id).cars {
+    point = state.layout.points[cell]
+    if at == 0 {
+      @put(edit frame, point, initial(state, id), Style {
+        color: livery(id),
+        reverse: true,
+        bold: true,
+      })
+    } else {
+      @put(edit frame, point, bin_glyph(state, id), style)
+    }
+  }
+}
+
+// Whether the selected train is waiting for this one.
+pub fn is_expected(state: Harvest, selection: Selection, id: TrainId) -> Bool {
+  selection is :train(chosen) and state.crews[chosen].wait?.other == id
+}
+
+pub fn initial(state: Harvest, id: TrainId) -> Text {
+  "{state.layout.drawing.locos[id].name.char_list()[0]}"
+}
+
+pub fn bin_glyph(state: Harvest, id: TrainId) -> Str {
+  if state.is_homeward(id) { "■" } else { "□" }
+}

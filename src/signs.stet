@@ -1,0 +1,60 @@
+// Finds blank space in the drawing for a sign beside each farm and loop.
+import unicode
+import ./drawing { Point }
+import ./layout { Layout }
+
+// Where each sign begins, and the size of the picture with its signs.
+pub data Signs { farms: List<Point> = [], loops: List<Point> = [], columns: Int, rows: Int }
+
+pub fn farm_text(name: Str, empty: Int, full: Int) -> Text { "{name} □{empty} ■{full}" }
+
+// A loop's sign has its number, and how many bins it holds.
+pub fn open_loop_text(id: Int, room: Int) -> Text { "#{id + 1} ≤{room}" }
+
+pub fn closed_loop_text(id: Int) -> Text { "#{id + 1} shut" }
+
+pub fn place(plan: Layout) -> Signs {
+  var taken = Set.of(plan.drawing.points().filter(point => plan.drawing.at(point) != ' '))
+  columns = plan.drawing.rows.map(row => row.size).max() else panic("there's a mill")
+  var signs = Signs { columns, rows: plan.drawing.rows.size }
+  for id, each in plan.loops {
+    width = max(open_loop_text(id, each.room()).char_count(), closed_loop_text(id).char_count())
+    signs.loops.push(signs.put_near(edit taken, plan.points[each.road[each.road.size / 2]], width))
+  }
+
+  for farm in plan.farms {
+    most = min(farm.field.size, plan.drawing.bins)
+    width = unicode.display_width(farm_text(farm.name, most, most))
+    signs.farms.push(signs.put_near(edit taken, plan.points[farm.cell], width))
+  }
+
+  signs
+}
+
+// Takes the nearest gap that's wide enough. The row below the picture always has one.
+fn Signs.put_near(edit self, edit taken: Set<Point>, near: Point, width: Int) -> Point {
+  @columns = max(@columns, width)
+  var best: Point? = none, least_distance = Int.max_value()
+  for y in 0..=@rows {
+    for x in 0..=@columns - width {
+      distance = layout.distance(Point { x: x + width / 2, y }, near)
+      if distance < least_distance and is_gap(taken, Point { x, y }, width) {
+        (best, least_distance) = (Point { x, y }, distance)
+      }
+    }
+  }
+
+  start = best else panic("the row below the picture is blank")
+  for x in start.x..start.x + width { taken.add(Point { x, y: start.y }) }
+  @rows = max(@rows, start.y + 1)
+  start
+}
+
+// There has to be a space at each end too.
+fn is_gap(taken: Set<Point>, start: Point, width: Int) -> Bool {
+  for x in start.x - 1..=start.x + width {
+    if taken.has(Point { x, y: start.y }) { return false }
+  }
+
+  true
+}

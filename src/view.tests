@@ -1,0 +1,75 @@
+// A Session runs the view with no terminal.
+import ./layout
+import ./samples
+
+const up = "\x1b[A"
+const down = "\x1b[B"
+
+type Desk { app: App, session: ui.Session }
+
+fn Desk.new(picture: Str = samples.sandy_creek, size: (Int, Int) = (80, 24)) -> Desk {
+  var desk = Desk { app: App.new(layout.read(picture), 1), session: ui.Session.new(size) }
+  _ = desk.screen()
+  desk
+}
+
+fn Desk.screen(edit self) -> Text {
+  @session.render((edit provider) => with ui.View = edit provider { show(edit @app) }).text()
+}
+
+fn Desk.press(edit self, keys: Str) -> Text {
+  @session.send_keys(keys)
+  @screen()
+}
+
+fn Desk.watch(edit self, beats: Int) {
+  for _ in 0..beats {
+    @session.advance(beat)
+    _ = @screen()
+  }
+}
+
+test "all of Sandy Creek fits a terminal of 80 by 24" {
+  var desk = Desk.new()
+  expect desk.screen()
+    .contains(each("Sandy Creek Tramway", "Abbott", "Finlay", "#5", "Wattle", "q quit"))
+  expect not desk.screen().contains("…")
+}
+
+test "the railway runs by itself" {
+  var desk = Desk.new()
+  desk.watch(10)
+  expect desk.app.harvest.ticks == 10 and desk.screen().contains("drawing out empties")
+}
+
+test "the arrows go round the trains" {
+  var desk = Desk.new()
+  expect desk.press(down).contains("Homebush's driver")
+  expect desk.press(up + up).contains("Wattle's driver")
+  expect desk.press("\t").contains("Nellie's driver")
+}
+
+test "w selects a waiting train, and marks the one that it's waiting for" {
+  var desk = Desk.new()
+  expect desk.press("w").contains("Nellie's driver")
+  desk.watch(5)
+  screen = desk.press("w")
+  expect screen.contains("Homebush's driver: I'm following Nellie")
+  expect screen.lines()
+      .filter(line => line.contains("◂ expected"))
+      .map(line => line.contains("Nellie"))
+    == [true]
+}
+
+test "a new season follows the harvest" {
+  var desk = Desk.new("@---A\"\"")
+  while not desk.app.harvest.is_in() { desk.watch(1) }
+  expect desk.screen().contains("Season 1, the harvest is in!")
+  desk.watch(80)
+  expect desk.screen().contains("Season 2, crushed 0/2")
+}
+
+test "the list scrolls in a short terminal" {
+  var desk = Desk.new(size: (60, 12))
+  expect not desk.screen().contains("W Wattle") and desk.press(up).contains("▸ W Wattle")
+}
