@@ -1,17 +1,24 @@
 // The toy's state, and what the viewer can do to it.
 import ./harvest { Harvest }
-import ./layout { Layout }
+import ./layout { Layout, LoopId }
 import ./map { Selection }
 import ./signs { Signs }
 
 // How many beats the railway rests for between one season and the next.
 const off_season = 80
 
+// How many ticks there are to a beat.
+pub type Speed = Int where 1 <= it <= top_speed
+
+const top_speed = 64
+
 pub type App {
   pub readonly harvest: Harvest,
   pub readonly signs: Signs,
   pub readonly season: Int = 1,
   pub readonly selection: Selection = :train(0),
+  pub readonly speed: Speed = 1,
+  pub readonly is_paused: Bool = false,
   beats_rested: Int = 0,
   seed: u64,
 }
@@ -22,10 +29,23 @@ pub fn App.new(take plan: Layout, seed: u64) -> App {
 
 // Called at a steady rate.
 pub fn App.beat(edit self) {
-  if not @harvest.is_in() { return @harvest.tick() }
-  @beats_rested += 1
-  if @beats_rested == off_season { @start_next_season() }
+  if @is_paused { return }
+  if @harvest.is_in() {
+    @beats_rested += 1
+    if @beats_rested == off_season { @start_next_season() }
+    return
+  }
+
+  for _ in 0..@speed {
+    if not @harvest.is_in() { @harvest.tick() }
+  }
 }
+
+pub fn App.hurry(edit self) { (@speed, @is_paused) = (min(@speed * 2, top_speed), false) }
+
+pub fn App.slow_down(edit self) { @speed = max(@speed / 2, 1) }
+
+pub fn App.toggle_pause(edit self) { @is_paused = not @is_paused }
 
 // The cane grows back, and loops that were closed stay closed.
 fn App.start_next_season(edit self) {
@@ -55,4 +75,17 @@ pub fn App.select_waiting_train(edit self) {
       return
     }
   }
+}
+
+// Moves so many places along the loops, which wrap round.
+pub fn App.select_loop(edit self, step: Int) {
+  if @harvest.loops.is_empty() { return }
+  next = if @selection is :passing_loop(id) { id + step } else { min(step, 0) }
+  @selection = :passing_loop(next.floor_mod(@harvest.loops.size))
+}
+
+// This selects the loop too, so that the viewer is told if it can't close yet.
+pub fn App.toggle_loop(edit self, id: LoopId) {
+  @harvest.toggle_loop(id)
+  @selection = :passing_loop(id)
 }

@@ -34,7 +34,7 @@ pub fn show(edit app: App) {
       padding: (1, 0),
       () => speech(app.harvest, app.selection),
     )
-    ui.label(" ↑↓ train  w waiting  q quit", style: faint)
+    ui.label(key_help(app.selection), style: faint)
   })
 }
 
@@ -42,7 +42,22 @@ fn handle_keys(edit app: App) {
   if ui.is_pressed(:down) or ui.is_pressed(:tab) { app.select_train(1) }
   if ui.is_pressed(:up) { app.select_train(-1) }
   if ui.is_pressed(:char('w')) { app.select_waiting_train() }
+  if ui.is_pressed(:right) { app.select_loop(1) }
+  if ui.is_pressed(:left) { app.select_loop(-1) }
+  if app.selection is :passing_loop(id) and ui.is_pressed(:char('c')) { app.toggle_loop(id) }
+  for id, digit in "123456789".char_list() {
+    if id < app.harvest.loops.size and ui.is_pressed(:char(digit)) { app.toggle_loop(id) }
+  }
+
+  if ui.is_pressed(:char('+')) or ui.is_pressed(:char('=')) { app.hurry() }
+  if ui.is_pressed(:char('-')) { app.slow_down() }
+  if ui.is_pressed(:char(' ')) { app.toggle_pause() }
   if ui.is_pressed(:char('q')) { ui.quit() }
+}
+
+fn key_help(selection: Selection) -> Text {
+  closing = if selection is :passing_loop(_) { "c close/open" } else { "1-9 close/open" }
+  " ↑↓ train  w waiting  ←→ loop  {closing}  +- speed  space pause  q quit"
 }
 
 fn heading(app: App) {
@@ -58,6 +73,9 @@ fn heading(app: App) {
     ui.label(state.layout.drawing.title, style: Style { bold: true }, width: :fill)
     ui.label("Season {app.season}, {progress}")
     ui.label(signs.farm_text("Mill", mill.empty, mill.full), style: map.straw)
+    ui.label(if app.is_paused { "paused" } else { "×{app.speed}" }, style: Style {
+      reverse: app.is_paused,
+    })
   })
 }
 

@@ -1,9 +1,12 @@
 // A Session runs the view with no terminal.
 import ./layout
+import ./model
 import ./samples
 
 const up = "\x1b[A"
 const down = "\x1b[B"
+const right = "\x1b[C"
+const left = "\x1b[D"
 
 type Desk { app: App, session: ui.Session }
 
@@ -72,4 +75,44 @@ test "a new season follows the harvest" {
 test "the list scrolls in a short terminal" {
   var desk = Desk.new(size: (60, 12))
   expect not desk.screen().contains("W Wattle") and desk.press(up).contains("▸ W Wattle")
+}
+
+test "time can be hurried, slowed and stopped" {
+  var desk = Desk.new()
+  expect desk.press("+=").contains("×4")
+  desk.watch(3)
+  expect desk.app.harvest.ticks == 12 and desk.press(" ").contains("paused")
+  desk.watch(3)
+  expect desk.app.harvest.ticks == 12
+  expect desk.press("+".repeat(9)).contains("×64") and desk.press("-".repeat(9)).contains("×1")
+}
+
+test "a loop is closed and opened by its number, or by selecting it" {
+  var desk = Desk.new()
+  expect desk.press("2").contains("#2 shut") and desk.screen().contains("Loop 2: It's closed.")
+  expect desk.press(right + "c").contains("#3 shut")
+  expect desk.press(left + "c").contains("Loop 2: It's open, and holds a loco and 6 bins.")
+  _ = desk.press("9" + down + "c")
+  expect desk.app.harvest.loops == [:open, :open, :closed, :open, :open]
+}
+
+test "a loop stays closed from one season to the next" {
+  var desk = Desk.new("  +-+\n@-+-+-A\"")
+  _ = desk.press("1++++++")
+  while desk.app.season == 1 { desk.watch(1) }
+  expect desk.screen().contains("#1 shut")
+}
+
+test "no keys break a rule, in a terminal of any size" (
+  seed: u64,
+  choices: List<u8>,
+  size: (u8, u8),
+) {
+  var desk = Desk.new(samples.random_railway(seed), (size.0 / 2, size.1 / 4))
+  for choice in choices.first_items(60) {
+    events = desk.session.active_events()
+    desk.session.send_event(events[choice % events.size])
+    desk.watch(2)
+    model.check_rules(desk.app.harvest)
+  }
 }

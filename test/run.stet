@@ -29,6 +29,10 @@ fn main() {
   terminal = Exec.stream(child, :input) else panic("it has no terminal")
   var screen = tui.Pane.new(80, 24, 0)
   wait_for(terminal, edit screen, "Sandy Creek")
+  terminal.add("5".bytes)
+  wait_for(terminal, edit screen, "#5 shut")
+  terminal.add("++++++".bytes)
+  wait_for(terminal, edit screen, "the harvest is in!")
   terminal.add("q".bytes)
 
   // Read to the end, since it can't end while the terminal's buffer is full.
