@@ -14,7 +14,7 @@ pub const beat = 80ms
 const fixed_rows = 1 + speech_rows + 1
 const speech_rows = 3
 const name_columns = 10
-const status_columns = 26
+const status_columns = 30
 
 const faint = Style { color: :numbered(245) }
 
@@ -120,5 +120,5 @@ fn speech(state: Harvest, selection: Selection) {
     Run { text: "{speaker}: ", style: Style { color, bold: true } },
     Run { text: said },
   ]))
-  ui.label("Dispatcher: {words.way_home(state)}", style: faint)
+  ui.label(words.way_home(state), style: faint)
 }

@@ -35,7 +35,7 @@ fn Desk.watch(edit self, beats: Int) {
 test "all of Sandy Creek fits a terminal of 80 by 24" {
   var desk = Desk.new()
   expect desk.screen()
-    .contains(each("Sandy Creek Tramway", "Abbott", "Finlay", "#5", "Wattle", "q quit"))
+    .contains(each("Sandy Creek Tramway", "Abbott", "Etxeberria", "#6", "Wattle", "q quit"))
   expect not desk.screen().contains("…")
 }
 
@@ -91,9 +91,9 @@ test "a loop is closed and opened by its number, or by selecting it" {
   var desk = Desk.new()
   expect desk.press("2").contains("#2 shut") and desk.screen().contains("Loop 2: It's closed.")
   expect desk.press(right + "c").contains("#3 shut")
-  expect desk.press(left + "c").contains("Loop 2: It's open, and holds a loco and 6 bins.")
+  expect desk.press(left + "c").contains("Loop 2: It's open, and holds a loco and 5 bins.")
   _ = desk.press("9" + down + "c")
-  expect desk.app.harvest.loops == [:open, :open, :closed, :open, :open]
+  expect desk.app.harvest.loops == [:open, :open, :closed, :open, :open, :open]
 }
 
 test "a loop stays closed from one season to the next" {

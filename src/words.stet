@@ -7,14 +7,18 @@ import ./train { TrainId }
 // A few words for the list of trains.
 pub fn status(state: Harvest, id: TrainId) -> Text {
   crew = state.crews[id]
-  if crew.wait is some(wait) { return "waiting for {loco_name(state, wait.other)}" }
+  if crew.wait is some(wait) {
+    place = if state.train(id).is_home() { "in shed, " } else { "" }
+    return "{place}waiting for {loco_name(state, wait.other)}"
+  }
+
   if state.train(id).is_home() { return "in the shed" }
   match crew.last_move {
     some(:turn_round) => "turning round"
     some(:couple(_, :mill)) => "drawing out empties"
     some(:couple(_, :farm(farm))) => "gathering at {farm_name(state, farm)}"
     some(:uncouple(:mill)) => "unloading"
-    some(:uncouple(:farm(farm))) => "empties for {farm_name(state, farm)}"
+    some(:uncouple(:farm(farm))) => "leaving empties at {farm_name(state, farm)}"
     else => if state.is_homeward(id) { "homeward" } else { "bound for {destination(state, id)}" }
   }
 }
@@ -85,7 +89,7 @@ pub fn signalman_says(state: Harvest, id: LoopId) -> Text {
 pub fn way_home(state: Harvest) -> Text {
   out = state.railway.dispatcher.order.filter(id => not state.train(id).is_home())
   if out.is_empty() { return "Every train is home." }
-  "All can finish in this order: {out.map(id => loco_name(state, id)).join(", ")}."
+  "Order of getting home: {out.map(id => loco_name(state, id)).join(", ")}."
 }
 
 pub fn loco_name(state: Harvest, id: TrainId) -> Text { state.layout.drawing.locos[id].name }

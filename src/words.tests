@@ -27,9 +27,9 @@ test "a driver says whom they're waiting for, and why" {
   expect heard.has(
     each(
       "Tom (waiting for Ivy): I'm expecting Ivy, homeward with 9 full bins. She has the track ahead.",
-      "Pip (waiting for Tom): I'm following Tom, bound for Abbott with 2 empties. She hasn't cleared the track ahead.",
-      "Pip (waiting for Ivy): I'm expecting Ivy, homeward with 5 full bins. If I went on now, we couldn't all get home.",
-      "Ivy (waiting for Tom): I'm expecting Tom, homeward with 9 full bins. If I went on now, we couldn't all get home. Loop 1 holds only 4 bins, and I'd have 9.",
+      "Pip (in shed, waiting for Tom): I'm following Tom, bound for Abbott with 2 empties. She hasn't cleared the track ahead.",
+      "Pip (in shed, waiting for Ivy): I'm expecting Ivy, homeward with 5 full bins. If I went on now, we couldn't all get home.",
+      "Ivy (in shed, waiting for Tom): I'm expecting Tom, homeward with 9 full bins. If I went on now, we couldn't all get home. Loop 1 holds only 4 bins, and I'd have 9.",
       "Ivy (gathering at Abbott): I have the road. I'm homeward with 1 full bin.",
       "Ivy (unloading): I have the road. I'm unloading at the mill.",
       "Pip (in the shed): That's the last of the cane.",
@@ -42,7 +42,7 @@ test "a driver says so if a closed loop is why there's nowhere to pass" {
   state.toggle_loop(0)
   expect signalman_says(state, 0).starts_with("It's closed.")
   expect overheard(state).has(
-    "Pip (waiting for Tom): I'm expecting Tom, running light to Abbott, to come back. If I went on now, we couldn't all get home. Loop 1 is closed."
+    "Pip (in shed, waiting for Tom): I'm expecting Tom, running light to Abbott, to come back. If I went on now, we couldn't all get home. Loop 1 is closed."
   )
 }
 
@@ -64,5 +64,5 @@ test "the order names just the trains that are out" {
   var state = new_harvest()
   expect way_home(state) == "Every train is home."
   state.tick()
-  expect way_home(state) == "All can finish in this order: Ivy."
+  expect way_home(state) == "Order of getting home: Ivy."
 }
