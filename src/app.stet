@@ -27,8 +27,9 @@ pub fn App.new(take plan: Layout, seed: u64) -> App {
   App { signs: signs.place(plan), harvest: Harvest.new(plan, seed), seed }
 }
 
-// Called at a steady rate.
-pub fn App.beat(edit self) {
+// Called at a steady rate. A huge railway may be too slow to hurry, so this does fewer ticks if it
+// runs out of time, and doesn't keep the viewer's keys waiting.
+pub fn App.beat(edit self, has_time: fn() -> Bool) {
   if @is_paused { return }
   if @harvest.is_in() {
     @beats_rested += 1
@@ -37,7 +38,8 @@ pub fn App.beat(edit self) {
   }
 
   for _ in 0..@speed {
-    if not @harvest.is_in() { @harvest.tick() }
+    @harvest.tick()
+    if @harvest.is_in() or not has_time() { break }
   }
 }
 

@@ -48,10 +48,10 @@ pub fn search(trains: [Train], closed: [Bool]) -> Outlook {
   claim if result is :jam(_) { has_no_order(trains, closed) }
 
   var gone = List<TrainId>()
-  while next_to_finish(trains, closed, gone) is some(id) {
+  loop {
     invariant finish_in_turn(trains, closed, gone)
 
-    gone.push(id)
+    if not sweep(trains, closed, edit gone) { break }
   }
 
   var left = List<TrainId>()
@@ -95,22 +95,33 @@ proof fn gets_no_further(
   }
 }
 
-fn next_to_finish(trains: [Train], closed: [Bool], gone: [TrainId]) -> TrainId? {
-  claim if result is some(id) { not gone.has(id) and can_finish(trains, closed, gone, id) }
-  claim if result is none {
-    every id in 0..trains.size { gone.has(id) or not can_finish(trains, closed, gone, id) }
-  }
+// Goes once through the trains, and adds each that can finish. Returns whether there were any.
+fn sweep(trains: [Train], closed: [Bool], edit gone: List<TrainId>) -> Bool {
+  proved require finish_in_turn(trains, closed, gone)
+  claim finish_in_turn(trains, closed, gone)
+  claim result
+    or every id in 0..trains.size { gone.has(id) or not can_finish(trains, closed, gone, id) }
 
+  var has_added = false
   for id in 0..trains.size {
-    if not gone.has(id) and first_blocked_leg(trains, closed, gone, id) is none { return id }
+    invariant finish_in_turn(trains, closed, gone)
+    invariant has_added or every earlier in 0..id {
+      gone.has(earlier) or not can_finish(trains, closed, gone, earlier)
+    }
+
+    if not gone.has(id) and first_blocked_leg(trains, closed, gone, id) is none {
+      gone.push(id)
+      has_added = true
+    }
   }
 
-  none
+  has_added
 }
 
 fn first_blocked_leg(trains: [Train], closed: [Bool], gone: [TrainId], id: TrainId) -> Size? {
   claim (result is none) == can_finish(trains, closed, gone, id)
 
+  if trains[id].route.is_empty() { return none }
   is_blocked = obstacles(trains, closed, gone, id)
   trains[id].route.find_where(leg => leg.roads.all(road => road.any(cell => is_blocked[cell])))
 }
@@ -127,6 +138,7 @@ fn obstacles(trains: [Train], closed: [Bool], gone: [TrainId], id: TrainId) -> L
       is_blocked[cell] != is_passable(trains[..other], closed, gone, id, cell)
     }
 
+    if train.berth.is_empty() { continue }
     if other != id and not gone.has(other) { mark(edit is_blocked, train.berth) }
   }
 

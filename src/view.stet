@@ -19,7 +19,11 @@ const status_columns = 30
 const faint = Style { color: :numbered(245) }
 
 pub fn show(edit app: App) {
-  if ui.every("beat", beat) { app.beat() }
+  if ui.every("beat", beat) {
+    deadline = Clock.monotonic() + beat
+    app.beat(() => Clock.monotonic() < deadline)
+  }
+
   handle_keys(edit app)
 
   ui.with_size((_, rows) => {

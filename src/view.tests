@@ -116,3 +116,10 @@ test "no keys break a rule, in a terminal of any size" (
     model.check_rules(desk.app.harvest)
   }
 }
+
+test "a beat that runs out of time is cut short, but still moves the trains" {
+  var desk = Desk.new()
+  _ = desk.press("+++")
+  desk.app.beat(() => false)
+  expect desk.app.harvest.ticks == 1
+}
