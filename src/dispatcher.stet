@@ -37,6 +37,20 @@ spec fn keep_to_open_track(trains: [Train], closed: [Bool]) -> Bool {
   }
 }
 
+spec fn is_real_obstruction(
+  answer: Answer,
+  trains: [Train],
+  closed: [Bool],
+  moves: [Move],
+) -> Bool {
+  match answer {
+    :held_by(other) => other < trains.size
+      and any move in moves { move.target() is some(cell) and trains[other].holds(cell) }
+    :closed => any move in moves { move.target() is some(cell) and closed.get(cell) == true }
+    :granted | :would_meet(_) => true
+  }
+}
+
 // The harm that holding track is meant to prevent.
 pub proof fn trains_never_collide(dispatcher: Dispatcher, a: TrainId, b: TrainId) {
   require a < b < dispatcher.trains.size
@@ -75,9 +89,16 @@ pub fn Dispatcher.holder(self, cell: Cell, id: TrainId) -> TrainId? {
 // Asks for a train that's standing to make these moves, after which `route` will take it home.
 pub fn Dispatcher.request(edit self, id: TrainId, moves: [Move], route: [Leg]) -> Answer {
   require id < @trains.size and @trains[id].moves.is_empty()
-  claim bins_in(@trains) == bins_in(old @trains)
+  claim @trains.size == (old @trains).size and bins_in(@trains) == bins_in(old @trains)
   claim if result is :granted { @trains[id].moves == moves and @trains[id].route == route }
   claim if result is not :granted { identical(self, old self) }
+  claim every other in 0..@trains.size { other == id or @trains[other] == (old @trains)[other] }
+
+  // It never refuses without cause.
+  claim is_real_obstruction(result, @trains, @closed, moves)
+  claim if result is :would_meet(_) {
+    has_no_order(@trains[..id] + [@trains[id].granted(moves, route)] + @trains[id + 1..], @closed)
+  }
 
   if @obstruction(id, moves) is some(refusal) { return refusal }
   proposed = @trains[id].granted(moves, route)
@@ -97,6 +118,7 @@ pub fn Dispatcher.request(edit self, id: TrainId, moves: [Move], route: [Leg]) -
 
 fn Dispatcher.obstruction(self, id: TrainId, moves: [Move]) -> Answer? {
   claim result is none | some(:held_by(_) | :closed)
+  claim if result is some(answer) { is_real_obstruction(answer, @trains, @closed, moves) }
   claim if result is none {
     every move in moves {
       if move.target() is some(cell) { @closed.get(cell) == false and @holder(cell, id) is none }
