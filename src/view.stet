@@ -113,6 +113,7 @@ fn train_row(state: Harvest, id: TrainId, selection: Selection) {
   })
 }
 
+// The dispatcher's order gives way to a long speech.
 fn speech(state: Harvest, selection: Selection) {
   (speaker, color, said) = match selection {
     :train(id) =>
@@ -120,9 +121,15 @@ fn speech(state: Harvest, selection: Selection) {
     :passing_loop(id) => ("Loop {id + 1}", tui.Color.usual, words.signalman_says(state, id))
   }
 
-  ui.column(height: :fixed(speech_rows - 1), () => ui.styled_text([
+  runs: List<Run> = [
     Run { text: "{speaker}: ", style: Style { color, bold: true } },
     Run { text: said },
-  ]))
-  ui.label(words.way_home(state), style: faint)
+  ]
+  ui.with_size((columns, rows) => {
+    ui.styled_text(runs)
+    if tui.wrap(runs, columns).size < rows {
+      ui.spacer()
+      ui.label(words.way_home(state), style: faint)
+    }
+  })
 }

@@ -34,8 +34,17 @@ fn Desk.watch(edit self, beats: Int) {
 
 test "all of Sandy Creek fits a terminal of 80 by 24" {
   var desk = Desk.new()
-  expect desk.screen()
-    .contains(each("Sandy Creek Tramway", "Abbott", "Etxeberria", "#6", "Wattle", "q quit"))
+  expect desk.screen().contains(
+    each(
+      "Sandy Creek Tramway",
+      "Abbott",
+      "Etxeberria",
+      "#6",
+      "Wattle",
+      "Every train is home.",
+      "q quit",
+    )
+  )
   expect not desk.screen().contains("…")
 }
 
@@ -122,4 +131,23 @@ test "a beat that runs out of time is cut short, but still moves the trains" {
   _ = desk.press("+++")
   desk.app.beat(() => false)
   expect desk.app.harvest.ticks == 1
+}
+
+test "no driver is cut short in a terminal of 80 by 24" {
+  var desk = Desk.new(), longest = 0
+  _ = desk.press("+++")
+  while not desk.app.harvest.is_in() {
+    desk.watch(1)
+    screen = desk.press("w")
+    expect not screen.contains("…")
+    if desk.app.selection is :train(id) {
+      state = desk.app.harvest
+      said = "{words.loco_name(state, id)}'s driver: {words.driver_says(state, id)}"
+      expect screen.words().list().join(" ").contains(said)
+      longest = max(longest, said.size)
+    }
+  }
+
+  // Some of those speeches needed a third row.
+  expect longest > 2 * 78
 }
