@@ -110,3 +110,22 @@ test "a driver who waits names a train that's in the way" (seed: u64) {
     }
   )
 }
+
+// Scribbles reach what tidy drawings don't, such as a farm at a junction, or loops that share
+// points.
+test "a scribble is either refused, or its harvest comes in" {
+  set_time_limit(120s)
+  var rng = random.new(1), accepted = 0
+  glyphs = "     ---|++++".char_list()
+  for _ in 0..40_000 {
+    var rows = List.filled_by(3, _ => List.filled_by(5, _ => glyphs[rng.below(glyphs.size)]))
+    for place in "@AB".chars { rows[rng.below(3)][rng.below(5)] = place }
+    picture = rows.map(row => "\"\"\"\"{row.map(char => "{char}").join("")}\"\"\"\"").join("\n")
+    plan = layout.read(picture) catch _ { continue }
+    var state = Harvest.new(plan, 1)
+    state.bring_in((edit _now) => {})
+    accepted += 1
+  }
+
+  expect accepted > 100
+}
