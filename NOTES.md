@@ -16,3 +16,21 @@
 4. No train is ever on a closed loop, and closing one never strands a train.
 5. The railway never jams: every harvest is brought in, whichever loops are closed.
 6. A waiting driver names a train that really is in the way.
+
+## Other rules
+- Trains are always safe in the shed at the mill, which has room for them all.
+- A trip goes to one farm and back. All of its empties are left on the way out, so the loco turns
+  round alone. It gathers full bins at every farm on the way home, up to what it can pull.
+- A train gains one bin for each character of track that it runs, so a farm that's very near the
+  mill gets short trains.
+- A farm is never sent more empties than it has cane for.
+- A season starts with up to half of the bins already full, at the farms.
+- Loops are numbered outward from the mill. Closing one closes its longer road, and trains still run
+  by on the other. It stays closed from one season to the next.
+- A train keeps to the main road at a loop, unless only the longer road holds it or lets it go on.
+- When several trains want track, those on the line ask before those in the shed, and then the one
+  that has waited longest.
+- A map that's too large for the terminal scrolls to follow the selection. A railway that's too
+  large to hurry runs as fast as it can.
+- A drawing that can't be used is refused with the reason, and exit code 2. Its characters have to
+  be one column wide, and a count in it is from 1 to 4,294,967,295.

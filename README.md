@@ -1,2 +1,94 @@
 # Cane Railway in Miniature
-A self-running model railway for the terminal. It's being built: so far it shows its drawing.
+A desk toy for the terminal. Locos take empty bins (□) out to the farms and gather full ones (■) on the way home, until they're too long for some of the passing loops. A dispatcher grants track only when it can see a way to get every train home, and each driver can tell you whom they're waiting for. When the harvest is in, a new season begins.
+
+```
+ Sandy Creek Tramway                    Season 1, crushed 9/131  Mill □3 ■0  ×8
+.............ψ     ^  ^^            .............     ≈~   ....................
+ψψψψψψψψψψψψψ    ^^^^^^^^  #6 ≤5    ψψψψψψψψψψψψ     ~~           ..ψψψψψψψψψψψ
+Abbott □0 ■8               ╭────╮ Bonanno □7 ■12    ≈~ Cassar □0 ■9
+   ◆──────────────────┬────┴────┴────────T────────────────────H     ♣  ♣  ♣
+                      │                     ~~≈~~~≈~              ♣ ♣
+                      │      #5 ≤10      ~~≈~ #4 ≤6                    ........
+             ♣  ♣     │    ╭─────────╮  ≈~   ╭─────╮                   ........
+           ♣ ♣♣       ╰────┴─────────┴───────┴─────┴─────■■──────────◆ .ψψψψψψψ
+                                        ~~                ■   Dhillon □0 ■8
+ ▐▌                      ♣ ♣             ~~         ♣ ♣   ■           ψψψ......
+ ▐▌▟█▟█▟█      #1 ≤9           #2 ≤5     ~~    #3 ≤7      ■       ψψψψψ.ψψψψψψψ
+ ████▀███    ╭────────╮        ╭────╮   ~≈    ╭──────╮    ■  Etxeberria □0 ■7
+ ███ ▓───────┴□□□□□□□P┴────────┴────┴W■■■■■───┴━━━N■■■■■■■■────────────────◆
+ The mill                               ~~
+  N Nellie     homeward                       14/14 ■■■■■■■■■■■■■■
+  H Homebush   waiting for Tully               0/12
+▸ P Perth      waiting for Wattle               7/9 □□□□□□□
+  T Tully      turning round                    0/7
+  W Wattle     homeward                         5/5 ■■■■■            ◂ expected
+ Perth's driver: I'm expecting Wattle, homeward with 5 full bins. If I went on
+ now, we couldn't all get home. Loop 2 holds only 5 bins, and I'd have 7.
+ Order of getting home: Wattle, Nellie, Tully, Homebush, Perth.
+ ↑↓ train  w waiting  ←→ loop  1-9 close/open  +- speed  space pause  q quit
+```
+
+A loco is shown by its initial, and the track that it's been granted is in its color. `#2 ≤5` is loop 2, which holds a loco and five bins. That sign turns red when the selected train is too long for it.
+
+## Running it
+    stet release -o out/cane-railway
+    out/cane-railway                                  # Sandy Creek, which fits 80 by 24
+    out/cane-railway --seed 1 railways/mulgrave.txt   # another drawing, and the same run each time
+
+| Key | What it does |
+|-|-|
+| ↑ ↓ Tab | Select a train, and hear from its driver |
+| w | Select the next train that's waiting for another |
+| 1 to 9 | Close that loop, or open it again |
+| ← →, then c | Select any loop, and close or open it |
+| + - | Hurry time, up to 64 times, or slow it again |
+| Space | Pause |
+| q | Quit |
+
+## Drawing your own
+This is railways/mulgrave.txt:
+
+```
+title: Little Mulgrave
+
+                      """"""""""        """"""""""""""
+      +------+              +---+       """"""""""""""
+@-----+------+-------A------+---+-------------B
+
+farm A: Abbott
+farm B: Bonanno
+loco Ivy: 10
+loco Pip: 3
+bins: 30
+```
+
+- `-` and `|` are track, and `+` is a corner or a junction. Each has room for a loco or one bin.
+- `@` is the mill. A capital letter that a `-` or a `|` runs into is a farm.
+- Two plain roads between the same two `+` make a passing loop. Lines may branch, but may not meet again in any other way.
+- Each `"` is a bin's worth of cane, for the nearest farm. Every farm needs some.
+- Anything else is scenery: `~` ripples, `&` is a tree, and `%` is smoke while the mill is crushing.
+- A line with a colon is a setting, and all are optional. A `loco` line gives the most bins that it can pull, and `bins` is how many the railway owns. Without them there are three locos and 60 bins.
+
+## What's proved
+These hold for any railway, and whatever a driver asks for:
+- No two trains are ever on the same track, counting every bin, and none is on track that the dispatcher has closed.
+- At every moment, the dispatcher has an order in which each train can run the rest of its route, past the places where the later ones will be standing. No grant and no closure leaves it without one.
+- It refuses a request only if the track is held by another train, or is closed, or there'd be no such order.
+- Moving, filling and tipping bins never changes how many there are.
+
+The rest is only tested, on Sandy Creek and on random railways, against checks that find their own way along the drawn track:
+- that a drawing is read rightly, that a train stays in one piece, and that its route really leads to its farm and home
+- that a loop that's shown as shut is one that the dispatcher has closed
+- that every harvest comes in, whichever loops are closed
+- that a waiting driver names a train that's in the way
+- what the screen shows, and what the keys do
+
+That a bin is never taken from a siding that has none is checked at run time.
+
+## The code
+| In src/ | What it has |
+|-|-|
+| drawing, layout | Reading the text, and finding the farms and loops in it |
+| train, finishing, dispatcher, railway | Moves, the search for an order, granting track, and the bins. The claims are here |
+| trip, roster, driver, harvest | Routes, choosing trips, asking for track, and the passing of time |
+| words, signs, map, app, view, main | The screen and the keys |
