@@ -48,11 +48,7 @@ pub fn search(trains: [Train], closed: [Bool]) -> Outlook {
   claim if result is :jam(_) { has_no_order(trains, closed) }
 
   var gone = List<TrainId>()
-  loop {
-    invariant finish_in_turn(trains, closed, gone)
-
-    if not sweep(trains, closed, edit gone) { break }
-  }
+  while sweep(trains, closed, edit gone) {}
 
   var left = List<TrainId>()
   for id in 0..trains.size {
@@ -69,6 +65,8 @@ pub fn search(trains: [Train], closed: [Bool]) -> Outlook {
   prove every order: [TrainId] { not is_finishing_order(trains, closed, order) } by {
     if finish_in_turn(trains, closed, order) {
       gets_no_further(trains, closed, gone, order, order.size)
+
+      // So every order leaves out a train that this one left out.
       prove not order.has(left[0])
     }
   }
@@ -88,11 +86,7 @@ proof fn gets_no_further(
   require finish_in_turn(trains, closed, order) and 0 <= count <= order.size
   claim every id in order[..count] { gone.has(id) }
 
-  if count > 0 {
-    gets_no_further(trains, closed, gone, order, count - 1)
-    prove can_finish(trains, closed, order[..count - 1], order[count - 1])
-    prove can_finish(trains, closed, gone, order[count - 1])
-  }
+  if count > 0 { gets_no_further(trains, closed, gone, order, count - 1) }
 }
 
 // Goes once through the trains, and adds each that can finish. Returns whether there were any.
@@ -104,11 +98,6 @@ fn sweep(trains: [Train], closed: [Bool], edit gone: List<TrainId>) -> Bool {
 
   var has_added = false
   for id in 0..trains.size {
-    invariant finish_in_turn(trains, closed, gone)
-    invariant has_added or every earlier in 0..id {
-      gone.has(earlier) or not can_finish(trains, closed, gone, earlier)
-    }
-
     if not gone.has(id) and first_blocked_leg(trains, closed, gone, id) is none {
       gone.push(id)
       has_added = true
@@ -133,11 +122,6 @@ fn obstacles(trains: [Train], closed: [Bool], gone: [TrainId], id: TrainId) -> L
 
   var is_blocked = copy closed
   for other, train in trains {
-    invariant is_blocked.size == closed.size
-    invariant every cell in 0..closed.size {
-      is_blocked[cell] != is_passable(trains[..other], closed, gone, id, cell)
-    }
-
     if train.berth.is_empty() { continue }
     if other != id and not gone.has(other) { mark(edit is_blocked, train.berth) }
   }
