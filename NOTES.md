@@ -1,14 +1,5 @@
 # Notes
 
-## Open questions about the spec
-- **What counts as an order in which all trains can finish?** Here it's a queue: each train in turn
-  runs the whole of its trip, while the ones after it stand still. Plans in which two trains have to
-  shuffle back and forth aren't looked for, so a train may wait where a clever shunter wouldn't.
-- **What if a loop is closed while a train is in it, or needs it?** Closing it at once could strand
-  a train, so the loop closes as soon as it can be spared. No train leaves the mill until then.
-- **What may a drawing hold?** The spec gives no format, so README.md gives one. Lines branch from
-  one mill, and join up again only as passing loops.
-
 ## Rules that must always hold
 1. No two trains are ever on the same track, counting every bin.
 2. A train is given track only when there's an order in which every train can get home.
@@ -18,6 +9,12 @@
 6. A waiting driver names a train that really is in the way.
 
 ## Other rules
+- An order of getting home is a queue: each train in turn runs the whole of its trip, while the ones
+  after it stand still. Plans in which two trains have to shuffle back and forth aren't looked for,
+  so a train may wait where a clever shunter wouldn't.
+- A loop that a train is in, or needs, closes as soon as it can be spared. No train leaves the mill
+  until then.
+- Lines branch from one mill, and join up again only as passing loops.
 - Trains are always safe in the shed at the mill, which has room for them all.
 - A trip goes to one farm and back. All of its empties are left on the way out, so the loco turns
   round alone. It gathers full bins at every farm on the way home, up to what it can pull.
