@@ -1,3 +1,4 @@
+import fnv
 import ./model
 import ./samples
 
@@ -48,6 +49,24 @@ test "every harvest comes in, however often loops are closed and opened" (seed: 
   state.bring_in((edit now) => if not now.loops.is_empty() and rng.below(Int(calm) + 1) == 0 {
     now.toggle_loop(rng.below(now.loops.size))
   })
+}
+
+// A hash of where every car is at every tick. Now and then, a loop is closed or opened.
+fn fingerprint(picture: Str, seed: u64) -> u32 {
+  var state = Harvest.new(layout.read(picture), seed), hash: u32 = 0
+  while not state.is_in() {
+    state.tick()
+    if state.ticks % 300 == 0 { state.toggle_loop(state.ticks / 300 % state.loops.size) }
+    hash = fnv.hash_32("{state.railway.dispatcher.trains.map(each => each.cars)}", hash)
+  }
+
+  hash
+}
+
+// Only a change that's meant to move the trains differently should change these numbers.
+test "the same drawing, seed and keys give the same moves as they always have" {
+  expect fingerprint(samples.sandy_creek, 1) == 4030781585
+  expect fingerprint(samples.sandy_creek, 4) == 1092618692
 }
 
 fn Harvest.has_train_in_loop(self) -> Bool {
