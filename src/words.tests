@@ -1,3 +1,5 @@
+import ./samples
+
 const one_loop = """
             +---+         ''''''''''''''''''''''''
   @---------+---+--------------A  ''''''''''''''''
@@ -65,4 +67,26 @@ test "the order names just the trains that are out" {
   expect way_home(state) == "Every train is home."
   state.tick()
   expect way_home(state) == "Order of getting home: Ivy."
+}
+
+const perth = 2
+
+fn sandy_creek_at(seed: u64, ticks: Int, crushed: Int) -> Harvest {
+  var state = Harvest.new(layout.read(samples.sandy_creek), seed)
+  for _ in 0..ticks { state.tick() }
+  expect state.bins_crushed == crushed
+  state
+}
+
+test "a train that has been granted the road into the mill is first in the order" {
+  expect way_home(sandy_creek_at(seed: 4, ticks: 1816, crushed: 69))
+    == "Order of getting home: Tully, Homebush, Wattle, Perth."
+  expect way_home(sandy_creek_at(seed: 1, ticks: 779, crushed: 9))
+    == "Order of getting home: Wattle, Nellie, Tully, Homebush, Perth."
+}
+
+test "a train that's unloading is first in the order" {
+  state = sandy_creek_at(seed: 1, ticks: 580, crushed: 0)
+  expect status(state, perth) == "unloading"
+  expect way_home(state) == "Order of getting home: Perth, Nellie, Homebush, Tully, Wattle."
 }
