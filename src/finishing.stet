@@ -38,6 +38,19 @@ pub spec fn is_finishing_order(trains: [Train], closed: [Bool], order: [TrainId]
   finish_in_turn(trains, closed, order) and every id in 0..trains.size { order.has(id) }
 }
 
+// A train with no route left is home, or has been granted the road there, so none can overtake it.
+pub spec fn has_no_overtaking(trains: [Train], order: [TrainId]) -> Bool {
+  every later in 0..order.size {
+    every earlier in 0..later {
+      has_route_left(trains, order[later]) or not has_route_left(trains, order[earlier])
+    }
+  }
+}
+
+spec fn has_route_left(trains: [Train], id: Int) -> Bool {
+  0 <= id < trains.size and trains[id].route.size > 0
+}
+
 pub spec fn has_no_order(trains: [Train], closed: [Bool]) -> Bool {
   every order: [TrainId] { not is_finishing_order(trains, closed, order) }
 }
@@ -45,6 +58,7 @@ pub spec fn has_no_order(trains: [Train], closed: [Bool]) -> Bool {
 // A train that finishes only ever frees track, so no choice here has to be taken back.
 pub fn search(trains: [Train], closed: [Bool]) -> Outlook {
   claim if result is :order(order) { is_finishing_order(trains, closed, order) }
+  claim if result is :order(order) { has_no_overtaking(trains, order) }
   claim if result is :jam(_) { has_no_order(trains, closed) }
 
   var gone = List<TrainId>()

@@ -57,9 +57,10 @@ pub fn check_order(state: Harvest) {
   }
 }
 
+// A train runs over all the track that it's been granted, but doesn't get home before its turn.
 fn where_it_stops(train: Train) -> List<Cell> {
   var ahead = copy train
-  while not ahead.moves.is_empty() { _ = ahead.make_move() }
+  while ahead.moves.first() is some(move) and move is not :enter_shed { _ = ahead.make_move() }
   ahead.cars
 }
 
