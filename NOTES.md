@@ -7,6 +7,9 @@
 4. No train is ever on a closed loop, and closing one never strands a train.
 5. The railway never jams: every harvest is brought in, whichever loops are closed.
 6. A waiting driver names a train that really is in the way.
+7. The order on the screen is one in which the trains really could get home, from where they are and
+   with the track that they've been granted. So a train that has the road into the mill, or is
+   unloading there, is first until she's in the shed.
 
 ## Other rules
 - An order of getting home is a queue: each train in turn runs the whole of its trip, while the ones

@@ -61,7 +61,8 @@ pub fn search(trains: [Train], closed: [Bool]) -> Outlook {
   claim if result is :order(order) { has_no_overtaking(trains, order) }
   claim if result is :jam(_) { has_no_order(trains, closed) }
 
-  var gone = List<TrainId>()
+  var gone =
+    List.filled_by(trains.size, id => TrainId(id)).filter(id => trains[id].route.is_empty())
   while sweep(trains, closed, edit gone) {}
 
   var left = List<TrainId>()
@@ -106,7 +107,10 @@ proof fn gets_no_further(
 // Goes once through the trains, and adds each that can finish. Returns whether there were any.
 fn sweep(trains: [Train], closed: [Bool], edit gone: List<TrainId>) -> Bool {
   proved require finish_in_turn(trains, closed, gone)
-  claim finish_in_turn(trains, closed, gone)
+  proved require every id in 0..trains.size { has_route_left(trains, id) or gone.has(id) }
+  proved require has_no_overtaking(trains, gone)
+  claim finish_in_turn(trains, closed, gone) and has_no_overtaking(trains, gone)
+  claim every id in old gone { gone.has(id) }
   claim result
     or every id in 0..trains.size { gone.has(id) or not can_finish(trains, closed, gone, id) }
 
@@ -124,7 +128,6 @@ fn sweep(trains: [Train], closed: [Bool], edit gone: List<TrainId>) -> Bool {
 fn first_blocked_leg(trains: [Train], closed: [Bool], gone: [TrainId], id: TrainId) -> Size? {
   claim (result is none) == can_finish(trains, closed, gone, id)
 
-  if trains[id].route.is_empty() { return none }
   is_blocked = obstacles(trains, closed, gone, id)
   trains[id].route.find_where(leg => leg.roads.all(road => road.any(cell => is_blocked[cell])))
 }
