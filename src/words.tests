@@ -69,6 +69,7 @@ test "the order names just the trains that are out" {
   expect way_home(state) == "Order of getting home: Ivy."
 }
 
+const nellie = 0
 const perth = 2
 
 fn sandy_creek_at(seed: u64, ticks: Int, crushed: Int) -> Harvest {
@@ -89,4 +90,22 @@ test "a train that's unloading is first in the order" {
   state = sandy_creek_at(seed: 1, ticks: 580, crushed: 0)
   expect status(state, perth) == "unloading"
   expect way_home(state) == "Order of getting home: Perth, Nellie, Homebush, Tully, Wattle."
+}
+
+test "a driver doesn't wait for a train that has just got into the shed" {
+  before = sandy_creek_at(seed: 1, ticks: 1711, crushed: 55)
+  expect status(before, nellie) == "waiting for Perth"
+  after = sandy_creek_at(seed: 1, ticks: 1712, crushed: 56)
+  expect status(after, perth) == "in the shed" and status(after, nellie) == "homeward"
+}
+
+test "a driver doesn't blame a loop that has been opened while time stands still" {
+  var state = new_harvest()
+  state.toggle_loop(0)
+  while not driver_says(state, 2).ends_with("we couldn't all get home. Loop 1 is closed.") {
+    state.tick()
+  }
+
+  state.toggle_loop(0)
+  expect driver_says(state, 2) == "I have the road. I'm running light to Abbott."
 }
