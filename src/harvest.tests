@@ -102,15 +102,22 @@ test "no train leaves the mill while a loop is closing" {
   }
 }
 
-// Asks again on a copy, since the other train may have moved on since the driver last asked.
+// Checks what's on the screen against where the trains are now.
 fn Harvest.check_excuse(self, id: TrainId) {
-  var again = copy self
-  is_home = @train(id).is_home()
-  wait = (if is_home { again.start_trip(id) } else { again.continue_trip(id) }) else return
-  farm = again.crews[id].trip?.farm else panic("a train that waits has a trip")
-  route = if is_home { trip.route(@layout, farm) } else { @train(id).route }
+  if @crews[id].ticks_waited == 0 {
+    expect @crews[id].wait is none
+    return
+  }
+
+  var planned = @crews[id].trip else panic("a train that waits has a trip"), spare = copy @railway
+  route = if @train(id).is_home() { trip.route(@layout, planned.farm) } else { @train(id).route }
+  is_free_to_go = driver.ask(edit spare, @layout, id, edit planned, route) is none
+  expect (@crews[id].wait is none) == is_free_to_go
+
+  wait = @crews[id].wait else return
   other = @train(wait.other)
   expect wait.other != id
+  if wait.snag is some(:closed(loop_id)) { expect @loops[loop_id] is :closed }
   if wait.holds_track {
     expect route[0].roads.any(road => road.any(cell => other.holds(cell)))
   } else {
@@ -121,13 +128,31 @@ fn Harvest.check_excuse(self, id: TrainId) {
   }
 }
 
-test "a driver who waits names a train that's in the way" (seed: u64) {
-  var state = Harvest.new(layout.read(samples.random_railway(seed)), seed)
-  state.bring_in(
-    (edit now) => for id, crew in now.crews {
-      if crew.wait is not none { now.check_excuse(id) }
+fn Harvest.check_excuses(self) {
+  for id in 0..@crews.size { @check_excuse(id) }
+}
+
+// Runs to the end, and checks the excuses after every tick, and after each loop is closed or
+// opened.
+fn Harvest.hear_out(edit self, seed: u64, calm: u8?) {
+  var rng = random.new(seed)
+  @bring_in((edit now) => {
+    now.check_excuses()
+    if calm is some(odds) and not now.loops.is_empty() and rng.below(Int(odds) + 1) == 0 {
+      now.toggle_loop(rng.below(now.loops.size))
+      now.check_excuses()
     }
-  )
+  })
+}
+
+test "a driver who waits names a train that's in the way" (seed: u64, calm: u8?) {
+  var state = Harvest.new(layout.read(samples.random_railway(seed)), seed)
+  state.hear_out(seed, calm)
+}
+
+test "a driver who waits on Sandy Creek names a train that's in the way" {
+  var state = Harvest.new(layout.read(samples.sandy_creek), 4)
+  state.hear_out(4, each(none, 40))
 }
 
 // Scribbles reach what tidy drawings don't, such as a farm at a junction, or loops that share
