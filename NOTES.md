@@ -30,6 +30,8 @@
 - A train keeps to the main road at a loop, unless only the longer road holds it or lets it go on.
 - When several trains want track, those on the line ask before those in the shed, and then the one
   that has waited longest.
+- A driver stops saying that she's waiting as soon as her way is clear, which can be a tick before
+  she moves.
 - A map that's too large for the terminal scrolls to follow the selection. A railway that's too
   large to hurry runs as fast as it can.
 - A drawing that can't be used is refused with the reason, and exit code 2. Its characters have to

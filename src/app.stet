@@ -72,7 +72,7 @@ pub fn App.select_waiting_train(edit self) {
   first = if @selection is :train(id) { id + 1 } else { 0 }
   for offset in 0..@harvest.crews.size {
     next = (first + offset) % @harvest.crews.size
-    if @harvest.crews[next].wait is not none {
+    if @harvest.wait(next) is not none {
       @selection = :train(next)
       return
     }

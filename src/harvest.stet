@@ -18,7 +18,7 @@ pub type LoopState = open | closing | closed
 pub data Crew {
   // In the shed, this is the trip that they've asked to start, if any.
   trip: Trip? = none,
-  wait: Wait? = none,
+  // How many times running they've been refused track.
   ticks_waited: Int = 0,
   last_move: Move? = none,
   // How long until they've finished that move.
@@ -62,6 +62,15 @@ pub fn Harvest.is_in(self) -> Bool {
 // A train's bins are full if it's homeward, and otherwise empty.
 pub fn Harvest.is_homeward(self, id: TrainId) -> Bool {
   @crews[id].trip?.has_turned == true and not @train(id).moves.has(:turn_round)
+}
+
+// Why a train that was refused track still can't go on. Other trains and the viewer may have acted
+// since, so the driver asks again, on a copy.
+pub fn Harvest.wait(self, id: TrainId) -> Wait? {
+  if @crews[id].ticks_waited == 0 { return none }
+  var railway = copy @railway, planned = @crews[id].trip else panic("a train that waits has a trip")
+  route = if @train(id).is_home() { trip.route(@layout, planned.farm) } else { @train(id).route }
+  driver.ask(edit railway, @layout, id, edit planned, route)
 }
 
 // Closes a loop that's open, and opens any other.
@@ -115,7 +124,6 @@ fn Harvest.work(edit self, id: TrainId) {
   if @train(id).moves.is_empty() {
     wait = if @train(id).is_home() { @start_trip(id) } else { @continue_trip(id) }
     edit crew = @crews[id]
-    crew.wait = wait
     crew.ticks_waited = if wait is none { 0 } else { crew.ticks_waited + 1 }
   }
 

@@ -24,9 +24,9 @@ test "Sandy Creek's harvest comes in, and its trains outgrow the loops" {
   var state = Harvest.new(layout.read(samples.sandy_creek), each(1, 2, 3))
   var longest = 0, was_too_long = false
   state.bring_in(
-    (edit now) => for id, crew in now.crews {
+    (edit now) => for id in 0..now.crews.size {
       longest = max(longest, now.train(id).bins())
-      if crew.wait?.snag is some(:too_short(_, _)) { was_too_long = true }
+      if now.wait(id)?.snag is some(:too_short(_, _)) { was_too_long = true }
     }
   )
   expect longest == 14 and was_too_long
@@ -105,16 +105,16 @@ test "no train leaves the mill while a loop is closing" {
 // Checks what's on the screen against where the trains are now.
 fn Harvest.check_excuse(self, id: TrainId) {
   if @crews[id].ticks_waited == 0 {
-    expect @crews[id].wait is none
+    expect @wait(id) is none
     return
   }
 
   var planned = @crews[id].trip else panic("a train that waits has a trip"), spare = copy @railway
   route = if @train(id).is_home() { trip.route(@layout, planned.farm) } else { @train(id).route }
   is_free_to_go = driver.ask(edit spare, @layout, id, edit planned, route) is none
-  expect (@crews[id].wait is none) == is_free_to_go
+  expect (@wait(id) is none) == is_free_to_go
 
-  wait = @crews[id].wait else return
+  wait = @wait(id) else return
   other = @train(wait.other)
   expect wait.other != id
   if wait.snag is some(:closed(loop_id)) { expect @loops[loop_id] is :closed }

@@ -35,7 +35,8 @@ pub fn paint(edit frame: Frame, state: Harvest, places: Signs, selection: Select
   brush.scenery(edit frame, state)
   brush.track(edit frame, state)
   brush.signs(edit frame, state, places, selection)
-  for id in 0..state.crews.size { brush.train(edit frame, state, id, selection) }
+  expected = expected_train(state, selection)
+  for id in 0..state.crews.size { brush.train(edit frame, state, id, selection, expected) }
   brush.put(edit frame, state.layout.points[state.layout.mill], "▓", straw)
 }
 
@@ -143,11 +144,18 @@ fn Brush.signs(self, edit frame: Frame, state: Harvest, places: Signs, selection
   }
 }
 
-fn Brush.train(self, edit frame: Frame, state: Harvest, id: TrainId, selection: Selection) {
+fn Brush.train(
+  self,
+  edit frame: Frame,
+  state: Harvest,
+  id: TrainId,
+  selection: Selection,
+  expected: TrainId?,
+) {
   style = Style {
     color: livery(id),
     background: if selection == :train(id) { :numbered(239) } else { :usual },
-    reverse: is_expected(state, selection, id),
+    reverse: expected == id,
   }
 
   for at, cell in state.train(id).cars {
@@ -164,9 +172,9 @@ fn Brush.train(self, edit frame: Frame, state: Harvest, id: TrainId, selection: 
   }
 }
 
-// Whether the selected train is waiting for this one.
-pub fn is_expected(state: Harvest, selection: Selection, id: TrainId) -> Bool {
-  selection is :train(chosen) and state.crews[chosen].wait?.other == id
+// The train that the selected one is waiting for.
+pub fn expected_train(state: Harvest, selection: Selection) -> TrainId? {
+  if selection is :train(chosen) { state.wait(chosen)?.other } else { none }
 }
 
 pub fn initial(state: Harvest, id: TrainId) -> Text {

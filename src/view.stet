@@ -86,13 +86,14 @@ fn heading(app: App) {
 // If there are more trains than rows, the list scrolls to keep the selected one in sight.
 fn train_list(state: Harvest, selection: Selection, rows: Int) {
   first = if selection is :train(id) { max(id + 1 - rows, 0) } else { 0 }
-  for id in first..first + rows { train_row(state, id, selection) }
+  expected = map.expected_train(state, selection)
+  for id in first..first + rows { train_row(state, id, selection, expected) }
 }
 
-fn train_row(state: Harvest, id: TrainId, selection: Selection) {
+fn train_row(state: Harvest, id: TrainId, selection: Selection, expected: TrainId?) {
   livery = Style { color: map.livery(id) }
   is_selected = selection == :train(id)
-  is_waiting = state.crews[id].wait is not none
+  is_waiting = state.wait(id) is not none
   bins = state.train(id).bins()
   ui.row(gap: 1, () => {
     ui.label(if is_selected { "▸" } else { " " }, style: livery)
@@ -109,7 +110,7 @@ fn train_row(state: Harvest, id: TrainId, selection: Selection) {
     )
     ui.label("{bins}/{state.layout.drawing.locos[id].haul}".pad_start(5), style: faint)
     ui.label(map.bin_glyph(state, id).repeat(bins), style: livery, width: :fill)
-    if map.is_expected(state, selection, id) { ui.label("◂ expected ", style: livery) }
+    if expected == id { ui.label("◂ expected ", style: livery) }
   })
 }
 

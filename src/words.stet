@@ -6,14 +6,13 @@ import ./train { TrainId }
 
 // A few words for the list of trains.
 pub fn status(state: Harvest, id: TrainId) -> Text {
-  crew = state.crews[id]
-  if crew.wait is some(wait) {
+  if state.wait(id) is some(wait) {
     place = if state.train(id).is_home() { "in shed, " } else { "" }
     return "{place}waiting for {loco_name(state, wait.other)}"
   }
 
   if state.train(id).is_home() { return "in the shed" }
-  match crew.last_move {
+  match state.crews[id].last_move {
     some(:turn_round) => "turning round"
     some(:couple(_, :mill)) => "drawing out empties"
     some(:couple(_, :farm(farm))) => "gathering at {farm_name(state, farm)}"
@@ -24,14 +23,16 @@ pub fn status(state: Harvest, id: TrainId) -> Text {
 }
 
 pub fn driver_says(state: Harvest, id: TrainId) -> Text {
-  crew = state.crews[id]
-  if crew.wait is some(wait) { return explain(state, id, wait) }
-  if not state.train(id).is_home() { return "I have the road. I'm {errand(state, id)}." }
-  if crew.trip is not none and state.loops.find(:closing) is some(closing) {
+  if state.wait(id) is some(wait) { return explain(state, id, wait) }
+  (crew, is_home) = (state.crews[id], state.train(id).is_home())
+  if is_home and crew.trip is not none and state.loops.find(:closing) is some(closing) {
     return "I'm held at the mill until loop {closing + 1} has been closed."
   }
 
-  if state.is_in() {
+  // In the shed, the way may have cleared since the driver was last refused.
+  if not is_home or crew.ticks_waited > 0 {
+    "I have the road. I'm {errand(state, id)}."
+  } else if state.is_in() {
     "That's the last of the cane."
   } else {
     "No job for me just now. The billy's on."
@@ -60,8 +61,6 @@ fn describe(state: Harvest, snag: Snag) -> Text {
 }
 
 fn errand(state: Harvest, id: TrainId) -> Text {
-  // A train that was being waited for may have got in since, in the same tick.
-  if state.train(id).is_home() { return "just back in the shed" }
   if state.crews[id].last_move == :uncouple(:mill) { return "unloading at the mill" }
   bins = state.train(id).bins()
   if state.is_homeward(id) {

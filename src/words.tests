@@ -107,5 +107,12 @@ test "a driver doesn't blame a loop that has been opened while time stands still
   }
 
   state.toggle_loop(0)
+  expect driver_says(state, 2).ends_with("If I went on now, we couldn't all get home.")
+
+  // Once Ivy is past the loop, it's all that keeps Pip in the shed.
+  state.toggle_loop(0)
+  while not state.is_homeward(0) { state.tick() }
+  expect status(state, 2) == "in shed, waiting for Ivy"
+  state.toggle_loop(0)
   expect driver_says(state, 2) == "I have the road. I'm running light to Abbott."
 }
