@@ -10,8 +10,12 @@ const left = "\x1b[D"
 
 type Desk { app: App, session: ui.Session }
 
-fn Desk.new(picture: Str = samples.sandy_creek, size: (Int, Int) = (80, 24)) -> Desk {
-  var desk = Desk { app: App.new(layout.read(picture), 1), session: ui.Session.new(size) }
+fn Desk.new(
+  picture: Str = samples.sandy_creek,
+  size: (Int, Int) = (80, 24),
+  seed: u64 = 1,
+) -> Desk {
+  var desk = Desk { app: App.new(layout.read(picture), seed), session: ui.Session.new(size) }
   _ = desk.screen()
   desk
 }
@@ -71,6 +75,18 @@ test "w selects a waiting train, and marks the one that it's waiting for" {
       .filter(line => line.contains("◂ expected"))
       .map(line => line.contains("Nellie"))
     == [true]
+}
+
+test "the list, the driver and the mark agree on the train that's leaving the loop" {
+  var desk = Desk.new(seed: 4)
+  while desk.app.harvest.bins_crushed < 69 { desk.app.beat(() => true) }
+  screen = desk.press(" " + down)
+  expect screen.contains("Homebush   waiting for Tully")
+  expect screen.contains("Perth      waiting for Homebush")
+  expect screen.contains("Homebush's driver: I'm following Tully")
+  expect screen.contains("Order of getting home: Tully, Homebush")
+  marked = screen.lines().filter(line => line.contains("◂ expected"))
+  expect marked.map(line => line.contains("T Tully")) == [true]
 }
 
 test "a new season follows the harvest" {

@@ -70,6 +70,7 @@ test "the order names just the trains that are out" {
 }
 
 const nellie = 0
+const homebush = 1
 const perth = 2
 
 fn sandy_creek_at(seed: u64, ticks: Int, crushed: Int) -> Harvest {
@@ -115,4 +116,29 @@ test "a driver doesn't blame a loop that has been opened while time stands still
   expect status(state, 2) == "in shed, waiting for Ivy"
   state.toggle_loop(0)
   expect driver_says(state, 2) == "I have the road. I'm running light to Abbott."
+}
+
+test "where one train stands in the loop ahead and one is leaving it, a driver names the leaver" {
+  behind_tully = sandy_creek_at(seed: 4, ticks: 1816, crushed: 69)
+  expect status(behind_tully, homebush) == "waiting for Tully"
+  expect driver_says(behind_tully, homebush).starts_with("I'm following Tully")
+  expect status(behind_tully, perth) == "waiting for Homebush"
+
+  behind_wattle = sandy_creek_at(seed: 1, ticks: 779, crushed: 9)
+  expect status(behind_wattle, nellie) == "waiting for Wattle"
+  expect status(behind_wattle, perth) == "waiting for Nellie"
+}
+
+test "she names the leaver even if the standing train isn't waiting for her" {
+  var state = sandy_creek_at(seed: 1, ticks: 1986, crushed: 87)
+  expect status(state, homebush) == "waiting for Tully"
+  expect status(state, nellie) == "waiting for Tully"
+  for _ in 0..2 { state.tick() }
+  expect state.train(homebush).berth[0] == state.layout.loops[0].road.last()
+}
+
+test "of two trains in a loop further on, a driver names the one that can go before her" {
+  state = sandy_creek_at(seed: 4, ticks: 2836, crushed: 122)
+  expect status(state, homebush) == "waiting for Wattle"
+  expect status(state, perth) == "waiting for Homebush"
 }
