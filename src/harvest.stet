@@ -5,8 +5,9 @@ import ./driver { Wait }
 import ./layout { Layout, LoopId }
 import ./railway { Railway }
 import ./roster { Field }
-import ./train { Move, Train, TrainId }
+import ./train { Leg, Move, Train, TrainId }
 import ./trip { Trip }
+import ./waiting { is_in_the_way, may_wait_for }
 
 // On average, a farm fills a bin in this many ticks.
 const ticks_to_fill = 16
@@ -67,10 +68,17 @@ pub fn Harvest.is_homeward(self, id: TrainId) -> Bool {
 // Why a train that was refused track still can't go on. Other trains and the viewer may have acted
 // since, so the driver asks again, on a copy.
 pub fn Harvest.wait(self, id: TrainId) -> Wait? {
+  claim if result is some(wait) { may_wait_for(@railway.dispatcher, id, wait.other) }
+  claim if result is some(wait) { is_in_the_way(@train(wait.other), @route_ahead(id)) }
+
   if @crews[id].ticks_waited == 0 { return none }
   var railway = copy @railway, planned = @crews[id].trip else panic("a train that waits has a trip")
-  route = if @train(id).is_home() { trip.route(@layout, planned.farm) } else { @train(id).route }
-  driver.ask(edit railway, @layout, id, edit planned, route)
+  driver.ask(edit railway, @layout, id, edit planned, @route_ahead(id))
+}
+
+fn Harvest.route_ahead(self, id: TrainId) -> List<Leg> {
+  if not @train(id).is_home() { return @train(id).route }
+  trip.route(@layout, @crews[id].trip?.farm else panic("a train that waits has a trip"))
 }
 
 // Closes a loop that's open, and opens any other.

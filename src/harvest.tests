@@ -118,6 +118,7 @@ fn Harvest.check_excuse(self, id: TrainId) {
   other = @train(wait.other)
   expect wait.other != id
   if wait.snag is some(:closed(loop_id)) { expect @loops[loop_id] is :closed }
+  if @leaving_beside_another(id, route[0]) is some(leaver) { expect wait.other == leaver }
   if wait.holds_track {
     expect route[0].roads.any(road => road.any(cell => other.holds(cell)))
   } else {
@@ -128,8 +129,29 @@ fn Harvest.check_excuse(self, id: TrainId) {
   }
 }
 
+// If one train stands in this loop, the train that has been granted track right out of its other
+// road.
+fn Harvest.leaving_beside_another(self, id: TrainId, leg: Leg) -> TrainId? {
+  if leg.loop_id is none { return none }
+  roads = leg.roads.map(road => copy road[1..])
+  trains = @railway.dispatcher.trains
+  for at, road in roads {
+    standing =
+      trains.find_where(each => each.moves.is_empty() and road.any(cell => each.holds(cell)))
+    leaving = trains.find_where(each => {
+      roads[1 - at].any(cell => each.holds(cell))
+        and not each.berth.any(cell => leg.roads.join([]).has(cell))
+    })
+
+    if standing is some(other) and other != id and leaving is not none { return leaving }
+  }
+
+  none
+}
+
 fn Harvest.check_excuses(self) {
   for id in 0..@crews.size { @check_excuse(id) }
+  model.check_waits(self)
 }
 
 // Runs to the end, and checks the excuses after every tick, and after each loop is closed or

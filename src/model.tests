@@ -2,7 +2,7 @@
 // of legs, signals or berths.
 import ./harvest { Harvest }
 import ./layout { Cell, Layout }
-import ./train { Train }
+import ./train { Train, TrainId }
 
 // This goes by what the viewer is told of each loop.
 fn closed_track(state: Harvest) -> List<Bool> {
@@ -43,18 +43,45 @@ pub fn check_order(state: Harvest) {
   dispatcher = state.railway.dispatcher
   expect dispatcher.order.sorted() == List.filled_by(state.crews.size, id => Size(id))
   stops = dispatcher.trains.map(train => where_it_stops(train))
-  for at, id in dispatcher.order {
-    loco = stops[id].first() else continue
-    var is_blocked = closed_track(state)
-    for later in dispatcher.order[at + 1..] {
-      for cell in stops[later] { is_blocked[cell] = true }
-    }
+  for at, id in dispatcher.order { expect gets_home(state, stops, id, dispatcher.order[at + 1..]) }
+}
 
-    trip = state.crews[id].trip else panic("a train on the line has a trip")
-    is_reached = flood(state.layout, loco, is_blocked)
-    expect is_reached[state.layout.mill]
-    expect trip.has_turned or is_reached[state.layout.farms[trip.farm].cell]
+// Whether a train can finish its trip while the others in `standing` stay at their stops.
+fn gets_home(state: Harvest, stops: [List<Cell>], id: TrainId, standing: [TrainId]) -> Bool {
+  loco = stops[id].first() else return true
+  var is_blocked = closed_track(state)
+  for other in standing.filter(each => each != id) {
+    for cell in stops[other] { is_blocked[cell] = true }
   }
+
+  trip = state.crews[id].trip else panic("a train on the line has a trip")
+  is_reached = flood(state.layout, loco, is_blocked)
+  is_reached[state.layout.mill]
+    and (trip.has_turned or is_reached[state.layout.farms[trip.farm].cell])
+}
+
+// Following "waiting for" ends at a train that isn't waiting, and nobody names a train that can't
+// move until she has.
+pub fn check_waits(state: Harvest) {
+  named = List.filled_by(state.crews.size, id => state.wait(id)?.other)
+  for id, first in named {
+    other = first else continue
+    var last = other
+    for _ in named { last = named[last] else last }
+    expect named[last] is none
+    expect not state.train(other).moves.is_empty() or not stuck_behind(state, id).has(other)
+  }
+}
+
+// The trains that can't get home, in any order, while this one stays where it is.
+fn stuck_behind(state: Harvest, id: TrainId) -> List<TrainId> {
+  stops = state.railway.dispatcher.trains.map(train => where_it_stops(train))
+  var left = List.filled_by(stops.size, each => TrainId(each))
+  while left.find_where(each => each != id and gets_home(state, stops, each, left)) is some(at) {
+    _ = left.remove(at)
+  }
+
+  left
 }
 
 // A train runs over all the track that it's been granted, but doesn't get home before its turn.
