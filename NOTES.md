@@ -6,7 +6,8 @@
 3. No bin ever appears or vanishes.
 4. No train is ever on a closed loop, and closing one never strands a train.
 5. The railway never jams: every harvest is brought in, whichever loops are closed.
-6. A waiting driver names a train that really is in the way.
+6. A waiting driver names a train that really is in her way, and never one that can't move until she
+   has. So no drivers ever wait for each other in a ring, on any screen, paused or not.
 7. The order on the screen is one in which the trains really could get home, from where they are and
    with the track that they've been granted. So a train that has the road into the mill, or is
    unloading there, is first until she's in the shed.
@@ -30,6 +31,10 @@
 - A train keeps to the main road at a loop, unless only the longer road holds it or lets it go on.
 - When several trains want track, those on the line ask before those in the shed, and then the one
   that has waited longest.
+- Where one train stands in the loop ahead and another has been granted track right out of its other
+  road, a driver names the one that's leaving. The loop ahead is the next one on her route, if the
+  line is clear up to it.
+- The list, the driver's words and the "expected" mark all show the same train.
 - A driver stops saying that she's waiting as soon as her way is clear, which can be a tick before
   she moves.
 - A map that's too large for the terminal scrolls to follow the selection. A railway that's too

@@ -3,6 +3,7 @@
 import ./finishing { has_no_order, has_no_overtaking, is_finishing_order }
 import ./layout { Cell }
 import ./train { Leg, Move, Train, TrainId, bins_gained }
+import ./waiting { is_true_excuse }
 
 pub type Dispatcher {
   pub readonly trains: List<Train>,
@@ -21,7 +22,8 @@ pub type Answer =
   // This train is on the track that was asked for, or has been granted it.
   | held_by(TrainId)
   | closed
-  // The track is free, but there'd be no order, and this is the first train that would be met.
+  // The track is free, but there'd be no order. This is the first train that would be met, of those
+  // that are ahead in the present order.
   | would_meet(TrainId)
 
 spec fn are_apart(trains: [Train]) -> Bool {
@@ -87,6 +89,12 @@ pub fn Dispatcher.holder(self, cell: Cell, id: TrainId) -> TrainId? {
   none
 }
 
+// The trains that can get home while this one stays where it is. In the shed, it holds up nobody.
+pub fn Dispatcher.ahead_of(self, id: TrainId) -> List<TrainId> {
+  if @trains[id].is_home() { return @order }
+  @order[..@order.find(id) else panic("the order has every train")]
+}
+
 // Asks for a train that's standing to make these moves, after which `route` will take it home.
 pub fn Dispatcher.request(edit self, id: TrainId, moves: [Move], route: [Leg]) -> Answer {
   require id < @trains.size and @trains[id].moves.is_empty()
@@ -101,7 +109,10 @@ pub fn Dispatcher.request(edit self, id: TrainId, moves: [Move], route: [Leg]) -
     has_no_order(@trains[..id] + [@trains[id].granted(moves, route)] + @trains[id + 1..], @closed)
   }
 
+  claim if result is :would_meet(other) { is_true_excuse(self, id, other, route) }
+
   if @obstruction(id, moves) is some(refusal) { return refusal }
+  ahead = @ahead_of(id)
   proposed = @trains[id].granted(moves, route)
   standing = replace(edit @trains[id], proposed)
   match finishing.search(@trains, @closed) {
@@ -110,7 +121,7 @@ pub fn Dispatcher.request(edit self, id: TrainId, moves: [Move], route: [Leg]) -
       :granted
     }
     :jam(jam) => {
-      other = finishing.first_in_the_way(@trains, @closed, jam, id)
+      other = finishing.first_in_the_way(@trains, @closed, jam, id, ahead)
       @trains[id] = standing
       :would_meet(other)
     }

@@ -4,6 +4,7 @@ import ./layout { Cell, FarmId, Layout, LoopId }
 import ./railway { Railway }
 import ./train { Leg, Move, Siding, TrainId }
 import ./trip { Trip }
+import ./waiting { is_true_excuse }
 
 // Why a train has to stay where it is.
 pub data Wait {
@@ -28,12 +29,26 @@ pub fn ask(
   edit trip: Trip,
   route: [Leg],
 ) -> Wait? {
+  require railway.dispatcher.trains[id].moves.is_empty()
+  claim if result is some(wait) {
+    is_true_excuse((old railway).dispatcher, id, wait.other, route)
+  }
+
   var draft = Draft { trip, cars: railway.dispatcher.trains[id].cars }
   var wait: Wait? = none, snag: Snag? = none
+  next_loop = route.find_where(leg => leg.loop_id is not none)
   for at, leg in route {
+    invariant identical(railway, old railway)
+    invariant if wait is some(named) { is_true_excuse(railway.dispatcher, id, named.other, route) }
+
     var onward: Draft? = none
     choices = draft.choices(railway, layout, leg)
     for choice in choices {
+      invariant identical(railway, old railway)
+      invariant if wait is some(named) {
+        is_true_excuse(railway.dispatcher, id, named.other, route)
+      }
+
       match railway.request(id, choice.moves, route[at + 1..]) {
         :granted => {
           trip = choice.trip
@@ -43,9 +58,17 @@ pub fn ask(
           if wait is none { wait = Wait { other, holds_track: false } }
           if onward is none { onward = choice }
         }
-        :held_by(other) => if wait is none { wait = Wait { other, holds_track: true } }
+        :held_by(other) => {
+          if wait is none and waiting.will_clear(railway.dispatcher, id, other, leg) {
+            wait = Wait { other, holds_track: true }
+          }
+        }
         :closed => {}
       }
+    }
+
+    if next_loop == at and waiting.leaving_loop(railway.dispatcher, id, leg) is some(other) {
+      wait = Wait { other, holds_track: true }
     }
 
     if snag is none and leg.loop_id is some(loop_id) {
@@ -55,7 +78,7 @@ pub fn ask(
     draft = onward else break
   }
 
-  Wait { ..(wait else panic("a main road is never closed")), snag }
+  Wait { ..(wait else panic("each leg has an open road that will be cleared")), snag }
 }
 
 // `bins` has the train's load at the end of each road.

@@ -118,8 +118,9 @@ fn Harvest.check_excuse(self, id: TrainId) {
   other = @train(wait.other)
   expect wait.other != id
   if wait.snag is some(:closed(loop_id)) { expect @loops[loop_id] is :closed }
-  if @leaving_beside_another(id, route[0]) is some(leaver) { expect wait.other == leaver }
-  if wait.holds_track {
+  if @leaving_beside_another(id, route) is some(leaver) {
+    expect wait.other == leaver and wait.holds_track
+  } else if wait.holds_track {
     expect route[0].roads.any(road => road.any(cell => other.holds(cell)))
   } else {
     expect route.any(leg => leg.roads.any(road => road.any(cell => other.berth.has(cell))))
@@ -129,10 +130,13 @@ fn Harvest.check_excuse(self, id: TrainId) {
   }
 }
 
-// If one train stands in this loop, the train that has been granted track right out of its other
-// road.
-fn Harvest.leaving_beside_another(self, id: TrainId, leg: Leg) -> TrainId? {
-  if leg.loop_id is none { return none }
+// If the line is clear up to the next loop, and one train stands in it, the train that has been
+// granted track right out of its other road.
+fn Harvest.leaving_beside_another(self, id: TrainId, route: [Leg]) -> TrainId? {
+  next = try route.find_where(each => each.roads.size == 2)
+  approach = route[..next].flat_map(each => each.roads[0])
+  if approach.any(cell => @railway.dispatcher.holder(cell, id) is not none) { return none }
+  leg = route[next]
   roads = leg.roads.map(road => copy road[1..])
   trains = @railway.dispatcher.trains
   for at, road in roads {

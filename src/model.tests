@@ -43,7 +43,9 @@ pub fn check_order(state: Harvest) {
   dispatcher = state.railway.dispatcher
   expect dispatcher.order.sorted() == List.filled_by(state.crews.size, id => Size(id))
   stops = dispatcher.trains.map(train => where_it_stops(train))
-  for at, id in dispatcher.order { expect gets_home(state, stops, id, dispatcher.order[at + 1..]) }
+  for at, id in dispatcher.order {
+    expect gets_home(state, stops, id, dispatcher.order[at + 1..])
+  }
 }
 
 // Whether a train can finish its trip while the others in `standing` stay at their stops.

@@ -2,6 +2,7 @@
 import ./dispatcher { Answer, Dispatcher, bins_in }
 import ./layout { Cell, FarmId }
 import ./train { Leg, Move, TrainId }
+import ./waiting { is_true_excuse }
 
 pub data Bins { empty: Size = 0, full: Size = 0 }
 
@@ -31,6 +32,9 @@ pub fn Railway.new(cell_count: Size, train_count: Size, bin_count: Size, full: [
 }
 
 pub fn Railway.request(edit self, id: TrainId, moves: [Move], route: [Leg]) -> Answer {
+  claim if result is not :granted { identical(self, old self) }
+  claim if result is :would_meet(other) { is_true_excuse(@dispatcher, id, other, route) }
+
   @dispatcher.request(id, moves, route)
 }
 

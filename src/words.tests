@@ -72,6 +72,7 @@ test "the order names just the trains that are out" {
 const nellie = 0
 const homebush = 1
 const perth = 2
+const tully = 3
 
 fn sandy_creek_at(seed: u64, ticks: Int, crushed: Int) -> Harvest {
   var state = Harvest.new(layout.read(samples.sandy_creek), seed)
@@ -135,6 +136,13 @@ test "she names the leaver even if the standing train isn't waiting for her" {
   expect status(state, nellie) == "waiting for Tully"
   for _ in 0..2 { state.tick() }
   expect state.train(homebush).berth[0] == state.layout.loops[0].road.last()
+}
+
+test "she names the leaver from further back too, if the line is clear up to the loop" {
+  var state = sandy_creek_at(seed: 1, ticks: 143, crushed: 0)
+  expect status(state, tully) == "in shed, waiting for Wattle"
+  for _ in 0..20 { state.tick() }
+  expect not state.train(tully).is_home()
 }
 
 test "of two trains in a loop further on, a driver names the one that can go before her" {
