@@ -193,7 +193,7 @@ test "a scribble is either refused, or its harvest comes in" {
     picture = rows.map(row => "\"\"\"\"{row.map(char => "{char}").join("")}\"\"\"\"").join("\n")
     plan = layout.read(picture) catch _ { continue }
     var state = Harvest.new(plan, 1)
-    state.bring_in((edit _now) => {})
+    state.bring_in((edit now) => now.check_excuses())
     accepted += 1
   }
 

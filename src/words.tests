@@ -1,3 +1,4 @@
+import random
 import ./samples
 
 const one_loop = """
@@ -92,6 +93,24 @@ test "a train that's unloading is first in the order" {
   state = sandy_creek_at(seed: 1, ticks: 580, crushed: 0)
   expect status(state, perth) == "unloading"
   expect way_home(state) == "Order of getting home: Perth, Nellie, Homebush, Tully, Wattle."
+}
+
+test "whichever loops are closed and opened, a train that's unloading is first" (
+  seed: u64,
+  calm: u8,
+) {
+  var state = Harvest.new(layout.read(samples.random_railway(seed)), seed), rng = random.new(seed)
+  while not state.is_in() {
+    state.tick()
+    if not state.loops.is_empty() and rng.below(Int(calm) + 1) == 0 {
+      state.toggle_loop(rng.below(state.loops.size))
+    }
+
+    for id in 0..state.crews.size {
+      if status(state, id) != "unloading" { continue }
+      expect way_home(state).starts_with("Order of getting home: {loco_name(state, id)}")
+    }
+  }
 }
 
 test "a driver doesn't wait for a train that has just got into the shed" {
