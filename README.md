@@ -73,22 +73,25 @@ bins: 30
 These hold for any railway, and whatever a driver asks for:
 - No two trains are ever on the same track, counting every bin, and none is on track that the dispatcher has closed.
 - At every moment, the dispatcher has an order in which each train can run the rest of its route, past the places where the later ones will be standing. No grant and no closure leaves it without one.
+- In that order, a train that has been granted all of its route comes before every train that hasn't.
 - It refuses a request only if the track is held by another train, or is closed, or there'd be no such order.
+- A waiting driver names a train that's on her route, or has been granted some of it. Unless she's in the shed, where nobody waits for her, that train either has track to run or is ahead of her in the order. So drivers never wait for each other in a ring.
 - Moving, filling and tipping bins never changes how many there are.
 
 The rest is only tested, on Sandy Creek and on random railways, against checks that find their own way along the drawn track:
 - that a drawing is read rightly, that a train stays in one piece, and that its route really leads to its farm and home
 - that a loop that's shown as shut is one that the dispatcher has closed
 - that every harvest comes in, whichever loops are closed
-- that a waiting driver names a train that's in the way
+- that a train with the road into the mill is the next one home
+- that a driver names a train for just as long as she'd be refused, and that it's the one leaving the loop ahead, if another stands in it
 - what the screen shows, and what the keys do
 
-That a bin is never taken from a siding that has none is checked at run time.
+That a bin is never taken from a siding that has none, and that a driver who's refused always has a train to name, are checked at run time.
 
 ## The code
 | In src/ | What it has |
 |-|-|
 | drawing, layout | Reading the text, and finding the farms and loops in it |
-| train, finishing, dispatcher, railway | Moves, the search for an order, granting track, and the bins. The claims are here |
+| train, finishing, dispatcher, railway, waiting | Moves, the search for an order, granting track, the bins, and whom a driver may name. Most of the claims are here |
 | trip, roster, driver, harvest | Routes, choosing trips, asking for track, and the passing of time |
 | words, signs, map, app, view, main | The screen and the keys |
