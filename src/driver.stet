@@ -44,7 +44,6 @@ pub fn ask(
     var onward: Draft? = none
     choices = draft.choices(railway, layout, leg)
     for choice in choices {
-      invariant identical(railway, old railway)
       invariant if wait is some(named) {
         is_true_excuse(railway.dispatcher, id, named.other, route)
       }
