@@ -54,6 +54,17 @@ spec fn is_real_obstruction(
   }
 }
 
+// No train holds any of these cells, and they could all get home without them.
+pub spec fn can_spare(dispatcher: Dispatcher, cells: [Cell]) -> Bool {
+  not dispatcher.trains.any(train => cells.any(cell => train.holds(cell)))
+    and not has_no_order(dispatcher.trains, set_all(dispatcher.closed, cells, true))
+}
+
+// The same marks, except at these cells.
+pub spec fn set_all(marks: [Bool], cells: [Cell], value: Bool) -> [Bool] {
+  range_list(0, marks.size).map(at => if cells.any(cell => cell == at) { value } else { marks[at] })
+}
+
 // The harm that holding track is meant to prevent.
 pub proof fn trains_never_collide(dispatcher: Dispatcher, a: TrainId, b: TrainId) {
   require a < b < dispatcher.trains.size
@@ -156,8 +167,10 @@ pub fn Dispatcher.make_move(edit self, id: TrainId) -> Move {
 // Returns false, and leaves the track open, if a train holds any of it or couldn't do without it.
 pub fn Dispatcher.close(edit self, cells: [Cell]) -> Bool {
   claim @trains == old @trains
+  claim result == can_spare(old self, cells)
   claim if result {
-    every cell in cells { @closed.get(cell) == true }
+    @closed == set_all(old @closed, cells, true)
+      and every cell in cells { @closed.get(cell) == true }
   } else {
     identical(self, old self)
   }
@@ -171,7 +184,8 @@ pub fn Dispatcher.close(edit self, cells: [Cell]) -> Bool {
 }
 
 pub fn Dispatcher.open(edit self, cells: [Cell]) {
-  claim @trains == old @trains
+  claim @trains == old @trains and @order == old @order
+  claim @closed == set_all(old @closed, cells, false)
 
   var closed = copy @closed
   for cell in cells { closed[cell] = false }

@@ -59,3 +59,11 @@ test "a closed loop is refused until it's opened" {
   dispatcher.open([5, 6])
   expect dispatcher.request(0, into_loop, [east]) == :granted
 }
+
+test "closing and opening track leaves the rest as it was" {
+  var dispatcher = Dispatcher.new(4, 1)
+  expect dispatcher.close([1, 2]) and dispatcher.closed == [false, true, true, false]
+  expect dispatcher.close([3]) and dispatcher.closed == [false, true, true, true]
+  dispatcher.open([0, 2])
+  expect dispatcher.closed == [false, true, false, true]
+}

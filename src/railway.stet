@@ -1,5 +1,5 @@
 // The trains and the sidings together, which is everywhere that a bin can be.
-import ./dispatcher { Answer, Dispatcher, bins_in }
+import ./dispatcher { Answer, Dispatcher, bins_in, can_spare, set_all }
 import ./layout { Cell, FarmId }
 import ./train { Leg, Move, TrainId }
 import ./waiting { is_true_excuse }
@@ -38,9 +38,26 @@ pub fn Railway.request(edit self, id: TrainId, moves: [Move], route: [Leg]) -> A
   @dispatcher.request(id, moves, route)
 }
 
-pub fn Railway.close(edit self, cells: [Cell]) -> Bool { @dispatcher.close(cells) }
+pub fn Railway.close(edit self, cells: [Cell]) -> Bool {
+  claim @dispatcher.trains == old @dispatcher.trains
+  claim @mill == old @mill and @farms == old @farms
+  claim result == can_spare(old @dispatcher, cells)
+  claim if result {
+    @dispatcher.closed == set_all(old @dispatcher.closed, cells, true)
+  } else {
+    identical(self, old self)
+  }
 
-pub fn Railway.open(edit self, cells: [Cell]) { @dispatcher.open(cells) }
+  @dispatcher.close(cells)
+}
+
+pub fn Railway.open(edit self, cells: [Cell]) {
+  claim @dispatcher.trains == old @dispatcher.trains
+  claim @mill == old @mill and @farms == old @farms
+  claim @dispatcher.closed == set_all(old @dispatcher.closed, cells, false)
+
+  @dispatcher.open(cells)
+}
 
 // Empty bins go out to the farms, and full ones come home.
 pub fn Railway.make_move(edit self, id: TrainId) -> Move {
