@@ -40,18 +40,71 @@ spec fn keep_to_open_track(trains: [Train], closed: [Bool]) -> Bool {
   }
 }
 
-spec fn is_real_obstruction(
+// The cell is closed, or a train other than `id` holds it.
+pub spec fn is_taken(dispatcher: Dispatcher, id: Int, cell: Cell) -> Bool {
+  dispatcher.closed.get(cell) == true or any other in 0..dispatcher.trains.size {
+    other != id and dispatcher.trains[other].holds(cell)
+  }
+}
+
+pub spec fn is_obstructed(dispatcher: Dispatcher, id: Int, moves: [Move]) -> Bool {
+  any move in moves {
+    move.target() is some(cell) and is_taken(dispatcher, id, cell)
+  }
+}
+
+// Once train `id` had made these moves, there'd be no order in which they could all finish.
+pub spec fn would_jam(dispatcher: Dispatcher, id: Int, moves: [Move], route: [Leg]) -> Bool {
+  trains = dispatcher.trains
+  0 <= id < trains.size
+    and trains[id].granted(moves, route) returns _
+    and has_no_order(trains.with_item_at(id, trains[id].granted(moves, route)), dispatcher.closed)
+}
+
+// Whether this answer to a request is true of the dispatcher, as it was when it was asked.
+pub spec fn is_true_answer(
   answer: Answer,
-  trains: [Train],
-  closed: [Bool],
+  dispatcher: Dispatcher,
+  id: Int,
   moves: [Move],
+  route: [Leg],
 ) -> Bool {
   match answer {
-    :held_by(other) => other < trains.size
-      and any move in moves { move.target() is some(cell) and trains[other].holds(cell) }
-    :closed => any move in moves { move.target() is some(cell) and closed.get(cell) == true }
-    :granted | :would_meet(_) => true
+    :granted =>
+      not is_obstructed(dispatcher, id, moves) and not would_jam(dispatcher, id, moves, route)
+    :held_by(other) => other != id and other < dispatcher.trains.size and any move in moves {
+      move.target() is some(cell) and dispatcher.trains[other].holds(cell)
+    }
+    :closed => any move in moves {
+      move.target() is some(cell) and dispatcher.closed.get(cell) == true
+    }
+    :would_meet(other) => not is_obstructed(dispatcher, id, moves)
+      and would_jam(dispatcher, id, moves, route)
+      and is_true_excuse(dispatcher, id, other, route)
   }
+}
+
+// Train `id` has been granted these moves and this route, and no other train or track has changed.
+pub spec fn is_grant(
+  before: Dispatcher,
+  after: Dispatcher,
+  id: Int,
+  moves: [Move],
+  route: [Leg],
+) -> Bool {
+  changes_only(before, after, id)
+    and after.trains[id].cars == before.trains[id].cars
+    and after.trains[id].moves == moves
+    and after.trains[id].route == route
+}
+
+pub spec fn changes_only(before: Dispatcher, after: Dispatcher, id: Int) -> Bool {
+  0 <= id < before.trains.size
+    and after.trains.size == before.trains.size
+    and after.closed == before.closed
+    and every other in 0..after.trains.size {
+      other == id or after.trains[other] == before.trains[other]
+    }
 }
 
 // No train holds any of these cells, and they could all get home without them.
@@ -109,18 +162,15 @@ pub fn Dispatcher.ahead_of(self, id: TrainId) -> List<TrainId> {
 // Asks for a train that's standing to make these moves, after which `route` will take it home.
 pub fn Dispatcher.request(edit self, id: TrainId, moves: [Move], route: [Leg]) -> Answer {
   require id < @trains.size and @trains[id].moves.is_empty()
-  claim @trains.size == (old @trains).size and bins_in(@trains) == bins_in(old @trains)
-  claim if result is :granted { @trains[id].moves == moves and @trains[id].route == route }
-  claim if result is not :granted { identical(self, old self) }
-  claim every other in 0..@trains.size { other == id or @trains[other] == (old @trains)[other] }
-
-  // It never refuses without cause.
-  claim is_real_obstruction(result, @trains, @closed, moves)
-  claim if result is :would_meet(_) {
-    has_no_order(@trains[..id] + [@trains[id].granted(moves, route)] + @trains[id + 1..], @closed)
+  claim bins_in(@trains) == bins_in(old @trains)
+  claim if result is :granted {
+    is_grant(old self, self, id, moves, route)
+  } else {
+    identical(self, old self)
   }
 
-  claim if result is :would_meet(other) { is_true_excuse(self, id, other, route) }
+  // It never refuses without cause.
+  claim is_true_answer(result, old self, id, moves, route)
 
   if @obstruction(id, moves) is some(refusal) { return refusal }
   ahead = @ahead_of(id)
@@ -141,7 +191,7 @@ pub fn Dispatcher.request(edit self, id: TrainId, moves: [Move], route: [Leg]) -
 
 fn Dispatcher.obstruction(self, id: TrainId, moves: [Move]) -> Answer? {
   claim result is none | some(:held_by(_) | :closed)
-  claim if result is some(answer) { is_real_obstruction(answer, @trains, @closed, moves) }
+  claim if result is some(answer) { is_true_answer(answer, self, id, moves, []) }
   claim if result is none {
     every move in moves {
       if move.target() is some(cell) { @closed.get(cell) == false and @holder(cell, id) is none }

@@ -1,8 +1,7 @@
 // The trains and the sidings together, which is everywhere that a bin can be.
-import ./dispatcher { Answer, Dispatcher, bins_in, can_spare, set_all }
+import ./dispatcher { Answer, Dispatcher, bins_in, can_spare, is_grant, is_true_answer, set_all }
 import ./layout { Cell, FarmId }
 import ./train { Leg, Move, TrainId }
-import ./waiting { is_true_excuse }
 
 pub data Bins { empty: Size = 0, full: Size = 0 }
 
@@ -32,8 +31,14 @@ pub fn Railway.new(cell_count: Size, train_count: Size, bin_count: Size, full: [
 }
 
 pub fn Railway.request(edit self, id: TrainId, moves: [Move], route: [Leg]) -> Answer {
-  claim if result is not :granted { identical(self, old self) }
-  claim if result is :would_meet(other) { is_true_excuse(@dispatcher, id, other, route) }
+  claim @mill == old @mill and @farms == old @farms
+  claim if result is :granted {
+    is_grant(old @dispatcher, @dispatcher, id, moves, route)
+  } else {
+    identical(self, old self)
+  }
+
+  claim is_true_answer(result, old @dispatcher, id, moves, route)
 
   @dispatcher.request(id, moves, route)
 }
