@@ -1,6 +1,6 @@
 // Hands out track. Trains move only through this module, so its claims hold whatever their drivers
 // ask for.
-import ./finishing { has_no_order, has_no_overtaking, is_finishing_order }
+import ./finishing { has_no_order, has_no_overtaking, has_no_repeats, is_finishing_order }
 import ./layout { Cell }
 import ./train { Leg, Move, Train, TrainId, bins_gained }
 import ./waiting { is_true_excuse }
@@ -15,6 +15,7 @@ pub type Dispatcher {
   claim are_apart(@trains)
   claim is_finishing_order(@trains, @closed, @order)
   claim has_no_overtaking(@trains, @order)
+  claim has_no_repeats(@order)
   claim keep_to_open_track(@trains, @closed)
 
 pub type Answer =

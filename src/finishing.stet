@@ -38,6 +38,12 @@ pub spec fn is_finishing_order(trains: [Train], closed: [Bool], order: [TrainId]
   finish_in_turn(trains, closed, order) and every id in 0..trains.size { order.has(id) }
 }
 
+pub spec fn has_no_repeats(order: [TrainId]) -> Bool {
+  every later in 0..order.size {
+    every earlier in 0..later { order[earlier] != order[later] }
+  }
+}
+
 // A train with no route left is home, or has been granted the road there, so none can overtake it.
 pub spec fn has_no_overtaking(trains: [Train], order: [TrainId]) -> Bool {
   every later in 0..order.size {
@@ -58,7 +64,7 @@ pub spec fn has_no_order(trains: [Train], closed: [Bool]) -> Bool {
 // A train that finishes only ever frees track, so no choice here has to be taken back.
 pub fn search(trains: [Train], closed: [Bool]) -> Outlook {
   claim if result is :order(order) { is_finishing_order(trains, closed, order) }
-  claim if result is :order(order) { has_no_overtaking(trains, order) }
+  claim if result is :order(order) { has_no_overtaking(trains, order) and has_no_repeats(order) }
   claim if result is :jam(_) { has_no_order(trains, closed) }
 
   var gone =
@@ -108,8 +114,10 @@ proof fn gets_no_further(
 fn sweep(trains: [Train], closed: [Bool], edit gone: List<TrainId>) -> Bool {
   proved require finish_in_turn(trains, closed, gone)
   proved require every id in 0..trains.size { has_route_left(trains, id) or gone.has(id) }
-  proved require has_no_overtaking(trains, gone)
-  claim finish_in_turn(trains, closed, gone) and has_no_overtaking(trains, gone)
+  proved require has_no_overtaking(trains, gone) and has_no_repeats(gone)
+  claim finish_in_turn(trains, closed, gone)
+    and has_no_overtaking(trains, gone)
+    and has_no_repeats(gone)
   claim every id in old gone { gone.has(id) }
   claim result
     or every id in 0..trains.size { gone.has(id) or not can_finish(trains, closed, gone, id) }
