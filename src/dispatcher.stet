@@ -2,7 +2,7 @@
 // ask for.
 import ./finishing { has_no_order, has_no_overtaking, has_no_repeats, is_finishing_order }
 import ./layout { Cell }
-import ./train { Leg, Move, Train, TrainId, bins_gained }
+import ./train { Leg, Move, Train, TrainId, bins_gained, has_made }
 import ./waiting { is_true_excuse }
 
 pub type Dispatcher {
@@ -211,6 +211,7 @@ fn Dispatcher.obstruction(self, id: TrainId, moves: [Move]) -> Answer? {
 // Has a train make the next move that it was granted.
 pub fn Dispatcher.make_move(edit self, id: TrainId) -> Move {
   claim bins_in(@trains) == bins_in(old @trains) + bins_gained(result)
+  claim changes_only(old self, self, id) and has_made((old @trains)[id], result, @trains[id])
 
   @trains[id].make_move()
 }

@@ -1,7 +1,9 @@
 // The trains and the sidings together, which is everywhere that a bin can be.
-import ./dispatcher { Answer, Dispatcher, bins_in, can_spare, is_grant, is_true_answer, set_all }
+import ./dispatcher {
+  Answer, Dispatcher, bins_in, can_spare, changes_only, is_grant, is_true_answer, set_all,
+}
 import ./layout { Cell, FarmId }
-import ./train { Leg, Move, TrainId }
+import ./train { Leg, Move, TrainId, has_made }
 
 pub data Bins { empty: Size = 0, full: Size = 0 }
 
@@ -66,6 +68,9 @@ pub fn Railway.open(edit self, cells: [Cell]) {
 
 // Empty bins go out to the farms, and full ones come home.
 pub fn Railway.make_move(edit self, id: TrainId) -> Move {
+  claim changes_only(old @dispatcher, @dispatcher, id)
+  claim has_made((old @dispatcher.trains)[id], result, @dispatcher.trains[id])
+
   move = @dispatcher.make_move(id)
   match move {
     :couple(_, :mill) => @mill.empty -= 1

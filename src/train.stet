@@ -52,7 +52,7 @@ fn Move.suits(self, length: Int) -> Bool {
   }
 }
 
-spec fn after(cars: [Cell], move: Move) -> [Cell] {
+pub spec fn after(cars: [Cell], move: Move) -> [Cell] {
   match move {
     :leave_shed(cell) | :couple(cell, _) => [cell] + cars
     :run(cell) => ([cell] + cars)[..cars.size]
@@ -107,9 +107,18 @@ pub spec fn bins_gained(move: Move) -> Int {
   }
 }
 
+// The train has made this move, which was the next that it had been granted.
+pub spec fn has_made(before: Train, move: Move, now: Train) -> Bool {
+  before.moves.first() == move
+    and now.moves == before.moves[1..]
+    and now.cars == after(before.cars, move)
+    and now.berth == before.berth
+    and now.route == before.route
+}
+
 pub fn Train.make_move(edit self) -> Move {
   require not @moves.is_empty()
-  claim @berth == old @berth and @route == old @route
+  claim has_made(old self, result, self)
   claim @bins() == (old self).bins() + bins_gained(result)
 
   // It never strays from the track that it held.
