@@ -1,6 +1,7 @@
 // Runs a harvest, a tick at a time. The cutters fill bins, the mill tips them, and the trains take
 // them to and fro.
 import random
+import ./course { is_round_trip }
 import ./driver { Wait }
 import ./layout { Layout, LoopId }
 import ./railway { Railway }
@@ -34,8 +35,11 @@ pub type Harvest {
   pub readonly loops: List<LoopState>,
   pub readonly ticks: Int = 0,
   pub readonly bins_crushed: Int = 0,
+  // The route to each farm and back.
+  routes: List<List<Leg>>,
   rng: random.Rng,
 }
+  claim every farm, route in @routes { is_round_trip(@layout, farm, route) }
 
 // Up to half of the bins start at the farms, already full, so that the first trains have loads.
 pub fn Harvest.new(take layout: Layout, seed: u64) -> Harvest {
@@ -46,6 +50,7 @@ pub fn Harvest.new(take layout: Layout, seed: u64) -> Harvest {
     crews: List.filled(loco_count, Crew {}),
     fields: full.map(count => Field { sent: count, cut: count }),
     loops: List.filled(layout.loops.size, LoopState.open),
+    routes: List.filled_by(layout.farms.size, farm => trip.route(layout, farm)),
     layout: Frozen.of(layout),
     rng: random.new(seed),
   }
@@ -78,7 +83,7 @@ pub fn Harvest.wait(self, id: TrainId) -> Wait? {
 
 fn Harvest.route_ahead(self, id: TrainId) -> List<Leg> {
   if not @train(id).is_home() { return @train(id).route }
-  trip.route(@layout, @crews[id].trip?.farm else panic("a train that waits has a trip"))
+  @routes[@crews[id].trip?.farm else panic("a train that waits has a trip")]
 }
 
 // Closes a loop that's open, and opens any other.
@@ -166,7 +171,7 @@ fn Harvest.start_trip(edit self, id: TrainId) -> Wait? {
   // With no new trains to use it, a closing loop is sure to fall free.
   if @loops.has(:closing) { return none }
   edit current = @crews[id].trip else panic("it was just set")
-  wait = driver.ask(edit @railway, @layout, id, edit current, trip.route(@layout, planned.farm))
+  wait = driver.ask(edit @railway, @layout, id, edit current, @routes[planned.farm])
   if wait is none {
     for delivery in planned.deliveries { @fields[delivery.farm].sent += delivery.bins }
   }

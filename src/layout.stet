@@ -31,6 +31,8 @@ pub data Layout {
   // The cells that each cell is joined to.
   joins: List<List<Cell>>,
   mill: Cell,
+  // How far each cell is from the mill, by the longest way.
+  mileposts: List<Int> = [],
   farms: List<Farm> = [],
   // Loops are numbered outward from the mill.
   loops: List<Loop> = [],
@@ -107,6 +109,7 @@ fn lay_track(take picture: Drawing) -> Layout {
 fn Layout.survey(edit self) {
   var is_seen = List.filled(@points.size, false), to_visit = Deque<(Cell, List<Stretch>)>()
   is_seen[@mill] = true
+  @mileposts = List.filled(@points.size, 0)
   to_visit.push_back((@mill, []))
   while to_visit.pop_front() is some((place, line)) {
     if place != @mill and @is_stop(place) { @add_farm(place, line) }
@@ -114,9 +117,11 @@ fn Layout.survey(edit self) {
       if line.last()?.from == end { continue }
       stretch = @combine(ways)
       if is_seen[end] { fail @mistake(end, lines_meet) }
-      is_seen[end] = true
       for way in ways {
-        for cell in way.main { is_seen[cell] = true }
+        for at, cell in way.main + [end] {
+          is_seen[cell] = true
+          @mileposts[cell] = max(@mileposts[cell], @mileposts[place] + at + 1)
+        }
       }
 
       to_visit.push_back((end, line + [stretch]))

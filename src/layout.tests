@@ -30,6 +30,10 @@ test "it finds the loops, and the longer road of each is the loop's" {
   expect layout.farms[1].line[1].main.size == 4
 }
 
+test "the mileposts count the longer way round a loop" {
+  expect read("  +-+\n@-+-+-A\"").mileposts == [3, 4, 5, 0, 1, 2, 3, 6, 7, 8]
+}
+
 test "cane belongs to the nearest farm" {
   expect read(branching).farms.map(farm => farm.field.size) == [2, 1]
 }

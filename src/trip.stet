@@ -1,5 +1,6 @@
 // A trip runs from the mill to one farm and back. It leaves empty bins on the way out, so that the
 // loco turns round alone, and gathers full ones all the way home.
+import ./course { is_round_trip }
 import ./layout { Cell, FarmId, Layout, Stretch }
 import ./train { Leg }
 
@@ -17,13 +18,17 @@ pub data Trip {
 
 // There's a signal before each junction, and at each farm.
 pub fn route(layout: Layout, farm: FarmId) -> List<Leg> {
+  claim is_round_trip(layout, farm, result)
+
   line = layout.farms[farm].line
   var legs = line.map(stretch => leg_along(layout, stretch, is_outward: true))
   for _, stretch in reverse line { legs.push(leg_along(layout, stretch, is_outward: false)) }
   for edit road in legs[0].roads { road.insert(0, layout.mill) }
 
   // A farm may be right beside a junction.
-  legs.filter(leg => not leg.roads[0].is_empty())
+  legs.retain(leg => not leg.roads[0].is_empty())
+  if not is_round_trip(layout, farm, legs) { panic("a farm's line follows the track") }
+  legs
 }
 
 // A train gains at most one bin for each cell that it runs, so this is also the most that it can
@@ -42,5 +47,5 @@ fn leg_along(layout: Layout, stretch: Stretch, is_outward: Bool) -> Leg {
     if layout.is_stop(end) { road.push(end) }
   }
 
-  Leg { roads, loop_id: stretch.loop_id }
+  Leg { roads, loop_id: stretch.loop_id, is_homeward: not is_outward }
 }

@@ -1,0 +1,55 @@
+import ./trip
+
+// The loop's longer road is 0 1 2. The line is 3 to 11, with the mill at 3, A at 9 and B at 11.
+const picture = "  +-+ \" \"\n@-+-+-A-B"
+const farm_a = 0
+const farm_b = 1
+
+fn outward(take roads: List<List<Cell>>) -> Leg { Leg { roads } }
+
+fn homeward(take roads: List<List<Cell>>) -> Leg { Leg { roads, is_homeward: true } }
+
+test "a route is a round trip only to its own farm" {
+  plan = layout.read(picture)
+  route = [outward([[3, 4, 5, 6, 7, 8, 9]]), homeward([[8, 7, 6, 5, 4, 3]])]
+  expect is_round_trip(plan, farm_a, route) and not is_round_trip(plan, farm_b, route)
+  expect not is_round_trip(plan, farm_a, trip.route(plan, farm_b))
+}
+
+test "a route that has lost a leg, a cell or all of a leg's roads isn't a round trip" {
+  plan = layout.read(picture)
+  whole = trip.route(plan, farm_b)
+  expect is_round_trip(plan, farm_b, whole) and not is_round_trip(plan, farm_b, [])
+  for at, leg in whole {
+    expect not is_round_trip(plan, farm_b, whole[..at] + whole[at + 1..])
+    var broken = copy whole
+    broken[at].roads = []
+    expect not is_round_trip(plan, farm_b, broken)
+    for choice, road in leg.roads {
+      for gap in 0..road.size {
+        broken[at] = leg
+        _ = broken[at].roads[choice].remove(gap)
+        expect not is_round_trip(plan, farm_b, broken)
+      }
+    }
+  }
+}
+
+test "a route can't double back, or use a loop to turn round" {
+  plan = layout.read(picture)
+  home = homeward([[8, 7, 6, 5, 4, 3]])
+  expect not is_round_trip(plan, farm_a, [outward([[3, 4, 5, 4, 5, 6, 7, 8, 9]]), home])
+  expect not is_round_trip(plan, farm_a, [outward([[3, 4, 5, 0, 1, 2, 7, 6, 7, 8, 9]]), home])
+  expect not is_round_trip(plan, farm_a, [
+    outward([[3, 4, 5, 0, 1, 2, 7]]),
+    homeward([[6, 5, 4, 3]]),
+  ])
+}
+
+test "a train that's on the line needs a route that joins on to it" {
+  plan = layout.read(picture)
+  rest = [homeward([[5, 4, 3]])]
+  expect leads_home(plan, farm_a, each(6, 0), true, rest)
+  expect not leads_home(plan, farm_a, each(none, 7, 4), true, rest)
+  expect not leads_home(plan, farm_a, each(3, 4), true, [])
+}
