@@ -1,7 +1,7 @@
 // Where a train on a trip to `farm` may go, by the drawn track alone. It says nothing of other
 // trains, which are the dispatcher's concern.
 import ./layout { Cell, FarmId, Layout }
-import ./train { Leg }
+import ./train { Leg, Move, Train, after, after_all, has_made }
 
 // Whether a loco may run from one cell to the other. It keeps going away from the mill until it
 // reaches its farm, and then keeps going toward it, so it can't double back anywhere else.
@@ -61,4 +61,131 @@ pub fn may_enter(layout: Layout, farm: FarmId, loco: Cell?, cell: Cell, is_homew
 
 pub fn is_unbroken(layout: Layout, farm: FarmId, road: [Cell], is_homeward: Bool) -> Bool {
   every at in 1..road.size { may_run(layout, farm, road[at - 1], road[at], is_homeward) }
+}
+
+// Whether a train whose cars are on these cells may make the move.
+pub spec fn is_allowed(
+  layout: Layout,
+  farm: FarmId,
+  cars: [Cell],
+  is_homeward: Bool,
+  move: Move,
+) -> Bool {
+  loco = cars.first()
+  match move {
+    :leave_shed(cell) => cars.size == 0 and cell == layout.mill and not is_homeward
+    :run(cell) => loco is some(from) and may_run(layout, farm, from, cell, is_homeward)
+    :couple(cell, siding) => loco is some(from)
+      and may_run(layout, farm, from, cell, is_homeward)
+      and match siding {
+        :mill => not is_homeward
+        :farm(source) =>
+          is_homeward and source < layout.farms.size and cars.has(layout.farms[source].cell)
+      }
+    :uncouple(:mill) => cars.size > 1 and cars[0] == layout.mill and is_homeward
+    :uncouple(:farm(receiver)) => cars.size > 1
+      and receiver < layout.farms.size
+      and cars[0] == layout.farms[receiver].cell
+      and not is_homeward
+    :turn_round => cars.size == 1
+      and farm < layout.farms.size
+      and cars[0] == layout.farms[farm].cell
+      and not is_homeward
+    :enter_shed => cars.size == 1 and cars[0] == layout.mill and is_homeward
+  }
+}
+
+pub spec fn are_allowed(
+  layout: Layout,
+  farm: FarmId,
+  cars: [Cell],
+  is_homeward: Bool,
+  moves: [Move],
+) -> Bool {
+  claim if result and is_homeward { not moves.has(:turn_round) }
+
+  move = moves.first() else return true
+  is_allowed(layout, farm, cars, is_homeward, move)
+    and are_allowed(layout, farm, after(cars, move), is_homeward or move is :turn_round, moves[1..])
+}
+
+pub proof fn one_more_move(
+  layout: Layout,
+  farm: FarmId,
+  cars: [Cell],
+  is_homeward: Bool,
+  moves: [Move],
+  move: Move,
+) {
+  claim after_all(cars, moves + [move]) == after(after_all(cars, moves), move)
+  claim are_allowed(layout, farm, cars, is_homeward, moves + [move])
+    == (are_allowed(layout, farm, cars, is_homeward, moves)
+      and is_allowed(
+        layout,
+        farm,
+        after_all(cars, moves),
+        is_homeward or moves.has(:turn_round),
+        move,
+      ))
+
+  if moves.first() is some(first) {
+    one_more_move(
+      layout,
+      farm,
+      after(cars, first),
+      is_homeward or first is :turn_round,
+      moves[1..],
+      move,
+    )
+  }
+}
+
+pub proof fn next_leg(
+  layout: Layout,
+  farm: FarmId,
+  loco: Cell?,
+  is_homeward: Bool,
+  route: [Leg],
+  road: List<Cell>,
+) {
+  require route.size > 0
+    and leads_home(layout, farm, loco, is_homeward, route)
+    and route[0].roads.has(road)
+  claim road.size > 0
+    and may_enter(layout, farm, loco, road[0], is_homeward)
+    and is_unbroken(layout, farm, road, is_homeward)
+  claim if is_homeward and road.last() == layout.mill {
+    route.size == 1
+  } else {
+    leads_home(
+      layout,
+      farm,
+      road.last(),
+      is_homeward or turns_at(layout, farm, road[road.size - 1]),
+      route[1..],
+    )
+  }
+}
+
+// The moves that the train has been granted are allowed, and its route leads home from where they
+// end. `has_turned` says whether it will have turned round by then.
+pub spec fn is_on_course(layout: Layout, farm: FarmId, has_turned: Bool, train: Train) -> Bool {
+  will_turn = train.moves.has(:turn_round)
+  (has_turned or not will_turn)
+    and are_allowed(layout, farm, train.cars, has_turned and not will_turn, train.moves)
+    and leads_home(layout, farm, train.berth.first(), has_turned, train.route)
+}
+
+pub proof fn stays_on_course(
+  layout: Layout,
+  farm: FarmId,
+  has_turned: Bool,
+  before: Train,
+  move: Move,
+  now: Train,
+) {
+  require is_on_course(layout, farm, has_turned, before) and has_made(before, move, now)
+  claim is_on_course(layout, farm, has_turned, now)
+  claim now.is_home() == (move is :enter_shed)
+  claim if now.is_home() { now.route.size == 0 }
 }

@@ -1,7 +1,7 @@
 // Runs a harvest, a tick at a time. The cutters fill bins, the mill tips them, and the trains take
 // them to and fro.
 import random
-import ./course { is_round_trip }
+import ./course { is_on_course, is_round_trip }
 import ./driver { Wait }
 import ./layout { Layout, LoopId }
 import ./railway { Railway }
@@ -40,6 +40,13 @@ pub type Harvest {
   rng: random.Rng,
 }
   claim every farm, route in @routes { is_round_trip(@layout, farm, route) }
+  claim @crews.size == @railway.dispatcher.trains.size
+    and every id, crew in @crews { crew.keeps_course(@layout, @railway.dispatcher.trains[id]) }
+
+spec fn Crew.keeps_course(self, layout: Layout, train: Train) -> Bool {
+  if train.is_home() { return train.route.size == 0 and @trip?.has_turned != true }
+  @trip is some(theirs) and is_on_course(layout, theirs.farm, theirs.has_turned, train)
+}
 
 // Up to half of the bins start at the farms, already full, so that the first trains have loads.
 pub fn Harvest.new(take layout: Layout, seed: u64) -> Harvest {
@@ -141,10 +148,26 @@ fn Harvest.work(edit self, id: TrainId) {
   }
 
   if @train(id).moves.is_empty() { return }
-  move = @railway.make_move(id)
+  move = @make_move(id)
   @crews[id].last_move = move
   @crews[id].ticks_busy = ticks_for(move, @is_homeward(id) and @train(id).bins() > 0) - 1
+}
+
+fn Harvest.make_move(edit self, id: TrainId) -> Move {
+  move = @railway.make_move(id)
+  proof if @crews[id].trip is some(theirs) {
+    course.stays_on_course(
+      @layout,
+      theirs.farm,
+      theirs.has_turned,
+      (old @railway).dispatcher.trains[id],
+      move,
+      @railway.dispatcher.trains[id],
+    )
+  }
+
   if move is :enter_shed { @crews[id].trip = none }
+  move
 }
 
 table ticks_for(move: Move, is_loaded: Bool) -> Int {
@@ -159,6 +182,8 @@ table ticks_for(move: Move, is_loaded: Bool) -> Int {
 
 // The trip is chosen afresh each time, since the bins that it counts on may have gone.
 fn Harvest.start_trip(edit self, id: TrainId) -> Wait? {
+  require @train(id).is_home()
+
   var underway = List<Trip>()
   for other, crew in @crews {
     if not @train(other).is_home() and crew.trip is some(theirs) { underway.push(theirs) }
@@ -180,6 +205,8 @@ fn Harvest.start_trip(edit self, id: TrainId) -> Wait? {
 }
 
 fn Harvest.continue_trip(edit self, id: TrainId) -> Wait? {
+  require not @train(id).is_home()
+
   route = copy @train(id).route
   edit current = @crews[id].trip else panic("a train on the line has a trip")
   driver.ask(edit @railway, @layout, id, edit current, route)

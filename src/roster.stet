@@ -15,6 +15,8 @@ pub fn next_trip(
   underway: [Trip],
   haul: Size,
 ) -> Trip? {
+  claim if result is some(chosen) { not chosen.has_turned }
+
   var best: Trip? = none, best_worth = (0, 0)
   for id, farm in layout.farms {
     deliveries = deliveries_to(layout, fields, id, haul, railway.mill.empty)
