@@ -170,10 +170,20 @@ pub proof fn next_leg(
 // The moves that the train has been granted are allowed, and its route leads home from where they
 // end. `has_turned` says whether it will have turned round by then.
 pub spec fn is_on_course(layout: Layout, farm: FarmId, has_turned: Bool, train: Train) -> Bool {
-  will_turn = train.moves.has(:turn_round)
-  (has_turned or not will_turn)
-    and are_allowed(layout, farm, train.cars, has_turned and not will_turn, train.moves)
+  (has_turned or not train.moves.has(:turn_round))
+    and are_allowed(layout, farm, train.cars, is_heading_home(has_turned, train), train.moves)
     and leads_home(layout, farm, train.berth.first(), has_turned, train.route)
+}
+
+pub spec fn is_heading_home(has_turned: Bool, train: Train) -> Bool {
+  has_turned and not train.moves.has(:turn_round)
+}
+
+// Each bin is on the cell that the car in front of it has just come from.
+pub spec fn is_in_one_piece(layout: Layout, farm: FarmId, has_turned: Bool, train: Train) -> Bool {
+  every at in 1..train.cars.size {
+    may_run(layout, farm, train.cars[at], train.cars[at - 1], is_heading_home(has_turned, train))
+  }
 }
 
 pub proof fn stays_on_course(
@@ -186,6 +196,51 @@ pub proof fn stays_on_course(
 ) {
   require is_on_course(layout, farm, has_turned, before) and has_made(before, move, now)
   claim is_on_course(layout, farm, has_turned, now)
+  claim if is_in_one_piece(layout, farm, has_turned, before) {
+    is_in_one_piece(layout, farm, has_turned, now)
+  }
+
   claim now.is_home() == (move is :enter_shed)
   claim if now.is_home() { now.route.size == 0 }
+}
+
+// Moves that leave a train off the line end with its going into the shed.
+pub proof fn leaves_by_the_shed(
+  layout: Layout,
+  farm: FarmId,
+  cars: [Cell],
+  is_homeward: Bool,
+  moves: [Move],
+) {
+  require moves.size > 0 and are_allowed(layout, farm, cars, is_homeward, moves)
+  claim if after_all(cars, moves).size == 0 { moves.last() == :enter_shed }
+
+  if moves.size > 1 {
+    leaves_by_the_shed(
+      layout,
+      farm,
+      after(cars, moves[0]),
+      is_homeward or moves[0] is :turn_round,
+      moves[1..],
+    )
+  }
+}
+
+pub proof fn cars_are_apart(
+  layout: Layout,
+  farm: FarmId,
+  has_turned: Bool,
+  train: Train,
+  count: Int,
+) {
+  require is_in_one_piece(layout, farm, has_turned, train) and 0 <= count <= train.cars.size
+  claim every behind in 0..count {
+    every ahead in 0..behind {
+      layout.mileposts.get(train.cars[ahead]) is some(front)
+        and layout.mileposts.get(train.cars[behind]) is some(back)
+        and if is_heading_home(has_turned, train) { front < back } else { front > back }
+    }
+  }
+
+  if count > 0 { cars_are_apart(layout, farm, has_turned, train, count - 1) }
 }

@@ -1,7 +1,8 @@
 // What a driver does at a signal: works out the moves to the signals ahead, and asks the dispatcher
 // for the nearest one that it will grant.
 import ./course {
-  are_allowed, is_allowed, is_on_course, is_unbroken, leads_home, may_enter, turns_at,
+  are_allowed, is_allowed, is_heading_home, is_on_course, is_unbroken, leads_home, may_enter,
+  turns_at,
 }
 import ./dispatcher { changes_only }
 import ./layout { Cell, FarmId, Layout, LoopId }
@@ -99,7 +100,7 @@ pub fn ask(
       and train.moves.size > 0
       and trip.farm == (old trip).farm
       and is_on_course(layout, trip.farm, trip.has_turned, train)
-      and (old trip).has_turned == (trip.has_turned and not train.moves.has(:turn_round))
+      and (old trip).has_turned == is_heading_home(trip.has_turned, train)
   }
 
   var draft = Draft { trip, cars: railway.dispatcher.trains[id].cars }

@@ -1,7 +1,7 @@
 // Runs a harvest, a tick at a time. The cutters fill bins, the mill tips them, and the trains take
 // them to and fro.
 import random
-import ./course { is_on_course, is_round_trip }
+import ./course { is_heading_home, is_in_one_piece, is_on_course, is_round_trip }
 import ./driver { Wait }
 import ./layout { Layout, LoopId }
 import ./railway { Railway }
@@ -45,7 +45,48 @@ pub type Harvest {
 
 spec fn Crew.keeps_course(self, layout: Layout, train: Train) -> Bool {
   if train.is_home() { return train.route.size == 0 and @trip?.has_turned != true }
-  @trip is some(theirs) and is_on_course(layout, theirs.farm, theirs.has_turned, train)
+  @trip is some(theirs)
+    and is_on_course(layout, theirs.farm, theirs.has_turned, train)
+    and is_in_one_piece(layout, theirs.farm, theirs.has_turned, train)
+}
+
+// The dispatcher puts a train with no route left first in the order. That's never one that has been
+// left standing on the line.
+pub proof fn no_train_is_abandoned(state: Harvest, id: TrainId) {
+  require id < state.crews.size
+
+  spec train = state.railway.dispatcher.trains[id]
+  claim if train.route.size == 0 { train.is_home() or train.moves.last() == :enter_shed }
+
+  if state.crews[id].trip is some(theirs) and train.moves.size > 0 {
+    course.leaves_by_the_shed(
+      state.layout,
+      theirs.farm,
+      train.cars,
+      is_heading_home(theirs.has_turned, train),
+      train.moves,
+    )
+  }
+}
+
+// The dispatcher only keeps a train apart from the others, and not from its own bins.
+pub proof fn no_train_runs_into_itself(state: Harvest, id: TrainId) {
+  require id < state.crews.size
+
+  spec cars = state.railway.dispatcher.trains[id].cars
+  claim every behind in 0..cars.size {
+    every ahead in 0..behind { cars[ahead] != cars[behind] }
+  }
+
+  if state.crews[id].trip is some(theirs) {
+    course.cars_are_apart(
+      state.layout,
+      theirs.farm,
+      theirs.has_turned,
+      state.railway.dispatcher.trains[id],
+      cars.size,
+    )
+  }
 }
 
 // Up to half of the bins start at the farms, already full, so that the first trains have loads.
