@@ -17,6 +17,10 @@ pub type Dispatcher {
   claim has_no_overtaking(@trains, @order)
   claim has_no_repeats(@order)
   claim keep_to_open_track(@trains, @closed)
+  claim every method except [make_move] {
+    @trains.size == (old @trains).size
+      and every id, train in @trains { train.cars == (old @trains)[id].cars }
+  }
 
 pub type Answer =
   | granted

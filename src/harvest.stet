@@ -1,7 +1,7 @@
 // Runs a harvest, a tick at a time. The cutters fill bins, the mill tips them, and the trains take
 // them to and fro.
 import random
-import ./course { is_heading_home, is_in_one_piece, is_on_course, is_round_trip }
+import ./course { is_allowed, is_heading_home, is_in_one_piece, is_on_course, is_round_trip }
 import ./driver { Wait }
 import ./layout { Layout, LoopId }
 import ./railway { Railway }
@@ -195,6 +195,15 @@ fn Harvest.work(edit self, id: TrainId) {
 }
 
 fn Harvest.make_move(edit self, id: TrainId) -> Move {
+  claim (old @crews)[id].trip is some(theirs)
+    and is_allowed(
+      @layout,
+      theirs.farm,
+      (old self).train(id).cars,
+      (old self).is_homeward(id),
+      result,
+    )
+
   move = @railway.make_move(id)
   proof if @crews[id].trip is some(theirs) {
     course.stays_on_course(

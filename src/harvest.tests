@@ -37,6 +37,21 @@ test "every harvest comes in" (seed: u64) {
   state.bring_in((edit _now) => {})
 }
 
+fn Harvest.watch_trains(edit self) {
+  var watchers = List.filled(@crews.size, model.Watcher.new())
+  @bring_in((edit now) => for id, edit watcher in watchers { watcher.check(now, id) })
+}
+
+test "a train keeps to the track, turns only at its farm and loads only at a siding" (seed: u64) {
+  var state = Harvest.new(layout.read(samples.random_railway(seed)), seed)
+  state.watch_trains()
+}
+
+test "Sandy Creek's trains keep to the track, and turn and load where they should" {
+  var state = Harvest.new(layout.read(samples.sandy_creek), 2)
+  state.watch_trains()
+}
+
 test "a harvest comes in at the extremes" {
   picture = each("@A-\"\"\"", "\"\"A-@-B\"\"", "@+A-\"\"\"\n |", "@-----------A\"\"\"\"")
   settings = each("bins: 1", "bins: 4294967295\nloco A: 4294967295\nloco B: 4294967295")

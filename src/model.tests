@@ -26,6 +26,51 @@ pub fn check_track(state: Harvest) {
   }
 }
 
+// What someone who watches one train from tick to tick remembers of it.
+pub type Watcher { cars: List<Cell> = [], came_from: Cell? = none, has_turned: Bool = false }
+
+pub fn Watcher.new() -> Watcher { Watcher {} }
+
+// A train moves a character at a time, goes back the way it came only at its farm, and takes bins
+// only from a siding that it stands across.
+pub fn Watcher.check(edit self, state: Harvest, id: TrainId) {
+  (layout, cars) = (state.layout, state.train(id).cars)
+  if cars == @cars { return }
+  if @cars.is_empty() or cars.is_empty() {
+    expect cars + @cars == [layout.mill] and @has_turned == cars.is_empty()
+    (@came_from, @has_turned) = (none, false)
+  } else if cars[0] == @cars[0] {
+    expect cars == @cars[..@cars.size - 1]
+    expect if @has_turned {
+      cars[0] == layout.mill
+    } else {
+      layout.farms.any(farm => farm.cell == cars[0])
+    }
+  } else {
+    (from, to) = (layout.points[@cars[0]], layout.points[cars[0]])
+    expect (from.x - to.x).abs() + (from.y - to.y).abs() == 1
+    if cars[0] == @came_from {
+      trip = state.crews[id].trip else panic("a train on the line has a trip")
+      expect @cars == [layout.farms[trip.farm].cell] and not @has_turned
+      @has_turned = true
+    }
+
+    if cars[1..] == @cars {
+      expect if @has_turned {
+        layout.farms.any(farm => @cars.has(farm.cell))
+      } else {
+        @cars.has(layout.mill)
+      }
+    } else {
+      expect cars[1..] == @cars[..@cars.size - 1]
+    }
+
+    @came_from = @cars[0]
+  }
+
+  @cars = cars
+}
+
 pub fn check_bins(state: Harvest) {
   var count = state.railway.mill.empty + state.railway.mill.full
   for farm in state.railway.farms { count += farm.empty + farm.full }

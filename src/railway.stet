@@ -3,7 +3,7 @@ import ./dispatcher {
   Answer, Dispatcher, bins_in, can_spare, changes_only, is_grant, is_true_answer, set_all,
 }
 import ./layout { Cell, FarmId }
-import ./train { Leg, Move, TrainId, has_made }
+import ./train { Leg, Move, TrainId, has_made, siding_used }
 
 pub data Bins { empty: Size = 0, full: Size = 0 }
 
@@ -70,6 +70,12 @@ pub fn Railway.open(edit self, cells: [Cell]) {
 pub fn Railway.make_move(edit self, id: TrainId) -> Move {
   claim changes_only(old @dispatcher, @dispatcher, id)
   claim has_made((old @dispatcher.trains)[id], result, @dispatcher.trains[id])
+
+  // Only the siding that the move names gains or loses a bin.
+  claim @mill == old @mill or siding_used(result) == :mill
+  claim @farms.size == (old @farms).size and every farm, bins in @farms {
+    bins == (old @farms)[farm] or siding_used(result) == :farm(farm)
+  }
 
   move = @dispatcher.make_move(id)
   match move {

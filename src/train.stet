@@ -107,6 +107,13 @@ pub spec fn bins_gained(move: Move) -> Int {
   }
 }
 
+pub spec fn siding_used(move: Move) -> Siding? {
+  match move {
+    :couple(_, siding) | :uncouple(siding) => siding
+    else => none
+  }
+}
+
 // The train has made this move, which was the next that it had been granted.
 pub spec fn has_made(before: Train, move: Move, now: Train) -> Bool {
   before.moves.first() == move
