@@ -12,7 +12,13 @@ pub data Draft { trip: Trip, cars: List<Cell>, moves: List<Move> = [] }
 // The ways to run a leg, best first. A train keeps to the main road, unless only the loop holds it.
 pub fn Draft.choices(self, railway: Railway, layout: Layout, leg: Leg) -> List<Draft> {
   claim every choice in result {
-    any road in leg.roads { choice.has_taken(layout, self, road) }
+    any road in leg.roads {
+      choice.has_taken(layout, self, road) and @becomes(railway, layout, road, choice)
+    }
+  }
+
+  claim every road in leg.roads {
+    any choice in result { @becomes(railway, layout, road, choice) }
   }
 
   var choices = leg.roads.map(road => @along(railway, layout, road))
@@ -23,7 +29,7 @@ pub fn Draft.choices(self, railway: Railway, layout: Layout, leg: Leg) -> List<D
   choices
 }
 
-fn Draft.along(self, railway: Railway, layout: Layout, road: [Cell]) -> Draft {
+pub fn Draft.along(self, railway: Railway, layout: Layout, road: [Cell]) -> Draft {
   claim result.has_taken(layout, self, road)
 
   var draft = copy self
@@ -139,6 +145,17 @@ fn Draft.add(edit self, move: Move) {
 }
 
 pub fn Draft.bins(self) -> Size { @cars.size - 1 }
+
+// Taking this road would turn the draft into `next`.
+pub spec fn Draft.becomes(
+  self,
+  railway: Railway,
+  layout: Layout,
+  road: [Cell],
+  next: Draft,
+) -> Bool {
+  @along(railway, layout, road) returns _ and @along(railway, layout, road) == next
+}
 
 // The draft's moves are allowed for a train that starts as `start` does, and leave it as the draft
 // says.

@@ -1,7 +1,7 @@
 // What a driver does at a signal: works out the moves to the signals ahead, and asks the dispatcher
 // for the nearest one that it will grant.
 import ./course { is_heading_home, is_on_course, leads_home }
-import ./dispatcher { changes_only }
+import ./dispatcher { changes_only, is_obstructed, would_jam }
 import ./draft { Draft }
 import ./layout { Layout, LoopId }
 import ./railway { Railway }
@@ -19,6 +19,38 @@ pub data Wait {
 
 // Why a loop ahead is no place to wait. `bins` is how many the train would have there.
 pub type Snag = closed(LoopId) | too_short(LoopId, bins: Size)
+
+// Both roads of the next leg are taken, or would leave no order of getting home. And if one isn't
+// taken, it's the same at each signal beyond, as far as the track is free.
+pub spec fn is_stuck(
+  railway: Railway,
+  layout: Layout,
+  id: TrainId,
+  draft: Draft,
+  route: [Leg],
+) -> Bool {
+  leg = route.first() else return true
+  dispatcher = railway.dispatcher
+  every road in leg.roads {
+    any next: Draft {
+      draft.becomes(railway, layout, road, next)
+        and (is_obstructed(dispatcher, id, next.moves)
+          or would_jam(dispatcher, id, next.moves, route[1..]))
+    }
+  }
+    and (every road in leg.roads {
+      any next: Draft {
+        draft.becomes(railway, layout, road, next) and is_obstructed(dispatcher, id, next.moves)
+      }
+    }
+      or any road in leg.roads {
+        any next: Draft {
+          draft.becomes(railway, layout, road, next)
+            and not is_obstructed(dispatcher, id, next.moves)
+            and is_stuck(railway, layout, id, next, route[1..])
+        }
+      })
+}
 
 // Returns none if track was granted, and then updates the trip. A signal that's refused doesn't end
 // the asking, since the train may be out of the way at the one after it.
@@ -44,6 +76,11 @@ pub fn ask(
       and is_true_excuse(railway.dispatcher, id, wait.other, route)
   }
 
+  // She never waits without cause.
+  claim if result is not none {
+    is_stuck(railway, layout, id, Draft { trip, cars: railway.dispatcher.trains[id].cars }, route)
+  }
+
   claim if result is none {
     train = railway.dispatcher.trains[id]
     changes_only((old railway).dispatcher, railway.dispatcher, id)
@@ -61,6 +98,10 @@ pub fn ask(
   for at, leg in route {
     invariant identical(railway, old railway) and trip == old trip
     invariant draft.is_on_course(layout, start, route[at..])
+    invariant if is_stuck(railway, layout, id, draft, route[at..]) {
+      is_stuck(railway, layout, id, start, route)
+    }
+
     invariant if wait is some(named) { is_true_excuse(railway.dispatcher, id, named.other, route) }
 
     var onward: Draft? = none
@@ -84,9 +125,17 @@ pub fn ask(
       }
     }
 
-    for choice in choices {
+    for tried, choice in choices {
+      invariant every each in choices[..tried] {
+        is_obstructed(railway.dispatcher, id, each.moves)
+          or (onward is not none and would_jam(railway.dispatcher, id, each.moves, route[at + 1..]))
+      }
+
       invariant identical(railway, old railway) and trip == old trip
-      invariant if onward is some(next) { choices.has(next) }
+      invariant if onward is some(next) {
+        choices.has(next) and not is_obstructed(railway.dispatcher, id, next.moves)
+      }
+
       invariant if wait is some(named) {
         is_true_excuse(railway.dispatcher, id, named.other, route)
       }
