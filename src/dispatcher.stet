@@ -2,7 +2,7 @@
 // ask for.
 import ./finishing { has_no_order, has_no_overtaking, has_no_repeats, is_finishing_order }
 import ./layout { Cell }
-import ./train { Leg, Move, Train, TrainId, bins_gained, has_made }
+import ./train { Leg, Move, Train, TrainId, after_all, bins_gained, has_made }
 import ./waiting { is_true_excuse }
 
 pub type Dispatcher {
@@ -55,6 +55,15 @@ pub spec fn is_taken(dispatcher: Dispatcher, id: Int, cell: Cell) -> Bool {
 pub spec fn is_obstructed(dispatcher: Dispatcher, id: Int, moves: [Move]) -> Bool {
   any move in moves {
     move.target() is some(cell) and is_taken(dispatcher, id, cell)
+  }
+}
+
+// Each leg of the route has a road that's open, and that no other train holds any of.
+pub spec fn is_clear(dispatcher: Dispatcher, id: Int, route: [Leg]) -> Bool {
+  every leg in route {
+    any road in leg.roads {
+      every cell in road { not is_taken(dispatcher, id, cell) }
+    }
   }
 }
 
@@ -127,6 +136,31 @@ pub spec fn set_all(marks: [Bool], cells: [Cell], value: Bool) -> [Bool] {
 pub proof fn trains_never_collide(dispatcher: Dispatcher, a: TrainId, b: TrainId) {
   require a < b < dispatcher.trains.size
   claim every cell in dispatcher.trains[a].cars { not dispatcher.trains[b].cars.has(cell) }
+}
+
+// The railway never comes to a standstill. If no train has any track left to run, the first in the
+// order that's still out has a clear road home.
+pub proof fn some_train_can_always_go(dispatcher: Dispatcher, at: Size) {
+  require dispatcher.trains.all(train => train.moves.is_empty()) and at < dispatcher.order.size
+  require every id in dispatcher.order[..at] { dispatcher.trains.get(id)?.is_home() == true }
+
+  spec first = dispatcher.order[at]
+  claim first < dispatcher.trains.size
+    and is_clear(dispatcher, first, dispatcher.trains[first].route)
+}
+
+// A train that goes all the way home is in nobody's way, so the present order will still do.
+pub proof fn going_home_never_jams(dispatcher: Dispatcher, id: TrainId, moves: [Move]) {
+  require id < dispatcher.trains.size and after_all(dispatcher.trains[id].cars, moves).size == 0
+  claim not would_jam(dispatcher, id, moves, [])
+
+  if dispatcher.trains[id].granted(moves, []) returns home {
+    prove is_finishing_order(
+      dispatcher.trains.with_item_at(id, home),
+      dispatcher.closed,
+      dispatcher.order,
+    )
+  }
 }
 
 pub spec fn bins_in(trains: [Train]) -> Int { trains.sum(train => train.bins()) }

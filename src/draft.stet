@@ -18,7 +18,9 @@ pub fn Draft.choices(self, railway: Railway, layout: Layout, leg: Leg) -> List<D
   }
 
   claim every road in leg.roads {
-    any choice in result { @becomes(railway, layout, road, choice) }
+    any choice in result {
+      choice.has_taken(layout, self, road) and @becomes(railway, layout, road, choice)
+    }
   }
 
   var choices = leg.roads.map(road => @along(railway, layout, road))
@@ -34,7 +36,7 @@ pub fn Draft.along(self, railway: Railway, layout: Layout, road: [Cell]) -> Draf
 
   var draft = copy self
   for at, cell in road {
-    invariant draft.moves.size >= at
+    invariant draft.moves.size >= at and draft.adds_only(self, road)
     invariant if @may_take(layout, road) {
       draft.carries_on(layout, self)
         and if at == 0 {
@@ -51,6 +53,7 @@ pub fn Draft.along(self, railway: Railway, layout: Layout, road: [Cell]) -> Draf
 }
 
 fn Draft.drive_onto(edit self, railway: Railway, layout: Layout, cell: Cell) {
+  claim @adds_only(old self, [cell])
   claim if may_enter(layout, old @trip.farm, (old @cars).first(), cell, old @trip.has_turned) {
     @carries_on(layout, old self) and @has_reached(layout, cell, old @trip.has_turned)
   }
@@ -66,6 +69,7 @@ fn Draft.drive_onto(edit self, railway: Railway, layout: Layout, cell: Cell) {
         and @trip.farm == arrived.trip.farm
         and @cars.first() == cell
         and @cars.size == arrived.cars.size - left
+      invariant @adds_only(arrived, [])
       invariant if @trip.has_turned { @carries_on(layout, arrived) }
 
       @add(:uncouple(:mill))
@@ -80,7 +84,7 @@ fn Draft.drive_onto(edit self, railway: Railway, layout: Layout, cell: Cell) {
 fn Draft.deliver(edit self, farm: FarmId) {
   proved require @cars.size > 0 and not @trip.has_turned
   claim @cars.first() == (old @cars).first() and @trip.farm == old @trip.farm
-  claim @trip.has_turned == (farm == @trip.farm)
+  claim @trip.has_turned == (farm == @trip.farm) and @adds_only(old self, [])
   claim every layout: Layout {
     if farm < layout.farms.size and (old @cars)[0] == layout.farms[farm].cell {
       @carries_on(layout, old self)
@@ -92,6 +96,7 @@ fn Draft.deliver(edit self, farm: FarmId) {
       invariant @cars.first() == (old @cars).first()
         and @trip.farm == old @trip.farm
         and not @trip.has_turned
+        and @adds_only(old self, [])
       invariant every layout: Layout {
         if farm < layout.farms.size and (old @cars)[0] == layout.farms[farm].cell {
           @carries_on(layout, old self)
@@ -184,10 +189,18 @@ spec fn Draft.has_reached(self, layout: Layout, cell: Cell, was_homeward: Bool) 
 // This draft is `before`, taken to the end of the road.
 pub spec fn Draft.has_taken(self, layout: Layout, before: Draft, road: [Cell]) -> Bool {
   @moves.size >= road.size
+    and @adds_only(before, road)
     and if before.may_take(layout, road) {
       @carries_on(layout, before)
         and @has_reached(layout, road[road.size - 1], before.trip.has_turned)
     }
+}
+
+// The draft asks for no track but these cells, and what `before` asked for.
+spec fn Draft.adds_only(self, before: Draft, cells: [Cell]) -> Bool {
+  every move in @moves {
+    if move.target() is some(cell) { cells.has(cell) or before.moves.has(move) }
+  }
 }
 
 spec fn Draft.may_take(self, layout: Layout, road: [Cell]) -> Bool {

@@ -1,7 +1,7 @@
 // What a driver does at a signal: works out the moves to the signals ahead, and asks the dispatcher
 // for the nearest one that it will grant.
 import ./course { is_heading_home, is_on_course, leads_home }
-import ./dispatcher { changes_only, is_obstructed, would_jam }
+import ./dispatcher { changes_only, is_clear, is_obstructed, would_jam }
 import ./draft { Draft }
 import ./layout { Layout, LoopId }
 import ./railway { Railway }
@@ -81,6 +81,8 @@ pub fn ask(
     is_stuck(railway, layout, id, Draft { trip, cars: railway.dispatcher.trains[id].cars }, route)
   }
 
+  // Whatever else the trains are doing, she isn't kept from a clear road home.
+  claim if is_clear((old railway).dispatcher, id, route) { result is none }
   claim if result is none {
     train = railway.dispatcher.trains[id]
     changes_only((old railway).dispatcher, railway.dispatcher, id)
@@ -98,6 +100,8 @@ pub fn ask(
   for at, leg in route {
     invariant identical(railway, old railway) and trip == old trip
     invariant draft.is_on_course(layout, start, route[at..])
+    invariant not is_obstructed(railway.dispatcher, id, draft.moves)
+    invariant at < route.size or at == 0
     invariant if is_stuck(railway, layout, id, draft, route[at..]) {
       is_stuck(railway, layout, id, start, route)
     }
@@ -133,7 +137,9 @@ pub fn ask(
 
       invariant identical(railway, old railway) and trip == old trip
       invariant if onward is some(next) {
-        choices.has(next) and not is_obstructed(railway.dispatcher, id, next.moves)
+        choices.has(next)
+          and not is_obstructed(railway.dispatcher, id, next.moves)
+          and would_jam(railway.dispatcher, id, next.moves, route[at + 1..])
       }
 
       invariant if wait is some(named) {
@@ -164,6 +170,10 @@ pub fn ask(
 
     if snag is none and leg.loop_id is some(loop_id) {
       snag = snag_at(railway, layout, loop_id, choices.map(choice => choice.bins()))
+    }
+
+    proof if at + 1 == route.size and onward is some(next) {
+      dispatcher.going_home_never_jams(railway.dispatcher, id, next.moves)
     }
 
     draft = onward else break

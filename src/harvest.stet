@@ -2,6 +2,7 @@
 // them to and fro.
 import random
 import ./course { is_allowed, is_heading_home, is_in_one_piece, is_on_course, is_round_trip }
+import ./dispatcher { is_clear }
 import ./driver { Wait }
 import ./layout { Layout, LoopId }
 import ./railway { Railway }
@@ -123,6 +124,7 @@ pub fn Harvest.is_homeward(self, id: TrainId) -> Bool {
 pub fn Harvest.wait(self, id: TrainId) -> Wait? {
   claim if result is some(wait) { may_wait_for(@railway.dispatcher, id, wait.other) }
   claim if result is some(wait) { is_in_the_way(@train(wait.other), @route_ahead(id)) }
+  claim if result is not none { not is_clear(@railway.dispatcher, id, @route_ahead(id)) }
 
   if @crews[id].ticks_waited == 0 { return none }
   var railway = copy @railway, planned = @crews[id].trip else panic("a train that waits has a trip")
