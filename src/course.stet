@@ -25,6 +25,18 @@ pub fn is_round_trip(layout: Layout, farm: FarmId, route: [Leg]) -> Bool {
   leads_home(layout, farm, none, false, route)
 }
 
+// If the leg names a loop, its second road is the junction and then that loop's road, and its first
+// is no longer.
+pub fn matches_its_loop(layout: Layout, leg: Leg) -> Bool {
+  id = leg.loop_id else return true
+  if id >= layout.loops.size { return false }
+  [main, longer] = leg.roads[..] else return false
+  road = layout.loops[id].road
+  main.size <= longer.size and longer.size == road.size + 1 and every at, cell in road {
+    cell == longer[if leg.is_homeward { road.size - at } else { at + 1 }]
+  }
+}
+
 // Whether the route joins on to a loco that's at `loco`, or else in the shed, and takes it the rest
 // of its way. Only a train that's back in the shed has no route.
 pub fn leads_home(
@@ -36,7 +48,7 @@ pub fn leads_home(
 ) -> Bool {
   if route.is_empty() { return loco is none and is_homeward }
   joins_on(layout, farm, loco, is_homeward, route[0]) and every at, leg in route {
-    leg.roads.all(road => {
+    matches_its_loop(layout, leg) and leg.roads.all(road => {
       is_unbroken(layout, farm, road, leg.is_homeward)
         and road.last() is some(end)
         and if at + 1 < route.size {

@@ -46,6 +46,20 @@ test "a route can't double back, or use a loop to turn round" {
   ])
 }
 
+test "a leg can't name a loop that isn't its own" {
+  plan = layout.read(picture)
+  expect matches_its_loop(plan, Leg { roads: [[5, 6], [5, 0, 1, 2]], loop_id: 0 })
+  expect matches_its_loop(plan, Leg {
+    roads: [[7, 6], [7, 2, 1, 0]],
+    loop_id: 0,
+    is_homeward: true,
+  })
+
+  expect not matches_its_loop(plan, Leg { roads: [[5, 6], [5, 0, 1, 2]], loop_id: 1 })
+  expect not matches_its_loop(plan, Leg { roads: [[5, 0, 1, 2], [5, 6]], loop_id: 0 })
+  expect not matches_its_loop(plan, Leg { roads: [[3, 4]], loop_id: 0 })
+}
+
 test "a train that's on the line needs a route that joins on to it" {
   plan = layout.read(picture)
   rest = [homeward([[5, 4, 3]])]

@@ -11,17 +11,7 @@ pub data Draft { trip: Trip, cars: List<Cell>, moves: List<Move> = [] }
 
 // The ways to run a leg, best first. A train keeps to the main road, unless only the loop holds it.
 pub fn Draft.choices(self, railway: Railway, layout: Layout, leg: Leg) -> List<Draft> {
-  claim every choice in result {
-    any road in leg.roads {
-      choice.has_taken(layout, self, road) and @becomes(railway, layout, road, choice)
-    }
-  }
-
-  claim every road in leg.roads {
-    any choice in result {
-      choice.has_taken(layout, self, road) and @becomes(railway, layout, road, choice)
-    }
-  }
+  claim @has_choices(railway, layout, leg, result)
 
   var choices = leg.roads.map(road => @along(railway, layout, road))
 
@@ -160,6 +150,41 @@ pub spec fn Draft.becomes(
   next: Draft,
 ) -> Bool {
   @along(railway, layout, road) returns _ and @along(railway, layout, road) == next
+}
+
+// There's a choice for each road of the leg, and no other.
+pub spec fn Draft.has_choices(
+  self,
+  railway: Railway,
+  layout: Layout,
+  leg: Leg,
+  choices: [Draft],
+) -> Bool {
+  every choice in choices {
+    any road in leg.roads {
+      choice.has_taken(layout, self, road) and @becomes(railway, layout, road, choice)
+    }
+  }
+    and every road in leg.roads {
+      any choice in choices {
+        choice.has_taken(layout, self, road) and @becomes(railway, layout, road, choice)
+      }
+    }
+}
+
+// Taking one road of each of these legs would turn the draft into `end`.
+pub spec fn Draft.comes_to(
+  self,
+  railway: Railway,
+  layout: Layout,
+  legs: [Leg],
+  end: Draft,
+) -> Bool {
+  last = legs.last() else return end == self
+  any before: Draft {
+    @comes_to(railway, layout, legs[..legs.size - 1], before)
+      and any road in last.roads { before.becomes(railway, layout, road, end) }
+  }
 }
 
 // The draft's moves are allowed for a train that starts as `start` does, and leave it as the draft

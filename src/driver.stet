@@ -1,6 +1,6 @@
 // What a driver does at a signal: works out the moves to the signals ahead, and asks the dispatcher
 // for the nearest one that it will grant.
-import ./course { is_heading_home, is_on_course, leads_home }
+import ./course { is_heading_home, is_on_course, leads_home, matches_its_loop }
 import ./dispatcher { changes_only, is_clear, is_obstructed, would_jam }
 import ./draft { Draft }
 import ./layout { Layout, LoopId }
@@ -52,6 +52,59 @@ pub spec fn is_stuck(
       })
 }
 
+// The snag is at a loop on the route, and is true of the train as she'd come up to that loop.
+pub spec fn is_true_snag(
+  railway: Railway,
+  layout: Layout,
+  start: Draft,
+  route: [Leg],
+  snag: Snag,
+) -> Bool {
+  any at, leg in route {
+    any arriving: Draft {
+      start.comes_to(railway, layout, route[..at], arriving)
+        and is_true_at(railway, layout, arriving, leg, snag)
+    }
+  }
+}
+
+spec fn is_true_at(
+  railway: Railway,
+  layout: Layout,
+  arriving: Draft,
+  leg: Leg,
+  snag: Snag,
+) -> Bool {
+  opaque
+
+  match snag {
+    :closed(id) => leg.loop_id == id
+      and id < layout.loops.size
+      and any cell in layout.loops[id].road { railway.dispatcher.closed.get(cell) == true }
+    :too_short(id, bins) => leg.loop_id == id
+      and id < layout.loops.size
+      and 1 + bins > layout.loops[id].road.size
+      and overhangs(railway, layout, arriving, leg, bins)
+  }
+}
+
+// In neither road would the train be clear of the junction, which is each road's first cell. `bins`
+// is the fewest that she'd have behind her at the end of one.
+spec fn overhangs(railway: Railway, layout: Layout, arriving: Draft, leg: Leg, bins: Int) -> Bool {
+  every road in leg.roads {
+    any inside: Draft {
+      arriving.becomes(railway, layout, road, inside)
+        and inside.cars.size >= road.size
+        and inside.cars.size >= 1 + bins
+    }
+  }
+    and any road in leg.roads {
+      any inside: Draft {
+        arriving.becomes(railway, layout, road, inside) and inside.cars.size == 1 + bins
+      }
+    }
+}
+
 // Returns none if track was granted, and then updates the trip. A signal that's refused doesn't end
 // the asking, since the train may be out of the way at the one after it.
 pub fn ask(
@@ -81,6 +134,35 @@ pub fn ask(
     is_stuck(railway, layout, id, Draft { trip, cars: railway.dispatcher.trains[id].cars }, route)
   }
 
+  claim if result?.snag is some(given) {
+    is_true_snag(
+      railway,
+      layout,
+      Draft { trip, cars: railway.dispatcher.trains[id].cars },
+      route,
+      given,
+    )
+  }
+
+  // What she's granted is worked out in the same way as what she says that she'd have.
+  claim if result is none {
+    train = railway.dispatcher.trains[id]
+    any count in 1..=route.size {
+      any end: Draft {
+        Draft { trip: old trip, cars: train.cars }.comes_to(
+          old railway,
+          layout,
+          route[..count],
+          end,
+        )
+          and train.moves == end.moves
+          and train.berth == end.cars
+          and train.route == route[count..]
+          and trip == end.trip
+      }
+    }
+  }
+
   // Whatever else the trains are doing, she isn't kept from a clear road home.
   claim if is_clear((old railway).dispatcher, id, route) { result is none }
   claim if result is none {
@@ -101,6 +183,8 @@ pub fn ask(
     invariant identical(railway, old railway) and trip == old trip
     invariant draft.is_on_course(layout, start, route[at..])
     invariant not is_obstructed(railway.dispatcher, id, draft.moves)
+    invariant start.comes_to(railway, layout, route[..at], draft)
+    invariant if snag is some(given) { is_true_snag(railway, layout, start, route, given) }
     invariant at < route.size or at == 0
     invariant if is_stuck(railway, layout, id, draft, route[at..]) {
       is_stuck(railway, layout, id, start, route)
@@ -129,6 +213,7 @@ pub fn ask(
       }
     }
 
+    prove every choice in choices { start.comes_to(railway, layout, route[..at + 1], choice) }
     for tried, choice in choices {
       invariant every each in choices[..tried] {
         is_obstructed(railway.dispatcher, id, each.moves)
@@ -168,10 +253,8 @@ pub fn ask(
       wait = Wait { other, holds_track: true }
     }
 
-    if snag is none and leg.loop_id is some(loop_id) {
-      snag = snag_at(railway, layout, loop_id, choices.map(choice => choice.bins()))
-    }
-
+    if snag is none { snag = snag_at(railway, layout, leg, choices) }
+    prove if snag is some(given) { is_true_snag(railway, layout, start, route, given) }
     proof if at + 1 == route.size and onward is some(next) {
       dispatcher.going_home_never_jams(railway.dispatcher, id, next.moves)
     }
@@ -182,9 +265,17 @@ pub fn ask(
   Wait { ..(wait else panic("each leg has an open road that will be cleared")), snag }
 }
 
-// `bins` has the train's load at the end of each road.
-fn snag_at(railway: Railway, layout: Layout, id: LoopId, bins: [Size]) -> Snag? {
-  fewest = bins.min() else panic("a leg has a road")
+// `choices` has the train as she'd be at the end of each road of the leg.
+fn snag_at(railway: Railway, layout: Layout, leg: Leg, choices: [Draft]) -> Snag? {
+  proved require matches_its_loop(layout, leg)
+  claim every arriving: Draft {
+    if result is some(snag) and arriving.has_choices(railway, layout, leg, choices) {
+      is_true_at(railway, layout, arriving, leg, snag)
+    }
+  }
+
+  id = try leg.loop_id
+  fewest = choices.map(choice => choice.bins()).min() else panic("a leg has a road")
   if fewest > layout.loops[id].room() { return :too_short(id, fewest) }
   if railway.dispatcher.closed[layout.loops[id].road[0]] { :closed(id) } else { none }
 }

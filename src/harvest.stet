@@ -3,7 +3,8 @@
 import random
 import ./course { is_allowed, is_heading_home, is_in_one_piece, is_on_course, is_round_trip }
 import ./dispatcher { is_clear }
-import ./driver { Wait }
+import ./draft { Draft }
+import ./driver { Wait, is_true_snag }
 import ./layout { Layout, LoopId }
 import ./railway { Railway }
 import ./roster { Field }
@@ -125,6 +126,16 @@ pub fn Harvest.wait(self, id: TrainId) -> Wait? {
   claim if result is some(wait) { may_wait_for(@railway.dispatcher, id, wait.other) }
   claim if result is some(wait) { is_in_the_way(@train(wait.other), @route_ahead(id)) }
   claim if result is not none { not is_clear(@railway.dispatcher, id, @route_ahead(id)) }
+  claim if result?.snag is some(snag) {
+    @crews[id].trip is some(theirs)
+      and is_true_snag(
+        @railway,
+        @layout,
+        Draft { trip: theirs, cars: @train(id).cars },
+        @route_ahead(id),
+        snag,
+      )
+  }
 
   if @crews[id].ticks_waited == 0 { return none }
   var railway = copy @railway, planned = @crews[id].trip else panic("a train that waits has a trip")

@@ -23,6 +23,14 @@ pub fn status(state: Harvest, id: TrainId) -> Text {
 }
 
 pub fn driver_says(state: Harvest, id: TrainId) -> Text {
+  // A loop's road holds the loco too.
+  claim if state.wait(id)?.snag is some(:too_short(loop_id, bins)) {
+    held = state.layout.loops[loop_id].road.size - 1
+    result.ends_with(
+      "Loop {loop_id + 1} holds only {held.with_noun("bin", "bins")}, and I'd have {bins}."
+    )
+  }
+
   if state.wait(id) is some(wait) { return explain(state, id, wait) }
   (crew, is_home) = (state.crews[id], state.train(id).is_home())
   if is_home and crew.trip is not none and state.loops.find(:closing) is some(closing) {
