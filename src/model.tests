@@ -1,8 +1,9 @@
-// Checks the rules from outside. It finds its own way along the drawing's track, and knows nothing
-// of legs, signals or berths.
+// Checks the rules from outside. It finds its own way along the drawing's track, and apart from
+// `loads_in_loop` it knows nothing of legs, signals or berths.
 import ./harvest { Harvest }
-import ./layout { Cell, Layout }
+import ./layout { Cell, Layout, LoopId }
 import ./train { Train, TrainId }
+import ./trip { Trip }
 
 // This goes by what the viewer is told of each loop.
 fn closed_track(state: Harvest) -> List<Bool> {
@@ -147,6 +148,51 @@ fn flood(layout: Layout, start: Cell, is_blocked: [Bool]) -> List<Bool> {
   }
 
   is_reached
+}
+
+// A train and the farms' full bins, as the loading rules in NOTES.md would have them.
+data Load { cars: List<Cell>, trip: Trip, full: List<Size> }
+
+fn Load.run_onto(edit self, layout: Layout, cell: Cell) {
+  bins = @cars.size - 1
+  var gains = bins < @trip.deliveries.sum(each => each.bins)
+  if @trip.has_turned and bins < @trip.haul {
+    for id, farm in layout.farms {
+      if gains or @full[id] == 0 or not @cars.has(farm.cell) { continue }
+      @full[id] -= 1
+      gains = true
+    }
+  }
+
+  @cars = [cell] + @cars[..if gains { bins + 1 } else { bins }]
+  here = @trip.deliveries.first_where(each => layout.farms[each.farm].cell == cell)
+  @cars.truncate(@cars.size - (here?.bins else 0))
+  @trip.deliveries.retain(each => layout.farms[each.farm].cell != cell)
+  if cell == layout.farms[@trip.farm].cell { @trip.has_turned = true }
+}
+
+// How many bins a standing train could have at the end of this loop's main road, on her way out or
+// on her way home.
+pub fn loads_in_loop(state: Harvest, id: TrainId, loop_id: LoopId) -> List<Int> {
+  train = state.train(id)
+  planned = state.crews[id].trip else panic("a train that waits has a trip")
+  full = state.railway.farms.map(farm => farm.full)
+  var loads: List<Load> = [Load { cars: train.cars, trip: planned, full }], found = List<Int>()
+  for leg in if train.is_home() { trip.route(state.layout, planned.farm) } else { train.route } {
+    var onward = List<Load>()
+    for load in loads {
+      for choice, road in leg.roads {
+        var next = copy load
+        for cell in road { next.run_onto(state.layout, cell) }
+        if leg.loop_id == loop_id and choice == 0 { found.push(next.cars.size - 1) }
+        onward.push_unique(next)
+      }
+    }
+
+    loads = onward
+  }
+
+  found
 }
 
 pub fn check_rules(state: Harvest) {

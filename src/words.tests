@@ -1,4 +1,5 @@
 import random
+import ./model
 import ./samples
 
 const one_loop = """
@@ -38,6 +39,34 @@ test "a driver says whom they're waiting for, and why" {
       "Pip (in the shed): That's the last of the cane.",
     )
   )
+}
+
+// Checks each "Loop 1 holds only 9 bins, and I'd have 14", and returns how many there were.
+fn check_loads(take state: Harvest) -> Int {
+  var checked = 0, last_said = List.filled(state.crews.size, Text(""))
+  while not state.is_in() {
+    state.tick()
+    for id, edit last in last_said {
+      said = driver_says(state, id)
+      if said == replace(edit last, said) { continue }
+      (_, some(sentence)) = said.cut_text(". Loop ") else continue
+      numbers = sentence.trim_suffix(".").words().filter_map(word => word.to_int())
+      [number, held, bins] = numbers[..] else panic("no loop is closed")
+      expect held + 1 == state.layout.loops[number - 1].road.size and bins > held
+      expect model.loads_in_loop(state, id, number - 1).has(bins)
+      checked += 1
+    }
+  }
+
+  checked
+}
+
+test "a driver who's too long for a loop says how many bins she'd really have" (seed: u64) {
+  _ = check_loads(Harvest.new(layout.read(samples.random_railway(seed)), seed))
+}
+
+test "Sandy Creek's drivers say how many bins they'd really have" {
+  expect check_loads(Harvest.new(layout.read(samples.sandy_creek), 1)) > 20
 }
 
 test "a driver says so if a closed loop is why there's nowhere to pass" {
