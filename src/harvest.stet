@@ -5,7 +5,7 @@ import ./course { is_allowed, is_heading_home, is_in_one_piece, is_on_course, is
 import ./dispatcher { is_clear }
 import ./draft { Draft }
 import ./driver { Wait, is_true_snag }
-import ./layout { Layout, LoopId }
+import ./layout { Layout, Loop, LoopId, are_separate }
 import ./railway { Railway }
 import ./roster { Field }
 import ./train { Leg, Move, Train, TrainId }
@@ -44,6 +44,26 @@ pub type Harvest {
   claim every farm, route in @routes { is_round_trip(@layout, farm, route) }
   claim @crews.size == @railway.dispatcher.trains.size
     and every id, crew in @crews { crew.keeps_course(@layout, @railway.dispatcher.trains[id]) }
+  claim are_separate(@layout.loops)
+    and matches_closures(@layout.loops, @loops, @railway.dispatcher.closed)
+
+// The dispatcher has closed the loops that are shown as shut, and no other track.
+spec fn matches_closures(loops: [Loop], states: [LoopState], closed: [Bool]) -> Bool {
+  states.size == loops.size
+    and every id, each in loops {
+      every cell in each.road { (closed.get(cell) == true) == (states[id] is :closed) }
+    }
+    and every cell, is_closed in closed {
+      not is_closed or any each in loops { each.road.has(cell) }
+    }
+}
+
+pub proof fn no_train_is_on_a_shut_loop(state: Harvest, loop_id: LoopId, id: TrainId) {
+  require state.loops.get(loop_id) == :closed and id < state.crews.size
+  claim every cell in state.layout.loops[loop_id].road {
+    not state.railway.dispatcher.trains[id].holds(cell)
+  }
+}
 
 spec fn Crew.keeps_course(self, layout: Layout, train: Train) -> Bool {
   if train.is_home() { return train.route.size == 0 and @trip?.has_turned != true }
@@ -93,6 +113,7 @@ pub proof fn no_train_runs_into_itself(state: Harvest, id: TrainId) {
 
 // Up to half of the bins start at the farms, already full, so that the first trains have loads.
 pub fn Harvest.new(take layout: Layout, seed: u64) -> Harvest {
+  if not layout.has_separate_loops() { panic("the survey follows each road once") }
   (bins, loco_count) = (layout.drawing.bins, layout.drawing.locos.size)
   full = layout.farms.map(farm => Size(min(farm.field.size, bins / layout.farms.size) / 2))
   Harvest {
@@ -149,6 +170,11 @@ fn Harvest.route_ahead(self, id: TrainId) -> List<Leg> {
 
 // Closes a loop that's open, and opens any other.
 pub fn Harvest.toggle_loop(edit self, id: LoopId) {
+  claim (@loops[id] is :open) == ((old @loops)[id] is not :open)
+  claim every other, state in old @loops {
+    other == id or state is :closing or @loops[other] == state
+  }
+
   if @loops[id] is :open {
     @loops[id] = :closing
     @close_loops()
@@ -159,6 +185,10 @@ pub fn Harvest.toggle_loop(edit self, id: LoopId) {
 }
 
 fn Harvest.close_loops(edit self) {
+  claim @loops.size == (old @loops).size and every id, state in old @loops {
+    @loops[id] == state or (state is :closing and @loops[id] is :closed)
+  }
+
   for id, edit state in @loops {
     if state is :closing and @railway.close(@layout.loops[id].road) { state = :closed }
   }

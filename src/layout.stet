@@ -57,6 +57,32 @@ pub fn distance(a: Point, b: Point) -> Int { (a.x - b.x).abs() + 2 * (a.y - b.y)
 // The most bins that a loco can have behind it, and stand clear of both ends of the loop.
 pub fn Loop.room(self) -> Int { @road.size - 1 }
 
+pub spec fn are_separate(loops: [Loop]) -> Bool {
+  every later in 0..loops.size {
+    every earlier in 0..later {
+      every cell in loops[later].road { not loops[earlier].road.has(cell) }
+    }
+  }
+}
+
+// Whether no two loops share a cell, so that opening one can't open part of another.
+pub fn Layout.has_separate_loops(self) -> Bool {
+  claim result == are_separate(@loops)
+
+  var seen = Set<Cell>()
+  for at, each in @loops {
+    invariant are_separate(@loops[..at])
+    invariant every cell: Cell {
+      seen.has(cell) == any earlier in 0..at { @loops[earlier].road.has(cell) }
+    }
+
+    if each.road.any(cell => seen.has(cell)) { return false }
+    seen.extend(each.road)
+  }
+
+  true
+}
+
 pub fn Layout.farm_at(self, cell: Cell) -> FarmId? { @farms.find_where(farm => farm.cell == cell) }
 
 // Whether this is the mill or a farm.

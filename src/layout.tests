@@ -34,6 +34,13 @@ test "the mileposts count the longer way round a loop" {
   expect read("  +-+\n@-+-+-A\"").mileposts == [3, 4, 5, 0, 1, 2, 3, 6, 7, 8]
 }
 
+test "loops may share a junction, but not a road" {
+  var layout = read("  +-+\n@-+-+-+-A\"\n    +-+")
+  expect layout.loops.size == 2 and layout.has_separate_loops()
+  layout.loops[1].road.push(layout.loops[0].road[1])
+  expect not layout.has_separate_loops()
+}
+
 test "cane belongs to the nearest farm" {
   expect read(branching).farms.map(farm => farm.field.size) == [2, 1]
 }
