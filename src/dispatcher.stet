@@ -132,6 +132,19 @@ pub spec fn set_all(marks: [Bool], cells: [Cell], value: Bool) -> [Bool] {
   range_list(0, marks.size).map(at => if cells.any(cell => cell == at) { value } else { marks[at] })
 }
 
+// Closing some track never makes other track easier to spare.
+pub proof fn closing_spares_nothing(before: Dispatcher, after: Dispatcher, cells: [Cell]) {
+  require after.trains == before.trains and after.closed.size == before.closed.size
+  require every cell, is_closed in before.closed { after.closed[cell] or not is_closed }
+  claim if can_spare(after, cells) { can_spare(before, cells) }
+
+  prove every order: [TrainId] {
+    if is_finishing_order(after.trains, set_all(after.closed, cells, true), order) {
+      is_finishing_order(before.trains, set_all(before.closed, cells, true), order)
+    }
+  }
+}
+
 // The harm that holding track is meant to prevent.
 pub proof fn trains_never_collide(dispatcher: Dispatcher, a: TrainId, b: TrainId) {
   require a < b < dispatcher.trains.size

@@ -2,7 +2,7 @@
 // them to and fro.
 import random
 import ./course { is_allowed, is_heading_home, is_in_one_piece, is_on_course, is_round_trip }
-import ./dispatcher { is_clear }
+import ./dispatcher { can_spare, is_clear }
 import ./draft { Draft }
 import ./driver { Wait, is_true_snag }
 import ./layout { Layout, Loop, LoopId, are_separate }
@@ -62,6 +62,13 @@ pub proof fn no_train_is_on_a_shut_loop(state: Harvest, loop_id: LoopId, id: Tra
   require state.loops.get(loop_id) == :closed and id < state.crews.size
   claim every cell in state.layout.loops[loop_id].road {
     not state.railway.dispatcher.trains[id].holds(cell)
+  }
+}
+
+// None of the first `count` loops is kept waiting to close when it could be spared.
+spec fn closes_promptly(railway: Railway, loops: [Loop], states: [LoopState], count: Int) -> Bool {
+  every id, each in loops {
+    id >= count or states.get(id) != :closing or not can_spare(railway.dispatcher, each.road)
   }
 }
 
@@ -171,6 +178,7 @@ fn Harvest.route_ahead(self, id: TrainId) -> List<Leg> {
 // Closes a loop that's open, and opens any other.
 pub fn Harvest.toggle_loop(edit self, id: LoopId) {
   claim (@loops[id] is :open) == ((old @loops)[id] is not :open)
+  claim @loops[id] is not :closing or not can_spare(@railway.dispatcher, @layout.loops[id].road)
   claim every other, state in old @loops {
     other == id or state is :closing or @loops[other] == state
   }
@@ -189,8 +197,18 @@ fn Harvest.close_loops(edit self) {
     @loops[id] == state or (state is :closing and @loops[id] is :closed)
   }
 
+  claim closes_promptly(@railway, @layout.loops, @loops, @loops.size)
+
   for id, edit state in @loops {
+    invariant closes_promptly(@railway, @layout.loops, @loops, id)
+
+    spec before = @railway.dispatcher
     if state is :closing and @railway.close(@layout.loops[id].road) { state = :closed }
+    prove every each in @layout.loops {
+      if can_spare(@railway.dispatcher, each.road) { can_spare(before, each.road) }
+    } by {
+      dispatcher.closing_spares_nothing(before, @railway.dispatcher, each.road)
+    }
   }
 }
 
