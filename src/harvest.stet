@@ -41,6 +41,8 @@ pub type Harvest {
   routes: List<List<Leg>>,
   rng: random.Rng,
 }
+  claim @railway.bin_count == @layout.drawing.bins
+  claim every method { identical(@layout, old @layout) }
   claim every farm, route in @routes { is_round_trip(@layout, farm, route) }
   claim @crews.size == @railway.dispatcher.trains.size
     and every id, crew in @crews { crew.keeps_course(@layout, @railway.dispatcher.trains[id]) }
@@ -120,6 +122,8 @@ pub proof fn no_train_runs_into_itself(state: Harvest, id: TrainId) {
 
 // Up to half of the bins start at the farms, already full, so that the first trains have loads.
 pub fn Harvest.new(take layout: Layout, seed: u64) -> Harvest {
+  claim identical(result.layout.value, old layout)
+
   if not layout.has_separate_loops() { panic("the survey follows each road once") }
   (bins, loco_count) = (layout.drawing.bins, layout.drawing.locos.size)
   full = layout.farms.map(farm => Size(min(farm.field.size, bins / layout.farms.size) / 2))
