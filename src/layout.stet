@@ -40,7 +40,39 @@ pub data Layout {
 
 const lines_meet = "lines may meet again only in a passing loop, which is two plain roads between the same two + signs"
 
+// The mill is the @, and cells are joined only where the drawing has them meet.
+spec fn follows_drawing(layout: Layout) -> Bool {
+  points = layout.points
+  layout.mill < points.size
+    and layout.drawing.at(points[layout.mill]) == '@'
+    and layout.joins.size == points.size
+    and every cell, point in points {
+      every other in layout.joins[cell] {
+        other < points.size and meet(layout.drawing, point, points[other])
+      }
+    }
+}
+
+// The two are side by side, and each has a rail that leads to the other.
+spec fn meet(picture: Drawing, a: Point, b: Point) -> Bool {
+  any side in Side.all {
+    b.x == a.x + side.dx
+      and b.y == a.y + side.dy
+      and reaches(picture, a, side)
+      and reaches(picture, b, opposite(side))
+  }
+}
+
+spec fn has_same_track(a: Layout, b: Layout) -> Bool {
+  identical(a.drawing, b.drawing)
+    and a.points == b.points
+    and a.joins == b.joins
+    and a.mill == b.mill
+}
+
 pub fn read(text: Str) -> Layout {
+  claim if succeeds { follows_drawing(result) }
+
   var layout = lay_track(drawing.read(text))
   layout.survey()
   layout.plant_fields()
@@ -112,9 +144,14 @@ table opposite(side: Side) -> Side {
 }
 
 fn lay_track(take picture: Drawing) -> Layout {
+  claim if succeeds { follows_drawing(result) }
+
   points = picture.points().filter(point => Side.all.any(side => reaches(picture, point, side)))
   var cells = Map<Point, Cell>(), mill: Cell? = none
   for cell, point in points {
+    invariant every key, value in cells { value < points.size and points[value] == key }
+    invariant if mill is some(at) { at < points.size and picture.at(points[at]) == '@' }
+
     cells[point] = cell
     if picture.at(point) != '@' { continue }
     if mill is not none { fail picture.mistake(point, "there can be only one mill") }
@@ -133,6 +170,8 @@ fn lay_track(take picture: Drawing) -> Layout {
 
 // Walks outward from the mill, and records each loop and farm on the way.
 fn Layout.survey(edit self) {
+  claim has_same_track(self, old self)
+
   var is_seen = List.filled(@points.size, false), to_visit = Deque<(Cell, List<Stretch>)>()
   is_seen[@mill] = true
   @mileposts = List.filled(@points.size, 0)
@@ -195,6 +234,8 @@ fn Layout.add_farm(edit self, cell: Cell, take line: List<Stretch>) {
 
 // Gives each " to the nearest farm.
 fn Layout.plant_fields(edit self) {
+  claim has_same_track(self, old self)
+
   gates = @farms.map(farm => @points[farm.cell])
   for point in @drawing.points().filter(each => @drawing.at(each) == '"') {
     nearest = gates.find_min_by(gate => distance(gate, point)) else panic("there's a farm")
