@@ -166,14 +166,6 @@ pub proof fn some_train_can_always_go(dispatcher: Dispatcher, at: Size) {
 pub proof fn going_home_never_jams(dispatcher: Dispatcher, id: TrainId, moves: [Move]) {
   require id < dispatcher.trains.size and after_all(dispatcher.trains[id].cars, moves).size == 0
   claim not would_jam(dispatcher, id, moves, [])
-
-  if dispatcher.trains[id].granted(moves, []) returns home {
-    prove is_finishing_order(
-      dispatcher.trains.with_item_at(id, home),
-      dispatcher.closed,
-      dispatcher.order,
-    )
-  }
 }
 
 pub spec fn bins_in(trains: [Train]) -> Int { trains.sum(train => train.bins()) }
@@ -281,6 +273,9 @@ pub fn Dispatcher.close(edit self, cells: [Cell]) -> Bool {
   if @trains.any(train => cells.any(cell => train.holds(cell))) { return false }
   var closed = copy @closed
   finishing.mark(edit closed, cells)
+
+  // The proof is much quicker with this step.
+  prove closed == set_all(@closed, cells, true)
   :order(order) = finishing.search(@trains, closed) else return false
   (@closed, @order) = (closed, order)
   true

@@ -59,7 +59,6 @@ fn Draft.drive_onto(edit self, railway: Railway, layout: Layout, cell: Cell) {
         and @trip.farm == arrived.trip.farm
         and @cars.first() == cell
         and @cars.size == arrived.cars.size - left
-      invariant @adds_only(arrived, [])
       invariant if @trip.has_turned { @carries_on(layout, arrived) }
 
       @add(:uncouple(:mill))
@@ -87,11 +86,6 @@ fn Draft.deliver(edit self, farm: FarmId) {
         and @trip.farm == old @trip.farm
         and not @trip.has_turned
         and @adds_only(old self, [])
-      invariant every layout: Layout {
-        if farm < layout.farms.size and (old @cars)[0] == layout.farms[farm].cell {
-          @carries_on(layout, old self)
-        }
-      }
 
       @add(:uncouple(:farm(farm)))
     }

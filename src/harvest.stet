@@ -67,10 +67,10 @@ pub proof fn no_train_is_on_a_shut_loop(state: Harvest, loop_id: LoopId, id: Tra
   }
 }
 
-// None of the first `count` loops is kept waiting to close when it could be spared.
-spec fn closes_promptly(railway: Railway, loops: [Loop], states: [LoopState], count: Int) -> Bool {
+// No loop is kept waiting to close when it could be spared.
+spec fn closes_promptly(railway: Railway, loops: [Loop], states: [LoopState]) -> Bool {
   every id, each in loops {
-    id >= count or states.get(id) != :closing or not can_spare(railway.dispatcher, each.road)
+    states.get(id) != :closing or not can_spare(railway.dispatcher, each.road)
   }
 }
 
@@ -201,11 +201,9 @@ fn Harvest.close_loops(edit self) {
     @loops[id] == state or (state is :closing and @loops[id] is :closed)
   }
 
-  claim closes_promptly(@railway, @layout.loops, @loops, @loops.size)
+  claim closes_promptly(@railway, @layout.loops, @loops)
 
   for id, edit state in @loops {
-    invariant closes_promptly(@railway, @layout.loops, @loops, id)
-
     spec before = @railway.dispatcher
     if state is :closing and @railway.close(@layout.loops[id].road) { state = :closed }
     prove every each in @layout.loops {
