@@ -1,5 +1,7 @@
 // Works out the moves that take a train along a road, and the bins that it leaves and gathers
 // there.
+part lemmas/draft
+
 import ./course { are_allowed, is_allowed, is_unbroken, leads_home, may_enter, turns_at }
 import ./layout { Cell, FarmId, Layout }
 import ./railway { Railway }
@@ -232,23 +234,4 @@ spec fn Draft.may_take(self, layout: Layout, road: [Cell]) -> Bool {
 pub spec fn Draft.is_on_course(self, layout: Layout, start: Draft, rest: [Leg]) -> Bool {
   @follows_from(layout, start)
     and leads_home(layout, @trip.farm, @cars.first(), @trip.has_turned, rest)
-}
-
-proof fn adding_carries_on(layout: Layout, before: Draft, move: Move, now: Draft) {
-  require now.cars == after(before.cars, move) and now.moves == before.moves + [move]
-  require now.trip.farm == before.trip.farm
-    and now.trip.has_turned == (before.trip.has_turned or move is :turn_round)
-  claim if is_allowed(layout, before.trip.farm, before.cars, before.trip.has_turned, move) {
-    now.carries_on(layout, before)
-  }
-
-  if is_allowed(layout, before.trip.farm, before.cars, before.trip.has_turned, move) {
-    prove every start: Draft {
-      if before.follows_from(layout, start) { now.follows_from(layout, start) }
-    } by {
-      course.one_more_move(
-        layout, now.trip.farm, start.cars, start.trip.has_turned, before.moves, move,
-      )
-    }
-  }
 }

@@ -2,7 +2,7 @@
 // for the nearest one that it will grant.
 import ./course { is_heading_home, is_on_course, leads_home, matches_its_loop }
 import ./dispatcher { changes_only, is_clear, is_obstructed, would_jam }
-import ./draft { Draft }
+import ./draft { Draft, choices_stay_on_course }
 import ./layout { Layout, LoopId }
 import ./railway { Railway }
 import ./train { Leg, TrainId }
@@ -19,6 +19,136 @@ pub data Wait {
 
 // Why a loop ahead is no place to wait. `bins` is how many the train would have there.
 pub type Snag = closed(LoopId) | too_short(LoopId, bins: Size)
+
+// Returns none if track was granted, and then updates the trip. A signal that's refused doesn't end
+// the asking, since the train may be out of the way at the one after it.
+pub fn ask(
+  edit railway: Railway,
+  layout: Layout,
+  id: TrainId,
+  edit trip: Trip,
+  route: [Leg],
+) -> Wait? {
+  require railway.dispatcher.trains[id].moves.is_empty()
+  proved require railway.dispatcher.trains.get(id) is some(standing)
+    and leads_home(layout, trip.farm, standing.berth.first(), trip.has_turned, route)
+
+  spec start = Draft { trip: old trip, cars: (old railway).dispatcher.trains[id].cars }
+
+  // She never waits without cause, and never if she has a clear road home.
+  claim if result is not none { is_stuck(railway, layout, id, start, route) }
+  claim if is_clear((old railway).dispatcher, id, route) { result is none }
+
+  // Waiting changes nothing, and what she says of it is true.
+  claim if result is not none { identical(railway, old railway) and trip == old trip }
+  claim if result is some(wait) { is_true_excuse(railway.dispatcher, id, wait.other, route) }
+  claim if result?.snag is some(given) { is_true_snag(railway, layout, start, route, given) }
+
+  // What she's granted keeps to the track.
+  claim if result is none {
+    train = railway.dispatcher.trains[id]
+    changes_only((old railway).dispatcher, railway.dispatcher, id)
+      and train.cars == start.cars
+      and train.moves.size > 0
+      and trip.farm == start.trip.farm
+      and is_on_course(layout, trip.farm, trip.has_turned, train)
+      and is_heading_home(trip.has_turned, train) == start.trip.has_turned
+  }
+
+  // It's worked out in the same way as the load that she says she'd have in a loop.
+  claim if result is none {
+    train = railway.dispatcher.trains[id]
+    any count in 1..=route.size {
+      end = Draft { trip, cars: train.berth, moves: train.moves }
+      start.comes_to(old railway, layout, route[..count], end) and train.route == route[count..]
+    }
+  }
+
+  var draft = Draft { trip, cars: railway.dispatcher.trains[id].cars }
+  var wait: Wait? = none, snag: Snag? = none
+  next_loop = route.find_where(leg => leg.loop_id is not none)
+  for at, leg in route {
+    invariant identical(railway, old railway) and trip == old trip
+    invariant draft.is_on_course(layout, start, route[at..])
+    invariant not is_obstructed(railway.dispatcher, id, draft.moves)
+    invariant start.comes_to(railway, layout, route[..at], draft)
+    invariant if snag is some(given) { is_true_snag(railway, layout, start, route, given) }
+    invariant at < route.size or at == 0
+    invariant if is_stuck(railway, layout, id, draft, route[at..]) {
+      is_stuck(railway, layout, id, start, route)
+    }
+
+    invariant if wait is some(named) { is_true_excuse(railway.dispatcher, id, named.other, route) }
+
+    var onward: Draft? = none
+    choices = draft.choices(railway, layout, leg)
+    proof choices_stay_on_course(railway, layout, start, draft, route[at..], choices)
+    prove every choice in choices { start.comes_to(railway, layout, route[..at + 1], choice) }
+    for tried, choice in choices {
+      invariant every each in choices[..tried] {
+        is_obstructed(railway.dispatcher, id, each.moves)
+          or (onward is not none and would_jam(railway.dispatcher, id, each.moves, route[at + 1..]))
+      }
+
+      invariant identical(railway, old railway) and trip == old trip
+      invariant if onward is some(next) {
+        choices.has(next)
+          and not is_obstructed(railway.dispatcher, id, next.moves)
+          and would_jam(railway.dispatcher, id, next.moves, route[at + 1..])
+      }
+
+      invariant if wait is some(named) {
+        is_true_excuse(railway.dispatcher, id, named.other, route)
+      }
+
+      match railway.request(id, choice.moves, route[at + 1..]) {
+        :granted => {
+          trip = choice.trip
+          return none
+        }
+        :would_meet(other) => {
+          if wait is none { wait = Wait { other, holds_track: false } }
+          if onward is none { onward = choice }
+        }
+        :held_by(other) => {
+          if wait is none and waiting.will_clear(railway.dispatcher, id, other, leg) {
+            wait = Wait { other, holds_track: true }
+          }
+        }
+        :closed => {}
+      }
+    }
+
+    if next_loop == at and waiting.leaving_loop(railway.dispatcher, id, leg) is some(other) {
+      wait = Wait { other, holds_track: true }
+    }
+
+    if snag is none { snag = snag_at(railway, layout, leg, choices) }
+    prove if snag is some(given) { is_true_snag(railway, layout, start, route, given) }
+    proof if at + 1 == route.size and onward is some(next) {
+      dispatcher.going_home_never_jams(railway.dispatcher, id, next.moves)
+    }
+
+    draft = onward else break
+  }
+
+  Wait { ..(wait else panic("each leg has an open road that will be cleared")), snag }
+}
+
+// `choices` has the train as she'd be at the end of each road of the leg.
+fn snag_at(railway: Railway, layout: Layout, leg: Leg, choices: [Draft]) -> Snag? {
+  proved require matches_its_loop(layout, leg)
+  claim every arriving: Draft {
+    if result is some(snag) and arriving.has_choices(railway, layout, leg, choices) {
+      is_true_at(railway, layout, arriving, leg, snag)
+    }
+  }
+
+  id = try leg.loop_id
+  fewest = choices.map(choice => choice.bins()).min() else panic("a leg has a road")
+  if fewest > layout.loops[id].room() { return :too_short(id, fewest) }
+  if railway.dispatcher.closed[layout.loops[id].road[0]] { :closed(id) } else { none }
+}
 
 // Both roads of the next leg are taken, or would leave no order of getting home. And if one isn't
 // taken, it's the same at each signal beyond, as far as the track is free.
@@ -103,179 +233,4 @@ spec fn overhangs(railway: Railway, layout: Layout, arriving: Draft, leg: Leg, b
         arriving.becomes(railway, layout, road, inside) and inside.cars.size == 1 + bins
       }
     }
-}
-
-// Returns none if track was granted, and then updates the trip. A signal that's refused doesn't end
-// the asking, since the train may be out of the way at the one after it.
-pub fn ask(
-  edit railway: Railway,
-  layout: Layout,
-  id: TrainId,
-  edit trip: Trip,
-  route: [Leg],
-) -> Wait? {
-  require railway.dispatcher.trains[id].moves.is_empty()
-  proved require id < railway.dispatcher.trains.size
-    and leads_home(
-      layout,
-      trip.farm,
-      railway.dispatcher.trains[id].berth.first(),
-      trip.has_turned,
-      route,
-    )
-  claim if result is some(wait) {
-    identical(railway, old railway)
-      and trip == old trip
-      and is_true_excuse(railway.dispatcher, id, wait.other, route)
-  }
-
-  // She never waits without cause.
-  claim if result is not none {
-    is_stuck(railway, layout, id, Draft { trip, cars: railway.dispatcher.trains[id].cars }, route)
-  }
-
-  claim if result?.snag is some(given) {
-    is_true_snag(
-      railway,
-      layout,
-      Draft { trip, cars: railway.dispatcher.trains[id].cars },
-      route,
-      given,
-    )
-  }
-
-  // What she's granted is worked out in the same way as what she says that she'd have.
-  claim if result is none {
-    train = railway.dispatcher.trains[id]
-    any count in 1..=route.size {
-      any end: Draft {
-        Draft { trip: old trip, cars: train.cars }.comes_to(
-          old railway,
-          layout,
-          route[..count],
-          end,
-        )
-          and train.moves == end.moves
-          and train.berth == end.cars
-          and train.route == route[count..]
-          and trip == end.trip
-      }
-    }
-  }
-
-  // Whatever else the trains are doing, she isn't kept from a clear road home.
-  claim if is_clear((old railway).dispatcher, id, route) { result is none }
-  claim if result is none {
-    train = railway.dispatcher.trains[id]
-    changes_only((old railway).dispatcher, railway.dispatcher, id)
-      and train.cars == (old railway).dispatcher.trains[id].cars
-      and train.moves.size > 0
-      and trip.farm == (old trip).farm
-      and is_on_course(layout, trip.farm, trip.has_turned, train)
-      and (old trip).has_turned == is_heading_home(trip.has_turned, train)
-  }
-
-  var draft = Draft { trip, cars: railway.dispatcher.trains[id].cars }
-  var wait: Wait? = none, snag: Snag? = none
-  spec start = draft
-  next_loop = route.find_where(leg => leg.loop_id is not none)
-  for at, leg in route {
-    invariant identical(railway, old railway) and trip == old trip
-    invariant draft.is_on_course(layout, start, route[at..])
-    invariant not is_obstructed(railway.dispatcher, id, draft.moves)
-    invariant start.comes_to(railway, layout, route[..at], draft)
-    invariant if snag is some(given) { is_true_snag(railway, layout, start, route, given) }
-    invariant at < route.size or at == 0
-    invariant if is_stuck(railway, layout, id, draft, route[at..]) {
-      is_stuck(railway, layout, id, start, route)
-    }
-
-    invariant if wait is some(named) { is_true_excuse(railway.dispatcher, id, named.other, route) }
-
-    var onward: Draft? = none
-    choices = draft.choices(railway, layout, leg)
-    prove every choice in choices {
-      choice.is_on_course(layout, start, route[at + 1..]) and choice.moves.size > 0
-    } by {
-      prove every road in leg.roads {
-        if choice.has_taken(layout, draft, road) {
-          choice.is_on_course(layout, start, route[at + 1..])
-        }
-      } by {
-        course.next_leg(
-          layout,
-          draft.trip.farm,
-          draft.cars.first(),
-          draft.trip.has_turned,
-          route[at..],
-          road,
-        )
-      }
-    }
-
-    prove every choice in choices { start.comes_to(railway, layout, route[..at + 1], choice) }
-    for tried, choice in choices {
-      invariant every each in choices[..tried] {
-        is_obstructed(railway.dispatcher, id, each.moves)
-          or (onward is not none and would_jam(railway.dispatcher, id, each.moves, route[at + 1..]))
-      }
-
-      invariant identical(railway, old railway) and trip == old trip
-      invariant if onward is some(next) {
-        choices.has(next)
-          and not is_obstructed(railway.dispatcher, id, next.moves)
-          and would_jam(railway.dispatcher, id, next.moves, route[at + 1..])
-      }
-
-      invariant if wait is some(named) {
-        is_true_excuse(railway.dispatcher, id, named.other, route)
-      }
-
-      match railway.request(id, choice.moves, route[at + 1..]) {
-        :granted => {
-          trip = choice.trip
-          return none
-        }
-        :would_meet(other) => {
-          if wait is none { wait = Wait { other, holds_track: false } }
-          if onward is none { onward = choice }
-        }
-        :held_by(other) => {
-          if wait is none and waiting.will_clear(railway.dispatcher, id, other, leg) {
-            wait = Wait { other, holds_track: true }
-          }
-        }
-        :closed => {}
-      }
-    }
-
-    if next_loop == at and waiting.leaving_loop(railway.dispatcher, id, leg) is some(other) {
-      wait = Wait { other, holds_track: true }
-    }
-
-    if snag is none { snag = snag_at(railway, layout, leg, choices) }
-    prove if snag is some(given) { is_true_snag(railway, layout, start, route, given) }
-    proof if at + 1 == route.size and onward is some(next) {
-      dispatcher.going_home_never_jams(railway.dispatcher, id, next.moves)
-    }
-
-    draft = onward else break
-  }
-
-  Wait { ..(wait else panic("each leg has an open road that will be cleared")), snag }
-}
-
-// `choices` has the train as she'd be at the end of each road of the leg.
-fn snag_at(railway: Railway, layout: Layout, leg: Leg, choices: [Draft]) -> Snag? {
-  proved require matches_its_loop(layout, leg)
-  claim every arriving: Draft {
-    if result is some(snag) and arriving.has_choices(railway, layout, leg, choices) {
-      is_true_at(railway, layout, arriving, leg, snag)
-    }
-  }
-
-  id = try leg.loop_id
-  fewest = choices.map(choice => choice.bins()).min() else panic("a leg has a road")
-  if fewest > layout.loops[id].room() { return :too_short(id, fewest) }
-  if railway.dispatcher.closed[layout.loops[id].road[0]] { :closed(id) } else { none }
 }
