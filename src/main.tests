@@ -58,3 +58,23 @@ test "it says so if the drawing is missing" {
   Env.arguments = ["lost.txt"]
   expect main() == 2 and Log.lines.any(line => line.contains("no such file"))
 }
+
+// All that's drawn in half a minute.
+fn drawn_with_seed(seed: Str) -> Text {
+  Env.arguments = ["--seed", seed]
+  Stdout.out.clear()
+  Stdin.after(30s, "q")
+  expect main() == 0
+  Stdout.out.utf8_lossy()
+}
+
+test "the same seed gives the same run, and another doesn't" {
+  run_as_written()
+  first = drawn_with_seed("1")
+  expect drawn_with_seed("1") == first and drawn_with_seed("2") != first
+}
+
+test "a seed that isn't a number is refused" {
+  Env.arguments = ["--seed", "cane"]
+  expect main() == 2
+}
