@@ -4,7 +4,7 @@ import random
 import ./course { is_allowed, is_heading_home, is_in_one_piece, is_on_course, is_round_trip }
 import ./dispatcher { can_spare, is_clear }
 import ./draft { Draft }
-import ./driver { Wait, is_true_snag }
+import ./driver { Wait, is_stuck, is_true_snag }
 import ./layout { Layout, Loop, LoopId, are_separate }
 import ./railway { Railway }
 import ./roster { Field }
@@ -158,6 +158,17 @@ pub fn Harvest.wait(self, id: TrainId) -> Wait? {
   claim if result is some(wait) { may_wait_for(@railway.dispatcher, id, wait.other) }
   claim if result is some(wait) { is_in_the_way(@train(wait.other), @route_ahead(id)) }
   claim if result is not none { not is_clear(@railway.dispatcher, id, @route_ahead(id)) }
+  claim if result is some(wait) {
+    @crews[id].trip is some(theirs)
+      and is_stuck(
+        @railway,
+        @layout,
+        id,
+        Draft { trip: theirs, cars: @train(id).cars },
+        @route_ahead(id),
+      )
+  }
+
   claim if result?.snag is some(snag) {
     @crews[id].trip is some(theirs)
       and is_true_snag(
