@@ -11,6 +11,9 @@
 7. The order on the screen is one in which the trains really could get home, from where they are and
    with the track that they've been granted. So a train that has the road into the mill, or is
    unloading there, is first until she's in the shed.
+8. A train keeps to joined track, in one piece. It turns round only at its farm, and leaves and enters
+   the shed only at the mill. Until it has the road into the shed, it has a route that leads there.
+9. Track is never refused without cause, and what a driver says of a loop is true.
 
 ## Other rules
 - An order of getting home is a queue: each train in turn runs the whole of its trip, while the ones
@@ -34,6 +37,9 @@
 - Where one train stands in the loop ahead and another has been granted track right out of its other
   road, a driver names the one that's leaving. The loop ahead is the next one on her route, if the
   line is clear up to it.
+- A driver mentions the first loop on her way that's closed or too short, looking only as far as the
+  track is free. It may be one that she'd reach on the way home. "I'd have 14" is her load at the end
+  of its main road, so she doesn't mention a loop that she'd outgrow only by running its longer road.
 - The list, the driver's words and the "expected" mark all show the same train.
 - A driver stops saying that she's waiting as soon as her way is clear, which can be a tick before
   she moves.

@@ -70,28 +70,48 @@ bins: 30
 - A line with a colon is a setting, and all are optional. A `loco` line gives the most bins that it can pull, and `bins` is how many the railway owns. Without them there are three locos and 60 bins.
 
 ## What's proved
-These hold for any railway, and whatever a driver asks for:
-- No two trains are ever on the same track, counting every bin, and none is on track that the dispatcher has closed.
-- At every moment, the dispatcher has an order in which each train can run the rest of its route, past the places where the later ones will be standing. No grant and no closure leaves it without one.
-- In that order, a train that has been granted all of its route comes before every train that hasn't.
-- It refuses a request only if the track is held by another train, or is closed, or there'd be no such order.
+These hold for any railway, and whichever loops are closed and opened. Each is about a program that keeps running: that it never stops at one of the checks below is only tested.
+
+**Track and bins**
+- No two trains are ever on the same track, counting every bin, and no train runs into its own bins.
+- The railway always has as many bins as its drawing gives it. A move changes only the siding that it names.
+- A train stays in one piece, and moves one character at a time, where the drawing's rails meet. It leaves and enters the shed only at the mill. It runs away from the mill as far as its own farm, turns round there alone, and runs back, so it never doubles back anywhere else.
+- It leaves empties only at a farm on the way out, gathers full bins only from a farm that it stands across on the way home, and unloads only at the mill.
+
+**Getting home**
+- At every moment, the dispatcher has an order, with each train in it once, in which each can run the rest of its route, past the places where the later ones will be standing. No grant and no closure leaves it without one.
+- That route joins on to the track that the train has been granted, and leads to the mill, by way of its farm if it hasn't been there. A train has no route left only if it's in the shed or has been granted the road into it, and then it comes before every train that has.
+- The dispatcher refuses a request if, and only if, the track is held by another train, or is closed, or there'd be no such order.
+- A driver is refused only if one of those is true of each road to her next signal, and to each one after it, as far as the track is free.
+- A driver with a clear road home is never refused. If all the trains are standing, the first in the order that's still out has one, so they can't all be stuck.
+
+**Loops**
+- The track that's closed is just the loops that are shut, and no train is on one or has been granted it.
+- Opening a loop always works. When the dispatcher is asked to close one, it's left closing only if a train holds it or there'd be no order without it. Neither changes another loop, except that one that was closing may close.
+
+**What a driver says**
 - A waiting driver names a train that's on her route, or has been granted some of it. Unless she's in the shed, where nobody waits for her, that train either has track to run or is ahead of her in the order. So drivers never wait for each other in a ring.
-- Moving, filling and tipping bins never changes how many there are.
+- If she says "Loop 1 holds only 9 bins, and I'd have 14", that loop is on her route, its longer road has room for just a loco and 9 bins, and she'd be clear of the junction in neither road. 14 is the fewest that she'd have at the end of one, worked out by the same code as the moves that she's granted. If she blames a closed loop, it's on her route and is closed.
 
-The rest is only tested, on Sandy Creek and on random railways, against checks that find their own way along the drawn track:
-- that a drawing is read rightly, that a train stays in one piece, and that its route really leads to its farm and home
-- that a loop that's shown as shut is one that the dispatcher has closed
-- that every harvest comes in, whichever loops are closed
+### Checked at run time
+- As each season starts: that each farm's route follows the track there and back and names its loops rightly, and that no two loops share a road. The proofs above start from those checks. Finding the routes and loops is only tested.
+- That a bin is never taken from a siding that has none, and that a driver who's refused always has a train to name.
+
+### Only tested
+The tests run Sandy Creek and random railways, against checks that find their own way along the drawn track:
+- which characters are track, and that the farms, loops, cane and settings are read rightly
+- how many bins a train takes and leaves, that it never has more than it can pull, and that it draws out empties only while it stands across the mill
+- that each driver gets her turn, and that every harvest comes in, whichever loops are closed
 - that a train with the road into the mill is the next one home
-- that a driver names a train for just as long as she'd be refused, and that it's the one leaving the loop ahead, if another stands in it
-- what the screen shows, and what the keys do
-
-That a bin is never taken from a siding that has none, and that a driver who's refused always has a train to name, are checked at run time.
+- that a driver names a train for as long as she'd be refused, that it's the one leaving the loop ahead if another stands in it, and which loop she mentions
+- the rest of what she says, what the screen shows, and what the keys do
 
 ## The code
 | In src/ | What it has |
 |-|-|
 | drawing, layout | Reading the text, and finding the farms and loops in it |
-| train, finishing, dispatcher, railway, waiting | Moves, the search for an order, granting track, the bins, and whom a driver may name. Most of the claims are here |
-| trip, roster, driver, harvest | Routes, choosing trips, asking for track, and the passing of time |
+| train, finishing, dispatcher, railway, waiting | Moves, the search for an order, granting track, the bins, and whom a driver may name. Their claims hold whatever a driver asks for |
+| course | Which moves and routes the drawn track allows |
+| trip, roster, draft, driver, harvest | Routes, choosing trips, working out moves, asking for track, and the passing of time |
+| lemmas/ | Steps of the proofs about course and draft |
 | words, signs, map, app, view, main | The screen and the keys |
