@@ -80,7 +80,7 @@ These hold for any railway, and whichever loops are closed and opened. Each is a
 
 **Getting home**
 - At every moment, the dispatcher has an order, with each train in it once, in which each can run the rest of its route, past the places where the later ones will be standing. No grant and no closure leaves it without one.
-- That route joins on to the track that the train has been granted, and leads to the mill, by way of its farm if it hasn't been there. A train has no route left only if it's in the shed or has been granted the road into it, and then it comes before every train that has.
+- That route joins on to the track that the train has been granted, and leads to the mill, by way of its farm if it hasn't been there. A train has no route left only if it's in the shed or has been granted the road into it, and then it comes before every train that still has one.
 - The dispatcher refuses a request if, and only if, the track is held by another train, or is closed, or there'd be no such order.
 - A driver is refused only if one of those is true of each road to her next signal, and to each one after it, as far as the track is free.
 - A driver with a clear road home is never refused. If all the trains are standing, the first in the order that's still out has one, so they can't all be stuck.

@@ -158,7 +158,7 @@ pub fn Harvest.wait(self, id: TrainId) -> Wait? {
   claim if result is some(wait) { may_wait_for(@railway.dispatcher, id, wait.other) }
   claim if result is some(wait) { is_in_the_way(@train(wait.other), @route_ahead(id)) }
   claim if result is not none { not is_clear(@railway.dispatcher, id, @route_ahead(id)) }
-  claim if result is some(wait) {
+  claim if result is not none {
     @crews[id].trip is some(theirs)
       and is_stuck(
         @railway,
