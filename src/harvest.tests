@@ -117,6 +117,20 @@ test "no train leaves the mill while a loop is closing" {
   }
 }
 
+test "a loop that's closing shuts behind the train that leaves it, before another can have it" {
+  var state = Harvest.new(layout.read(samples.sandy_creek), 18)
+  for _ in 0..2960 { state.tick() }
+  state.toggle_loop(4)
+  road = copy state.layout.loops[4].road
+  inside = state.railway.dispatcher.trains.find_where(each => road.any(cell => each.holds(cell)))
+    else panic("a train is in the loop")
+
+  // Another train comes up to the loop in the very tick that this one clears it.
+  while road.any(cell => state.train(inside).holds(cell)) { state.tick() }
+  expect road.all(cell => state.railway.dispatcher.holder(cell, inside) is none)
+  expect state.loops[4] is :closed
+}
+
 // Checks what's on the screen against where the trains are now.
 fn Harvest.check_excuse(self, id: TrainId) {
   if @crews[id].ticks_waited == 0 {
