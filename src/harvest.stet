@@ -48,6 +48,7 @@ pub type Harvest {
     and every id, crew in @crews { crew.keeps_course(@layout, @railway.dispatcher.trains[id]) }
   claim are_separate(@layout.loops)
     and matches_closures(@layout.loops, @loops, @railway.dispatcher.closed)
+  claim closes_promptly(@railway, @layout.loops, @loops)
 
 // The dispatcher has closed the loops that are shown as shut, and no other track.
 spec fn matches_closures(loops: [Loop], states: [LoopState], closed: [Bool]) -> Bool {
