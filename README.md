@@ -87,7 +87,7 @@ These hold for any railway, and whichever loops are closed and opened. Each is a
 
 **Loops**
 - The track that's closed is just the loops that are shut, and no train is on one or has been granted it.
-- Opening a loop always works. When the dispatcher is asked to close one, it's left closing only if a train holds it or there'd be no order without it. Neither changes another loop, except that one that was closing may close.
+- Opening a loop always works. At every moment, a loop is still closing only if a train holds it or there'd be no order without it. Closing or opening one changes no other, except that one that was closing may close.
 
 **What a driver says**
 - A waiting driver names a train that's on her route, or has been granted some of it. Unless she's in the shed, where nobody waits for her, that train either has track to run or is ahead of her in the order. So drivers never wait for each other in a ring.

@@ -194,41 +194,45 @@ fn Harvest.route_ahead(self, id: TrainId) -> List<Leg> {
 // Closes a loop that's open, and opens any other.
 pub fn Harvest.toggle_loop(edit self, id: LoopId) {
   claim (@loops[id] is :open) == ((old @loops)[id] is not :open)
-  claim @loops[id] is not :closing or not can_spare(@railway.dispatcher, @layout.loops[id].road)
   claim every other, state in old @loops {
     other == id or state is :closing or @loops[other] == state
   }
 
   if @loops[id] is :open {
     @loops[id] = :closing
-    @close_loops()
   } else {
     @railway.open(@layout.loops[id].road)
     @loops[id] = :open
   }
+
+  close_loops(edit @railway, @layout.loops, edit @loops)
 }
 
-fn Harvest.close_loops(edit self) {
-  claim @loops.size == (old @loops).size and every id, state in old @loops {
-    @loops[id] == state or (state is :closing and @loops[id] is :closed)
+// Shuts each closing loop that can be spared. Any move, grant or opening may have freed one.
+fn close_loops(edit railway: Railway, loops: [Loop], edit states: List<LoopState>) {
+  proved require are_separate(loops) and matches_closures(loops, states, railway.dispatcher.closed)
+  claim matches_closures(loops, states, railway.dispatcher.closed)
+  claim railway.dispatcher.trains == (old railway).dispatcher.trains
+    and railway.bin_count == (old railway).bin_count
+  claim every id, state in old states {
+    states[id] == state or (state is :closing and states[id] is :closed)
   }
 
-  claim closes_promptly(@railway, @layout.loops, @loops)
+  claim closes_promptly(railway, loops, states)
 
-  for id, edit state in @loops {
-    spec before = @railway.dispatcher
-    if state is :closing and @railway.close(@layout.loops[id].road) { state = :closed }
-    prove every each in @layout.loops {
-      if can_spare(@railway.dispatcher, each.road) { can_spare(before, each.road) }
+  for id, edit state in states {
+    spec before = railway.dispatcher
+    if state is :closing and railway.close(loops[id].road) { state = :closed }
+    prove every each in loops {
+      if can_spare(railway.dispatcher, each.road) { can_spare(before, each.road) }
     } by {
-      dispatcher.closing_spares_nothing(before, @railway.dispatcher, each.road)
+      dispatcher.closing_spares_nothing(before, railway.dispatcher, each.road)
     }
   }
 }
 
 pub fn Harvest.tick(edit self) {
   @ticks += 1
-  @close_loops()
   @cut_cane()
   if @ticks % ticks_to_tip == 0 and @railway.mill.full > 0 {
     @railway.tip_bin()
@@ -292,6 +296,7 @@ fn Harvest.make_move(edit self, id: TrainId) -> Move {
   }
 
   if move is :enter_shed { @crews[id].trip = none }
+  close_loops(edit @railway, @layout.loops, edit @loops)
   move
 }
 
@@ -334,5 +339,7 @@ fn Harvest.continue_trip(edit self, id: TrainId) -> Wait? {
 
   route = copy @train(id).route
   edit current = @crews[id].trip else panic("a train on the line has a trip")
-  driver.ask(edit @railway, @layout, id, edit current, route)
+  wait = driver.ask(edit @railway, @layout, id, edit current, route)
+  if wait is none { close_loops(edit @railway, @layout.loops, edit @loops) }
+  wait
 }
