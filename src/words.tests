@@ -198,3 +198,29 @@ test "of two trains in a loop further on, a driver names the one that can go bef
   expect status(state, homebush) == "waiting for Wattle"
   expect status(state, perth) == "waiting for Homebush"
 }
+
+test "a driver who stands at a signal with no track granted doesn't say that she has the road" {
+  // Perth has come up to track that another train holds, and Nellie is turning round at her farm.
+  (ticks, id) = each((110, perth), (337, nellie))
+  var state = sandy_creek_at(seed: 1, ticks, crushed: 0)
+  said = driver_says(state, id)
+  while state.wait(id) is none {
+    expect state.train(id).moves.is_empty()
+    state.tick()
+  }
+
+  expect not said.contains("I have the road")
+}
+
+test "a driver who was held for a closing loop still has her job once it's opened again" {
+  var state = new_harvest()
+  while not driver_says(state, 2).starts_with("I'm held") {
+    if state.loops[0] is :closed { state.toggle_loop(0) }
+    state.tick()
+    if state.loops[0] is :open { state.toggle_loop(0) }
+  }
+
+  state.tick()
+  state.toggle_loop(0)
+  expect not driver_says(state, 2).contains("No job")
+}
