@@ -139,6 +139,17 @@ fn where_it_stops(train: Train) -> List<Cell> {
   ahead.cars
 }
 
+// Whether the loco will leave the spot that it's on, without having to ask for anything more.
+pub fn will_move_on(train: Train) -> Bool {
+  var ahead = copy train
+  while not ahead.moves.is_empty() {
+    _ = ahead.make_move()
+    if ahead.cars.first() != train.cars.first() { return true }
+  }
+
+  false
+}
+
 fn flood(layout: Layout, start: Cell, is_blocked: [Bool]) -> List<Bool> {
   var is_reached = List.filled(is_blocked.size, false), to_visit: List<Cell> = [start]
   while to_visit.pop() is some(cell) {

@@ -224,3 +224,23 @@ test "a driver who was held for a closing loop still has her job once it's opene
   state.toggle_loop(0)
   expect not driver_says(state, 2).contains("No job")
 }
+
+fn check_own_news(state: Harvest) {
+  for id, crew in state.crews {
+    said = driver_says(state, id)
+    expect said.contains("I have the road") == model.will_move_on(state.train(id))
+    expect (said.contains("No job") or said.contains("last of the cane")) == (crew.trip is none)
+  }
+}
+
+test "a driver says that she has the road, or has no job, just when it's so" (seed: u64, calm: u8) {
+  var state = Harvest.new(layout.read(samples.random_railway(seed)), seed), rng = random.new(seed)
+  while not state.is_in() {
+    state.tick()
+    check_own_news(state)
+    if not state.loops.is_empty() and rng.below(Int(calm) + 1) == 0 {
+      state.toggle_loop(rng.below(state.loops.size))
+      check_own_news(state)
+    }
+  }
+}
