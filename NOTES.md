@@ -42,7 +42,8 @@
   of its main road, so she doesn't mention a loop that she'd outgrow only by running its longer road.
 - The list, the driver's words and the "expected" mark all show the same train.
 - A driver stops saying that she's waiting as soon as her way is clear, which can be a tick before
-  she moves.
+  she moves. She says that she has the road only once she's been granted it. Until then she's "at a
+  signal", or in the shed "about to ask".
 - A map that's too large for the terminal scrolls to follow the selection. A railway that's too
   large to hurry runs as fast as it can.
 - A drawing that can't be used is refused with the reason, and exit code 2. Its characters have to

@@ -103,7 +103,8 @@ The tests run Sandy Creek and random railways, against checks that find their ow
 - how many bins a train takes and leaves, that it never has more than it can pull, and that it draws out empties only while it stands across the mill
 - that each driver gets her turn, and that every harvest comes in, whichever loops are closed
 - that a train with the road into the mill is the next one home
-- that a driver names a train for as long as she'd be refused, that it's the one leaving the loop ahead if another stands in it, and which loop she mentions
+- that a driver says "I have the road" just when she's been granted it
+- that a driver who has been refused names a train until her way is clear, that it's the one leaving the loop ahead if another stands in it, and which loop she mentions
 - the rest of what she says, what the screen shows, and what the keys do
 
 ## The code

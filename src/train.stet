@@ -93,6 +93,11 @@ pub fn Train.bins(self) -> Size { max(@cars.size - 1, 0) }
 
 pub fn Train.is_home(self) -> Bool { @cars.is_empty() and @moves.is_empty() }
 
+// Whether it has been granted anywhere to go. Leaving bins and turning round are done on the spot.
+pub fn Train.has_the_road(self) -> Bool {
+  @moves.any(move => move is not :uncouple(_) | :turn_round)
+}
+
 // A train holds the track that it's on, and the track that it has been granted.
 pub fn Train.holds(self, cell: Cell) -> Bool {
   @cars.has(cell) or @moves.any(move => move.target() == cell)

@@ -32,18 +32,14 @@ pub fn driver_says(state: Harvest, id: TrainId) -> Text {
   }
 
   if state.wait(id) is some(wait) { return explain(state, id, wait) }
-  (crew, is_home) = (state.crews[id], state.train(id).is_home())
-  if is_home and crew.trip is not none and state.loops.find(:closing) is some(closing) {
-    return "I'm held at the mill until loop {closing + 1} has been closed."
-  }
-
-  // In the shed, the way may have cleared since the driver was last refused.
-  if not is_home or crew.ticks_waited > 0 {
-    "I have the road. I'm {errand(state, id)}."
-  } else if state.is_in() {
-    "That's the last of the cane."
+  if state.train(id).has_the_road() { return "I have the road. I'm {errand(state, id)}." }
+  if not state.train(id).is_home() { return "I'm at a signal. I'm {errand(state, id)}." }
+  if state.is_in() { return "That's the last of the cane." }
+  if state.crews[id].trip is none { return "No job for me just now. The billy's on." }
+  if state.loops.find(:closing) is some(closing) {
+    "I'm held at the mill until loop {closing + 1} has been closed."
   } else {
-    "No job for me just now. The billy's on."
+    "I'm about to ask for the road to {destination(state, id)}."
   }
 }
 

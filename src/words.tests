@@ -164,7 +164,7 @@ test "a driver doesn't blame a loop that has been opened while time stands still
   while not state.is_homeward(0) { state.tick() }
   expect status(state, 2) == "in shed, waiting for Ivy"
   state.toggle_loop(0)
-  expect driver_says(state, 2) == "I have the road. I'm running light to Abbott."
+  expect driver_says(state, 2) == "I'm about to ask for the road to Abbott."
 }
 
 test "where one train stands in the loop ahead and one is leaving it, a driver names the leaver" {
