@@ -38,3 +38,9 @@ test "a setting that isn't known is refused" {
 test "a character that would put the columns out of line is refused" {
   expect complaint("@{each("\t", "\x1b", "蔗", "e\u{301}")}-A").contains("one column wide")
 }
+
+test "a loco is refused if its initial wouldn't take up just its own place on the map" {
+  expect complaint("@-A\nloco {each("🚂 Thomas", "蔗号", "\u{200b}Ivy", "\x1bIvy")}: 4")
+    == "line 2: a loco is shown by its initial, which has to be one column wide"
+  expect complaint("@-A\nloco {each("Thomas 🚂", "Émile", "E\u{301}mile", "№ 1")}: 4") == "none"
+}

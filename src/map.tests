@@ -59,3 +59,13 @@ test "a small window follows the selection" {
   for _ in 0..150 { state.tick() }
   expect painted(state, (20, 5), :train(0)).contains("N")
 }
+
+fn named_harvest(loco: Str, farm: Str) -> Harvest {
+  field = "\"".repeat(24)
+  text = "{field}\n@--------A---------+\n                   |\nloco {loco}: 4\nfarm A: {farm}"
+  Harvest.new(layout.read(text), 1)
+}
+
+test "a farm's sign doesn't cover the track, even with a tab in its name" {
+  expect painted(named_harvest("Ivy", each("Old Abbott", "Old\tAbbott")), (24, 4)).contains("╵")
+}
