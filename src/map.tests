@@ -69,3 +69,43 @@ fn named_harvest(loco: Str, farm: Str) -> Harvest {
 test "a farm's sign doesn't cover the track, even with a tab in its name" {
   expect painted(named_harvest("Ivy", each("Old Abbott", "Old\tAbbott")), (24, 4)).contains("╵")
 }
+
+// Narrow, wide, zero-width and control characters, and some that join on to the one before.
+const odd_chars = "Ié №蔗🚂♥\t\x1b\u{a0}\u{301}\u{200b}\u{200d}\u{202e}\u{fe0f}".char_list()
+
+fn odd_name(choices: [u8]) -> Text {
+  choices.first_items(8).map(choice => "{odd_chars[choice % odd_chars.size]}").join("") + "y"
+}
+
+// What's shown on each cell of track.
+fn track_shown(state: Harvest) -> List<Text> {
+  places = signs.place(state.layout)
+  var frame = Frame.new((places.columns, places.rows))
+  paint(edit frame, state, places, :train(0))
+  state.layout.points.map(point => {
+    var window = Frame.new((1, 1))
+    window.put_row(-point.x, 0, frame.runs()[point.y])
+    window.text()
+  })
+}
+
+test "whatever the names, the map shows the same track and trains, or the loco is refused" (
+  loco: List<u8>,
+  farm: List<u8>,
+  ticks: u8,
+) {
+  var plain = named_harvest("Zoe", "Abbott")
+  var named = named_harvest(odd_name(loco), odd_name(farm)) catch mistake {
+    expect mistake.message.starts_with("line 4: a loco")
+    named_harvest("Ivy", odd_name(farm))
+  }
+
+  for _ in 0..ticks {
+    plain.tick()
+    named.tick()
+  }
+
+  expect track_shown(named) == track_shown(plain).map(text => {
+    if text == "Z" { initial(named, 0) } else { text }
+  })
+}
