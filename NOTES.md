@@ -46,5 +46,5 @@
   signal", or in the shed "about to ask".
 - A map that's too large for the terminal scrolls to follow the selection. A railway that's too
   large to hurry runs as fast as it can.
-- A drawing that can't be used is refused with the reason, and exit code 2. Its characters have to
-  be one column wide, and a count in it is from 1 to 4,294,967,295.
+- A drawing that can't be used is refused with the reason, and exit code 2. The picture's characters
+  and each loco's initial have to be one column wide, and a count is from 1 to 4,294,967,295.

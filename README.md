@@ -67,7 +67,7 @@ bins: 30
 - Two plain roads between the same two `+` make a passing loop. Lines may branch, but may not meet again in any other way.
 - Each `"` is a bin's worth of cane, for the nearest farm. Every farm needs some.
 - Anything else is scenery: `~` ripples, `&` is a tree, and `%` is smoke while the mill is crushing.
-- A line with a colon is a setting, and all are optional. A `loco` line gives the most bins that it can pull, and `bins` is how many the railway owns. Without them there are three locos and 60 bins.
+- A line with a colon is a setting, and all are optional. A `loco` line gives its name, whose initial has to be one column wide, and the most bins that it can pull. `bins` is how many the railway owns. Without them there are three locos and 60 bins.
 
 ## What's proved
 These hold for any railway, and whichever loops are closed and opened. Each is about a program that keeps running: that it never stops at one of the checks below is only tested.

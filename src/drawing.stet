@@ -67,7 +67,7 @@ pub fn Drawing.mistake(self, point: Point, message: Str) -> Mistake {
 
 fn Drawing.add_row(edit self, line: Str, line_number: Int) {
   row = line.char_list()
-  if row.any(char => char.is_unsafe_to_print() or char == '\t' or unicode.char_width(char) != 1) {
+  if not row.all(char => takes_one_column(char)) {
     fail on_line(line_number, "each character has to be one column wide, so use spaces for tabs")
   }
 
@@ -88,6 +88,10 @@ fn Drawing.set(edit self, key: Str, value: Str, line_number: Int) {
         fail on_line(line_number, "there's already a loco called {name}")
       }
 
+      if not takes_one_column(name.char_list()[0]) {
+        fail on_line(line_number, "a loco is shown by its initial, which has to be one column wide")
+      }
+
       @locos.push(Loco { name, haul: read_count(value, line_number) })
     }
     else => fail on_line(
@@ -95,6 +99,10 @@ fn Drawing.set(edit self, key: Str, value: Str, line_number: Int) {
       "a line with a colon has to be title: NAME, farm LETTER: NAME, loco NAME: BINS or bins: BINS",
     )
   }
+}
+
+fn takes_one_column(char: Char) -> Bool {
+  not char.is_unsafe_to_print() and unicode.char_width(char) == 1
 }
 
 fn read_count(text: Str, line_number: Int) -> u32 {

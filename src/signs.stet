@@ -1,5 +1,5 @@
 // Finds blank space in the drawing for a sign beside each farm and loop.
-import unicode
+import extra/tui
 import ./drawing { Point }
 import ./layout { Layout }
 
@@ -24,7 +24,7 @@ pub fn place(plan: Layout) -> Signs {
 
   for farm in plan.farms {
     most = min(farm.field.size, plan.drawing.bins)
-    width = unicode.display_width(farm_text(farm.name, most, most))
+    width = tui.display_width(farm_text(farm.name, most, most))
     signs.farms.push(signs.put_near(edit taken, plan.points[farm.cell], width))
   }
 
