@@ -77,6 +77,12 @@ pub fn Railway.make_move(edit self, id: TrainId) -> Move {
     bins == (old @farms)[farm] or siding_used(result) == :farm(farm)
   }
 
+  // No train takes cane away from the mill, or brings it to a farm, or carries empties home.
+  claim @mill.full >= (old @mill).full and @mill.empty <= (old @mill).empty
+  claim every farm, bins in old @farms {
+    @farms[farm].full <= bins.full and @farms[farm].empty >= bins.empty
+  }
+
   move = @dispatcher.make_move(id)
   match move {
     :couple(_, :mill) => @mill.empty -= 1
