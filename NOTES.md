@@ -1,5 +1,21 @@
 # Notes
 
+## Open questions
+1. Should a driver mention a loop that she'd outgrow only by running its longer road? Today she
+   doesn't. With the loop below, which holds 6, a driver who's to draw out 12 empties says only that
+   they couldn't all get home, since she'd have just 6 at the end of its main road. The alternative
+   is to give her load at the end of the longer road, which would raise some "I'd have 14"s too.
+   ```
+      +---+
+      |   |
+   @--+---+------------------A
+   ```
+2. Should "running light" go by what a loco is about to pick up? Today it goes by the bins behind her,
+   so she's "running light" as she leaves the shed to draw out empties, and "running home light" as
+   she turns round beside full bins. The alternative is "setting out" and "turning round".
+3. Should loops on different branches be numbered by their distance from the mill? Today they go by
+   how many junctions and farms come first, so loop 1 can be further out than loop 2.
+
 ## Rules that must always hold
 1. No two trains are ever on the same track, counting every bin.
 2. A train is given track only when there's an order in which every train can get home.
@@ -29,8 +45,8 @@
   mill gets short trains.
 - A farm is never sent more empties than it has cane for.
 - A season starts with up to half of the bins already full, at the farms.
-- Loops are numbered outward from the mill. Closing one closes its longer road, and trains still run
-  by on the other. It stays closed from one season to the next.
+- Along each line, loops are numbered outward from the mill. Closing one closes its longer road, and
+  trains still run by on the other. It stays closed from one season to the next.
 - A train keeps to the main road at a loop, unless only the longer road holds it or lets it go on.
 - When several trains want track, those on the line ask before those in the shed, and then the one
   that has waited longest.

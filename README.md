@@ -82,8 +82,8 @@ These hold for any railway, and whichever loops are closed and opened. Each is a
 - At every moment, the dispatcher has an order, with each train in it once, in which each can run the rest of its route, past the places where the later ones will be standing. No grant and no closure leaves it without one.
 - That route joins on to the track that the train has been granted, and leads to the mill, by way of its farm if it hasn't been there. A train has no route left only if it's in the shed or has been granted the road into it, and then it comes before every train that still has one.
 - The dispatcher refuses a request if, and only if, the track is held by another train, or is closed, or there'd be no such order.
-- A driver is refused only if one of those is true of each road to her next signal, and to each one after it, as far as the track is free.
-- A driver with a clear road home is never refused. If all the trains are standing, the first in the order that's still out has one, so they can't all be stuck.
+- A driver is refused only if one of those is true of each road to her next signal, and to each one after it, as far as the track is free. She looks beyond a loop by only one of its roads.
+- A driver with a clear road home is never refused, though while a loop is closing, those in the shed don't ask. If all the trains are standing, the first in the order that's still out has one, so they can't all be stuck.
 
 **Loops**
 - The track that's closed is just the loops that are shut, and no train is on one or has been granted it.
@@ -92,6 +92,7 @@ These hold for any railway, and whichever loops are closed and opened. Each is a
 **What a driver says**
 - A waiting driver names a train that's on her route, or has been granted some of it. Unless she's in the shed, where nobody waits for her, that train either has track to run or is ahead of her in the order. So drivers never wait for each other in a ring.
 - If she says "Loop 1 holds only 9 bins, and I'd have 14", that loop is on her route, its longer road has room for just a loco and 9 bins, and she'd be clear of the junction in neither road. 14 is the fewest that she'd have at the end of one, worked out by the same code as the moves that she's granted. If she blames a closed loop, it's on her route and is closed.
+- Apart from "Loop 1 holds only…", these are proved of the train and the loop that she picks. Putting them into words is only tested.
 
 ### Checked at run time
 - As each season starts: that each farm's route follows the track there and back and names its loops rightly, and that no two loops share a road. The proofs above start from those checks. Finding the routes and loops is only tested.
