@@ -83,10 +83,20 @@ fn track_shown(state: Harvest) -> List<Text> {
   var frame = Frame.new((places.columns, places.rows))
   paint(edit frame, state, places, :train(0))
   state.layout.points.map(point => {
-    var window = Frame.new((1, 1))
-    window.put_row(-point.x, 0, frame.runs()[point.y])
-    window.text()
+    (before, through) = (row_up_to(frame, point.y, point.x), row_up_to(frame, point.y, point.x + 1))
+    Text(through.trim_prefix(before).trim())
   })
+}
+
+// This copies cells, since text that's laid out a second time may join up differently.
+fn row_up_to(frame: Frame, row: Int, columns: Int) -> Text {
+  var cropped = Frame.new((columns, frame.rows))
+  cropped.put_frame(0, 0, frame)
+  cropped.runs()[row].map(run => run.text).join("")
+}
+
+test "emoji that a direction mark keeps apart don't shift the track" {
+  expect track_shown(named_harvest("Ivy", "🚂\u{200d}\u{202e}🚂y")).last() == "╵"
 }
 
 test "whatever the names, the map shows the same track and trains, or the loco is refused" (
