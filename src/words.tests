@@ -1,3 +1,4 @@
+import fnv
 import random
 import ./model
 import ./samples
@@ -243,4 +244,31 @@ test "a driver says that she has the road, or has no job, just when it's so" (se
       check_own_news(state)
     }
   }
+}
+
+// A hash of where every car is, and of all that's said, at every tick of a harvest. Now and then, a
+// loop is closed or opened.
+fn transcript(picture: Str, seed: u64, so_far: u32) -> u32 {
+  var state = Harvest.new(layout.read(picture), seed), hash = so_far
+  while not state.is_in() {
+    state.tick()
+    if state.ticks % 70 == 0 and not state.loops.is_empty() {
+      state.toggle_loop(state.ticks / 70 % state.loops.size)
+    }
+
+    for id, each in state.railway.dispatcher.trains {
+      hash = fnv.hash_32("{each.cars} {driver_says(state, id)} {way_home(state)}", hash)
+    }
+  }
+
+  hash
+}
+
+test "railways whose lines meet only in passing loops run, and are explained, as they always were" {
+  var hash = transcript(samples.sandy_creek, 7, 0)
+  for seed in 0..40 {
+    hash = transcript(samples.random_railway(u64(seed)), u64(seed), hash)
+  }
+
+  expect hash == 3966632532
 }
