@@ -1,6 +1,6 @@
 // The toy's state, and what the viewer can do to it.
 import ./harvest { Harvest }
-import ./layout { Layout, LoopId }
+import ./layout { Layout, SectionId }
 import ./map { Selection }
 import ./signs { Signs }
 
@@ -49,12 +49,12 @@ pub fn App.slow_down(edit self) { @speed = max(@speed / 2, 1) }
 
 pub fn App.toggle_pause(edit self) { @is_paused = not @is_paused }
 
-// The cane grows back, and loops that were closed stay closed.
+// The cane grows back, and sections that were closed stay closed.
 fn App.start_next_season(edit self) {
   @seed +%= 1
   var next = Harvest.new(@harvest.layout, @seed)
-  for id, state in @harvest.loops {
-    if state is not :open { next.toggle_loop(id) }
+  for id, state in @harvest.sections {
+    if state is not :open { next.toggle(id) }
   }
 
   (@harvest, @beats_rested) = (next, 0)
@@ -79,15 +79,15 @@ pub fn App.select_waiting_train(edit self) {
   }
 }
 
-// Moves so many places along the loops, which wrap round.
-pub fn App.select_loop(edit self, step: Int) {
-  if @harvest.loops.is_empty() { return }
-  next = if @selection is :passing_loop(id) { id + step } else { min(step, 0) }
-  @selection = :passing_loop(next.floor_mod(@harvest.loops.size))
+// Moves so many places along the sections, which wrap round.
+pub fn App.select_section(edit self, step: Int) {
+  if @harvest.sections.is_empty() { return }
+  next = if @selection is :section(id) { id + step } else { min(step, 0) }
+  @selection = :section(next.floor_mod(@harvest.sections.size))
 }
 
-// This selects the loop too, so that the viewer is told if it can't close yet.
-pub fn App.toggle_loop(edit self, id: LoopId) {
-  @harvest.toggle_loop(id)
-  @selection = :passing_loop(id)
+// This selects the section too, so that the viewer is told if it can't close yet.
+pub fn App.toggle(edit self, id: SectionId) {
+  @harvest.toggle(id)
+  @selection = :section(id)
 }

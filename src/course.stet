@@ -31,9 +31,9 @@ pub fn is_round_trip(layout: Layout, farm: FarmId, route: [Leg]) -> Bool {
 // is no longer.
 pub fn matches_its_loop(layout: Layout, leg: Leg) -> Bool {
   id = leg.loop_id else return true
-  if id >= layout.loops.size { return false }
+  if id >= layout.sections.size { return false }
   [main, longer] = leg.roads[..] else return false
-  road = layout.loops[id].road
+  road = layout.sections[id].road
   main.size <= longer.size and longer.size == road.size + 1 and every at, cell in road {
     cell == longer[if leg.is_homeward { road.size - at } else { at + 1 }]
   }

@@ -3,7 +3,7 @@
 import ./course { is_heading_home, is_on_course, leads_home, matches_its_loop }
 import ./dispatcher { changes_only, is_clear, is_obstructed, would_jam }
 import ./draft { Draft, choices_stay_on_course }
-import ./layout { Layout, LoopId }
+import ./layout { Layout, SectionId }
 import ./railway { Railway }
 import ./train { Leg, TrainId }
 import ./trip { Trip }
@@ -18,7 +18,7 @@ pub data Wait {
 }
 
 // Why a loop ahead is no place to wait. `bins` is how many the train would have there.
-pub type Snag = closed(LoopId) | too_short(LoopId, bins: Size)
+pub type Snag = closed(SectionId) | too_short(SectionId, bins: Size)
 
 // Returns none if track was granted, and then updates the trip. A signal that's refused doesn't end
 // the asking, since the train may be out of the way at the one after it.
@@ -146,8 +146,8 @@ fn snag_at(railway: Railway, layout: Layout, leg: Leg, choices: [Draft]) -> Snag
 
   id = try leg.loop_id
   fewest = choices.map(choice => choice.bins()).min() else panic("a leg has a road")
-  if fewest > layout.loops[id].room() { return :too_short(id, fewest) }
-  if railway.dispatcher.closed[layout.loops[id].road[0]] { :closed(id) } else { none }
+  if fewest > layout.sections[id].room() { return :too_short(id, fewest) }
+  if railway.dispatcher.closed[layout.sections[id].road[0]] { :closed(id) } else { none }
 }
 
 // Both roads of the next leg are taken, or would leave no order of getting home. And if one isn't
@@ -209,11 +209,11 @@ spec fn is_true_at(
 
   match snag {
     :closed(id) => leg.loop_id == id
-      and id < layout.loops.size
-      and any cell in layout.loops[id].road { railway.dispatcher.closed.get(cell) == true }
+      and id < layout.sections.size
+      and any cell in layout.sections[id].road { railway.dispatcher.closed.get(cell) == true }
     :too_short(id, bins) => leg.loop_id == id
-      and id < layout.loops.size
-      and 1 + bins > layout.loops[id].road.size
+      and id < layout.sections.size
+      and 1 + bins > layout.sections[id].road.size
       and overhangs(railway, layout, arriving, leg, bins)
   }
 }

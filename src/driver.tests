@@ -70,7 +70,7 @@ test "a train that's too long for the loop stays at the mill" {
 test "a train that would fit the loop stays at the mill if it's closed" {
   var bench = Bench.new([taking(0), taking(1)], [0, 9])
   bench.go_to_signal(0, 5)
-  expect bench.railway.close(bench.layout.loops[0].road)
+  expect bench.railway.close(bench.layout.sections[0].road)
 
   // The main road would hold this train, but then nothing could get past it.
   expect bench.go(1) == Wait { other: 0, holds_track: false, snag: :closed(0) }

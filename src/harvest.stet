@@ -5,7 +5,7 @@ import ./course { is_allowed, is_heading_home, is_in_one_piece, is_on_course, is
 import ./dispatcher { can_spare, is_clear }
 import ./draft { Draft }
 import ./driver { Wait, is_stuck, is_true_snag }
-import ./layout { Layout, Loop, LoopId, are_separate }
+import ./layout { Layout, Section, SectionId, are_separate }
 import ./railway { Railway }
 import ./roster { Field }
 import ./train { Leg, Move, Train, TrainId }
@@ -16,8 +16,8 @@ import ./waiting { is_in_the_way, may_wait_for }
 const ticks_to_fill = 16
 const ticks_to_tip = 8
 
-// A loop is closing from when the viewer asks until the dispatcher can spare it.
-pub type LoopState = open | closing | closed
+// A section is closing from when the viewer asks until the dispatcher can spare it.
+pub type SectionState = open | closing | closed
 
 pub data Crew {
   // In the shed, this is the trip that they've asked to start, if any.
@@ -34,7 +34,7 @@ pub type Harvest {
   pub readonly railway: Railway,
   pub readonly crews: List<Crew>,
   pub readonly fields: List<Field>,
-  pub readonly loops: List<LoopState>,
+  pub readonly sections: List<SectionState>,
   pub readonly ticks: Int = 0,
   pub readonly bins_crushed: Int = 0,
   // The route to each farm and back.
@@ -46,31 +46,31 @@ pub type Harvest {
   claim every farm, route in @routes { is_round_trip(@layout, farm, route) }
   claim @crews.size == @railway.dispatcher.trains.size
     and every id, crew in @crews { crew.keeps_course(@layout, @railway.dispatcher.trains[id]) }
-  claim are_separate(@layout.loops)
-    and matches_closures(@layout.loops, @loops, @railway.dispatcher.closed)
-  claim closes_promptly(@railway, @layout.loops, @loops)
+  claim are_separate(@layout.sections)
+    and matches_closures(@layout.sections, @sections, @railway.dispatcher.closed)
+  claim closes_promptly(@railway, @layout.sections, @sections)
 
-// The dispatcher has closed the loops that are shown as shut, and no other track.
-spec fn matches_closures(loops: [Loop], states: [LoopState], closed: [Bool]) -> Bool {
-  states.size == loops.size
-    and every id, each in loops {
+// The dispatcher has closed the sections that are shown as shut, and no other track.
+spec fn matches_closures(sections: [Section], states: [SectionState], closed: [Bool]) -> Bool {
+  states.size == sections.size
+    and every id, each in sections {
       every cell in each.road { (closed.get(cell) == true) == (states[id] is :closed) }
     }
     and every cell, is_closed in closed {
-      not is_closed or any each in loops { each.road.has(cell) }
+      not is_closed or any each in sections { each.road.has(cell) }
     }
 }
 
-pub proof fn no_train_is_on_a_shut_loop(state: Harvest, loop_id: LoopId, id: TrainId) {
-  require state.loops.get(loop_id) == :closed and id < state.crews.size
-  claim every cell in state.layout.loops[loop_id].road {
+pub proof fn no_train_is_on_a_shut_section(state: Harvest, section: SectionId, id: TrainId) {
+  require state.sections.get(section) == :closed and id < state.crews.size
+  claim every cell in state.layout.sections[section].road {
     not state.railway.dispatcher.trains[id].holds(cell)
   }
 }
 
-// No loop is kept waiting to close when it could be spared.
-spec fn closes_promptly(railway: Railway, loops: [Loop], states: [LoopState]) -> Bool {
-  every id, each in loops {
+// No section is kept waiting to close when it could be spared.
+spec fn closes_promptly(railway: Railway, sections: [Section], states: [SectionState]) -> Bool {
+  every id, each in sections {
     states.get(id) != :closing or not can_spare(railway.dispatcher, each.road)
   }
 }
@@ -125,14 +125,14 @@ pub proof fn no_train_runs_into_itself(state: Harvest, id: TrainId) {
 pub fn Harvest.new(take layout: Layout, seed: u64) -> Harvest {
   claim identical(result.layout.value, old layout)
 
-  if not layout.has_separate_loops() { panic("the survey follows each road once") }
+  if not layout.has_separate_sections() { panic("the survey follows each road once") }
   (bins, loco_count) = (layout.drawing.bins, layout.drawing.locos.size)
   full = layout.farms.map(farm => Size(min(farm.field.size, bins / layout.farms.size) / 2))
   Harvest {
     railway: Railway.new(layout.points.size, loco_count, bins, full),
     crews: List.filled(loco_count, Crew {}),
     fields: full.map(count => Field { sent: count, cut: count }),
-    loops: List.filled(layout.loops.size, LoopState.open),
+    sections: List.filled(layout.sections.size, SectionState.open),
     routes: List.filled_by(layout.farms.size, farm => trip.route(layout, farm)),
     layout: Frozen.of(layout),
     rng: random.new(seed),
@@ -191,39 +191,40 @@ fn Harvest.route_ahead(self, id: TrainId) -> List<Leg> {
   @routes[@crews[id].trip?.farm else panic("a train that waits has a trip")]
 }
 
-// Closes a loop that's open, and opens any other.
-pub fn Harvest.toggle_loop(edit self, id: LoopId) {
-  claim (@loops[id] is :open) == ((old @loops)[id] is not :open)
-  claim every other, state in old @loops {
-    other == id or state is :closing or @loops[other] == state
+// Closes a section that's open, and opens any other.
+pub fn Harvest.toggle(edit self, id: SectionId) {
+  claim (@sections[id] is :open) == ((old @sections)[id] is not :open)
+  claim every other, state in old @sections {
+    other == id or state is :closing or @sections[other] == state
   }
 
-  if @loops[id] is :open {
-    @loops[id] = :closing
+  if @sections[id] is :open {
+    @sections[id] = :closing
   } else {
-    @railway.open(@layout.loops[id].road)
-    @loops[id] = :open
+    @railway.open(@layout.sections[id].road)
+    @sections[id] = :open
   }
 
-  close_loops(edit @railway, @layout.loops, edit @loops)
+  close_sections(edit @railway, @layout.sections, edit @sections)
 }
 
-// Shuts each closing loop that can be spared. Any move, grant or opening may have freed one.
-fn close_loops(edit railway: Railway, loops: [Loop], edit states: List<LoopState>) {
-  proved require are_separate(loops) and matches_closures(loops, states, railway.dispatcher.closed)
-  claim matches_closures(loops, states, railway.dispatcher.closed)
+// Shuts each closing section that can be spared. Any move, grant or opening may have freed one.
+fn close_sections(edit railway: Railway, sections: [Section], edit states: List<SectionState>) {
+  proved require are_separate(sections)
+    and matches_closures(sections, states, railway.dispatcher.closed)
+  claim matches_closures(sections, states, railway.dispatcher.closed)
   claim railway.dispatcher.trains == (old railway).dispatcher.trains
     and railway.bin_count == (old railway).bin_count
   claim every id, state in old states {
     states[id] == state or (state is :closing and states[id] is :closed)
   }
 
-  claim closes_promptly(railway, loops, states)
+  claim closes_promptly(railway, sections, states)
 
   for id, edit state in states {
     spec before = railway.dispatcher
-    if state is :closing and railway.close(loops[id].road) { state = :closed }
-    prove every each in loops {
+    if state is :closing and railway.close(sections[id].road) { state = :closed }
+    prove every each in sections {
       if can_spare(railway.dispatcher, each.road) { can_spare(before, each.road) }
     } by {
       dispatcher.closing_spares_nothing(before, railway.dispatcher, each.road)
@@ -296,7 +297,7 @@ fn Harvest.make_move(edit self, id: TrainId) -> Move {
   }
 
   if move is :enter_shed { @crews[id].trip = none }
-  close_loops(edit @railway, @layout.loops, edit @loops)
+  close_sections(edit @railway, @layout.sections, edit @sections)
   move
 }
 
@@ -323,8 +324,8 @@ fn Harvest.start_trip(edit self, id: TrainId) -> Wait? {
   @crews[id].trip = chosen
   planned = try chosen
 
-  // With no new trains to use it, a closing loop is sure to fall free.
-  if @loops.has(:closing) { return none }
+  // With no new trains to use it, a closing section is sure to fall free.
+  if @sections.has(:closing) { return none }
   edit current = @crews[id].trip else panic("it was just set")
   wait = driver.ask(edit @railway, @layout, id, edit current, @routes[planned.farm])
   if wait is none {
@@ -340,6 +341,9 @@ fn Harvest.continue_trip(edit self, id: TrainId) -> Wait? {
   route = copy @train(id).route
   edit current = @crews[id].trip else panic("a train on the line has a trip")
   wait = driver.ask(edit @railway, @layout, id, edit current, route)
-  if wait is none { close_loops(edit @railway, @layout.loops, edit @loops) }
+  if wait is none {
+    close_sections(edit @railway, @layout.sections, edit @sections)
+  }
+
   wait
 }

@@ -61,8 +61,8 @@ test "a harvest comes in at the extremes" {
 
 test "every harvest comes in, however often loops are closed and opened" (seed: u64, calm: u8) {
   var state = Harvest.new(layout.read(samples.random_railway(seed)), seed), rng = random.new(seed)
-  state.bring_in((edit now) => if not now.loops.is_empty() and rng.below(Int(calm) + 1) == 0 {
-    now.toggle_loop(rng.below(now.loops.size))
+  state.bring_in((edit now) => if not now.sections.is_empty() and rng.below(Int(calm) + 1) == 0 {
+    now.toggle(rng.below(now.sections.size))
   })
 }
 
@@ -71,7 +71,7 @@ fn fingerprint(picture: Str, seed: u64) -> u32 {
   var state = Harvest.new(layout.read(picture), seed), hash: u32 = 0
   while not state.is_in() {
     state.tick()
-    if state.ticks % 300 == 0 { state.toggle_loop(state.ticks / 300 % state.loops.size) }
+    if state.ticks % 300 == 0 { state.toggle(state.ticks / 300 % state.sections.size) }
     hash = fnv.hash_32("{state.railway.dispatcher.trains.map(each => each.cars)}", hash)
   }
 
@@ -85,7 +85,9 @@ test "the same drawing, seed and keys give the same moves as they always have" {
 }
 
 fn Harvest.has_train_in_loop(self) -> Bool {
-  @layout.loops.any(each => @railway.dispatcher.trains.any(train => train.cars.has(each.road[0])))
+  @layout.sections.any(
+    each => @railway.dispatcher.trains.any(train => train.cars.has(each.road[0]))
+  )
 }
 
 test "with every loop closed in the thick of it, they all close, and the harvest takes longer" {
@@ -93,25 +95,25 @@ test "with every loop closed in the thick of it, they all close, and the harvest
   for _ in 0..each(300, 600, 900) { usual.tick() }
   while not usual.has_train_in_loop() { usual.tick() }
   var hindered = copy usual
-  for id in 0..hindered.loops.size { hindered.toggle_loop(id) }
-  expect hindered.loops.has(:closing)
+  for id in 0..hindered.sections.size { hindered.toggle(id) }
+  expect hindered.sections.has(:closing)
 
   usual.bring_in((edit _now) => {})
   hindered.bring_in((edit _now) => {})
-  expect hindered.loops.all(state => state is :closed) and hindered.ticks > usual.ticks
+  expect hindered.sections.all(state => state is :closed) and hindered.ticks > usual.ticks
 }
 
 test "no train leaves the mill while a loop is closing" {
   var state = Harvest.new(layout.read(samples.sandy_creek), 1)
-  while not state.loops.has(:closing) {
+  while not state.sections.has(:closing) {
     state.tick()
-    state.toggle_loop(0)
-    if state.loops[0] is :closed { state.toggle_loop(0) }
+    state.toggle(0)
+    if state.sections[0] is :closed { state.toggle(0) }
   }
 
   at_home = state.railway.dispatcher.trains.count(each => each.is_home())
   expect at_home > 0
-  while state.loops[0] is :closing {
+  while state.sections[0] is :closing {
     expect state.railway.dispatcher.trains.count(each => each.is_home()) >= at_home
     state.tick()
   }
@@ -120,15 +122,15 @@ test "no train leaves the mill while a loop is closing" {
 test "a loop that's closing shuts behind the train that leaves it, before another can have it" {
   var state = Harvest.new(layout.read(samples.sandy_creek), 18)
   for _ in 0..2960 { state.tick() }
-  state.toggle_loop(4)
-  road = copy state.layout.loops[4].road
+  state.toggle(4)
+  road = copy state.layout.sections[4].road
   inside = state.railway.dispatcher.trains.find_where(each => road.any(cell => each.holds(cell)))
     else panic("a train is in the loop")
 
   // Another train comes up to the loop in the very tick that this one clears it.
   while road.any(cell => state.train(inside).holds(cell)) { state.tick() }
   expect road.all(cell => state.railway.dispatcher.holder(cell, inside) is none)
-  expect state.loops[4] is :closed
+  expect state.sections[4] is :closed
 }
 
 // Checks what's on the screen against where the trains are now.
@@ -146,7 +148,7 @@ fn Harvest.check_excuse(self, id: TrainId) {
   wait = @wait(id) else return
   other = @train(wait.other)
   expect wait.other != id
-  if wait.snag is some(:closed(loop_id)) { expect @loops[loop_id] is :closed }
+  if wait.snag is some(:closed(loop_id)) { expect @sections[loop_id] is :closed }
   if @leaving_beside_another(id, route) is some(leaver) {
     expect wait.other == leaver and wait.holds_track
   } else if wait.holds_track {
@@ -193,8 +195,8 @@ fn Harvest.hear_out(edit self, seed: u64, calm: u8?) {
   var rng = random.new(seed)
   @bring_in((edit now) => {
     now.check_excuses()
-    if calm is some(odds) and not now.loops.is_empty() and rng.below(Int(odds) + 1) == 0 {
-      now.toggle_loop(rng.below(now.loops.size))
+    if calm is some(odds) and not now.sections.is_empty() and rng.below(Int(odds) + 1) == 0 {
+      now.toggle(rng.below(now.sections.size))
       now.check_excuses()
     }
   })

@@ -5,7 +5,7 @@ import ./drawing { Drawing, Mistake, Point }
 // One character of track, which has room for a loco or a bin. It's an index into `Layout.points`.
 pub type Cell = Size
 pub type FarmId = Size
-pub type LoopId = Size
+pub type SectionId = Size
 
 pub table Side | dx: Int | dy: Int {
   north        | 0       | -1
@@ -16,10 +16,10 @@ pub table Side | dx: Int | dy: Int {
 
 // The track between two places, each of which is the mill, a farm, a junction or the end of a line.
 // It runs away from the mill. `main` is the cells between the ends, and a loop has a second road.
-pub data Stretch { from: Cell, main: List<Cell>, to: Cell, loop_id: LoopId? = none }
+pub data Stretch { from: Cell, main: List<Cell>, to: Cell, loop_id: SectionId? = none }
 
-// `road` is the longer way round, which is the one that can be closed.
-pub data Loop { road: List<Cell> }
+// Track that the viewer can close, which is a passing loop's longer road.
+pub data Section { road: List<Cell> }
 
 // `line` leads from the mill to the farm. `field` has a bin's worth of cane at each point, and is
 // in the order that it's cut.
@@ -35,7 +35,7 @@ pub data Layout {
   mileposts: List<Int> = [],
   farms: List<Farm> = [],
   // Loops are numbered outward from the mill.
-  loops: List<Loop> = [],
+  sections: List<Section> = [],
 }
 
 const lines_meet = "lines may meet again only in a passing loop, which is two plain roads between the same two + signs"
@@ -87,25 +87,25 @@ pub fn step(point: Point, side: Side) -> Point {
 pub fn distance(a: Point, b: Point) -> Int { (a.x - b.x).abs() + 2 * (a.y - b.y).abs() }
 
 // The most bins that a loco can have behind it, and stand clear of both ends of the loop.
-pub fn Loop.room(self) -> Int { @road.size - 1 }
+pub fn Section.room(self) -> Int { @road.size - 1 }
 
-pub spec fn are_separate(loops: [Loop]) -> Bool {
-  every later in 0..loops.size {
+pub spec fn are_separate(sections: [Section]) -> Bool {
+  every later in 0..sections.size {
     every earlier in 0..later {
-      every cell in loops[later].road { not loops[earlier].road.has(cell) }
+      every cell in sections[later].road { not sections[earlier].road.has(cell) }
     }
   }
 }
 
-// Whether no two loops share a cell, so that opening one can't open part of another.
-pub fn Layout.has_separate_loops(self) -> Bool {
-  claim result == are_separate(@loops)
+// Whether no two sections share a cell, so that opening one can't open part of another.
+pub fn Layout.has_separate_sections(self) -> Bool {
+  claim result == are_separate(@sections)
 
   var seen = Set<Cell>()
-  for at, each in @loops {
-    invariant are_separate(@loops[..at])
+  for at, each in @sections {
+    invariant are_separate(@sections[..at])
     invariant every cell: Cell {
-      seen.has(cell) == any earlier in 0..at { @loops[earlier].road.has(cell) }
+      seen.has(cell) == any earlier in 0..at { @sections[earlier].road.has(cell) }
     }
 
     if each.road.any(cell => seen.has(cell)) { return false }
@@ -218,8 +218,8 @@ fn Layout.combine(edit self, ways: [Stretch]) -> Stretch {
   if ways is [only] { return only }
   [short, long] = ways.sorted_by(way => way.main.size) else fail @mistake(ways[0].to, lines_meet)
   if @is_stop(short.from) or @is_stop(short.to) { fail @mistake(short.to, lines_meet) }
-  @loops.push(Loop { road: long.main })
-  Stretch { ..short, loop_id: @loops.size - 1 }
+  @sections.push(Section { road: long.main })
+  Stretch { ..short, loop_id: @sections.size - 1 }
 }
 
 fn Layout.add_farm(edit self, cell: Cell, take line: List<Stretch>) {

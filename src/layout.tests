@@ -24,9 +24,9 @@ test "it finds the farms, and the way to each" {
 
 test "it finds the loops, and the longer road of each is the loop's" {
   layout = read(branching)
-  expect layout.loops.map(each => each.room()) == [5, 2]
+  expect layout.sections.map(each => each.room()) == [5, 2]
   expect layout.farms[1].line.map(stretch => stretch.loop_id) == [none, 0, none, none, 1, none]
-  expect layout.points[layout.loops[0].road[0]] == Point { x: 4, y: 0 }
+  expect layout.points[layout.sections[0].road[0]] == Point { x: 4, y: 0 }
   expect layout.farms[1].line[1].main.size == 4
 }
 
@@ -36,9 +36,9 @@ test "the mileposts count the longer way round a loop" {
 
 test "loops may share a junction, but not a road" {
   var layout = read("  +-+\n@-+-+-+-A\"\n    +-+")
-  expect layout.loops.size == 2 and layout.has_separate_loops()
-  layout.loops[1].road.push(layout.loops[0].road[1])
-  expect not layout.has_separate_loops()
+  expect layout.sections.size == 2 and layout.has_separate_sections()
+  layout.sections[1].road.push(layout.sections[0].road[1])
+  expect not layout.has_separate_sections()
 }
 
 test "cane belongs to the nearest farm" {
@@ -47,7 +47,7 @@ test "cane belongs to the nearest farm" {
 
 test "tracks that lie side by side aren't joined" {
   layout = read("@----+\n A---+\n\"")
-  expect layout.loops.is_empty() and layout.farms[0].line[0].main.size == 9
+  expect layout.sections.is_empty() and layout.farms[0].line[0].main.size == 9
 }
 
 test "a railway needs one mill, a farm and some cane" {

@@ -2,12 +2,12 @@
 import extra/tui { Color, Frame, Style }
 import ./drawing { Point }
 import ./harvest { Harvest }
-import ./layout { Cell, Layout, LoopId, Side }
+import ./layout { Cell, Layout, SectionId, Side }
 import ./signs { Signs }
 import ./train { TrainId }
 
 // What the viewer has picked out.
-pub type Selection = train(TrainId) | passing_loop(LoopId)
+pub type Selection = train(TrainId) | section(SectionId)
 
 const liveries: List<u8> = [203, 39, 214, 177, 44, 211, 105, 185]
 const rail = Style { color: :numbered(244) }
@@ -48,7 +48,7 @@ fn first_shown(size: Int, room: Int, focus: Int) -> Int {
 fn cell_of(state: Harvest, selection: Selection) -> Cell {
   match selection {
     :train(id) => state.train(id).cars.first() else state.layout.mill
-    :passing_loop(id) => state.layout.loops[id].road[state.layout.loops[id].road.size / 2]
+    :section(id) => state.layout.sections[id].road[state.layout.sections[id].road.size / 2]
   }
 }
 
@@ -87,10 +87,10 @@ fn Brush.track(self, edit frame: Frame, state: Harvest) {
     @put(edit frame, point, rails(plan, cell, is_granted: false), rail)
   }
 
-  for id, each in plan.loops {
-    if state.loops[id] is :open { continue }
+  for id, each in plan.sections {
+    if state.sections[id] is :open { continue }
     for at, cell in each.road {
-      is_crossed = state.loops[id] is :closed and 0 < at < each.road.size - 1
+      is_crossed = state.sections[id] is :closed and 0 < at < each.road.size - 1
       glyph = if is_crossed { "×" } else { rails(plan, cell, is_granted: false) }
       @put(edit frame, plan.points[cell], glyph, warning)
     }
@@ -127,19 +127,15 @@ fn Brush.signs(self, edit frame: Frame, state: Harvest, places: Signs, selection
     @put(edit frame, places.farms[id], signs.farm_text(farm.name, bins.empty, bins.full), straw)
   }
 
-  for id, each in state.layout.loops {
-    is_closed = state.loops[id] is :closed
-    text = if is_closed {
-      signs.closed_loop_text(id)
-    } else {
-      signs.open_loop_text(id, each.room())
-    }
+  for id, each in state.layout.sections {
+    is_closed = state.sections[id] is :closed
+    text = if is_closed { signs.shut_text(id) } else { signs.open_loop_text(id, each.room()) }
 
     is_too_short = selection is :train(chosen) and state.train(chosen).bins() > each.room()
     style = if is_closed or is_too_short { warning } else { rail }
-    @put(edit frame, places.loops[id], text, Style {
+    @put(edit frame, places.sections[id], text, Style {
       ..style,
-      reverse: selection == :passing_loop(id),
+      reverse: selection == :section(id),
     })
   }
 }

@@ -30,7 +30,7 @@ test "a train of empties is granted the loop" {
 
 test "a loaded train comes home toward a closed loop" {
   var state = new_harvest()
-  state.toggle_loop(0)
+  state.toggle(0)
   for _ in 0..90 { state.tick() }
   expect painted(state, (18, 4)).lines()[1..] == [
     "     ╭××××╮",
@@ -55,7 +55,7 @@ test "every bin in a train is painted, wherever the trains are" (seed: u64, tick
 test "a small window follows the selection" {
   var state = Harvest.new(layout.read(samples.sandy_creek), 1)
   expect painted(state, (20, 5), :train(0)).contains("▓")
-  expect painted(state, (20, 5), :passing_loop(4)).contains("#5")
+  expect painted(state, (20, 5), :section(4)).contains("#5")
   for _ in 0..150 { state.tick() }
   expect painted(state, (20, 5), :train(0)).contains("N")
 }

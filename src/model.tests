@@ -1,15 +1,15 @@
 // Checks the rules from outside. It finds its own way along the drawing's track, and apart from
 // `loads_in_loop` it knows nothing of legs, signals or berths.
 import ./harvest { Harvest }
-import ./layout { Cell, Layout, LoopId }
+import ./layout { Cell, Layout, SectionId }
 import ./train { Train, TrainId }
 import ./trip { Trip }
 
 // This goes by what the viewer is told of each loop.
 fn closed_track(state: Harvest) -> List<Bool> {
   var is_closed = List.filled(state.layout.points.size, false)
-  for id, each in state.layout.loops {
-    for cell in each.road { is_closed[cell] = state.loops[id] is :closed }
+  for id, each in state.layout.sections {
+    for cell in each.road { is_closed[cell] = state.sections[id] is :closed }
   }
 
   is_closed
@@ -184,7 +184,7 @@ fn Load.run_onto(edit self, layout: Layout, cell: Cell) {
 
 // How many bins a standing train could have at the end of this loop's main road, on her way out or
 // on her way home.
-pub fn loads_in_loop(state: Harvest, id: TrainId, loop_id: LoopId) -> List<Int> {
+pub fn loads_in_loop(state: Harvest, id: TrainId, loop_id: SectionId) -> List<Int> {
   train = state.train(id)
   planned = state.crews[id].trip else panic("a train that waits has a trip")
   full = state.railway.farms.map(farm => farm.full)

@@ -4,22 +4,24 @@ import ./drawing { Point }
 import ./layout { Layout }
 
 // Where each sign begins, and the size of the picture with its signs.
-pub data Signs { farms: List<Point> = [], loops: List<Point> = [], columns: Int, rows: Int }
+pub data Signs { farms: List<Point> = [], sections: List<Point> = [], columns: Int, rows: Int }
 
 pub fn farm_text(name: Str, empty: Int, full: Int) -> Text { "{name} □{empty} ■{full}" }
 
 // A loop's sign has its number, and how many bins it holds.
 pub fn open_loop_text(id: Int, room: Int) -> Text { "#{id + 1} ≤{room}" }
 
-pub fn closed_loop_text(id: Int) -> Text { "#{id + 1} shut" }
+pub fn shut_text(id: Int) -> Text { "#{id + 1} shut" }
 
 pub fn place(plan: Layout) -> Signs {
   var taken = Set.of(plan.drawing.points().filter(point => plan.drawing.at(point) != ' '))
   columns = plan.drawing.rows.map(row => row.size).max() else panic("there's a mill")
   var signs = Signs { columns, rows: plan.drawing.rows.size }
-  for id, each in plan.loops {
-    width = max(open_loop_text(id, each.room()).char_count(), closed_loop_text(id).char_count())
-    signs.loops.push(signs.put_near(edit taken, plan.points[each.road[each.road.size / 2]], width))
+  for id, each in plan.sections {
+    width = max(open_loop_text(id, each.room()).char_count(), shut_text(id).char_count())
+    signs.sections.push(
+      signs.put_near(edit taken, plan.points[each.road[each.road.size / 2]], width)
+    )
   }
 
   for farm in plan.farms {

@@ -4,9 +4,9 @@ test "a sign never covers the drawing or another sign" (seed: u64) {
   plan = layout.read(samples.random_railway(seed))
   signs = place(plan)
   var texts = List<(Point, Text)>(), covered = Set<Point>()
-  for id, start in signs.loops { texts.push((start, closed_loop_text(id))) }
+  for id, start in signs.sections { texts.push((start, shut_text(id))) }
   for id, start in signs.farms { texts.push((start, farm_text(plan.farms[id].name, 0, 0))) }
-  expect texts.size == plan.loops.size + plan.farms.size
+  expect texts.size == plan.sections.size + plan.farms.size
   for (start, text) in texts {
     for x in start.x..start.x + text.char_count() {
       point = Point { x, y: start.y }

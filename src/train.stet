@@ -1,6 +1,6 @@
 // A train as the dispatcher sees it: where it is, what it has been granted, and where it has still
 // to go.
-import ./layout { Cell, FarmId, LoopId }
+import ./layout { Cell, FarmId, SectionId }
 
 pub type TrainId = Size
 
@@ -20,7 +20,7 @@ pub type Move =
 
 // The track from one signal to the next. A passing loop has two roads, the main one first, and
 // either will do.
-pub data Leg { roads: List<List<Cell>>, loop_id: LoopId? = none, is_homeward: Bool = false }
+pub data Leg { roads: List<List<Cell>>, loop_id: SectionId? = none, is_homeward: Bool = false }
 
 pub type Train {
   // The cell under the loco, and then the one under each bin. In the shed, there are none.

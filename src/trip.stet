@@ -39,7 +39,7 @@ pub fn cells_to(layout: Layout, farm: FarmId) -> Int {
 
 fn leg_along(layout: Layout, stretch: Stretch, is_outward: Bool) -> Leg {
   var roads: List<List<Cell>> = [stretch.main]
-  if stretch.loop_id is some(id) { roads.push(layout.loops[id].road) }
+  if stretch.loop_id is some(id) { roads.push(layout.sections[id].road) }
   (start, end) = if is_outward { (stretch.from, stretch.to) } else { (stretch.to, stretch.from) }
   for edit road in roads {
     if not is_outward { road.reverse() }

@@ -46,11 +46,11 @@ fn handle_keys(edit app: App) {
   if ui.is_pressed(:down) or ui.is_pressed(:tab) { app.select_train(1) }
   if ui.is_pressed(:up) { app.select_train(-1) }
   if ui.is_pressed(:char('w')) { app.select_waiting_train() }
-  if ui.is_pressed(:right) { app.select_loop(1) }
-  if ui.is_pressed(:left) { app.select_loop(-1) }
-  if app.selection is :passing_loop(id) and ui.is_pressed(:char('c')) { app.toggle_loop(id) }
+  if ui.is_pressed(:right) { app.select_section(1) }
+  if ui.is_pressed(:left) { app.select_section(-1) }
+  if app.selection is :section(id) and ui.is_pressed(:char('c')) { app.toggle(id) }
   for id, digit in "123456789".char_list() {
-    if id < app.harvest.loops.size and ui.is_pressed(:char(digit)) { app.toggle_loop(id) }
+    if id < app.harvest.sections.size and ui.is_pressed(:char(digit)) { app.toggle(id) }
   }
 
   if ui.is_pressed(:char('+')) or ui.is_pressed(:char('=')) { app.hurry() }
@@ -60,7 +60,7 @@ fn handle_keys(edit app: App) {
 }
 
 fn key_help(selection: Selection) -> Text {
-  closing = if selection is :passing_loop(_) { "c close/open" } else { "1-9 close/open" }
+  closing = if selection is :section(_) { "c close/open" } else { "1-9 close/open" }
   " ↑↓ train  w waiting  ←→ loop  {closing}  +- speed  space pause  q quit"
 }
 
@@ -119,7 +119,7 @@ fn speech(state: Harvest, selection: Selection) {
   (speaker, color, said) = match selection {
     :train(id) =>
       ("{words.loco_name(state, id)}'s driver", map.livery(id), words.driver_says(state, id))
-    :passing_loop(id) => ("Loop {id + 1}", tui.Color.usual, words.signalman_says(state, id))
+    :section(id) => ("Loop {id + 1}", tui.Color.usual, words.signalman_says(state, id))
   }
 
   runs: List<Run> = [

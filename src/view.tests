@@ -118,7 +118,7 @@ test "a loop is closed and opened by its number, or by selecting it" {
   expect desk.press(right + "c").contains("#3 shut")
   expect desk.press(left + "c").contains("Loop 2: It's open, and holds a loco and 5 bins.")
   _ = desk.press("9" + down + "c")
-  expect desk.app.harvest.loops == [:open, :open, :closed, :open, :open, :open]
+  expect desk.app.harvest.sections == [:open, :open, :closed, :open, :open, :open]
 }
 
 test "a loop stays closed from one season to the next" {

@@ -1,7 +1,7 @@
 // What the drivers and the signalman say.
 import ./driver { Snag, Wait }
 import ./harvest { Harvest }
-import ./layout { FarmId, LoopId }
+import ./layout { FarmId, SectionId }
 import ./train { TrainId }
 
 // A few words for the list of trains.
@@ -25,7 +25,7 @@ pub fn status(state: Harvest, id: TrainId) -> Text {
 pub fn driver_says(state: Harvest, id: TrainId) -> Text {
   // A loop's road holds the loco too.
   claim if state.wait(id)?.snag is some(:too_short(loop_id, bins)) {
-    held = state.layout.loops[loop_id].road.size - 1
+    held = state.layout.sections[loop_id].road.size - 1
     result.ends_with(
       "Loop {loop_id + 1} holds only {held.with_noun("bin", "bins")}, and I'd have {bins}."
     )
@@ -36,7 +36,7 @@ pub fn driver_says(state: Harvest, id: TrainId) -> Text {
   if not state.train(id).is_home() { return "I'm at a signal. I'm {errand(state, id)}." }
   if state.is_in() { return "That's the last of the cane." }
   if state.crews[id].trip is none { return "No job for me just now. The billy's on." }
-  if state.loops.find(:closing) is some(closing) {
+  if state.sections.find(:closing) is some(closing) {
     "I'm held at the mill until loop {closing + 1} has been closed."
   } else {
     "I'm about to ask for the road to {destination(state, id)}."
@@ -80,8 +80,8 @@ fn errand(state: Harvest, id: TrainId) -> Text {
   }
 }
 
-pub fn signalman_says(state: Harvest, id: LoopId) -> Text {
-  match state.loops[id] {
+pub fn signalman_says(state: Harvest, id: SectionId) -> Text {
+  match state.sections[id] {
     :open => "It's open, and holds a loco and {room(state, id)}."
     :closing => "It'll close once no train is in it or needs it. Till then, none leaves the mill."
     :closed => "It's closed. Trains can run by on the main road, but can't pass each other there."
@@ -103,6 +103,6 @@ fn destination(state: Harvest, id: TrainId) -> Text {
   farm_name(state, state.crews[id].trip?.farm else panic("a train on the line has a trip"))
 }
 
-fn room(state: Harvest, id: LoopId) -> Text {
-  state.layout.loops[id].room().with_noun("bin", "bins")
+fn room(state: Harvest, id: SectionId) -> Text {
+  state.layout.sections[id].room().with_noun("bin", "bins")
 }

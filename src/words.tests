@@ -53,7 +53,7 @@ fn check_loads(take state: Harvest) -> Int {
       (_, some(sentence)) = said.cut_text(". Loop ") else continue
       numbers = sentence.trim_suffix(".").words().filter_map(word => word.to_int())
       [number, held, bins] = numbers[..] else panic("no loop is closed")
-      expect held + 1 == state.layout.loops[number - 1].road.size and bins > held
+      expect held + 1 == state.layout.sections[number - 1].road.size and bins > held
       expect model.loads_in_loop(state, id, number - 1).has(bins)
       checked += 1
     }
@@ -72,7 +72,7 @@ test "Sandy Creek's drivers say how many bins they'd really have" {
 
 test "a driver says so if a closed loop is why there's nowhere to pass" {
   var state = new_harvest()
-  state.toggle_loop(0)
+  state.toggle(0)
   expect signalman_says(state, 0).starts_with("It's closed.")
   expect overheard(state).has(
     "Pip (in shed, waiting for Tom): I'm expecting Tom, running light to Abbott, to come back. If I went on now, we couldn't all get home. Loop 1 is closed."
@@ -82,12 +82,12 @@ test "a driver says so if a closed loop is why there's nowhere to pass" {
 test "a driver says so if the mill is holding trains for a loop to close" {
   var state = new_harvest()
   while not state.railway.dispatcher.trains.any(
-    each => each.cars.has(state.layout.loops[0].road[0])
+    each => each.cars.has(state.layout.sections[0].road[0])
   ) {
     state.tick()
   }
 
-  state.toggle_loop(0)
+  state.toggle(0)
   expect signalman_says(state, 0).starts_with("It'll close once")
   expect overheard(state)
     .any(line => line.ends_with("I'm held at the mill until loop 1 has been closed."))
@@ -132,8 +132,8 @@ test "whichever loops are closed and opened, a train that's unloading is first" 
   var state = Harvest.new(layout.read(samples.random_railway(seed)), seed), rng = random.new(seed)
   while not state.is_in() {
     state.tick()
-    if not state.loops.is_empty() and rng.below(Int(calm) + 1) == 0 {
-      state.toggle_loop(rng.below(state.loops.size))
+    if not state.sections.is_empty() and rng.below(Int(calm) + 1) == 0 {
+      state.toggle(rng.below(state.sections.size))
     }
 
     for id in 0..state.crews.size {
@@ -152,19 +152,19 @@ test "a driver doesn't wait for a train that has just got into the shed" {
 
 test "a driver doesn't blame a loop that has been opened while time stands still" {
   var state = new_harvest()
-  state.toggle_loop(0)
+  state.toggle(0)
   while not driver_says(state, 2).ends_with("we couldn't all get home. Loop 1 is closed.") {
     state.tick()
   }
 
-  state.toggle_loop(0)
+  state.toggle(0)
   expect driver_says(state, 2).ends_with("If I went on now, we couldn't all get home.")
 
   // Once Ivy is past the loop, it's all that keeps Pip in the shed.
-  state.toggle_loop(0)
+  state.toggle(0)
   while not state.is_homeward(0) { state.tick() }
   expect status(state, 2) == "in shed, waiting for Ivy"
-  state.toggle_loop(0)
+  state.toggle(0)
   expect driver_says(state, 2) == "I'm about to ask for the road to Abbott."
 }
 
@@ -184,7 +184,7 @@ test "she names the leaver even if the standing train isn't waiting for her" {
   expect status(state, homebush) == "waiting for Tully"
   expect status(state, nellie) == "waiting for Tully"
   for _ in 0..2 { state.tick() }
-  expect state.train(homebush).berth[0] == state.layout.loops[0].road.last()
+  expect state.train(homebush).berth[0] == state.layout.sections[0].road.last()
 }
 
 test "she names the leaver from further back too, if the line is clear up to the loop" {
@@ -216,13 +216,13 @@ test "a driver who stands at a signal with no track granted doesn't say that she
 test "a driver who was held for a closing loop still has her job once it's opened again" {
   var state = new_harvest()
   while not driver_says(state, 2).starts_with("I'm held") {
-    if state.loops[0] is :closed { state.toggle_loop(0) }
+    if state.sections[0] is :closed { state.toggle(0) }
     state.tick()
-    if state.loops[0] is :open { state.toggle_loop(0) }
+    if state.sections[0] is :open { state.toggle(0) }
   }
 
   state.tick()
-  state.toggle_loop(0)
+  state.toggle(0)
   expect not driver_says(state, 2).contains("No job")
 }
 
@@ -239,8 +239,8 @@ test "a driver says that she has the road, or has no job, just when it's so" (se
   while not state.is_in() {
     state.tick()
     check_own_news(state)
-    if not state.loops.is_empty() and rng.below(Int(calm) + 1) == 0 {
-      state.toggle_loop(rng.below(state.loops.size))
+    if not state.sections.is_empty() and rng.below(Int(calm) + 1) == 0 {
+      state.toggle(rng.below(state.sections.size))
       check_own_news(state)
     }
   }
@@ -252,8 +252,8 @@ fn transcript(picture: Str, seed: u64, so_far: u32) -> u32 {
   var state = Harvest.new(layout.read(picture), seed), hash = so_far
   while not state.is_in() {
     state.tick()
-    if state.ticks % 70 == 0 and not state.loops.is_empty() {
-      state.toggle_loop(state.ticks / 70 % state.loops.size)
+    if state.ticks % 70 == 0 and not state.sections.is_empty() {
+      state.toggle(state.ticks / 70 % state.sections.size)
     }
 
     for id, each in state.railway.dispatcher.trains {
