@@ -1,30 +1,43 @@
-// Where a train on a trip to `farm` may go, by the drawn track alone. It says nothing of other
-// trains, which are the dispatcher's concern.
+// Where a train may go on her way to a farm and back, by the drawn track alone. It says nothing of
+// other trains, which are the dispatcher's concern.
 part lemmas/course
 
-import ./layout { Cell, FarmId, Layout }
+import ./layout { Cell, Layout }
 import ./train { Leg, Move, Train, after, after_all, has_made }
+import ./ways { WayId }
 
-// Whether a loco may run from one cell to the other. It keeps going away from the mill until it
-// reaches its farm, and then keeps going toward it, so it can't double back anywhere else.
-pub fn may_run(layout: Layout, farm: FarmId, from: Cell, to: Cell, is_homeward: Bool) -> Bool {
-  miles = layout.mileposts
-  if from >= min(miles.size, layout.joins.size) or to >= miles.size { return false }
-  layout.joins[from].has(to)
+// Whether a loco may run from one cell to the other. It keeps going out along its way until it
+// reaches its farm, and then keeps going toward the mill, so it can't double back anywhere else.
+pub fn may_run(layout: Layout, way: WayId, from: Cell, to: Cell, is_homeward: Bool) -> Bool {
+  from < layout.joins.size
+    and layout.joins[from].has(to)
     and if is_homeward {
-      miles[to] < miles[from] and from != layout.mill
+      leads_out(layout, way, to, from) and from != layout.mill
     } else {
-      miles[to] > miles[from] and to != layout.mill and not turns_at(layout, farm, from)
+      leads_out(layout, way, from, to) and to != layout.mill and not turns_at(layout, way, from)
     }
 }
 
-pub fn turns_at(layout: Layout, farm: FarmId, cell: Cell) -> Bool {
-  cell != layout.mill and layout.farm_at(cell) == farm
+// Whether one cell comes just before the other on the way, and so has a lower milepost.
+fn leads_out(layout: Layout, way: WayId, from: Cell, to: Cell) -> Bool {
+  milepost(layout, way, from) is some(near)
+    and milepost(layout, way, to) is some(far)
+    and near < far
+    and layout.way(way).steps.has((from, to))
+}
+
+fn milepost(layout: Layout, way: WayId, cell: Cell) -> Int? {
+  if way.farm >= layout.farms.size or way.rank >= layout.farms[way.farm].ways.size { return none }
+  layout.way(way).mileposts.get(cell)
+}
+
+pub fn turns_at(layout: Layout, way: WayId, cell: Cell) -> Bool {
+  cell != layout.mill and layout.farm_at(cell) == way.farm
 }
 
 // Whether the route takes a train from the shed to its farm and back, whichever roads it chooses.
-pub fn is_round_trip(layout: Layout, farm: FarmId, route: [Leg]) -> Bool {
-  leads_home(layout, farm, none, false, route)
+pub fn is_round_trip(layout: Layout, way: WayId, route: [Leg]) -> Bool {
+  leads_home(layout, way, none, false, route)
 }
 
 // If the leg names a loop, its second road is the junction and then that loop's road, and its first
@@ -43,18 +56,18 @@ pub fn matches_its_loop(layout: Layout, leg: Leg) -> Bool {
 // of its way. Only a train that's back in the shed has no route.
 pub fn leads_home(
   layout: Layout,
-  farm: FarmId,
+  way: WayId,
   loco: Cell?,
   is_homeward: Bool,
   route: [Leg],
 ) -> Bool {
   if route.is_empty() { return loco is none and is_homeward }
-  joins_on(layout, farm, loco, is_homeward, route[0]) and every at, leg in route {
+  joins_on(layout, way, loco, is_homeward, route[0]) and every at, leg in route {
     matches_its_loop(layout, leg) and leg.roads.all(road => {
-      is_unbroken(layout, farm, road, leg.is_homeward)
+      is_unbroken(layout, way, road, leg.is_homeward)
         and road.last() is some(end)
         and if at + 1 < route.size {
-          joins_on(layout, farm, end, leg.is_homeward or turns_at(layout, farm, end), route[at + 1])
+          joins_on(layout, way, end, leg.is_homeward or turns_at(layout, way, end), route[at + 1])
         } else {
           leg.is_homeward and end == layout.mill
         }
@@ -62,25 +75,25 @@ pub fn leads_home(
   }
 }
 
-fn joins_on(layout: Layout, farm: FarmId, loco: Cell?, is_homeward: Bool, leg: Leg) -> Bool {
+fn joins_on(layout: Layout, way: WayId, loco: Cell?, is_homeward: Bool, leg: Leg) -> Bool {
   leg.is_homeward == is_homeward and not leg.roads.is_empty() and leg.roads.all(road => {
-    road.first() is some(cell) and may_enter(layout, farm, loco, cell, is_homeward)
+    road.first() is some(cell) and may_enter(layout, way, loco, cell, is_homeward)
   })
 }
 
-pub fn may_enter(layout: Layout, farm: FarmId, loco: Cell?, cell: Cell, is_homeward: Bool) -> Bool {
+pub fn may_enter(layout: Layout, way: WayId, loco: Cell?, cell: Cell, is_homeward: Bool) -> Bool {
   from = loco else return cell == layout.mill and not is_homeward
-  may_run(layout, farm, from, cell, is_homeward)
+  may_run(layout, way, from, cell, is_homeward)
 }
 
-pub fn is_unbroken(layout: Layout, farm: FarmId, road: [Cell], is_homeward: Bool) -> Bool {
-  every at in 1..road.size { may_run(layout, farm, road[at - 1], road[at], is_homeward) }
+pub fn is_unbroken(layout: Layout, way: WayId, road: [Cell], is_homeward: Bool) -> Bool {
+  every at in 1..road.size { may_run(layout, way, road[at - 1], road[at], is_homeward) }
 }
 
 // Whether a train whose cars are on these cells may make the move.
 pub spec fn is_allowed(
   layout: Layout,
-  farm: FarmId,
+  way: WayId,
   cars: [Cell],
   is_homeward: Bool,
   move: Move,
@@ -88,9 +101,9 @@ pub spec fn is_allowed(
   loco = cars.first()
   match move {
     :leave_shed(cell) => cars.size == 0 and cell == layout.mill and not is_homeward
-    :run(cell) => loco is some(from) and may_run(layout, farm, from, cell, is_homeward)
+    :run(cell) => loco is some(from) and may_run(layout, way, from, cell, is_homeward)
     :couple(cell, siding) => loco is some(from)
-      and may_run(layout, farm, from, cell, is_homeward)
+      and may_run(layout, way, from, cell, is_homeward)
       and match siding {
         :mill => not is_homeward
         :farm(source) =>
@@ -102,8 +115,8 @@ pub spec fn is_allowed(
       and cars[0] == layout.farms[receiver].cell
       and not is_homeward
     :turn_round => cars.size == 1
-      and farm < layout.farms.size
-      and cars[0] == layout.farms[farm].cell
+      and way.farm < layout.farms.size
+      and cars[0] == layout.farms[way.farm].cell
       and not is_homeward
     :enter_shed => cars.size == 1 and cars[0] == layout.mill and is_homeward
   }
@@ -111,7 +124,7 @@ pub spec fn is_allowed(
 
 pub spec fn are_allowed(
   layout: Layout,
-  farm: FarmId,
+  way: WayId,
   cars: [Cell],
   is_homeward: Bool,
   moves: [Move],
@@ -119,16 +132,16 @@ pub spec fn are_allowed(
   claim if result and is_homeward { not moves.has(:turn_round) }
 
   move = moves.first() else return true
-  is_allowed(layout, farm, cars, is_homeward, move)
-    and are_allowed(layout, farm, after(cars, move), is_homeward or move is :turn_round, moves[1..])
+  is_allowed(layout, way, cars, is_homeward, move)
+    and are_allowed(layout, way, after(cars, move), is_homeward or move is :turn_round, moves[1..])
 }
 
 // The moves that the train has been granted are allowed, and its route leads home from where they
 // end. `has_turned` says whether it will have turned round by then.
-pub spec fn is_on_course(layout: Layout, farm: FarmId, has_turned: Bool, train: Train) -> Bool {
+pub spec fn is_on_course(layout: Layout, way: WayId, has_turned: Bool, train: Train) -> Bool {
   (has_turned or not train.moves.has(:turn_round))
-    and are_allowed(layout, farm, train.cars, is_heading_home(has_turned, train), train.moves)
-    and leads_home(layout, farm, train.berth.first(), has_turned, train.route)
+    and are_allowed(layout, way, train.cars, is_heading_home(has_turned, train), train.moves)
+    and leads_home(layout, way, train.berth.first(), has_turned, train.route)
 }
 
 pub spec fn is_heading_home(has_turned: Bool, train: Train) -> Bool {
@@ -136,8 +149,8 @@ pub spec fn is_heading_home(has_turned: Bool, train: Train) -> Bool {
 }
 
 // Each bin is on the cell that the car in front of it has just come from.
-pub spec fn is_in_one_piece(layout: Layout, farm: FarmId, has_turned: Bool, train: Train) -> Bool {
+pub spec fn is_in_one_piece(layout: Layout, way: WayId, has_turned: Bool, train: Train) -> Bool {
   every at in 1..train.cars.size {
-    may_run(layout, farm, train.cars[at], train.cars[at - 1], is_heading_home(has_turned, train))
+    may_run(layout, way, train.cars[at], train.cars[at - 1], is_heading_home(has_turned, train))
   }
 }

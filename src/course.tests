@@ -2,8 +2,8 @@ import ./trip
 
 // The loop's longer road is 0 1 2. The line is 3 to 11, with the mill at 3, A at 9 and B at 11.
 const picture = "  +-+ \" \"\n@-+-+-A-B"
-const farm_a = 0
-const farm_b = 1
+const farm_a = WayId { farm: 0 }
+const farm_b = WayId { farm: 1 }
 
 fn outward(take roads: List<List<Cell>>) -> Leg { Leg { roads } }
 

@@ -46,7 +46,7 @@ pub fn Draft.along(self, railway: Railway, layout: Layout, road: [Cell]) -> Draf
 
 fn Draft.drive_onto(edit self, railway: Railway, layout: Layout, cell: Cell) {
   claim @adds_only(old self, [cell])
-  claim if may_enter(layout, old @trip.farm, (old @cars).first(), cell, old @trip.has_turned) {
+  claim if may_enter(layout, old @trip.way, (old @cars).first(), cell, old @trip.has_turned) {
     @carries_on(layout, old self) and @has_reached(layout, cell, old @trip.has_turned)
   }
 
@@ -58,7 +58,7 @@ fn Draft.drive_onto(edit self, railway: Railway, layout: Layout, cell: Cell) {
     spec arrived = self
     for left in 0..@bins() {
       invariant @trip.has_turned == arrived.trip.has_turned
-        and @trip.farm == arrived.trip.farm
+        and @trip.way == arrived.trip.way
         and @cars.first() == cell
         and @cars.size == arrived.cars.size - left
       invariant if @trip.has_turned { @carries_on(layout, arrived) }
@@ -74,8 +74,8 @@ fn Draft.drive_onto(edit self, railway: Railway, layout: Layout, cell: Cell) {
 
 fn Draft.deliver(edit self, farm: FarmId) {
   proved require @cars.size > 0 and not @trip.has_turned
-  claim @cars.first() == (old @cars).first() and @trip.farm == old @trip.farm
-  claim @trip.has_turned == (farm == @trip.farm) and @adds_only(old self, [])
+  claim @cars.first() == (old @cars).first() and @trip.way == old @trip.way
+  claim @trip.has_turned == (farm == @trip.way.farm) and @adds_only(old self, [])
   claim every layout: Layout {
     if farm < layout.farms.size and (old @cars)[0] == layout.farms[farm].cell {
       @carries_on(layout, old self)
@@ -85,7 +85,7 @@ fn Draft.deliver(edit self, farm: FarmId) {
   if @trip.deliveries.find_where(delivery => delivery.farm == farm) is some(at) {
     for _ in 0..@trip.deliveries.remove(at).bins {
       invariant @cars.first() == (old @cars).first()
-        and @trip.farm == old @trip.farm
+        and @trip.way == old @trip.way
         and not @trip.has_turned
         and @adds_only(old self, [])
 
@@ -93,7 +93,7 @@ fn Draft.deliver(edit self, farm: FarmId) {
     }
   }
 
-  if farm == @trip.farm { @add(:turn_round) }
+  if farm == @trip.way.farm { @add(:turn_round) }
 }
 
 // A siding is only drawn from while the train stands across its entrance. So no other train can
@@ -120,10 +120,10 @@ fn Draft.siding_to_draw_from(self, railway: Railway, layout: Layout) -> Siding? 
 
 fn Draft.add(edit self, move: Move) {
   claim @cars == after(old @cars, move) and @moves == old @moves + [move]
-  claim @trip.farm == old @trip.farm
+  claim @trip.way == old @trip.way
     and @trip.has_turned == (old @trip.has_turned or move is :turn_round)
   claim every layout: Layout {
-    if is_allowed(layout, old @trip.farm, old @cars, old @trip.has_turned, move) {
+    if is_allowed(layout, old @trip.way, old @cars, old @trip.has_turned, move) {
       @carries_on(layout, old self)
     }
   } by {
@@ -188,22 +188,22 @@ pub spec fn Draft.comes_to(
 spec fn Draft.follows_from(self, layout: Layout, start: Draft) -> Bool {
   opaque
 
-  @trip.farm == start.trip.farm
-    and are_allowed(layout, @trip.farm, start.cars, start.trip.has_turned, @moves)
+  @trip.way == start.trip.way
+    and are_allowed(layout, @trip.way, start.cars, start.trip.has_turned, @moves)
     and @cars == after_all(start.cars, @moves)
     and @trip.has_turned == (start.trip.has_turned or @moves.has(:turn_round))
 }
 
 // If the draft `before` kept to the track, so does this one.
 spec fn Draft.carries_on(self, layout: Layout, before: Draft) -> Bool {
-  @trip.farm == before.trip.farm and every start: Draft {
+  @trip.way == before.trip.way and every start: Draft {
     if before.follows_from(layout, start) { @follows_from(layout, start) }
   }
 }
 
 // The loco has just come onto this cell, and has done what there was to do there.
 spec fn Draft.has_reached(self, layout: Layout, cell: Cell, was_homeward: Bool) -> Bool {
-  @trip.has_turned == (was_homeward or turns_at(layout, @trip.farm, cell))
+  @trip.has_turned == (was_homeward or turns_at(layout, @trip.way, cell))
     and if was_homeward and cell == layout.mill { @cars.size == 0 } else { @cars.first() == cell }
 }
 
@@ -226,12 +226,12 @@ spec fn Draft.adds_only(self, before: Draft, cells: [Cell]) -> Bool {
 
 spec fn Draft.may_take(self, layout: Layout, road: [Cell]) -> Bool {
   road.size > 0
-    and may_enter(layout, @trip.farm, @cars.first(), road[0], @trip.has_turned)
-    and is_unbroken(layout, @trip.farm, road, @trip.has_turned)
+    and may_enter(layout, @trip.way, @cars.first(), road[0], @trip.has_turned)
+    and is_unbroken(layout, @trip.way, road, @trip.has_turned)
 }
 
 // The draft's moves keep to the track, and `rest` leads home from where they end.
 pub spec fn Draft.is_on_course(self, layout: Layout, start: Draft, rest: [Leg]) -> Bool {
   @follows_from(layout, start)
-    and leads_home(layout, @trip.farm, @cars.first(), @trip.has_turned, rest)
+    and leads_home(layout, @trip.way, @cars.first(), @trip.has_turned, rest)
 }

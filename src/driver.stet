@@ -31,7 +31,7 @@ pub fn ask(
 ) -> Wait? {
   require railway.dispatcher.trains[id].moves.is_empty()
   proved require railway.dispatcher.trains.get(id) is some(standing)
-    and leads_home(layout, trip.farm, standing.berth.first(), trip.has_turned, route)
+    and leads_home(layout, trip.way, standing.berth.first(), trip.has_turned, route)
 
   spec start = Draft { trip: old trip, cars: (old railway).dispatcher.trains[id].cars }
 
@@ -50,8 +50,8 @@ pub fn ask(
     changes_only((old railway).dispatcher, railway.dispatcher, id)
       and train.cars == start.cars
       and train.moves.size > 0
-      and trip.farm == start.trip.farm
-      and is_on_course(layout, trip.farm, trip.has_turned, train)
+      and trip.way == start.trip.way
+      and is_on_course(layout, trip.way, trip.has_turned, train)
       and is_heading_home(trip.has_turned, train) == start.trip.has_turned
   }
 

@@ -1,4 +1,5 @@
 import ./trip { Delivery }
+import ./ways { WayId }
 
 // The loop has room for a loco and three bins.
 const picture = """
@@ -16,7 +17,7 @@ fn Bench.new(trips: [Trip], full: [Size]) -> Bench {
 // Asks for track, and runs over whatever is granted.
 fn Bench.go(edit self, id: TrainId) -> Wait? {
   engine = @railway.dispatcher.trains[id]
-  legs = if engine.is_home() { trip.route(@layout, @trips[id].farm) } else { engine.route }
+  legs = if engine.is_home() { trip.route(@layout, @trips[id].way) } else { engine.route }
   wait = ask(edit @railway, @layout, id, edit @trips[id], legs)
   while not @railway.dispatcher.trains[id].moves.is_empty() { _ = @railway.make_move(id) }
   wait
@@ -34,12 +35,12 @@ fn Bench.go_to_signal(edit self, id: TrainId, count: Int) {
 }
 
 fn taking(bins: Size) -> Trip {
-  Trip { farm: 1, haul: 9, deliveries: [Delivery { farm: 1, bins }] }
+  Trip { way: WayId { farm: 1 }, haul: 9, deliveries: [Delivery { farm: 1, bins }] }
 }
 
 test "a train leaves empties on the way out, and gathers what it can pull on the way home" {
   deliveries = [Delivery { farm: 1, bins: 2 }, Delivery { farm: 0, bins: 3 }]
-  var bench = Bench.new([Trip { farm: 1, haul: 7, deliveries }], [5, 4])
+  var bench = Bench.new([Trip { way: WayId { farm: 1 }, haul: 7, deliveries }], [5, 4])
   var loads = List<Int>()
   for _ in 0..7 {
     expect bench.go(0) is none

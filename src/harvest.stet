@@ -11,6 +11,7 @@ import ./roster { Field }
 import ./train { Leg, Move, Train, TrainId }
 import ./trip { Trip }
 import ./waiting { is_in_the_way, may_wait_for }
+import ./ways { WayId }
 
 // On average, a farm fills a bin in this many ticks.
 const ticks_to_fill = 16
@@ -37,13 +38,13 @@ pub type Harvest {
   pub readonly sections: List<SectionState>,
   pub readonly ticks: Int = 0,
   pub readonly bins_crushed: Int = 0,
-  // The route to each farm and back.
-  routes: List<List<Leg>>,
+  // The route out along each way and back.
+  routes: Map<WayId, List<Leg>>,
   rng: random.Rng,
 }
   claim @railway.bin_count == @layout.drawing.bins
   claim every method { identical(@layout, old @layout) }
-  claim every farm, route in @routes { is_round_trip(@layout, farm, route) }
+  claim every way, route in @routes { is_round_trip(@layout, way, route) }
   claim @crews.size == @railway.dispatcher.trains.size
     and every id, crew in @crews { crew.keeps_course(@layout, @railway.dispatcher.trains[id]) }
   claim are_separate(@layout.sections)
@@ -78,8 +79,8 @@ spec fn closes_promptly(railway: Railway, sections: [Section], states: [SectionS
 spec fn Crew.keeps_course(self, layout: Layout, train: Train) -> Bool {
   if train.is_home() { return train.route.size == 0 and @trip?.has_turned != true }
   @trip is some(theirs)
-    and is_on_course(layout, theirs.farm, theirs.has_turned, train)
-    and is_in_one_piece(layout, theirs.farm, theirs.has_turned, train)
+    and is_on_course(layout, theirs.way, theirs.has_turned, train)
+    and is_in_one_piece(layout, theirs.way, theirs.has_turned, train)
 }
 
 // The dispatcher puts a train with no route left first in the order. That's never one that has been
@@ -93,7 +94,7 @@ pub proof fn no_train_is_abandoned(state: Harvest, id: TrainId) {
   if state.crews[id].trip is some(theirs) and train.moves.size > 0 {
     course.leaves_by_the_shed(
       state.layout,
-      theirs.farm,
+      theirs.way,
       train.cars,
       is_heading_home(theirs.has_turned, train),
       train.moves,
@@ -113,7 +114,7 @@ pub proof fn no_train_runs_into_itself(state: Harvest, id: TrainId) {
   if state.crews[id].trip is some(theirs) {
     course.cars_are_apart(
       state.layout,
-      theirs.farm,
+      theirs.way,
       theirs.has_turned,
       state.railway.dispatcher.trains[id],
       cars.size,
@@ -133,7 +134,7 @@ pub fn Harvest.new(take layout: Layout, seed: u64) -> Harvest {
     crews: List.filled(loco_count, Crew {}),
     fields: full.map(count => Field { sent: count, cut: count }),
     sections: List.filled(layout.sections.size, SectionState.open),
-    routes: List.filled_by(layout.farms.size, farm => trip.route(layout, farm)),
+    routes: trip.routes(layout),
     layout: Frozen.of(layout),
     rng: random.new(seed),
   }
@@ -188,7 +189,7 @@ pub fn Harvest.wait(self, id: TrainId) -> Wait? {
 
 fn Harvest.route_ahead(self, id: TrainId) -> List<Leg> {
   if not @train(id).is_home() { return @train(id).route }
-  @routes[@crews[id].trip?.farm else panic("a train that waits has a trip")]
+  @routes[@crews[id].trip?.way else panic("a train that waits has a trip")]
 }
 
 // Closes a section that's open, and opens any other.
@@ -278,7 +279,7 @@ fn Harvest.make_move(edit self, id: TrainId) -> Move {
   claim (old @crews)[id].trip is some(theirs)
     and is_allowed(
       @layout,
-      theirs.farm,
+      theirs.way,
       (old self).train(id).cars,
       (old self).is_homeward(id),
       result,
@@ -288,7 +289,7 @@ fn Harvest.make_move(edit self, id: TrainId) -> Move {
   proof if @crews[id].trip is some(theirs) {
     course.stays_on_course(
       @layout,
-      theirs.farm,
+      theirs.way,
       theirs.has_turned,
       (old @railway).dispatcher.trains[id],
       move,
@@ -327,7 +328,7 @@ fn Harvest.start_trip(edit self, id: TrainId) -> Wait? {
   // With no new trains to use it, a closing section is sure to fall free.
   if @sections.has(:closing) { return none }
   edit current = @crews[id].trip else panic("it was just set")
-  wait = driver.ask(edit @railway, @layout, id, edit current, @routes[planned.farm])
+  wait = driver.ask(edit @railway, @layout, id, edit current, @routes[planned.way])
   if wait is none {
     for delivery in planned.deliveries { @fields[delivery.farm].sent += delivery.bins }
   }

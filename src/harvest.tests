@@ -141,7 +141,7 @@ fn Harvest.check_excuse(self, id: TrainId) {
   }
 
   var planned = @crews[id].trip else panic("a train that waits has a trip"), spare = copy @railway
-  route = if @train(id).is_home() { trip.route(@layout, planned.farm) } else { @train(id).route }
+  route = if @train(id).is_home() { trip.route(@layout, planned.way) } else { @train(id).route }
   is_free_to_go = driver.ask(edit spare, @layout, id, edit planned, route) is none
   expect (@wait(id) is none) == is_free_to_go
 

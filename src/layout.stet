@@ -1,6 +1,7 @@
 // Works out what a drawing's track means: where the mill, the farms and the passing loops are, and
 // how to get from the mill to each farm.
 import ./drawing { Drawing, Mistake, Point }
+import ./ways { Way, WayId }
 
 // One character of track, which has room for a loco or a bin. It's an index into `Layout.points`.
 pub type Cell = Size
@@ -21,9 +22,9 @@ pub data Stretch { from: Cell, main: List<Cell>, to: Cell, loop_id: SectionId? =
 // Track that the viewer can close, which is a passing loop's longer road.
 pub data Section { road: List<Cell> }
 
-// `line` leads from the mill to the farm. `field` has a bin's worth of cane at each point, and is
-// in the order that it's cut.
-pub data Farm { name: Text, cell: Cell, line: List<Stretch>, field: List<Point> = [] }
+// The shortest of `ways` is first. `field` has a bin's worth of cane at each point, and is in the
+// order that it's cut.
+pub data Farm { name: Text, cell: Cell, ways: List<Way>, field: List<Point> = [] }
 
 pub data Layout {
   drawing: Drawing,
@@ -31,8 +32,6 @@ pub data Layout {
   // The cells that each cell is joined to.
   joins: List<List<Cell>>,
   mill: Cell,
-  // How far each cell is from the mill, by the longest way.
-  mileposts: List<Int> = [],
   farms: List<Farm> = [],
   // Loops are numbered outward from the mill.
   sections: List<Section> = [],
@@ -115,6 +114,17 @@ pub fn Layout.has_separate_sections(self) -> Bool {
   true
 }
 
+pub fn Layout.way(self, id: WayId) -> read Way { @farms[id.farm].ways[id.rank] }
+
+// How far a loco runs from one end to the other, by the main road.
+pub fn Stretch.length(self) -> Int { @main.size + 1 }
+
+// The cells between the stretch's ends, by its main road and then by any other.
+pub fn Layout.roads(self, stretch: Stretch) -> List<List<Cell>> {
+  id = stretch.loop_id else return [stretch.main]
+  [stretch.main, @sections[id].road]
+}
+
 pub fn Layout.farm_at(self, cell: Cell) -> FarmId? { @farms.find_where(farm => farm.cell == cell) }
 
 // Whether this is the mill or a farm.
@@ -174,7 +184,6 @@ fn Layout.survey(edit self) {
 
   var is_seen = List.filled(@points.size, false), to_visit = Deque<(Cell, List<Stretch>)>()
   is_seen[@mill] = true
-  @mileposts = List.filled(@points.size, 0)
   to_visit.push_back((@mill, []))
   while to_visit.pop_front() is some((place, line)) {
     if place != @mill and @is_stop(place) { @add_farm(place, line) }
@@ -183,10 +192,7 @@ fn Layout.survey(edit self) {
       stretch = @combine(ways)
       if is_seen[end] { fail @mistake(end, lines_meet) }
       for way in ways {
-        for at, cell in way.main + [end] {
-          is_seen[cell] = true
-          @mileposts[cell] = max(@mileposts[cell], @mileposts[place] + at + 1)
-        }
+        for cell in way.main + [end] { is_seen[cell] = true }
       }
 
       to_visit.push_back((end, line + [stretch]))
@@ -229,7 +235,7 @@ fn Layout.add_farm(edit self, cell: Cell, take line: List<Stretch>) {
   }
 
   name: Text = if @drawing.farm_names.get(letter) is some(given) { given } else { "Farm {letter}" }
-  @farms.push(Farm { name, cell, line })
+  @farms.push(Farm { name, cell, ways: [Way(self, line)] })
 }
 
 // Gives each " to the nearest farm.

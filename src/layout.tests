@@ -12,7 +12,7 @@ fn complaint(text: Str) -> Text {
 }
 
 fn Layout.places_on_way(self, farm: FarmId) -> List<(Int, Int)> {
-  @farms[farm].line.map(stretch => (@points[stretch.to].x, @points[stretch.to].y))
+  @farms[farm].ways[0].line.map(stretch => (@points[stretch.to].x, @points[stretch.to].y))
 }
 
 test "it finds the farms, and the way to each" {
@@ -25,13 +25,15 @@ test "it finds the farms, and the way to each" {
 test "it finds the loops, and the longer road of each is the loop's" {
   layout = read(branching)
   expect layout.sections.map(each => each.room()) == [5, 2]
-  expect layout.farms[1].line.map(stretch => stretch.loop_id) == [none, 0, none, none, 1, none]
+  expect layout.farms[1].ways[0].line.map(stretch => stretch.loop_id)
+    == [none, 0, none, none, 1, none]
   expect layout.points[layout.sections[0].road[0]] == Point { x: 4, y: 0 }
-  expect layout.farms[1].line[1].main.size == 4
+  expect layout.farms[1].ways[0].line[1].main.size == 4
 }
 
 test "the mileposts count the longer way round a loop" {
-  expect read("  +-+\n@-+-+-A\"").mileposts == [3, 4, 5, 0, 1, 2, 3, 6, 7, 8]
+  way = read("  +-+\n@-+-+-A\"").farms[0].ways[0]
+  expect List.filled_by(10, cell => way.mileposts[cell]) == [3, 4, 5, 0, 1, 2, 3, 6, 7, 8]
 }
 
 test "loops may share a junction, but not a road" {
@@ -47,7 +49,7 @@ test "cane belongs to the nearest farm" {
 
 test "tracks that lie side by side aren't joined" {
   layout = read("@----+\n A---+\n\"")
-  expect layout.sections.is_empty() and layout.farms[0].line[0].main.size == 9
+  expect layout.sections.is_empty() and layout.farms[0].ways[0].line[0].main.size == 9
 }
 
 test "a railway needs one mill, a farm and some cane" {

@@ -52,7 +52,7 @@ pub fn Watcher.check(edit self, state: Harvest, id: TrainId) {
     expect (from.x - to.x).abs() + (from.y - to.y).abs() == 1
     if cars[0] == @came_from {
       trip = state.crews[id].trip else panic("a train on the line has a trip")
-      expect @cars == [layout.farms[trip.farm].cell] and not @has_turned
+      expect @cars == [layout.farms[trip.way.farm].cell] and not @has_turned
       @has_turned = true
     }
 
@@ -105,7 +105,7 @@ fn gets_home(state: Harvest, stops: [List<Cell>], id: TrainId, standing: [TrainI
   trip = state.crews[id].trip else panic("a train on the line has a trip")
   is_reached = flood(state.layout, loco, is_blocked)
   is_reached[state.layout.mill]
-    and (trip.has_turned or is_reached[state.layout.farms[trip.farm].cell])
+    and (trip.has_turned or is_reached[state.layout.farms[trip.way.farm].cell])
 }
 
 // Following "waiting for" ends at a train that isn't waiting, and nobody names a train that can't
@@ -179,7 +179,7 @@ fn Load.run_onto(edit self, layout: Layout, cell: Cell) {
   here = @trip.deliveries.first_where(each => layout.farms[each.farm].cell == cell)
   @cars.truncate(@cars.size - (here?.bins else 0))
   @trip.deliveries.retain(each => layout.farms[each.farm].cell != cell)
-  if cell == layout.farms[@trip.farm].cell { @trip.has_turned = true }
+  if cell == layout.farms[@trip.way.farm].cell { @trip.has_turned = true }
 }
 
 // How many bins a standing train could have at the end of this loop's main road, on her way out or
@@ -189,7 +189,7 @@ pub fn loads_in_loop(state: Harvest, id: TrainId, loop_id: SectionId) -> List<In
   planned = state.crews[id].trip else panic("a train that waits has a trip")
   full = state.railway.farms.map(farm => farm.full)
   var loads: List<Load> = [Load { cars: train.cars, trip: planned, full }], found = List<Int>()
-  for leg in if train.is_home() { trip.route(state.layout, planned.farm) } else { train.route } {
+  for leg in if train.is_home() { trip.route(state.layout, planned.way) } else { train.route } {
     var onward = List<Load>()
     for load in loads {
       for choice, road in leg.roads {

@@ -1,7 +1,8 @@
 // Chooses the trip that a loco in the shed should make next.
-import ./layout { FarmId, Layout }
+import ./layout { Layout }
 import ./railway { Railway }
 import ./trip { Delivery, Trip }
+import ./ways { Way, WayId }
 
 // How far a farm's field has got, in bins. `sent` is how many have been sent for its cane, and
 // `cut` is how many of those have been filled.
@@ -19,38 +20,44 @@ pub fn next_trip(
 
   var best: Trip? = none, best_worth = (0, 0)
   for id, farm in layout.farms {
-    deliveries = deliveries_to(layout, fields, id, haul, railway.mill.empty)
-    spoken_for =
-      underway.sum(other => if other.farm == id and not other.has_turned { other.haul } else { 0 })
+    way = WayId { farm: id }
+    deliveries = deliveries_along(layout, fields, layout.way(way), haul, railway.mill.empty)
+    spoken_for = underway.sum(other => if other.way.farm == id and not other.has_turned {
+      other.haul
+    } else {
+      0
+    })
+
     to_fetch = max(railway.farms[id].total() - spoken_for, 0)
     if to_fetch == 0 and not deliveries.any(delivery => delivery.farm == id) { continue }
 
     // A tie goes to the farm that's furthest behind.
     moved = deliveries.sum(delivery => delivery.bins) + min(to_fetch, haul)
     worth = (moved, farm.field.size - fields[id].sent + to_fetch)
-    if worth > best_worth {
-      (best, best_worth) = (Trip { farm: id, haul, deliveries }, worth)
-    }
+    if worth > best_worth { (best, best_worth) = (Trip { way, haul, deliveries }, worth) }
   }
 
   best
 }
 
-// Shares out the empties among the farms on the way to `last`, starting from there. Empties never
+// Shares out the empties among the farms on a way, starting from its far end. Empties never
 // come home unfilled, so a farm is sent no more than it has cane for.
-fn deliveries_to(
+fn deliveries_along(
   layout: Layout,
   fields: [Field],
-  last: FarmId,
+  way: Way,
   haul: Size,
   stock: Size,
 ) -> List<Delivery> {
-  var deliveries = List<Delivery>(), load = 0
-  for _, stretch in reverse layout.farms[last].line {
+  var deliveries = List<Delivery>(), load = 0, distance = way.length
+  for _, stretch in reverse way.line {
+    // A train gains at most one bin for each cell that it runs.
+    most_drawn = distance
+    distance -= stretch.length()
     farm = layout.farm_at(stretch.to) else continue
     field = fields[farm]
     wanted = min(layout.farms[farm].field.size - field.sent, haul - (field.sent - field.cut))
-    room = min(min(haul, stock), trip.cells_to(layout, farm)) - load
+    room = min(min(haul, stock), most_drawn) - load
     bins = min(wanted, room)
     if bins <= 0 { continue }
     deliveries.push(Delivery { farm, bins })

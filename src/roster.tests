@@ -26,7 +26,7 @@ test "a train takes no more than it can draw out of the mill before its first fa
 }
 
 test "a loco runs light to fetch full bins, unless another is on its way for them" {
-  fetch = Trip { farm: 1, haul: 7 }
+  fetch = Trip { way: WayId { farm: 1 }, haul: 7 }
   expect choose(20, [0, 5], all_cut, [], 7) == fetch
   expect choose(20, [0, 5], all_cut, [fetch], 7) is none
   expect choose(20, [0, 0], all_cut, [], 7) is none

@@ -4,7 +4,7 @@ fn columns(railway: Layout, legs: [Leg]) -> List<List<List<Int>>> {
 
 test "a route runs out to the farm and back, with a choice of roads at a loop" {
   railway = layout.read("  +-+ \" \"\n@-+-+-A-B")
-  legs = route(railway, 1)
+  legs = route(railway, WayId { farm: 1 })
   expect columns(railway, legs) == [
     [[0, 1]],
     [[2, 3], [2, 2, 3, 4]],
@@ -16,10 +16,10 @@ test "a route runs out to the farm and back, with a choice of roads at a loop" {
     [[2, 1, 0]],
   ]
   expect legs.map(leg => leg.loop_id) == [none, 0, none, none, none, none, 0, none]
-  expect cells_to(railway, 0) == 6 and cells_to(railway, 1) == 8
+  expect railway.farms.map(farm => farm.ways[0].length) == [6, 8]
 }
 
 test "a junction may touch the mill or a farm" {
   branching = layout.read("@+A- \"\n |")
-  expect columns(branching, route(branching, 0)) == [[[0]], [[1, 2]], [[1, 0]]]
+  expect columns(branching, route(branching, WayId { farm: 0 })) == [[[0]], [[1, 2]], [[1, 0]]]
 }

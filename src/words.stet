@@ -100,7 +100,7 @@ pub fn loco_name(state: Harvest, id: TrainId) -> Text { state.layout.drawing.loc
 fn farm_name(state: Harvest, id: FarmId) -> Text { state.layout.farms[id].name }
 
 fn destination(state: Harvest, id: TrainId) -> Text {
-  farm_name(state, state.crews[id].trip?.farm else panic("a train on the line has a trip"))
+  farm_name(state, state.crews[id].trip?.way.farm else panic("a train on the line has a trip"))
 }
 
 fn room(state: Harvest, id: SectionId) -> Text {

@@ -2,18 +2,18 @@ part of course
 
 pub proof fn one_more_move(
   layout: Layout,
-  farm: FarmId,
+  way: WayId,
   cars: [Cell],
   is_homeward: Bool,
   moves: [Move],
   move: Move,
 ) {
   claim after_all(cars, moves + [move]) == after(after_all(cars, moves), move)
-  claim are_allowed(layout, farm, cars, is_homeward, moves + [move])
-    == (are_allowed(layout, farm, cars, is_homeward, moves)
+  claim are_allowed(layout, way, cars, is_homeward, moves + [move])
+    == (are_allowed(layout, way, cars, is_homeward, moves)
       and is_allowed(
         layout,
-        farm,
+        way,
         after_all(cars, moves),
         is_homeward or moves.has(:turn_round),
         move,
@@ -22,7 +22,7 @@ pub proof fn one_more_move(
   if moves.first() is some(first) {
     one_more_move(
       layout,
-      farm,
+      way,
       after(cars, first),
       is_homeward or first is :turn_round,
       moves[1..],
@@ -33,26 +33,26 @@ pub proof fn one_more_move(
 
 pub proof fn next_leg(
   layout: Layout,
-  farm: FarmId,
+  way: WayId,
   loco: Cell?,
   is_homeward: Bool,
   route: [Leg],
   road: List<Cell>,
 ) {
   require route.size > 0
-    and leads_home(layout, farm, loco, is_homeward, route)
+    and leads_home(layout, way, loco, is_homeward, route)
     and route[0].roads.has(road)
   claim road.size > 0
-    and may_enter(layout, farm, loco, road[0], is_homeward)
-    and is_unbroken(layout, farm, road, is_homeward)
+    and may_enter(layout, way, loco, road[0], is_homeward)
+    and is_unbroken(layout, way, road, is_homeward)
   claim if is_homeward and road.last() == layout.mill {
     route.size == 1
   } else {
     leads_home(
       layout,
-      farm,
+      way,
       road.last(),
-      is_homeward or turns_at(layout, farm, road[road.size - 1]),
+      is_homeward or turns_at(layout, way, road[road.size - 1]),
       route[1..],
     )
   }
@@ -60,16 +60,16 @@ pub proof fn next_leg(
 
 pub proof fn stays_on_course(
   layout: Layout,
-  farm: FarmId,
+  way: WayId,
   has_turned: Bool,
   before: Train,
   move: Move,
   now: Train,
 ) {
-  require is_on_course(layout, farm, has_turned, before) and has_made(before, move, now)
-  claim is_on_course(layout, farm, has_turned, now)
-  claim if is_in_one_piece(layout, farm, has_turned, before) {
-    is_in_one_piece(layout, farm, has_turned, now)
+  require is_on_course(layout, way, has_turned, before) and has_made(before, move, now)
+  claim is_on_course(layout, way, has_turned, now)
+  claim if is_in_one_piece(layout, way, has_turned, before) {
+    is_in_one_piece(layout, way, has_turned, now)
   }
 
   claim now.is_home() == (move is :enter_shed)
@@ -79,18 +79,18 @@ pub proof fn stays_on_course(
 // Moves that leave a train off the line end with its going into the shed.
 pub proof fn leaves_by_the_shed(
   layout: Layout,
-  farm: FarmId,
+  way: WayId,
   cars: [Cell],
   is_homeward: Bool,
   moves: [Move],
 ) {
-  require moves.size > 0 and are_allowed(layout, farm, cars, is_homeward, moves)
+  require moves.size > 0 and are_allowed(layout, way, cars, is_homeward, moves)
   claim if after_all(cars, moves).size == 0 { moves.last() == :enter_shed }
 
   if moves.size > 1 {
     leaves_by_the_shed(
       layout,
-      farm,
+      way,
       after(cars, moves[0]),
       is_homeward or moves[0] is :turn_round,
       moves[1..],
@@ -100,19 +100,19 @@ pub proof fn leaves_by_the_shed(
 
 pub proof fn cars_are_apart(
   layout: Layout,
-  farm: FarmId,
+  way: WayId,
   has_turned: Bool,
   train: Train,
   count: Int,
 ) {
-  require is_in_one_piece(layout, farm, has_turned, train) and 0 <= count <= train.cars.size
+  require is_in_one_piece(layout, way, has_turned, train) and 0 <= count <= train.cars.size
   claim every behind in 0..count {
     every ahead in 0..behind {
-      layout.mileposts.get(train.cars[ahead]) is some(front)
-        and layout.mileposts.get(train.cars[behind]) is some(back)
+      milepost(layout, way, train.cars[ahead]) is some(front)
+        and milepost(layout, way, train.cars[behind]) is some(back)
         and if is_heading_home(has_turned, train) { front < back } else { front > back }
     }
   }
 
-  if count > 0 { cars_are_apart(layout, farm, has_turned, train, count - 1) }
+  if count > 0 { cars_are_apart(layout, way, has_turned, train, count - 1) }
 }

@@ -2,18 +2,18 @@ part of draft
 
 proof fn adding_carries_on(layout: Layout, before: Draft, move: Move, now: Draft) {
   require now.cars == after(before.cars, move) and now.moves == before.moves + [move]
-  require now.trip.farm == before.trip.farm
+  require now.trip.way == before.trip.way
     and now.trip.has_turned == (before.trip.has_turned or move is :turn_round)
-  claim if is_allowed(layout, before.trip.farm, before.cars, before.trip.has_turned, move) {
+  claim if is_allowed(layout, before.trip.way, before.cars, before.trip.has_turned, move) {
     now.carries_on(layout, before)
   }
 
-  if is_allowed(layout, before.trip.farm, before.cars, before.trip.has_turned, move) {
+  if is_allowed(layout, before.trip.way, before.cars, before.trip.has_turned, move) {
     prove every start: Draft {
       if before.follows_from(layout, start) { now.follows_from(layout, start) }
     } by {
       course.one_more_move(
-        layout, now.trip.farm, start.cars, start.trip.has_turned, before.moves, move,
+        layout, now.trip.way, start.cars, start.trip.has_turned, before.moves, move,
       )
     }
   }
@@ -38,6 +38,6 @@ pub proof fn choices_stay_on_course(
       if choice.has_taken(layout, draft, road) { choice.is_on_course(layout, start, rest[1..]) }
     }
   } by {
-    course.next_leg(layout, draft.trip.farm, draft.cars.first(), draft.trip.has_turned, rest, road)
+    course.next_leg(layout, draft.trip.way, draft.cars.first(), draft.trip.has_turned, rest, road)
   }
 }
