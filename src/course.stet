@@ -40,16 +40,16 @@ pub fn is_round_trip(layout: Layout, way: WayId, route: [Leg]) -> Bool {
   leads_home(layout, way, none, false, route)
 }
 
-// If the leg names a loop, its second road is the junction and then that loop's road, and its first
-// is no longer.
+// If the leg names a loop, its second road is the junction and then that loop's road, from
+// either end, and its first is no longer.
 pub fn matches_its_loop(layout: Layout, leg: Leg) -> Bool {
   id = leg.loop_id else return true
   if id >= layout.sections.size { return false }
   [main, longer] = leg.roads[..] else return false
   road = layout.sections[id].road
-  main.size <= longer.size and longer.size == road.size + 1 and every at, cell in road {
-    cell == longer[if leg.is_homeward { road.size - at } else { at + 1 }]
-  }
+  main.size <= longer.size
+    and longer.size == road.size + 1
+    and (longer[1..] == road or every at, cell in road { cell == longer[road.size - at] })
 }
 
 // Whether the route joins on to a loco that's at `loco`, or else in the shed, and takes it the rest

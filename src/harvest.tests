@@ -33,7 +33,7 @@ test "Sandy Creek's harvest comes in, and its trains outgrow the loops" {
 }
 
 test "every harvest comes in" (seed: u64) {
-  var state = Harvest.new(layout.read(samples.random_railway(seed)), seed)
+  var state = Harvest.new(layout.read(each(samples.random_railways(seed))), seed)
   state.bring_in((edit _now) => {})
 }
 
@@ -43,7 +43,7 @@ fn Harvest.watch_trains(edit self) {
 }
 
 test "a train keeps to the track, turns only at its farm and loads only at a siding" (seed: u64) {
-  var state = Harvest.new(layout.read(samples.random_railway(seed)), seed)
+  var state = Harvest.new(layout.read(each(samples.random_railways(seed))), seed)
   state.watch_trains()
 }
 
@@ -60,7 +60,8 @@ test "a harvest comes in at the extremes" {
 }
 
 test "every harvest comes in, however often loops are closed and opened" (seed: u64, calm: u8) {
-  var state = Harvest.new(layout.read(samples.random_railway(seed)), seed), rng = random.new(seed)
+  var state = Harvest.new(layout.read(each(samples.random_railways(seed))), seed)
+  var rng = random.new(seed)
   state.bring_in((edit now) => if not now.sections.is_empty() and rng.below(Int(calm) + 1) == 0 {
     now.toggle(rng.below(now.sections.size))
   })
@@ -203,7 +204,7 @@ fn Harvest.hear_out(edit self, seed: u64, calm: u8?) {
 }
 
 test "a driver who waits names a train that's in the way" (seed: u64, calm: u8?) {
-  var state = Harvest.new(layout.read(samples.random_railway(seed)), seed)
+  var state = Harvest.new(layout.read(each(samples.random_railways(seed))), seed)
   state.hear_out(seed, calm)
 }
 

@@ -1,5 +1,5 @@
 // Works out what a drawing's track means: where the mill, the farms and the passing loops are, and
-// how to get from the mill to each farm.
+// the ways from the mill to each farm.
 import ./drawing { Drawing, Mistake, Point }
 import ./ways { Way, WayId }
 
@@ -16,7 +16,7 @@ pub table Side | dx: Int | dy: Int {
 }
 
 // The track between two places, each of which is the mill, a farm, a junction or the end of a line.
-// It runs away from the mill. `main` is the cells between the ends, and a loop has a second road.
+// `main` is the cells between the ends, and a loop has a second road.
 pub data Stretch { from: Cell, main: List<Cell>, to: Cell, loop_id: SectionId? = none }
 
 // Track that the viewer can close, which is a passing loop's longer road.
@@ -24,7 +24,7 @@ pub data Section { road: List<Cell> }
 
 // The shortest of `ways` is first. `field` has a bin's worth of cane at each point, and is in the
 // order that it's cut.
-pub data Farm { name: Text, cell: Cell, ways: List<Way>, field: List<Point> = [] }
+pub data Farm { name: Text, cell: Cell, ways: List<Way> = [], field: List<Point> = [] }
 
 pub data Layout {
   drawing: Drawing,
@@ -36,8 +36,6 @@ pub data Layout {
   // Loops are numbered outward from the mill.
   sections: List<Section> = [],
 }
-
-const lines_meet = "lines may meet again only in a passing loop, which is two plain roads between the same two + signs"
 
 // The mill is the @, and cells are joined only where the drawing has them meet.
 spec fn follows_drawing(layout: Layout) -> Bool {
@@ -73,7 +71,8 @@ pub fn read(text: Str) -> Layout {
   claim if succeeds { follows_drawing(result) }
 
   var layout = lay_track(drawing.read(text))
-  layout.survey()
+  exits = layout.survey()
+  layout.find_ways(exits)
   layout.plant_fields()
   layout
 }
@@ -122,7 +121,8 @@ pub fn Stretch.length(self) -> Int { @main.size + 1 }
 // The cells between the stretch's ends, by its main road and then by any other.
 pub fn Layout.roads(self, stretch: Stretch) -> List<List<Cell>> {
   id = stretch.loop_id else return [stretch.main]
-  [stretch.main, @sections[id].road]
+  road = @sections[id].road
+  [stretch.main, if @joins[stretch.from].has(road[0]) { copy road } else { road.reversed() }]
 }
 
 pub fn Layout.farm_at(self, cell: Cell) -> FarmId? { @farms.find_where(farm => farm.cell == cell) }
@@ -178,24 +178,30 @@ fn lay_track(take picture: Drawing) -> Layout {
   Layout { drawing: picture, points, joins, mill: found }
 }
 
-// Walks outward from the mill, and records each loop and farm on the way.
-fn Layout.survey(edit self) {
+// Walks outward from the mill, and records each loop and farm on the way. Returns the stretches
+// that lead out of each place.
+fn Layout.survey(edit self) -> List<List<Stretch>> {
   claim has_same_track(self, old self)
 
-  var is_seen = List.filled(@points.size, false), to_visit = Deque<(Cell, List<Stretch>)>()
+  var is_seen = List.filled(@points.size, false), is_visited = copy is_seen
+  var exits = List.filled(@points.size, List<Stretch>()), to_visit = Deque<Cell>()
   is_seen[@mill] = true
-  to_visit.push_back((@mill, []))
-  while to_visit.pop_front() is some((place, line)) {
-    if place != @mill and @is_stop(place) { @add_farm(place, line) }
-    for end, ways in @joins[place].map(cell => @follow(place, cell)).group_by(way => way.to) {
-      if line.last()?.from == end { continue }
-      stretch = @combine(ways)
-      if is_seen[end] { fail @mistake(end, lines_meet) }
-      for way in ways {
-        for cell in way.main + [end] { is_seen[cell] = true }
+  to_visit.push_back(@mill)
+  while to_visit.pop_front() is some(place) {
+    is_visited[place] = true
+    if place != @mill and @is_stop(place) { @add_farm(place) }
+    for end, roads in @joins[place].map(cell => @follow(place, cell)).group_by(road => road.to) {
+      if not is_seen[end] { to_visit.push_back(end) }
+      for road in roads {
+        for cell in road.main + [end] { is_seen[cell] = true }
       }
 
-      to_visit.push_back((end, line + [stretch]))
+      // These were found from their other end, or else they're a balloon, which leads nowhere.
+      if is_visited[end] { continue }
+      for stretch in @combine(roads) {
+        exits[end].push(Stretch { ..stretch, from: end, main: stretch.main.reversed(), to: place })
+        exits[place].push(stretch)
+      }
     }
   }
 
@@ -206,6 +212,8 @@ fn Layout.survey(edit self) {
   if @farms.is_empty() {
     fail Mistake { message: "there's no farm, which is drawn as a capital letter on the track" }
   }
+
+  exits
 }
 
 // Follows the track from a place, through `first`, as far as the next place.
@@ -219,23 +227,33 @@ fn Layout.follow(self, from: Cell, first: Cell) -> Stretch {
   Stretch { from, main, to: cell }
 }
 
-// Makes one stretch of all the ways between two places. If there are two, they're a new loop.
-fn Layout.combine(edit self, ways: [Stretch]) -> Stretch {
-  if ways is [only] { return only }
-  [short, long] = ways.sorted_by(way => way.main.size) else fail @mistake(ways[0].to, lines_meet)
-  if @is_stop(short.from) or @is_stop(short.to) { fail @mistake(short.to, lines_meet) }
+// Makes stretches of all the roads between two places. Just two, between junctions, are a new loop.
+fn Layout.combine(edit self, roads: [Stretch]) -> List<Stretch> {
+  [short, long] = roads.sorted_by(road => road.main.size) else return roads
+  if @is_stop(short.from) or @is_stop(short.to) { return roads }
   @sections.push(Section { road: long.main })
-  Stretch { ..short, loop_id: @sections.size - 1 }
+  [Stretch { ..short, loop_id: @sections.size - 1 }]
 }
 
-fn Layout.add_farm(edit self, cell: Cell, take line: List<Stretch>) {
+fn Layout.add_farm(edit self, cell: Cell) {
   letter = @drawing.at(@points[cell])
   if @farms.any(farm => @drawing.at(@points[farm.cell]) == letter) {
     fail @mistake(cell, "there's already a farm {letter}")
   }
 
   name: Text = if @drawing.farm_names.get(letter) is some(given) { given } else { "Farm {letter}" }
-  @farms.push(Farm { name, cell, ways: [Way(self, line)] })
+  @farms.push(Farm { name, cell })
+}
+
+fn Layout.find_ways(edit self, exits: [List<Stretch>]) {
+  claim has_same_track(self, old self)
+
+  for id in 0..@farms.size {
+    @farms[id].ways = ways.find(self, exits, @farms[id].cell) else {
+      name = @farms[id].name
+      fail @mistake(@farms[id].cell, "there are more than {ways.most_to_a_farm} ways to {name}")
+    }
+  }
 }
 
 // Gives each " to the nearest farm.

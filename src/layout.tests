@@ -1,3 +1,7 @@
+import random
+import ./model
+import ./samples
+
 const branching = """
       +----+           "
   @---+----+--+--+-+---A
@@ -64,14 +68,58 @@ test "track that no train could reach is refused" {
   expect complaint("@--A \"\n\n  --") == "line 3, column 3: this track isn't joined to the mill"
 }
 
-test "lines that meet again are refused, unless they make a passing loop" {
-  picture = each(
-    "  +-B-+\n@-+---+-A",           // a farm in the loop
-    "  +---+\n@-+---+-A\n  +---+",  // three roads
-    "@-A-+--+\n    +--+",           // a balloon
-    "+--+\n@--+-A",                 // a loop that ends at the mill
-    "  +-+-+\n@-+-+-+-A",           // a crossover
-    "@-++-A\n -++-B",               // four junctions that touch
-  )
-  expect complaint(picture).ends_with(lines_meet)
+fn way_lengths(layout: Layout) -> List<List<Int>> {
+  layout.farms.map(farm => farm.ways.map(way => way.length))
+}
+
+fn survey_of(picture: Str) -> (List<List<Int>>, Int) {
+  layout = read(picture.replace("'", "\""))
+  (way_lengths(layout), layout.sections.size)
+}
+
+test "lines may meet again anywhere, and only two plain roads between junctions are a loop" {
+  // A farm in the loop, three roads, and a crossover.
+  expect survey_of("  +-B-+ '\n@-+---+-A\n    '") == ([[5, 9], [8, 10]], 0)
+  expect survey_of("  +---+\n@-+---+-A'\n  +---+") == ([[8, 10, 10]], 0)
+  expect survey_of("  +-+-+\n@-+-+-+-A'") == ([[8, 10, 10, 10]], 0)
+
+  // Roads that meet at the mill or a farm, and an oval.
+  expect survey_of("+--+\n@--+-A'") == ([[5, 7]], 0)
+  expect survey_of("  +--+\n@-+--A'") == ([[5, 7]], 0)
+  expect survey_of("+-@---+\n|     |\n+-A---+'") == ([[6, 10]], 0)
+
+  // A balloon is a second way only to a farm that's on it.
+  expect survey_of("@-A-+--+\n  ' +--+") == ([[2]], 0)
+  expect survey_of("@---+--+\n  ' +-A+") == ([[7, 9]], 0)
+
+  // Four junctions that touch, and two farms that do.
+  expect survey_of("@-++-A'\n -++-B'") == ([[5, 7, 7, 7], [6, 6, 6, 8]], 0)
+}
+
+test "the ways to a farm are those that a plain search finds, unless there are over 32" (
+  seed: u64,
+) {
+  var rng = random.new(seed)
+  text = samples.random_grid(edit rng)
+  var track = lay_track(drawing.read(text)) catch _ { return }
+  _ = track.survey() catch _ { return }
+  expected = List.filled_by(track.farms.size, farm => model.ways_to(track, farm))
+  if expected.find_where(each => each.size > 32) is some(farm) {
+    expect complaint(text).ends_with("more than 32 ways to {track.farms[farm].name}")
+  } else if not complaint(text).contains("no cane") {
+    for id, farm in read(text).farms {
+      found = farm.ways.map(way => model.cells_of(track, way))
+      expect found.sorted() == expected[id].sorted()
+      expect farm.ways.map(way => way.length) == expected[id].map(cells => cells.size - 1).sorted()
+    }
+  }
+}
+
+// A square of junctions, which has more paths through it than could ever be listed.
+const maze = "  {"+".repeat(40)}\n".repeat(40)
+
+test "a maze is refused promptly if a farm lies beyond it, and is no trouble otherwise" {
+  expect complaint("@-+\n{maze}  +-A\"")
+    == "line 42, column 5: there are more than 32 ways to Farm A"
+  expect way_lengths(read("@-+-A\"\n  |\n{maze}")) == [[4]]
 }

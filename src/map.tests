@@ -40,7 +40,7 @@ test "a loaded train comes home toward a closed loop" {
 }
 
 test "every bin in a train is painted, wherever the trains are" (seed: u64, ticks: u8) {
-  var state = Harvest.new(layout.read(samples.random_railway(seed)), seed)
+  var state = Harvest.new(layout.read(each(samples.random_railways(seed))), seed)
   for _ in 0..2 * Int(ticks) { state.tick() }
   text = painted(state, (120, 40))
 

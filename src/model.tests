@@ -1,9 +1,36 @@
 // Checks the rules from outside. It finds its own way along the drawing's track, and apart from
 // `loads_in_loop` it knows nothing of legs, signals or berths.
 import ./harvest { Harvest }
-import ./layout { Cell, Layout, SectionId }
+import ./layout { Cell, FarmId, Layout, SectionId }
 import ./train { Train, TrainId }
 import ./trip { Trip }
+import ./ways { Way }
+
+// Every way to a farm, as its cells from the mill on, by the main roads.
+pub fn ways_to(layout: Layout, farm: FarmId) -> List<List<Cell>> {
+  var found = List<List<Cell>>(), begun: List<List<Cell>> = [[layout.mill]]
+  while begun.pop() is some(cells) {
+    last = cells[cells.size - 1]
+    if last == layout.farms[farm].cell {
+      found.push(cells)
+      continue
+    }
+
+    for next in layout.joins[last] {
+      if not cells.has(next) and not is_longer_road(layout, next) { begun.push(cells + [next]) }
+    }
+  }
+
+  found
+}
+
+fn is_longer_road(layout: Layout, cell: Cell) -> Bool {
+  layout.sections.any(each => each.road.has(cell))
+}
+
+pub fn cells_of(layout: Layout, way: Way) -> List<Cell> {
+  [layout.mill] + way.line.flat_map(stretch => stretch.main + [stretch.to])
+}
 
 // This goes by what the viewer is told of each loop.
 fn closed_track(state: Harvest) -> List<Bool> {
@@ -28,18 +55,18 @@ pub fn check_track(state: Harvest) {
 }
 
 // What someone who watches one train from tick to tick remembers of it.
-pub type Watcher { cars: List<Cell> = [], came_from: Cell? = none, has_turned: Bool = false }
+pub type Watcher { cars: List<Cell> = [], run_over: List<Cell> = [], has_turned: Bool = false }
 
 pub fn Watcher.new() -> Watcher { Watcher {} }
 
-// A train moves a character at a time, goes back the way it came only at its farm, and takes bins
-// only from a siding that it stands across.
+// A train moves a character at a time, turns round alone at its farm, runs over no track twice on
+// either side of that, and takes bins only from a siding that it stands across.
 pub fn Watcher.check(edit self, state: Harvest, id: TrainId) {
   (layout, cars) = (state.layout, state.train(id).cars)
   if cars == @cars { return }
   if @cars.is_empty() or cars.is_empty() {
     expect cars + @cars == [layout.mill] and @has_turned == cars.is_empty()
-    (@came_from, @has_turned) = (none, false)
+    (@run_over, @has_turned) = (cars, false)
   } else if cars[0] == @cars[0] {
     expect cars == @cars[..@cars.size - 1]
     expect if @has_turned {
@@ -50,11 +77,13 @@ pub fn Watcher.check(edit self, state: Harvest, id: TrainId) {
   } else {
     (from, to) = (layout.points[@cars[0]], layout.points[cars[0]])
     expect (from.x - to.x).abs() + (from.y - to.y).abs() == 1
-    if cars[0] == @came_from {
-      trip = state.crews[id].trip else panic("a train on the line has a trip")
-      expect @cars == [layout.farms[trip.way.farm].cell] and not @has_turned
-      @has_turned = true
+    trip = state.crews[id].trip else panic("a train on the line has a trip")
+    if @cars[0] == layout.farms[trip.way.farm].cell {
+      expect @cars.size == 1 and not @has_turned
+      (@run_over, @has_turned) = (@cars, true)
     }
+
+    expect not @run_over.has(cars[0])
 
     if cars[1..] == @cars {
       expect if @has_turned {
@@ -66,7 +95,7 @@ pub fn Watcher.check(edit self, state: Harvest, id: TrainId) {
       expect cars[1..] == @cars[..@cars.size - 1]
     }
 
-    @came_from = @cars[0]
+    @run_over.push(cars[0])
   }
 
   @cars = cars
@@ -84,7 +113,8 @@ pub fn check_bins(state: Harvest) {
   expect count == state.layout.drawing.bins
 }
 
-// In the dispatcher's order, each train can reach its farm and then the mill, past the later ones.
+// In the dispatcher's order, each train can reach its farm and then the mill, by the way that it
+// has planned, past the later ones.
 pub fn check_order(state: Harvest) {
   dispatcher = state.railway.dispatcher
   expect dispatcher.order.sorted() == List.filled_by(state.crews.size, id => Size(id))
@@ -103,7 +133,7 @@ fn gets_home(state: Harvest, stops: [List<Cell>], id: TrainId, standing: [TrainI
   }
 
   trip = state.crews[id].trip else panic("a train on the line has a trip")
-  is_reached = flood(state.layout, loco, is_blocked)
+  is_reached = flood(state.layout, state.layout.way(trip.way), loco, is_blocked)
   is_reached[state.layout.mill]
     and (trip.has_turned or is_reached[state.layout.farms[trip.way.farm].cell])
 }
@@ -150,12 +180,14 @@ pub fn will_move_on(train: Train) -> Bool {
   false
 }
 
-fn flood(layout: Layout, start: Cell, is_blocked: [Bool]) -> List<Bool> {
+fn flood(layout: Layout, way: Way, start: Cell, is_blocked: [Bool]) -> List<Bool> {
   var is_reached = List.filled(is_blocked.size, false), to_visit: List<Cell> = [start]
   while to_visit.pop() is some(cell) {
     if is_reached[cell] or is_blocked[cell] { continue }
     is_reached[cell] = true
-    to_visit.extend(layout.joins[cell])
+    for next in layout.joins[cell] {
+      if way.steps.has((cell, next)) or way.steps.has((next, cell)) { to_visit.push(next) }
+    }
   }
 
   is_reached

@@ -1,7 +1,11 @@
 // Railways for other tests to run.
 import random
+import ./layout
 
 pub const sandy_creek: Str = embed "../railways/sandy-creek.txt"
+
+// One of each kind.
+pub fn random_railways(seed: u64) -> List<Text> { [random_railway(seed), random_network(seed)] }
 
 // A small, crowded railway: a few lines that branch off one trunk, with loops and farms strewn
 // along them. Places often touch each other, and trains are often longer than the gaps between
@@ -42,4 +46,62 @@ pub fn random_railway(seed: u64) -> Text {
 
   for loco in 0..rng.between(1, 5) { text.add("loco L{loco}: {rng.between(1, 10)}\n") }
   text + "bins: {rng.between(1, 50)}"
+}
+
+// A small, crowded railway whose lines meet again.
+pub fn random_network(seed: u64) -> Text {
+  var rng = random.new(seed)
+  loop {
+    text = random_grid(edit rng)
+    _ = layout.read(text) catch _ { continue }
+    return text
+  }
+}
+
+// Lines between some of the neighbors on a grid of places, which may touch each other. It may well
+// be refused, for track that's cut off, a farm with no cane, or too many ways.
+pub fn random_grid(edit rng: random.Rng) -> Text {
+  var columns: List<Int> = [1], rows: List<Int> = [1]
+  for at in 0..rng.between(1, 3) { columns.push(columns[at] + rng.between(1, 11)) }
+  for at in 0..rng.between(1, 2) { rows.push(rows[at] + rng.between(1, 4)) }
+  var picture =
+    List.filled(rows[rows.size - 1] + 2, List.filled(columns[columns.size - 1] + 2, ' '))
+  for edit row in picture {
+    for edit char in row {
+      if rng.below(12) == 0 { char = '"' }
+    }
+  }
+
+  var letter = u8('Z')
+  for down, y in rows {
+    for across, x in columns {
+      picture[y][x] = '+'
+      if rng.below(3) == 0 {
+        (picture[y][x], picture[y + 1][x + 1]) = (Char(letter), '"')
+        letter -= 1
+      }
+
+      if across > 0 and rng.below(6) > 0 {
+        lay_line(edit picture, edit rng, columns[across - 1], x, y)
+      }
+
+      if down > 0 and rng.below(4) > 0 {
+        for between in rows[down - 1] + 1..y { picture[between][x] = '|' }
+      }
+    }
+  }
+
+  picture[rows[rng.below(rows.size)]][columns[rng.below(columns.size)]] = '@'
+  var text = picture.map(row => row.map(char => "{char}").join("") + "\n").join("")
+  for loco in 0..rng.between(1, 5) { text.add("loco L{loco}: {rng.between(1, 10)}\n") }
+  text + "bins: {rng.between(1, 50)}"
+}
+
+// Lays track between two places on a row, perhaps with a passing loop.
+fn lay_line(edit picture: List<List<Char>>, edit rng: random.Rng, west: Int, east: Int, y: Int) {
+  for x in west + 1..east { picture[y][x] = '-' }
+  if east - west >= 5 and rng.below(2) == 0 {
+    for x in west + 2..=east - 2 { picture[y - 1][x] = '-' }
+    for x in [west + 2, east - 2] { (picture[y - 1][x], picture[y][x]) = ('+', '+') }
+  }
 }

@@ -1,7 +1,7 @@
 import ./samples
 
 test "a sign never covers the drawing or another sign" (seed: u64) {
-  plan = layout.read(samples.random_railway(seed))
+  plan = layout.read(each(samples.random_railways(seed)))
   signs = place(plan)
   var texts = List<(Point, Text)>(), covered = Set<Point>()
   for id, start in signs.sections { texts.push((start, shut_text(id))) }

@@ -133,7 +133,7 @@ test "no keys break a rule, in a terminal of any size" (
   choices: List<u8>,
   size: (u8, u8),
 ) {
-  var desk = Desk.new(samples.random_railway(seed), (size.0 / 2, size.1 / 4))
+  var desk = Desk.new(each(samples.random_railways(seed)), (size.0 / 2, size.1 / 4))
   for choice in choices.first_items(60) {
     events = desk.session.active_events()
     desk.session.send_event(events[choice % events.size])

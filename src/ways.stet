@@ -2,6 +2,8 @@
 // way.
 import ./layout { Cell, FarmId, Layout, Stretch }
 
+pub const most_to_a_farm = 32
+
 // `rank` is the way's place among those to its farm, of which the shortest comes first.
 pub data WayId { farm: FarmId, rank: Size = 0 }
 
@@ -16,7 +18,44 @@ pub data Way {
   steps: Set<(Cell, Cell)>,
 }
 
-pub fn Way.new(layout: Layout, take line: List<Stretch>) -> Way {
+// A place that the search has come to, how many of its exits have been tried, and how far the
+// search had got before it.
+data Visit { place: Cell, tried: Size = 0, found_before: Size = 0, marked_before: Size = 0 }
+
+// Returns the ways to a farm, shortest first, or none if there are too many. `exits` has the
+// stretches that lead out of each place.
+pub fn find(layout: Layout, exits: [List<Stretch>], farm: Cell) -> List<Way>? {
+  var lines = List<List<Stretch>>(), visits: List<Visit> = [Visit { place: layout.mill }]
+
+  // A place that led nowhere stays marked until one before it has led to the farm. So a maze of
+  // track with no way through is searched once, and not once for each path in it.
+  var marked = Set.of([layout.mill]), in_order: List<Cell> = [layout.mill]
+  while visits.pop() is some(visit) {
+    stretch = exits[visit.place].get(visit.tried) else {
+      if lines.size > visit.found_before {
+        for place in in_order.split_off(visit.marked_before) { _ = marked.swap_remove(place) }
+      }
+
+      continue
+    }
+
+    visits.push(Visit { ..visit, tried: visit.tried + 1 })
+    if stretch.to == farm {
+      if lines.size == most_to_a_farm { return none }
+      lines.push(visits.map(each => exits[each.place][each.tried - 1]))
+    } else if not marked.has(stretch.to) {
+      visits.push(Visit { place: stretch.to, found_before: lines.size, marked_before: marked.size })
+      marked.add(stretch.to)
+      in_order.push(stretch.to)
+    }
+  }
+
+  var found = lines.map(line => Way(layout, line))
+  found.sort_by(way => way.length)
+  found
+}
+
+fn Way.new(layout: Layout, take line: List<Stretch>) -> Way {
   var mileposts = Map.of_pairs([(layout.mill, 0)]), steps = Set<(Cell, Cell)>()
   for stretch in line {
     // The longer road comes last, so it's the one that sets the far end's milepost.

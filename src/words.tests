@@ -63,7 +63,7 @@ fn check_loads(take state: Harvest) -> Int {
 }
 
 test "a driver who's too long for a loop says how many bins she'd really have" (seed: u64) {
-  _ = check_loads(Harvest.new(layout.read(samples.random_railway(seed)), seed))
+  _ = check_loads(Harvest.new(layout.read(each(samples.random_railways(seed))), seed))
 }
 
 test "Sandy Creek's drivers say how many bins they'd really have" {
@@ -129,7 +129,8 @@ test "whichever loops are closed and opened, a train that's unloading is first" 
   seed: u64,
   calm: u8,
 ) {
-  var state = Harvest.new(layout.read(samples.random_railway(seed)), seed), rng = random.new(seed)
+  var state = Harvest.new(layout.read(each(samples.random_railways(seed))), seed)
+  var rng = random.new(seed)
   while not state.is_in() {
     state.tick()
     if not state.sections.is_empty() and rng.below(Int(calm) + 1) == 0 {
@@ -235,7 +236,8 @@ fn check_own_news(state: Harvest) {
 }
 
 test "a driver says that she has the road, or has no job, just when it's so" (seed: u64, calm: u8) {
-  var state = Harvest.new(layout.read(samples.random_railway(seed)), seed), rng = random.new(seed)
+  var state = Harvest.new(layout.read(each(samples.random_railways(seed))), seed)
+  var rng = random.new(seed)
   while not state.is_in() {
     state.tick()
     check_own_news(state)
