@@ -5,20 +5,17 @@ import ./course { is_allowed, is_heading_home, is_in_one_piece, is_on_course, is
 import ./dispatcher { can_spare, is_clear }
 import ./draft { Draft }
 import ./driver { Wait, is_stuck, is_true_snag }
-import ./layout { Layout, Section, SectionId, are_separate }
+import ./layout { FarmId, Layout, Section, SectionId, SectionState, are_separate }
 import ./railway { Railway }
 import ./roster { Field }
 import ./train { Leg, Move, Train, TrainId }
 import ./trip { Trip }
 import ./waiting { is_in_the_way, may_wait_for }
-import ./ways { WayId }
+import ./ways { WayId, reach_every_farm }
 
 // On average, a farm fills a bin in this many ticks.
 const ticks_to_fill = 16
 const ticks_to_tip = 8
-
-// A section is closing from when the viewer asks until the dispatcher can spare it.
-pub type SectionState = open | closing | closed
 
 pub data Crew {
   // In the shed, this is the trip that they've asked to start, if any.
@@ -50,6 +47,7 @@ pub type Harvest {
   claim are_separate(@layout.sections)
     and matches_closures(@layout.sections, @sections, @railway.dispatcher.closed)
   claim closes_promptly(@railway, @layout.sections, @sections)
+  claim reach_every_farm(@layout, @sections)
 
 // The dispatcher has closed the sections that are shown as shut, and no other track.
 spec fn matches_closures(sections: [Section], states: [SectionState], closed: [Bool]) -> Bool {
@@ -127,6 +125,7 @@ pub fn Harvest.new(take layout: Layout, seed: u64) -> Harvest {
   claim identical(result.layout.value, old layout)
 
   if not layout.has_separate_sections() { panic("the survey follows each road once") }
+  if layout.farms.any(farm => farm.ways.is_empty()) { panic("all track is joined to the mill") }
   (bins, loco_count) = (layout.drawing.bins, layout.drawing.locos.size)
   full = layout.farms.map(farm => Size(min(farm.field.size, bins / layout.farms.size) / 2))
   Harvest {
@@ -192,14 +191,26 @@ fn Harvest.route_ahead(self, id: TrainId) -> List<Leg> {
   @routes[@crews[id].trip?.way else panic("a train that waits has a trip")]
 }
 
-// Closes a section that's open, and opens any other.
+// The first farm that would have no open way if this section were closed.
+pub fn Harvest.farm_that_needs(self, id: SectionId) -> FarmId? {
+  claim (result is none) == reach_every_farm(@layout, @sections.with_item_at(id, :closing))
+
+  var states = copy @sections
+  states[id] = :closing
+  ways.first_cut_off(@layout, states)
+}
+
+// Closes a section that's open, unless a farm needs it, and opens any other.
 pub fn Harvest.toggle(edit self, id: SectionId) {
-  claim (@sections[id] is :open) == ((old @sections)[id] is not :open)
+  claim (@sections[id] is :open)
+    == ((old @sections)[id] is not :open
+      or not reach_every_farm(@layout, (old @sections).with_item_at(id, :closing)))
   claim every other, state in old @sections {
     other == id or state is :closing or @sections[other] == state
   }
 
   if @sections[id] is :open {
+    if @farm_that_needs(id) is not none { return }
     @sections[id] = :closing
   } else {
     @railway.open(@layout.sections[id].road)
@@ -207,6 +218,18 @@ pub fn Harvest.toggle(edit self, id: SectionId) {
   }
 
   close_sections(edit @railway, @layout.sections, edit @sections)
+  if @layout.sections[id].is_bridge { @replan_in_shed() }
+}
+
+// Drivers are heard from between ticks too, so a job can't be left on a way that's no longer open.
+fn Harvest.replan_in_shed(edit self) {
+  claim @sections == old @sections
+
+  for id in 0..@crews.size {
+    if not @train(id).is_home() or @crews[id].trip is none { continue }
+    @crews[id].trip = @next_trip(id)
+    if @crews[id].trip is none or @sections.has(:closing) { @crews[id].ticks_waited = 0 }
+  }
 }
 
 // Shuts each closing section that can be spared. Any move, grant or opening may have freed one.
@@ -312,16 +335,22 @@ table ticks_for(move: Move, is_loaded: Bool) -> Int {
   :enter_shed    | _     => 24
 }
 
-// The trip is chosen afresh each time, since the bins that it counts on may have gone.
-fn Harvest.start_trip(edit self, id: TrainId) -> Wait? {
-  require @train(id).is_home()
+fn Harvest.next_trip(self, id: TrainId) -> Trip? {
+  claim if result is some(chosen) { not chosen.has_turned }
 
   var underway = List<Trip>()
   for other, crew in @crews {
     if not @train(other).is_home() and crew.trip is some(theirs) { underway.push(theirs) }
   }
 
-  chosen = roster.next_trip(@layout, @railway, @fields, underway, @layout.drawing.locos[id].haul)
+  roster.next_trip(@layout, @sections, @railway, @fields, underway, @layout.drawing.locos[id].haul)
+}
+
+// The trip is chosen afresh each time, since the bins that it counts on may have gone.
+fn Harvest.start_trip(edit self, id: TrainId) -> Wait? {
+  require @train(id).is_home()
+
+  chosen = @next_trip(id)
   @crews[id].trip = chosen
   planned = try chosen
 

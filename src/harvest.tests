@@ -231,3 +231,14 @@ test "a scribble is either refused, or its harvest comes in" {
 
   expect accepted > 100
 }
+
+test "a harvest comes in by 32 ways, and by the one that's left when five bridges are shut" {
+  var state = Harvest.new(layout.read(samples.pairs_of_roads(5)), 1)
+  is_shut = each(false, true)
+  for id in 0..5 {
+    if is_shut { state.toggle(id) }
+  }
+
+  state.watch_trains()
+  expect state.sections.all(now => (now is :closed) == is_shut)
+}

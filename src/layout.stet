@@ -1,5 +1,5 @@
-// Works out what a drawing's track means: where the mill, the farms and the passing loops are, and
-// the ways from the mill to each farm.
+// Works out what a drawing's track means: where the mill, the farms, the passing loops and the
+// bridges are, and the ways from the mill to each farm.
 import ./drawing { Drawing, Mistake, Point }
 import ./ways { Way, WayId }
 
@@ -19,8 +19,11 @@ pub table Side | dx: Int | dy: Int {
 // `main` is the cells between the ends, and a loop has a second road.
 pub data Stretch { from: Cell, main: List<Cell>, to: Cell, loop_id: SectionId? = none }
 
-// Track that the viewer can close, which is a passing loop's longer road.
-pub data Section { road: List<Cell> }
+// Track that the viewer can close: a passing loop's longer road, or the one cell of a bridge.
+pub data Section { road: List<Cell>, is_bridge: Bool = false }
+
+// A section is closing from when the viewer asks until the dispatcher can spare it.
+pub type SectionState = open | closing | closed
 
 // The shortest of `ways` is first. `field` has a bin's worth of cane at each point, and is in the
 // order that it's cut.
@@ -33,7 +36,7 @@ pub data Layout {
   joins: List<List<Cell>>,
   mill: Cell,
   farms: List<Farm> = [],
-  // Loops are numbered outward from the mill.
+  // The loops, outward from the mill, and then the bridges, in reading order.
   sections: List<Section> = [],
 }
 
@@ -130,15 +133,25 @@ pub fn Layout.farm_at(self, cell: Cell) -> FarmId? { @farms.find_where(farm => f
 // Whether this is the mill or a farm.
 pub fn Layout.is_stop(self, cell: Cell) -> Bool { @drawing.at(@points[cell]) is '@' | 'A'..='Z' }
 
+pub fn Layout.is_bridge(self, cell: Cell) -> Bool { @drawing.at(@points[cell]) == '=' }
+
+pub fn Layout.letter(self, farm: FarmId) -> Char { @drawing.at(@points[@farms[farm].cell]) }
+
 // Whether the character at `point` is track that could join what's on that side of it.
 fn reaches(picture: Drawing, point: Point, side: Side) -> Bool {
   match picture.at(point) {
     '-' => side is :east | :west
+    '=' => side is :east | :west and is_between_rails(picture, point)
     '|' => side is :north | :south
     '+' | '@' => true
     'A'..='Z' => is_farm(picture, point)
     else => false
   }
+}
+
+// Any other = is scenery.
+fn is_between_rails(picture: Drawing, point: Point) -> Bool {
+  picture.at(step(point, :east)) == '-' and picture.at(step(point, :west)) == '-'
 }
 
 // Any other capital letter is just part of a label.
@@ -178,7 +191,7 @@ fn lay_track(take picture: Drawing) -> Layout {
   Layout { drawing: picture, points, joins, mill: found }
 }
 
-// Walks outward from the mill, and records each loop and farm on the way. Returns the stretches
+// Walks outward from the mill, and records each loop, bridge and farm. Returns the stretches
 // that lead out of each place.
 fn Layout.survey(edit self) -> List<List<Stretch>> {
   claim has_same_track(self, old self)
@@ -213,6 +226,10 @@ fn Layout.survey(edit self) -> List<List<Stretch>> {
     fail Mistake { message: "there's no farm, which is drawn as a capital letter on the track" }
   }
 
+  for cell in 0..@points.size {
+    if @is_bridge(cell) { @sections.push(Section { road: [cell], is_bridge: true }) }
+  }
+
   exits
 }
 
@@ -227,13 +244,17 @@ fn Layout.follow(self, from: Cell, first: Cell) -> Stretch {
   Stretch { from, main, to: cell }
 }
 
-// Makes stretches of all the roads between two places. Just two, between junctions, are a new loop.
+// Makes stretches of all the roads between two places. Just two plain ones, between junctions, are
+// a new loop.
 fn Layout.combine(edit self, roads: [Stretch]) -> List<Stretch> {
-  [short, long] = roads.sorted_by(road => road.main.size) else return roads
+  plain = roads.filter(road => not @has_bridge(road))
+  [short, long] = plain.sorted_by(road => road.main.size) else return roads
   if @is_stop(short.from) or @is_stop(short.to) { return roads }
   @sections.push(Section { road: long.main })
-  [Stretch { ..short, loop_id: @sections.size - 1 }]
+  [Stretch { ..short, loop_id: @sections.size - 1 }] + roads.filter(road => @has_bridge(road))
 }
+
+fn Layout.has_bridge(self, road: Stretch) -> Bool { road.main.any(cell => @is_bridge(cell)) }
 
 fn Layout.add_farm(edit self, cell: Cell) {
   letter = @drawing.at(@points[cell])

@@ -123,3 +123,41 @@ test "a maze is refused promptly if a farm lies beyond it, and is no trouble oth
     == "line 42, column 5: there are more than 32 ways to Farm A"
   expect way_lengths(read("@-+-A\"\n  |\n{maze}")) == [[4]]
 }
+
+test "a bridge is an = between two rails, and bridges come after the loops, in reading order" {
+  layout = read("     +-+ +-=-+\n@-=--+-+-+-=-+-=-=-A\"\n  === =")
+  expect layout.sections.map(each => each.is_bridge) == [false, true, true, true, true, true]
+  expect layout.sections[1..].map(each => layout.points[each.road[0]]).map(at => (at.x, at.y))
+    == [(11, 0), (2, 1), (11, 1), (15, 1), (17, 1)]
+  expect layout.points.all(point => point.y < 2)
+}
+
+test "any other = isn't track" {
+  picture = each("@-==-A\"", "@=-A\"", "@-+=-A\"", "@\n|\n=\n|\nA\"")
+  expect complaint(picture).ends_with("this track isn't joined to the mill")
+}
+
+test "two plain roads are a loop, even beside a road with a bridge" {
+  expect survey_of("  +---+\n@-+---+-A'\n  +-=-+") == ([[8, 10]], 2)
+}
+
+test "the ring has two ways to each farm" {
+  layout = read(samples.ring([]))
+  expect layout.farms.map(farm => farm.name) == ["Farm A", "Farm C", "Farm B"]
+  expect way_lengths(layout) == [[12, 40], [18, 34], [24, 28]]
+}
+
+test "five pairs of roads make 32 ways if each has a bridge, and one if none has" {
+  bridged = read(samples.pairs_of_roads(5))
+  expect bridged.farms[0].ways.size == 32
+  expect bridged.sections.map(each => each.is_bridge) == [true; 5]
+
+  plain = read(samples.pairs_of_roads(5).replace("=", "-"))
+  expect plain.farms[0].ways.size == 1 and plain.sections.map(each => each.is_bridge) == [false; 5]
+}
+
+test "33 ways are too many" {
+  // The third line runs straight from the mill to the farm.
+  picture = samples.pairs_of_roads(5) + "\n+{"-".repeat(40)}+\nfarm A: Abbott"
+  expect complaint(picture) == "line 2, column 42: there are more than 32 ways to Abbott"
+}

@@ -2,6 +2,7 @@
 import sockets { FakeSignals }
 import system { FakeDisk, FakeEnv, FakeLog, FakeStdin, FakeStdout }
 import unix { FakeTerminal }
+import ./samples
 
 with Env = FakeEnv.new(),
   Fs, Disk, FileInfo, FileControl = FakeDisk.new(),
@@ -51,6 +52,14 @@ test "it says what's wrong with a drawing, and where" {
   Env.arguments = ["bad.txt"]
   expect main() == 2
   expect Log.lines == ["cane-railway: line 2: expected a number of bins from 1 to 4294967295"]
+}
+
+test "a drawing with 64 ways to a farm is refused, and the farm is named" {
+  run_as_written()
+  Fs.files["pairs.txt"] = samples.pairs_of_roads(6).into_bytes()
+  Env.arguments = ["pairs.txt"]
+  expect main() == 2
+  expect Log.lines == ["cane-railway: line 2, column 49: there are more than 32 ways to Farm A"]
 }
 
 test "it says so if the drawing is missing" {

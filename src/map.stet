@@ -90,7 +90,7 @@ fn Brush.track(self, edit frame: Frame, state: Harvest) {
   for id, each in plan.sections {
     if state.sections[id] is :open { continue }
     for at, cell in each.road {
-      is_crossed = state.sections[id] is :closed and 0 < at < each.road.size - 1
+      is_crossed = state.sections[id] is :closed and (each.is_bridge or 0 < at < each.road.size - 1)
       glyph = if is_crossed { "×" } else { rails(plan, cell, is_granted: false) }
       @put(edit frame, plan.points[cell], glyph, warning)
     }
@@ -111,6 +111,7 @@ const heavy_rails = "•╹╺┗╻┃┏┣╸┛━┻┓┫┳╋".char_list
 
 fn rails(plan: Layout, cell: Cell, is_granted: Bool) -> Text {
   if plan.is_stop(cell) { return "◆" }
+  if plan.is_bridge(cell) { return "═" }
   var sides = 0
   for bit, side in Side.all {
     next = layout.step(plan.points[cell], side)
@@ -129,9 +130,11 @@ fn Brush.signs(self, edit frame: Frame, state: Harvest, places: Signs, selection
 
   for id, each in state.layout.sections {
     is_closed = state.sections[id] is :closed
-    text = if is_closed { signs.shut_text(id) } else { signs.open_loop_text(id, each.room()) }
+    text = if is_closed { signs.shut_text(id) } else { signs.open_text(id, each) }
 
-    is_too_short = selection is :train(chosen) and state.train(chosen).bins() > each.room()
+    is_too_short = not each.is_bridge
+      and selection is :train(chosen)
+      and state.train(chosen).bins() > each.room()
     style = if is_closed or is_too_short { warning } else { rail }
     @put(edit frame, places.sections[id], text, Style {
       ..style,

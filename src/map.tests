@@ -119,3 +119,10 @@ test "whatever the names, the map shows the same track and trains, or the loco i
     if text == "Z" { initial(named, 0) } else { text }
   })
 }
+
+test "a bridge is painted, with its sign, and is crossed out when it's shut" {
+  var state = Harvest.new(layout.read("  +-=-+\n@-+---+-A\""), 1)
+  expect painted(state, (12, 4)).lines()[..3] == ["  ╭─═─╮", "▓─┴───┴─◆ψ", "#1 bridge"]
+  state.toggle(0)
+  expect painted(state, (12, 4)).lines()[..3] == ["  ╭─×─╮", "▓─┴───┴─◆ψ", "#1 shut"]
+}

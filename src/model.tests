@@ -25,14 +25,14 @@ pub fn ways_to(layout: Layout, farm: FarmId) -> List<List<Cell>> {
 }
 
 fn is_longer_road(layout: Layout, cell: Cell) -> Bool {
-  layout.sections.any(each => each.road.has(cell))
+  layout.sections.any(each => not each.is_bridge and each.road.has(cell))
 }
 
 pub fn cells_of(layout: Layout, way: Way) -> List<Cell> {
   [layout.mill] + way.line.flat_map(stretch => stretch.main + [stretch.to])
 }
 
-// This goes by what the viewer is told of each loop.
+// This goes by what the viewer is told of each loop and bridge.
 fn closed_track(state: Harvest) -> List<Bool> {
   var is_closed = List.filled(state.layout.points.size, false)
   for id, each in state.layout.sections {
@@ -238,7 +238,31 @@ pub fn loads_in_loop(state: Harvest, id: TrainId, loop_id: SectionId) -> List<In
   found
 }
 
+// Each farm can be reached without crossing a bridge that's shut or closing.
+fn check_farms(state: Harvest) {
+  var is_reached = List.filled(state.layout.points.size, false)
+  var to_visit: List<Cell> = [state.layout.mill]
+  barred = barred_bridges(state)
+  while to_visit.pop() is some(cell) {
+    if is_reached[cell] or barred.has(cell) { continue }
+    is_reached[cell] = true
+    to_visit.extend(state.layout.joins[cell])
+  }
+
+  expect state.layout.farms.all(farm => is_reached[farm.cell])
+}
+
+pub fn barred_bridges(state: Harvest) -> List<Cell> {
+  var barred = List<Cell>()
+  for id, each in state.layout.sections {
+    if each.is_bridge and state.sections[id] is not :open { barred.extend(each.road) }
+  }
+
+  barred
+}
+
 pub fn check_rules(state: Harvest) {
+  check_farms(state)
   check_track(state)
   check_bins(state)
   check_order(state)

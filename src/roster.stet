@@ -1,8 +1,8 @@
 // Chooses the trip that a loco in the shed should make next.
-import ./layout { Layout }
+import ./layout { Layout, SectionState }
 import ./railway { Railway }
 import ./trip { Delivery, Trip }
-import ./ways { Way, WayId }
+import ./ways { Way }
 
 // How far a farm's field has got, in bins. `sent` is how many have been sent for its cane, and
 // `cut` is how many of those have been filled.
@@ -11,6 +11,7 @@ pub data Field { sent: Size, cut: Size }
 // Returns the trip that would move the most bins, or none if there's nothing to move.
 pub fn next_trip(
   layout: Layout,
+  states: [SectionState],
   railway: Railway,
   fields: [Field],
   underway: [Trip],
@@ -20,7 +21,7 @@ pub fn next_trip(
 
   var best: Trip? = none, best_worth = (0, 0)
   for id, farm in layout.farms {
-    way = WayId { farm: id }
+    way = ways.shortest_open(layout, states, id)
     deliveries = deliveries_along(layout, fields, layout.way(way), haul, railway.mill.empty)
     spoken_for = underway.sum(other => if other.way.farm == id and not other.has_turned {
       other.haul

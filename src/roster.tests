@@ -1,3 +1,5 @@
+import ./ways { WayId }
+
 // A has 3 bins of cane and B has 6.
 const picture = """
          '''       ''''''
@@ -9,7 +11,7 @@ const all_cut = [Field { sent: 3, cut: 3 }, Field { sent: 6, cut: 6 }]
 
 fn choose(bins: Size, full: [Size], fields: [Field], underway: [Trip], haul: Size) -> Trip? {
   plan = layout.read(picture.replace("'", "\""))
-  next_trip(plan, Railway.new(plan.points.size, 1, bins, full), fields, underway, haul)
+  next_trip(plan, [], Railway.new(plan.points.size, 1, bins, full), fields, underway, haul)
 }
 
 fn shares(chosen: Trip?) -> List<(Int, Int)> {

@@ -4,6 +4,25 @@ import ./layout
 
 pub const sandy_creek: Str = embed "../railways/sandy-creek.txt"
 
+// The ways to A are 12 and 40 long, to B 24 and 28, and to C 18 and 34. Bridge 1 is the upper one.
+pub fn ring(locos: [Str]) -> Text {
+  picture = """
+            ''''''    ''''''
+         +----A--=--------B
+         |                |
+    @----+                |
+         |                |
+         +------=---C-----+
+                  ''''''
+    """
+  picture.replace("'", "\"") + locos.map(name => "\nloco {name}: 6").join("")
+}
+
+// A line that parts so many times into a plain road and one with a bridge.
+pub fn pairs_of_roads(count: Size) -> Text {
+  "    {"+-=-+  ".repeat(count)}{"\"".repeat(6)}\n@---{"+---+--".repeat(count)}--A"
+}
+
 // One of each kind.
 pub fn random_railways(seed: u64) -> List<Text> { [random_railway(seed), random_network(seed)] }
 
@@ -97,11 +116,14 @@ pub fn random_grid(edit rng: random.Rng) -> Text {
   text + "bins: {rng.between(1, 50)}"
 }
 
-// Lays track between two places on a row, perhaps with a passing loop.
+// Lays track between two places on a row, perhaps with a passing loop or a bridge, or both.
 fn lay_line(edit picture: List<List<Char>>, edit rng: random.Rng, west: Int, east: Int, y: Int) {
   for x in west + 1..east { picture[y][x] = '-' }
   if east - west >= 5 and rng.below(2) == 0 {
     for x in west + 2..=east - 2 { picture[y - 1][x] = '-' }
     for x in [west + 2, east - 2] { (picture[y - 1][x], picture[y][x]) = ('+', '+') }
   }
+
+  // Where this isn't between two rails, it breaks the line.
+  if east - west >= 4 and rng.below(2) == 0 { picture[y][rng.between(west + 2, east - 2)] = '=' }
 }

@@ -1,7 +1,7 @@
-// Finds blank space in the drawing for a sign beside each farm and loop.
+// Finds blank space in the drawing for a sign beside each farm, loop and bridge.
 import extra/tui
 import ./drawing { Point }
-import ./layout { Layout }
+import ./layout { Layout, Section }
 
 // Where each sign begins, and the size of the picture with its signs.
 pub data Signs { farms: List<Point> = [], sections: List<Point> = [], columns: Int, rows: Int }
@@ -9,7 +9,9 @@ pub data Signs { farms: List<Point> = [], sections: List<Point> = [], columns: I
 pub fn farm_text(name: Str, empty: Int, full: Int) -> Text { "{name} □{empty} ■{full}" }
 
 // A loop's sign has its number, and how many bins it holds.
-pub fn open_loop_text(id: Int, room: Int) -> Text { "#{id + 1} ≤{room}" }
+pub fn open_text(id: Int, section: Section) -> Text {
+  if section.is_bridge { "#{id + 1} bridge" } else { "#{id + 1} ≤{section.room()}" }
+}
 
 pub fn shut_text(id: Int) -> Text { "#{id + 1} shut" }
 
@@ -18,7 +20,7 @@ pub fn place(plan: Layout) -> Signs {
   columns = plan.drawing.rows.map(row => row.size).max() else panic("there's a mill")
   var signs = Signs { columns, rows: plan.drawing.rows.size }
   for id, each in plan.sections {
-    width = max(open_loop_text(id, each.room()).char_count(), shut_text(id).char_count())
+    width = max(open_text(id, each).char_count(), shut_text(id).char_count())
     signs.sections.push(
       signs.put_near(edit taken, plan.points[each.road[each.road.size / 2]], width)
     )

@@ -119,7 +119,8 @@ fn speech(state: Harvest, selection: Selection) {
   (speaker, color, said) = match selection {
     :train(id) =>
       ("{words.loco_name(state, id)}'s driver", map.livery(id), words.driver_says(state, id))
-    :section(id) => ("Loop {id + 1}", tui.Color.usual, words.signalman_says(state, id))
+    :section(id) =>
+      (words.section_name(state, id), tui.Color.usual, words.signalman_says(state, id))
   }
 
   runs: List<Run> = [

@@ -1,6 +1,6 @@
 // A way joins the mill to a farm, and uses no track twice. A passing loop's two roads count as one
 // way.
-import ./layout { Cell, FarmId, Layout, Stretch }
+import ./layout { Cell, FarmId, Layout, SectionState, Stretch }
 
 pub const most_to_a_farm = 32
 
@@ -16,6 +16,37 @@ pub data Way {
   mileposts: Map<Cell, Int>,
   // Each pair of cells that come one after the other, going out.
   steps: Set<(Cell, Cell)>,
+}
+
+// A way is open if none of its bridges is shut or closing. `states` has one for each section.
+pub fn Way.is_open(self, layout: Layout, states: [SectionState]) -> Bool {
+  every id, section in layout.sections {
+    not section.is_bridge
+      or states.get(id) == :open
+      or not section.road.any(cell => @mileposts.has(cell))
+  }
+}
+
+pub fn shortest_open(layout: Layout, states: [SectionState], farm: FarmId) -> WayId {
+  rank = layout.farms[farm].ways.find_where(way => way.is_open(layout, states))
+    else panic("every farm has an open way")
+  WayId { farm, rank }
+}
+
+pub spec fn reach_every_farm(layout: Layout, states: [SectionState]) -> Bool {
+  every farm in layout.farms {
+    any way in farm.ways { way.is_open(layout, states) }
+  }
+}
+
+// The first farm, by letter, that has no open way.
+pub fn first_cut_off(layout: Layout, states: [SectionState]) -> FarmId? {
+  claim (result is none) == reach_every_farm(layout, states)
+
+  List
+    .filled_by(layout.farms.size, id => FarmId(id))
+    .filter(id => not layout.farms[id].ways.any(way => way.is_open(layout, states)))
+    .min_by(id => layout.letter(id))
 }
 
 // A place that the search has come to, how many of its exits have been tried, and how far the

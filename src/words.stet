@@ -37,7 +37,7 @@ pub fn driver_says(state: Harvest, id: TrainId) -> Text {
   if state.is_in() { return "That's the last of the cane." }
   if state.crews[id].trip is none { return "No job for me just now. The billy's on." }
   if state.sections.find(:closing) is some(closing) {
-    "I'm held at the mill until loop {closing + 1} has been closed."
+    "I'm held at the mill until {section_name(state, closing).lower_ascii()} has been closed."
   } else {
     "I'm about to ask for the road to {destination(state, id)}."
   }
@@ -81,10 +81,24 @@ fn errand(state: Harvest, id: TrainId) -> Text {
 }
 
 pub fn signalman_says(state: Harvest, id: SectionId) -> Text {
+  if state.layout.sections[id].is_bridge { return bridge_report(state, id) }
   match state.sections[id] {
     :open => "It's open, and holds a loco and {room(state, id)}."
     :closing => "It'll close once no train is in it or needs it. Till then, none leaves the mill."
     :closed => "It's closed. Trains can run by on the main road, but can't pass each other there."
+  }
+}
+
+fn bridge_report(state: Harvest, id: SectionId) -> Text {
+  if state.farm_that_needs(id) is some(farm) {
+    return "It has to stay open. It's the only way left to {farm_name(state, farm)}."
+  }
+
+  match state.sections[id] {
+    :open => "It's open, and every farm could do without it."
+    :closing =>
+      "It'll close once no train is on it or plans to cross it. Till then, none leaves the mill."
+    :closed => "It's closed. No train can cross it."
   }
 }
 
@@ -96,6 +110,10 @@ pub fn way_home(state: Harvest) -> Text {
 }
 
 pub fn loco_name(state: Harvest, id: TrainId) -> Text { state.layout.drawing.locos[id].name }
+
+pub fn section_name(state: Harvest, id: SectionId) -> Text {
+  "{if state.layout.sections[id].is_bridge { "Bridge" } else { "Loop" }} {id + 1}"
+}
 
 fn farm_name(state: Harvest, id: FarmId) -> Text { state.layout.farms[id].name }
 

@@ -274,3 +274,16 @@ test "railways whose lines meet only in passing loops run, and are explained, as
 
   expect hash == 3966632532
 }
+
+test "a driver who waits in the shed gives up a way as soon as its bridge is shut" {
+  picture = "  +---+\n@-+-=-+-A\"\"\"\"\"\"\nloco Ivy: 1\nloco Pip: 1"
+  var state = Harvest.new(layout.read(picture), 1)
+  state.toggle(0)
+  state.tick()
+  state.toggle(0)
+  state.tick()
+  expect state.crews[1].trip?.way.rank == 0
+  state.toggle(0)
+  expect state.sections == [:closed] and state.crews[1].trip?.way.rank == 1
+  expect status(state, 1) == "in shed, waiting for Ivy"
+}
