@@ -154,3 +154,37 @@ pub spec fn is_in_one_piece(layout: Layout, way: WayId, has_turned: Bool, train:
     may_run(layout, way, train.cars[at], train.cars[at - 1], is_heading_home(has_turned, train))
   }
 }
+
+// `trail` is the track that the loco has run since the mill or, homeward, since its farm. It keeps
+// to the way, and the train stands on the end of it.
+pub spec fn is_on_trail(
+  layout: Layout,
+  way: WayId,
+  has_turned: Bool,
+  train: Train,
+  trail: [Cell],
+) -> Bool {
+  is_homeward = is_heading_home(has_turned, train)
+  start = trail.first() else return train.cars.size == 0
+  is_unbroken(layout, way, trail, is_homeward)
+    and if is_homeward { layout.farms.get(way.farm)?.cell == start } else { start == layout.mill }
+    and 0 < train.cars.size <= trail.size
+    and every at, cell in train.cars { cell == trail[trail.size - 1 - at] }
+}
+
+pub spec fn trail_after(trail: [Cell], move: Move) -> [Cell] {
+  match move {
+    :leave_shed(cell) | :run(cell) | :couple(cell, _) => trail + [cell]
+    :uncouple(_) => trail
+    :turn_round => trail[max(trail.size - 1, 0)..]
+    :enter_shed => []
+  }
+}
+
+pub fn extend_trail(edit trail: List<Cell>, move: Move) {
+  claim trail == trail_after(old trail, move)
+
+  if move.target() is some(cell) { trail.push(cell) }
+  if move is :turn_round { trail = copy trail.last_items(1) }
+  if move is :enter_shed { trail.clear() }
+}

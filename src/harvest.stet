@@ -1,11 +1,14 @@
 // Runs a harvest, a tick at a time. The cutters fill bins, the mill tips them, and the trains take
 // them to and fro.
 import random
-import ./course { is_allowed, is_heading_home, is_in_one_piece, is_on_course, is_round_trip }
+import ./course {
+  is_allowed, is_heading_home, is_in_one_piece, is_on_course, is_on_trail, is_round_trip,
+  trail_after,
+}
 import ./dispatcher { can_spare, is_clear }
 import ./draft { Draft }
 import ./driver { Wait, is_stuck, is_true_snag }
-import ./layout { FarmId, Layout, Section, SectionId, SectionState, are_separate }
+import ./layout { Cell, FarmId, Layout, Section, SectionId, SectionState, are_separate }
 import ./railway { Railway }
 import ./roster { Field }
 import ./train { Leg, Move, Train, TrainId }
@@ -20,6 +23,8 @@ const ticks_to_tip = 8
 pub data Crew {
   // In the shed, this is the trip that they've asked to start, if any.
   trip: Trip? = none,
+  // The track that they've run since the mill or, once they've turned, since their farm.
+  trail: List<Cell> = [],
   // How many times running they've been refused track.
   ticks_waited: Int = 0,
   last_move: Move? = none,
@@ -75,10 +80,14 @@ spec fn closes_promptly(railway: Railway, sections: [Section], states: [SectionS
 }
 
 spec fn Crew.keeps_course(self, layout: Layout, train: Train) -> Bool {
-  if train.is_home() { return train.route.size == 0 and @trip?.has_turned != true }
+  if train.is_home() {
+    return train.route.size == 0 and @trip?.has_turned != true and @trail.size == 0
+  }
+
   @trip is some(theirs)
     and is_on_course(layout, theirs.way, theirs.has_turned, train)
     and is_in_one_piece(layout, theirs.way, theirs.has_turned, train)
+    and is_on_trail(layout, theirs.way, theirs.has_turned, train, @trail)
 }
 
 // The dispatcher puts a train with no route left first in the order. That's never one that has been
@@ -308,7 +317,12 @@ fn Harvest.make_move(edit self, id: TrainId) -> Move {
       result,
     )
 
+  // No train runs over the same track twice going out, or twice coming home.
+  claim @crews[id].trail == trail_after((old @crews)[id].trail, result)
+  claim if result.target() is some(cell) { not (old @crews)[id].trail.has(cell) }
+
   move = @railway.make_move(id)
+  course.extend_trail(edit @crews[id].trail, move)
   proof if @crews[id].trip is some(theirs) {
     course.stays_on_course(
       @layout,

@@ -96,6 +96,7 @@ pub fn Watcher.check(edit self, state: Harvest, id: TrainId) {
     }
 
     @run_over.push(cars[0])
+    expect state.crews[id].trail == @run_over
   }
 
   @cars = cars
