@@ -75,6 +75,29 @@ pub fn leads_home(
   }
 }
 
+// What's left of a round trip for a loco that's at a signal on that way, or else in the shed.
+pub fn rest_of(
+  layout: Layout,
+  way: WayId,
+  loco: Cell?,
+  is_homeward: Bool,
+  route: [Leg],
+) -> List<Leg> {
+  proved require is_round_trip(layout, way, route)
+  claim result.size > 0 and leads_home(layout, way, loco, is_homeward, result)
+
+  if route.find_where(leg => joins_on(layout, way, loco, is_homeward, leg)) is some(at) {
+    return route[at..]
+  }
+
+  // Where two junctions touch, the signal for one is on the other, and so is a cell into this leg.
+  at = route.find_where(leg => {
+    leg.is_homeward == is_homeward and leg.roads.all(road => road.size > 1 and road[0] == loco)
+  }) else panic("the loco is on the way")
+
+  [Leg { roads: route[at].roads.map(road => copy road[1..]), is_homeward }] + route[at + 1..]
+}
+
 fn joins_on(layout: Layout, way: WayId, loco: Cell?, is_homeward: Bool, leg: Leg) -> Bool {
   leg.is_homeward == is_homeward and not leg.roads.is_empty() and leg.roads.all(road => {
     road.first() is some(cell) and may_enter(layout, way, loco, cell, is_homeward)

@@ -28,8 +28,8 @@ pub type Answer =
   | held_by(TrainId)
   | closed
   // The track is free, but there'd be no order. This is the first train that would be met, of those
-  // that are ahead in the present order.
-  | would_meet(TrainId)
+  // that are ahead in the present order. On a way that she hadn't planned, there may be none.
+  | would_meet(TrainId?)
 
 spec fn are_apart(trains: [Train]) -> Bool {
   every a in 0..trains.size {
@@ -92,9 +92,9 @@ pub spec fn is_true_answer(
     :closed => any move in moves {
       move.target() is some(cell) and dispatcher.closed.get(cell) == true
     }
-    :would_meet(other) => not is_obstructed(dispatcher, id, moves)
+    :would_meet(ahead) => not is_obstructed(dispatcher, id, moves)
       and would_jam(dispatcher, id, moves, route)
-      and is_true_excuse(dispatcher, id, other, route)
+      and if ahead is some(other) { is_true_excuse(dispatcher, id, other, route) }
   }
 }
 

@@ -17,8 +17,10 @@ pub fn Draft.choices(self, railway: Railway, layout: Layout, leg: Leg) -> List<D
 
   var choices = leg.roads.map(road => @along(railway, layout, road))
 
-  // A road begins with the junction, which the train has to be clear of.
-  fits = List.filled_by(choices.size, at => choices[at].cars.size < leg.roads[at].size)
+  // A loop's roads begin with the junction, which the train has to be clear of. If she's on it
+  // already, they don't, and the leg names no loop.
+  junctions = if leg.loop_id is none { 0 } else { 1 }
+  fits = List.filled_by(choices.size, at => choices[at].cars.size + junctions <= leg.roads[at].size)
   if fits == [false, true] { choices.reverse() }
   choices
 }

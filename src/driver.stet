@@ -1,9 +1,10 @@
 // What a driver does at a signal: works out the moves to the signals ahead, and asks the dispatcher
-// for the nearest one that it will grant.
+// for the nearest one that it will grant, on the shortest way that has one.
 import ./course { is_heading_home, is_on_course, leads_home, matches_its_loop }
 import ./dispatcher { changes_only, is_clear, is_obstructed, would_jam }
 import ./draft { Draft, choices_stay_on_course }
 import ./layout { Layout, SectionId }
+import ./plans { Plan }
 import ./railway { Railway }
 import ./train { Leg, TrainId }
 import ./trip { Trip }
@@ -20,15 +21,42 @@ pub data Wait {
 // Why a loop ahead is no place to wait. `bins` is how many the train would have there.
 pub type Snag = closed(SectionId) | too_short(SectionId, bins: Size)
 
-// Returns none if track was granted, and then updates the trip. A signal that's refused doesn't end
-// the asking, since the train may be out of the way at the one after it.
+// A way that she hadn't planned may be refused with no train that she could wait for.
+type Reply = granted | refused(Wait?)
+
+// Takes the first of the plans on which she can be granted track, and then updates the trip and
+// returns none. Otherwise she keeps the way that she has, which has to be one of them.
 pub fn ask(
   edit railway: Railway,
   layout: Layout,
   id: TrainId,
   edit trip: Trip,
-  route: [Leg],
+  options: [Plan],
 ) -> Wait? {
+  var wait: Wait? = none
+  for plan in options {
+    var planned = Trip { ..trip, way: plan.way }
+    match ask_along(edit railway, layout, id, edit planned, plan.route) {
+      :granted => {
+        trip = planned
+        return none
+      }
+      :refused(reason) => if plan.way == trip.way { wait = reason }
+    }
+  }
+
+  wait else panic("each leg of her own way has an open road that will be cleared")
+}
+
+// Updates the trip if track is granted. A signal that's refused doesn't end the asking, since the
+// train may be out of the way at the one after it.
+fn ask_along(
+  edit railway: Railway,
+  layout: Layout,
+  id: TrainId,
+  edit trip: Trip,
+  route: [Leg],
+) -> Reply {
   require railway.dispatcher.trains[id].moves.is_empty()
   proved require railway.dispatcher.trains.get(id) is some(standing)
     and leads_home(layout, trip.way, standing.berth.first(), trip.has_turned, route)
@@ -36,16 +64,21 @@ pub fn ask(
   spec start = Draft { trip: old trip, cars: (old railway).dispatcher.trains[id].cars }
 
   // She never waits without cause, and never if she has a clear road home.
-  claim if result is not none { is_stuck(railway, layout, id, start, route) }
-  claim if is_clear((old railway).dispatcher, id, route) { result is none }
+  claim if result is :refused(_) { is_stuck(railway, layout, id, start, route) }
+  claim if is_clear((old railway).dispatcher, id, route) { result is :granted }
 
   // Waiting changes nothing, and what she says of it is true.
-  claim if result is not none { identical(railway, old railway) and trip == old trip }
-  claim if result is some(wait) { is_true_excuse(railway.dispatcher, id, wait.other, route) }
-  claim if result?.snag is some(given) { is_true_snag(railway, layout, start, route, given) }
+  claim if result is :refused(_) { identical(railway, old railway) and trip == old trip }
+  claim if result is :refused(some(wait)) {
+    is_true_excuse(railway.dispatcher, id, wait.other, route)
+  }
+
+  claim if result is :refused(some(wait)) and wait.snag is some(given) {
+    is_true_snag(railway, layout, start, route, given)
+  }
 
   // What she's granted keeps to the track.
-  claim if result is none {
+  claim if result is :granted {
     train = railway.dispatcher.trains[id]
     changes_only((old railway).dispatcher, railway.dispatcher, id)
       and train.cars == start.cars
@@ -56,7 +89,7 @@ pub fn ask(
   }
 
   // It's worked out in the same way as the load that she says she'd have in a loop.
-  claim if result is none {
+  claim if result is :granted {
     train = railway.dispatcher.trains[id]
     any count in 1..=route.size {
       end = Draft { trip, cars: train.berth, moves: train.moves }
@@ -104,10 +137,10 @@ pub fn ask(
       match railway.request(id, choice.moves, route[at + 1..]) {
         :granted => {
           trip = choice.trip
-          return none
+          return :granted
         }
-        :would_meet(other) => {
-          if wait is none { wait = Wait { other, holds_track: false } }
+        :would_meet(ahead) => {
+          if wait is none and ahead is some(other) { wait = Wait { other, holds_track: false } }
           if onward is none { onward = choice }
         }
         :held_by(other) => {
@@ -132,7 +165,7 @@ pub fn ask(
     draft = onward else break
   }
 
-  Wait { ..(wait else panic("each leg has an open road that will be cleared")), snag }
+  :refused(wait.map(named => Wait { ..named, snag }))
 }
 
 // `choices` has the train as she'd be at the end of each road of the leg.

@@ -1,3 +1,5 @@
+import ./layout { Cell, SectionState }
+import ./samples
 import ./trip { Delivery }
 import ./ways { WayId }
 
@@ -7,19 +9,30 @@ const picture = """
   @-------+--+-----A----------B
   """
 
-type Bench { layout: Layout, railway: Railway, trips: List<Trip> }
+type Bench { layout: Layout, railway: Railway, trips: List<Trip>, trails: List<List<Cell>> }
 
-fn Bench.new(trips: [Trip], full: [Size]) -> Bench {
-  plan = layout.read(picture)
-  Bench { layout: plan, railway: Railway.new(plan.points.size, trips.size, 40, full), trips }
+fn Bench.new(trips: [Trip], full: [Size], drawing: Str = picture) -> Bench {
+  plan = layout.read(drawing)
+  Bench {
+    layout: plan,
+    railway: Railway.new(plan.points.size, trips.size, 40, full),
+    trips,
+    trails: List.filled(trips.size, List<Cell>()),
+  }
 }
 
 // Asks for track, and runs over whatever is granted.
 fn Bench.go(edit self, id: TrainId) -> Wait? {
   engine = @railway.dispatcher.trains[id]
   legs = if engine.is_home() { trip.route(@layout, @trips[id].way) } else { engine.route }
-  wait = ask(edit @railway, @layout, id, edit @trips[id], legs)
-  while not @railway.dispatcher.trains[id].moves.is_empty() { _ = @railway.make_move(id) }
+  states = @layout.sections.map(_ => SectionState.open)
+  standing = Draft { trip: @trips[id], cars: engine.cars }
+  options = plans.choices(@layout, states, trip.routes(@layout), standing, @trails[id], legs)
+  wait = ask(edit @railway, @layout, id, edit @trips[id], options)
+  while not @railway.dispatcher.trains[id].moves.is_empty() {
+    course.extend_trail(edit @trails[id], @railway.make_move(id))
+  }
+
   wait
 }
 
@@ -75,4 +88,43 @@ test "a train that would fit the loop stays at the mill if it's closed" {
 
   // The main road would hold this train, but then nothing could get past it.
   expect bench.go(1) == Wait { other: 0, holds_track: false, snag: :closed(0) }
+}
+
+// On the ring, farm 0 is A, 1 is C and 2 is B.
+fn fetching(farm: Size) -> Trip { Trip { way: WayId { farm }, haul: 6 } }
+
+test "a driver who has turned at B, and finds a train at A, goes home by C and gathers there" {
+  var bench = Bench.new([fetching(2), fetching(0)], [3, 3, 2], samples.ring([]))
+  bench.go_to_signal(0, 3)
+  bench.go_to_signal(1, 2)
+  expect bench.look(0) == (22, 1, 0) and bench.look(1) == (10, 1, 0)
+
+  expect bench.go(0) is none and bench.look(0) == (16, 5, 2)
+  expect bench.go(0) is none and bench.look(0) == (5, 4, 5)
+  expect bench.go(0) is none and bench.railway.mill.full == 5
+}
+
+test "going out, a driver changes to a longer way only if it passes the farms she has empties for" {
+  deliveries: List<Delivery> = each([], [Delivery { farm: 0, bins: 1 }])
+  var bench = Bench.new([Trip { ..fetching(2), deliveries }, fetching(0)], [0; 3], samples.ring([]))
+  bench.go_to_signal(1, 2)
+  if deliveries.is_empty() {
+    expect bench.go(0) is none and bench.trips[0].way == WayId { farm: 2, rank: 1 }
+    expect bench.go(0) is none and bench.look(0) == (16, 5, 0)
+  } else {
+    expect bench.go(0)?.other == 1 and bench.trips[0].way == WayId { farm: 2 }
+  }
+}
+
+test "a driver who stands on a junction, at the signal for one that it touches, may still turn off" {
+  drawing = "  +---+\n@-++--+-A\"\n   |"
+  var bench = Bench.new([fetching(0)], [0], drawing)
+  bench.go_to_signal(0, 2)
+  expect bench.look(0) == (2, 1, 0)
+
+  engine = bench.railway.dispatcher.trains[0]
+  standing = Draft { trip: bench.trips[0], cars: engine.cars }
+  routes = trip.routes(bench.layout)
+  options = plans.choices(bench.layout, [], routes, standing, bench.trails[0], engine.route)
+  expect options.map(plan => plan.route[0].roads[0].size) == [3, 5]
 }

@@ -162,22 +162,23 @@ pub fn mark(edit marks: List<Bool>, cells: [Cell]) {
 }
 
 // The first train that `id` would run up against in a jam, of which it has to be a part, out of the
-// trains `ahead`, which it could have got home after.
+// trains `ahead`, which it could have got home after. There's always one, unless its route is new.
 pub fn first_in_the_way(
   trains: [Train],
   closed: [Bool],
   jam: [TrainId],
   id: TrainId,
   ahead: [TrainId],
-) -> TrainId {
-  claim result != id and jam.has(result) and ahead.has(result)
-  claim any leg in trains[id].route { is_on(trains[result], leg) }
+) -> TrainId? {
+  claim if result is some(other) { other != id and jam.has(other) and ahead.has(other) }
+  claim if result is some(other) {
+    any leg in trains[id].route { is_on(trains[other], leg) }
+  }
 
   gone = List.filled_by(trains.size, each => TrainId(each)).filter(each => not jam.has(each))
   at = first_blocked_leg(trains, closed, gone, id) else panic("a train in a jam can't finish")
   leg = trains[id].route[at]
   jam.first_where(other => other != id and ahead.has(other) and is_on(trains[other], leg))
-    else panic("each leg has an open road that only the trains ahead stand on")
 }
 
 pub fn is_on(train: Train, leg: Leg) -> Bool {

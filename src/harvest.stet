@@ -9,6 +9,7 @@ import ./dispatcher { can_spare, is_clear }
 import ./draft { Draft }
 import ./driver { Wait, is_stuck, is_true_snag }
 import ./layout { Cell, FarmId, Layout, Section, SectionId, SectionState, are_separate }
+import ./plans { Plan }
 import ./railway { Railway }
 import ./roster { Field }
 import ./train { Leg, Move, Train, TrainId }
@@ -192,7 +193,14 @@ pub fn Harvest.wait(self, id: TrainId) -> Wait? {
 
   if @crews[id].ticks_waited == 0 { return none }
   var railway = copy @railway, planned = @crews[id].trip else panic("a train that waits has a trip")
-  driver.ask(edit railway, @layout, id, edit planned, @route_ahead(id))
+  driver.ask(edit railway, @layout, id, edit planned, @options(id))
+}
+
+// The ways that a standing train may take, shortest first.
+fn Harvest.options(self, id: TrainId) -> List<Plan> {
+  theirs = @crews[id].trip else panic("a train that asks for track has a trip")
+  standing = Draft { trip: theirs, cars: @train(id).cars }
+  plans.choices(@layout, @sections, @routes, standing, @crews[id].trail, @route_ahead(id))
 }
 
 fn Harvest.route_ahead(self, id: TrainId) -> List<Leg> {
@@ -370,8 +378,9 @@ fn Harvest.start_trip(edit self, id: TrainId) -> Wait? {
 
   // With no new trains to use it, a closing section is sure to fall free.
   if @sections.has(:closing) { return none }
+  options = @options(id)
   edit current = @crews[id].trip else panic("it was just set")
-  wait = driver.ask(edit @railway, @layout, id, edit current, @routes[planned.way])
+  wait = driver.ask(edit @railway, @layout, id, edit current, options)
   if wait is none {
     for delivery in planned.deliveries { @fields[delivery.farm].sent += delivery.bins }
   }
@@ -382,9 +391,9 @@ fn Harvest.start_trip(edit self, id: TrainId) -> Wait? {
 fn Harvest.continue_trip(edit self, id: TrainId) -> Wait? {
   require not @train(id).is_home()
 
-  route = copy @train(id).route
+  options = @options(id)
   edit current = @crews[id].trip else panic("a train on the line has a trip")
-  wait = driver.ask(edit @railway, @layout, id, edit current, route)
+  wait = driver.ask(edit @railway, @layout, id, edit current, options)
   if wait is none {
     close_sections(edit @railway, @layout.sections, edit @sections)
   }

@@ -143,7 +143,7 @@ fn Harvest.check_excuse(self, id: TrainId) {
 
   var planned = @crews[id].trip else panic("a train that waits has a trip"), spare = copy @railway
   route = if @train(id).is_home() { trip.route(@layout, planned.way) } else { @train(id).route }
-  is_free_to_go = driver.ask(edit spare, @layout, id, edit planned, route) is none
+  is_free_to_go = driver.ask(edit spare, @layout, id, edit planned, @options(id)) is none
   expect (@wait(id) is none) == is_free_to_go
 
   wait = @wait(id) else return
@@ -241,4 +241,78 @@ test "a harvest comes in by 32 ways, and by the one that's left when five bridge
 
   state.watch_trains()
   expect state.sections.all(now => (now is :closed) == is_shut)
+}
+
+test "a driver may take just the ways that the rules allow" (seed: u64, calm: u8) {
+  var state = Harvest.new(layout.read(samples.random_network(seed)), seed), rng = random.new(seed)
+  var watchers = List.filled(state.crews.size, model.Watcher.new())
+  state.bring_in((edit now) => {
+    if not now.sections.is_empty() and rng.below(Int(calm) + 1) == 0 {
+      now.toggle(rng.below(now.sections.size))
+    }
+
+    for id, crew in now.crews {
+      watchers[id].check(now, id)
+      if crew.trip is none or not now.train(id).moves.is_empty() { continue }
+      expect now.options(id).map(plan => plan.way) == model.permitted_ways(now, id)
+    }
+  })
+}
+
+// Where the loco is, or (0, 0) in the shed.
+fn Harvest.spot(self, id: TrainId) -> (Int, Int) {
+  cell = @train(id).cars.first() else return (0, 0)
+  (@layout.points[cell].x, @layout.points[cell].y)
+}
+
+// The farm that a train on the line turns at, and the length of its way.
+fn Harvest.heading(self, id: TrainId) -> (Char, Int)? {
+  if @train(id).is_home() { return none }
+  way = try @crews[id].trip?.way
+  (@layout.letter(way.farm), @layout.way(way).length)
+}
+
+test "a train that has the ring to herself goes the shortest open way, and comes back by it" {
+  (shut, expected) = each(
+    (none, [('A', 12), ('B', 24), ('C', 18)]),
+    (0, [('A', 12), ('B', 28), ('C', 18)]),
+    (1, [('A', 12), ('B', 24), ('C', 34)]),
+  )
+  var state = Harvest.new(layout.read(samples.ring(["Ivy"])), 1)
+  if shut is some(id) { state.toggle(id) }
+  var taken = Set<(Char, Int)>(), was_between_b_and_c = false
+  state.bring_in((edit now) => {
+    if now.heading(0) is some(heading) { taken.add(heading) }
+    (x, y) = now.spot(0)
+    if x > 16 and y > 1 { was_between_b_and_c = true }
+  })
+
+  expect taken.keys().sorted() == expected and state.bins_crushed == 18
+  expect was_between_b_and_c == (shut is not none)
+}
+
+test "on a busy ring, no way is over twice the shortest, or misses a farm that's owed empties" {
+  var state = Harvest.new(layout.read(samples.ring(["Ivy", "Pip", "Tom"])), u64(each(1..=10)))
+  state.bring_in(
+    (edit now) => for id, crew in now.crews {
+      expect now.heading(id) != ('A', 40)
+      has_empties_for_a = crew.trip is some(theirs)
+        and theirs.deliveries.any(delivery => now.layout.letter(delivery.farm) == 'A')
+      expect not (has_empties_for_a and now.spot(id).1 > 3)
+    }
+  )
+}
+
+test "a driver takes a bridge that has just been opened, unless she couldn't draw out her empties" {
+  (haul, length) = each((6, 6), (7, 12))
+  picture = "  +-----+\n@-+-=-A-+\n{"\"".repeat(20)}\nloco Ivy: {haul}"
+  var state = Harvest.new(layout.read(picture), 1)
+  state.toggle(0)
+
+  // Her first trip fetches the bins that start out full.
+  while state.crews[0].trip?.deliveries.size != 1 { state.tick() }
+  state.toggle(0)
+  while state.spot(0).0 <= 2 { state.tick() }
+  expect state.heading(0) == ('A', length)
+  state.bring_in((edit _now) => {})
 }

@@ -4,7 +4,7 @@ import ./harvest { Harvest }
 import ./layout { Cell, FarmId, Layout, SectionId }
 import ./train { Train, TrainId }
 import ./trip { Trip }
-import ./ways { Way }
+import ./ways { Way, WayId }
 
 // Every way to a farm, as its cells from the mill on, by the main roads.
 pub fn ways_to(layout: Layout, farm: FarmId) -> List<List<Cell>> {
@@ -260,6 +260,43 @@ pub fn barred_bridges(state: Harvest) -> List<Cell> {
   }
 
   barred
+}
+
+// The ways that a standing train may take, by the rules in README.md, shortest first.
+pub fn permitted_ways(state: Harvest, id: TrainId) -> List<WayId> {
+  (layout, barred, trail) = (state.layout, barred_bridges(state), state.crews[id].trail)
+  trip = state.crews[id].trip else panic("she has a trip")
+  ways = layout.farms[trip.way.farm].ways
+  lines = ways.map(way => cells_of(layout, way))
+  open = lines.filter(cells => not cells.any(cell => barred.has(cell)))
+  shortest = open.map(cells => cells.size - 1).min() else panic("a way is open")
+  stops = trip.deliveries.map(each => layout.farms[each.farm].cell)
+  empties = trip.deliveries.sum(each => each.bins)
+
+  var permitted = List<WayId>()
+  for rank, cells in lines {
+    runs =
+      every_run(layout, ways[rank]).map(run => if trip.has_turned { run.reversed() } else { run })
+    onward = runs.filter(run => run.first_items(trail.size) == trail)
+    may_change = open.has(cells)
+      and cells.size - 1 <= 2 * shortest
+      and not onward.is_empty()
+      and stops.all(stop => cells.has(stop))
+      and onward.all(run => not run.first_items(empties).any(cell => stops.has(cell)))
+    if may_change or rank == trip.way.rank { permitted.push(WayId { ..trip.way, rank }) }
+  }
+
+  permitted.sorted_by(way => lines[way.rank].size)
+}
+
+// A way's cells, by each choice of roads at its loops.
+fn every_run(layout: Layout, way: Way) -> List<List<Cell>> {
+  var runs: List<List<Cell>> = [[layout.mill]]
+  for stretch in way.line {
+    runs = runs.flat_map(run => layout.roads(stretch).map(road => run + road + [stretch.to]))
+  }
+
+  runs
 }
 
 pub fn check_rules(state: Harvest) {
