@@ -205,7 +205,27 @@ fn Harvest.options(self, id: TrainId) -> List<Plan> {
 
 fn Harvest.route_ahead(self, id: TrainId) -> List<Leg> {
   if not @train(id).is_home() { return @train(id).route }
-  @routes[@crews[id].trip?.way else panic("a train that waits has a trip")]
+  @routes[@way(id)]
+}
+
+pub fn Harvest.way(self, id: TrainId) -> WayId {
+  @crews[id].trip?.way else panic("a train that's out or waiting has a trip")
+}
+
+// Whether the two are running in the same direction, where `other` first holds the track ahead. On
+// a ring, that needn't mean that both are going out, or that both are coming home.
+pub fn Harvest.is_following(self, id: TrainId, other: TrainId) -> Bool {
+  ahead = @route_ahead(id).flat_map(leg => leg.roads.join([]))
+  cell = ahead.first_where(each => @train(other).holds(each)) else return false
+  if cell == @layout.mill { return @is_homeward(id) == @is_homeward(other) }
+  @layout.joins[cell].any(next => {
+    [id, other].all(each => @may_run(each, cell, next))
+      or [id, other].all(each => @may_run(each, next, cell))
+  })
+}
+
+fn Harvest.may_run(self, id: TrainId, from: Cell, to: Cell) -> Bool {
+  course.may_run(@layout, @way(id), from, to, @is_homeward(id))
 }
 
 // The first farm that would have no open way if this section were closed.

@@ -1,6 +1,7 @@
 import fnv
 import ./model
 import ./samples
+import ./words
 
 // No test railway goes this long without crushing a bin, unless it has jammed.
 const patience = 5000
@@ -315,4 +316,28 @@ test "a driver takes a bridge that has just been opened, unless she couldn't dra
   while state.spot(0).0 <= 2 { state.tick() }
   expect state.heading(0) == ('A', length)
   state.bring_in((edit _now) => {})
+}
+
+// Runs one loco from the shed until it has turned at a farm, while the others stand still.
+fn Harvest.send_light(edit self, id: TrainId, farm: FarmId) {
+  @crews[id].trip = Trip { way: WayId { farm }, haul: 6 }
+  options = @options(id)
+  edit current = @crews[id].trip else panic("it was just set")
+  expect driver.ask(edit @railway, @layout, id, edit current, options) is none
+  while @crews[id].last_move != :turn_round or @crews[id].ticks_busy > 0 { @work(id) }
+}
+
+test "a driver who has turned at B, with a train at A, doesn't wait, and says that she's going round" {
+  (ivy, pip) = (0, 1)
+  var state = Harvest.new(layout.read(samples.ring(["Ivy", "Pip"])), 1)
+  state.send_light(ivy, farm: 2)
+  state.send_light(pip, farm: 0)
+  expect state.heading(ivy) == ('B', 24) and state.spot(pip) == (10, 1)
+
+  state.tick()
+  expect state.heading(ivy) == ('B', 28)
+  expect words.driver_says(state, ivy)
+    == "I have the road. I'm homeward with 1 full bin. I'm taking the long way."
+  while state.spot(ivy) != (5, 5) { state.tick() }
+  expect state.train(ivy).bins() == 6 and state.railway.farms[1].full == 0
 }

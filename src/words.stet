@@ -32,7 +32,11 @@ pub fn driver_says(state: Harvest, id: TrainId) -> Text {
   }
 
   if state.wait(id) is some(wait) { return explain(state, id, wait) }
-  if state.train(id).has_the_road() { return "I have the road. I'm {errand(state, id)}." }
+  if state.train(id).has_the_road() {
+    detour = if is_on_long_way(state, id) { " I'm taking the long way." } else { "" }
+    return "I have the road. I'm {errand(state, id)}.{detour}"
+  }
+
   if not state.train(id).is_home() { return "I'm at a signal. I'm {errand(state, id)}." }
   if state.is_in() { return "That's the last of the cane." }
   if state.crews[id].trip is none { return "No job for me just now. The billy's on." }
@@ -43,12 +47,18 @@ pub fn driver_says(state: Harvest, id: TrainId) -> Text {
   }
 }
 
+// Whether her way is longer than the shortest that's drawn, open or not.
+fn is_on_long_way(state: Harvest, id: TrainId) -> Bool {
+  way = state.way(id)
+  state.layout.way(way).length > state.layout.farms[way.farm].ways[0].length
+}
+
 fn explain(state: Harvest, id: TrainId, wait: Wait) -> Text {
   other = "{loco_name(state, wait.other)}, {errand(state, wait.other)}"
   reason = if not wait.holds_track {
     back = if state.is_homeward(wait.other) { "" } else { ", to come back" }
     "I'm expecting {other}{back}. If I went on now, we couldn't all get home."
-  } else if state.is_homeward(id) == state.is_homeward(wait.other) {
+  } else if state.is_following(id, wait.other) {
     "I'm following {other}. She hasn't cleared the track ahead."
   } else {
     "I'm expecting {other}. She has the track ahead."
@@ -117,9 +127,7 @@ pub fn section_name(state: Harvest, id: SectionId) -> Text {
 
 fn farm_name(state: Harvest, id: FarmId) -> Text { state.layout.farms[id].name }
 
-fn destination(state: Harvest, id: TrainId) -> Text {
-  farm_name(state, state.crews[id].trip?.way.farm else panic("a train on the line has a trip"))
-}
+fn destination(state: Harvest, id: TrainId) -> Text { farm_name(state, state.way(id).farm) }
 
 fn room(state: Harvest, id: SectionId) -> Text {
   state.layout.sections[id].room().with_noun("bin", "bins")

@@ -287,3 +287,51 @@ test "a driver who waits in the shed gives up a way as soon as its bridge is shu
   expect state.sections == [:closed] and state.crews[1].trip?.way.rank == 1
   expect status(state, 1) == "in shed, waiting for Ivy"
 }
+
+test "a driver says that she's taking the long way just when she has the road on it" {
+  (shut, long_trip) = each((none, none), (0, "Farm B"), (1, "Farm C"))
+  var state = Harvest.new(layout.read(samples.ring(["Ivy"])), 1), has_said_so = false
+  if shut is some(id) { state.toggle(id) }
+  while not state.is_in() {
+    state.tick()
+    is_long = state.train(0).has_the_road() and long_trip == destination(state, 0)[..]
+    expect driver_says(state, 0).ends_with(". I'm taking the long way.") == is_long
+    if is_long { has_said_so = true }
+  }
+
+  expect has_said_so == (shut is not none)
+}
+
+test "a way that ties with the shortest isn't the long way" {
+  var state = Harvest.new(layout.read("  +-=-+\n@-+   +-A\"\"\n  +-=-+"), 1)
+  state.toggle(each(0, 1))
+  expect not overheard(state).any(line => line.contains("long way"))
+}
+
+// If the first track that's held on her next leg has two cars of the train that she names, whether
+// that train is facing away from her.
+fn sees_its_back(state: Harvest, id: TrainId, other: TrainId) -> Bool? {
+  road = (try state.train(id).route.first()).roads[0]
+  at = try road.find_where(cell => state.train(other).holds(cell))
+  near = try state.train(other).cars.find(road[at])
+  far = try state.train(other).cars.find(try road.get(at + 1))
+  if (near - far).abs() == 1 { far < near } else { none }
+}
+
+test "a driver follows a train that's facing away from her, whichever of them is homeward" {
+  var surprises = 0
+  for seed in 0..150 {
+    var state = Harvest.new(layout.read(samples.random_network(u64(seed))), 1)
+    while not state.is_in() {
+      state.tick()
+      for id in 0..state.crews.size {
+        some(Wait { other, holds_track: true, .. }) = state.wait(id) else continue
+        is_following = sees_its_back(state, id, other) else continue
+        expect driver_says(state, id).starts_with("I'm following") == is_following
+        if is_following != (state.is_homeward(id) == state.is_homeward(other)) { surprises += 1 }
+      }
+    }
+  }
+
+  expect surprises > 0
+}
