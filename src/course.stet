@@ -92,10 +92,14 @@ pub fn rest_of(
 
   // Where two junctions touch, the signal for one is on the other, and so is a cell into this leg.
   at = route.find_where(leg => {
-    leg.is_homeward == is_homeward and leg.roads.all(road => road.size > 1 and road[0] == loco)
+    leg.is_homeward == is_homeward
+      and not leg.roads.is_empty()
+      and leg.roads.all(road => road.size > 1 and road[0] == loco)
   }) else panic("the loco is on the way")
 
-  [Leg { roads: route[at].roads.map(road => copy road[1..]), is_homeward }] + route[at + 1..]
+  first = Leg { roads: route[at].roads.map(road => copy road[1..]), is_homeward }
+  proof one_cell_on(layout, way, loco, route, at, first)
+  [first] + route[at + 1..]
 }
 
 fn joins_on(layout: Layout, way: WayId, loco: Cell?, is_homeward: Bool, leg: Leg) -> Bool {

@@ -2,7 +2,7 @@
 // for the nearest one that it will grant, on the shortest way that has one.
 import ./course { is_heading_home, is_on_course, leads_home, matches_its_loop }
 import ./dispatcher { changes_only, is_clear, is_obstructed, would_jam }
-import ./draft { Draft, choices_stay_on_course }
+import ./draft { Draft, choices_stay_on_course, ends_in_the_shed }
 import ./layout { Layout, SectionId }
 import ./plans { Plan }
 import ./railway { Railway }
@@ -33,8 +33,58 @@ pub fn ask(
   edit trip: Trip,
   options: [Plan],
 ) -> Wait? {
+  require railway.dispatcher.trains[id].moves.is_empty()
+  proved require railway.dispatcher.trains.get(id) is some(standing) and every plan in options {
+    plan.route.size > 0
+      and leads_home(layout, plan.way, standing.berth.first(), trip.has_turned, plan.route)
+  }
+
+  spec start = Draft { trip: old trip, cars: (old railway).dispatcher.trains[id].cars }
+
+  // She waits only if she can have no track on any of them, and waiting changes nothing.
+  claim if result is not none { are_all_stuck(railway, layout, id, start, options) }
+  claim if result is not none { identical(railway, old railway) and trip == old trip }
+
+  // What she says of it is true of her own way.
+  claim if result is some(wait) {
+    any plan in options {
+      plan.way == trip.way
+        and is_true_excuse(railway.dispatcher, id, wait.other, plan.route)
+        and if wait.snag is some(given) { is_true_snag(railway, layout, start, plan.route, given) }
+    }
+  }
+
+  // She passes over a plan only if she can have no track on it.
+  claim if result is none {
+    any at, plan in options {
+      plan.way == trip.way and are_all_stuck(old railway, layout, id, start, options[..at])
+    }
+  }
+
+  // What she's granted keeps to the track.
+  claim if result is none {
+    train = railway.dispatcher.trains[id]
+    changes_only((old railway).dispatcher, railway.dispatcher, id)
+      and train.cars == start.cars
+      and train.moves.size > 0
+      and is_on_course(layout, trip.way, trip.has_turned, train)
+      and is_heading_home(trip.has_turned, train) == start.trip.has_turned
+  }
+
   var wait: Wait? = none
-  for plan in options {
+  for at, plan in options {
+    invariant identical(railway, old railway) and trip == old trip
+    invariant are_all_stuck(railway, layout, id, start, options[..at])
+    invariant if wait is some(named) {
+      any own in options {
+        own.way == trip.way
+          and is_true_excuse(railway.dispatcher, id, named.other, own.route)
+          and if named.snag is some(given) {
+            is_true_snag(railway, layout, start, own.route, given)
+          }
+      }
+    }
+
     var planned = Trip { ..trip, way: plan.way }
     match ask_along(edit railway, layout, id, edit planned, plan.route) {
       :granted => {
@@ -59,6 +109,7 @@ fn ask_along(
 ) -> Reply {
   require railway.dispatcher.trains[id].moves.is_empty()
   proved require railway.dispatcher.trains.get(id) is some(standing)
+    and route.size > 0
     and leads_home(layout, trip.way, standing.berth.first(), trip.has_turned, route)
 
   spec start = Draft { trip: old trip, cars: (old railway).dispatcher.trains[id].cars }
@@ -159,6 +210,7 @@ fn ask_along(
     if snag is none { snag = snag_at(railway, layout, leg, choices) }
     prove if snag is some(given) { is_true_snag(railway, layout, start, route, given) }
     proof if at + 1 == route.size and onward is some(next) {
+      ends_in_the_shed(layout, start, next)
       dispatcher.going_home_never_jams(railway.dispatcher, id, next.moves)
     }
 
@@ -181,6 +233,21 @@ fn snag_at(railway: Railway, layout: Layout, leg: Leg, choices: [Draft]) -> Snag
   fewest = choices.map(choice => choice.bins()).min() else panic("a leg has a road")
   if fewest > layout.sections[id].room() { return :too_short(id, fewest) }
   if railway.dispatcher.closed[layout.sections[id].road[0]] { :closed(id) } else { none }
+}
+
+// On none of the plans has she a clear road home, or any signal that she could be granted.
+pub spec fn are_all_stuck(
+  railway: Railway,
+  layout: Layout,
+  id: TrainId,
+  standing: Draft,
+  options: [Plan],
+) -> Bool {
+  every plan in options {
+    changed = Draft { ..standing, trip: Trip { ..standing.trip, way: plan.way } }
+    is_stuck(railway, layout, id, changed, plan.route)
+      and not is_clear(railway.dispatcher, id, plan.route)
+  }
 }
 
 // Both roads of the next leg are taken, or would leave no order of getting home. And if one isn't

@@ -7,7 +7,7 @@ import ./course {
 }
 import ./dispatcher { can_spare, is_clear }
 import ./draft { Draft }
-import ./driver { Wait, is_stuck, is_true_snag }
+import ./driver { Wait, are_all_stuck, is_stuck, is_true_snag }
 import ./layout { Cell, FarmId, Layout, Section, SectionId, SectionState, are_separate }
 import ./plans { Plan }
 import ./railway { Railway }
@@ -168,6 +168,17 @@ pub fn Harvest.is_homeward(self, id: TrainId) -> Bool {
 pub fn Harvest.wait(self, id: TrainId) -> Wait? {
   claim if result is some(wait) { may_wait_for(@railway.dispatcher, id, wait.other) }
   claim if result is some(wait) { is_in_the_way(@train(wait.other), @route_ahead(id)) }
+  claim if result is not none {
+    @crews[id].trip is some(theirs)
+      and are_all_stuck(
+        @railway,
+        @layout,
+        id,
+        Draft { trip: theirs, cars: @train(id).cars },
+        @options(id),
+      )
+  }
+
   claim if result is not none { not is_clear(@railway.dispatcher, id, @route_ahead(id)) }
   claim if result is not none {
     @crews[id].trip is some(theirs)
@@ -198,6 +209,21 @@ pub fn Harvest.wait(self, id: TrainId) -> Wait? {
 
 // The ways that a standing train may take, shortest first.
 fn Harvest.options(self, id: TrainId) -> List<Plan> {
+  require @train(id).moves.is_empty()
+  claim @crews[id].trip is some(theirs) and every plan in result {
+    plan.way.farm == theirs.way.farm
+      and plan.route.size > 0
+      and course.leads_home(
+        @layout,
+        plan.way,
+        @train(id).berth.first(),
+        theirs.has_turned,
+        plan.route,
+      )
+      and course.is_unbroken(@layout, plan.way, @crews[id].trail, theirs.has_turned)
+      and if plan.way == theirs.way { plan.route == @route_ahead(id) }
+  }
+
   theirs = @crews[id].trip else panic("a train that asks for track has a trip")
   standing = Draft { trip: theirs, cars: @train(id).cars }
   plans.choices(@layout, @sections, @routes, standing, @crews[id].trail, @route_ahead(id))
@@ -350,6 +376,10 @@ fn Harvest.make_move(edit self, id: TrainId) -> Move {
   claim if result.target() is some(cell) { not (old @crews)[id].trail.has(cell) }
 
   move = @railway.make_move(id)
+  proof if @crews[id].trip is some(theirs) and move is :run(cell) | :couple(cell, _) {
+    course.never_comes_back(@layout, theirs.way, @crews[id].trail, (old self).is_homeward(id), cell)
+  }
+
   course.extend_trail(edit @crews[id].trail, move)
   proof if @crews[id].trip is some(theirs) {
     course.stays_on_course(
@@ -410,6 +440,9 @@ fn Harvest.start_trip(edit self, id: TrainId) -> Wait? {
 
 fn Harvest.continue_trip(edit self, id: TrainId) -> Wait? {
   require not @train(id).is_home()
+
+  // Her way may change, but never her farm.
+  claim @crews[id].trip?.way.farm == (old @crews)[id].trip?.way.farm
 
   options = @options(id)
   edit current = @crews[id].trip else panic("a train on the line has a trip")

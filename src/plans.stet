@@ -19,6 +19,29 @@ pub fn choices(
   trail: [Cell],
   route: [Leg],
 ) -> List<Plan> {
+  proved require every way, whole in routes { is_round_trip(layout, way, whole) }
+
+  spec own = Plan { way: standing.trip.way, route }
+
+  // She may always keep the way that she has.
+  claim if own.way.rank < layout.farms[own.way.farm].ways.size { result.has(own) }
+
+  // Any other goes to the same farm, takes in the track that she has run, and leads home from here.
+  claim every plan in result {
+    plan == own
+      or (plan.way != own.way
+        and plan.way.farm == own.way.farm
+        and plan.route.size > 0
+        and is_unbroken(layout, plan.way, trail, standing.trip.has_turned)
+        and leads_home(
+          layout,
+          plan.way,
+          standing.cars.first(),
+          standing.trip.has_turned,
+          plan.route,
+        ))
+  }
+
   trip = standing.trip
   var found = List<Plan>()
   for rank in 0..layout.farms[trip.way.farm].ways.size {

@@ -20,10 +20,21 @@ pub data Way {
 
 // A way is open if none of its bridges is shut or closing. `states` has one for each section.
 pub fn Way.is_open(self, layout: Layout, states: [SectionState]) -> Bool {
-  every id, section in layout.sections {
-    not section.is_bridge
-      or states.get(id) == :open
-      or not section.road.any(cell => @mileposts.has(cell))
+  claim result == not @crosses_barred_bridge(layout, states)
+
+  for id, section in layout.sections {
+    if not section.is_bridge or states.get(id) == :open { continue }
+    if section.road.any(cell => @mileposts.has(cell)) { return false }
+  }
+
+  true
+}
+
+spec fn Way.crosses_barred_bridge(self, layout: Layout, states: [SectionState]) -> Bool {
+  any id, section in layout.sections {
+    section.is_bridge
+      and states.get(id) != :open
+      and any cell in section.road { @mileposts.has(cell) }
   }
 }
 
@@ -35,7 +46,7 @@ pub fn shortest_open(layout: Layout, states: [SectionState], farm: FarmId) -> Wa
 
 pub spec fn reach_every_farm(layout: Layout, states: [SectionState]) -> Bool {
   every farm in layout.farms {
-    any way in farm.ways { way.is_open(layout, states) }
+    any way in farm.ways { not way.crosses_barred_bridge(layout, states) }
   }
 }
 

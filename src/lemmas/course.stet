@@ -116,3 +116,58 @@ pub proof fn cars_are_apart(
 
   if count > 0 { cars_are_apart(layout, way, has_turned, train, count - 1) }
 }
+
+// `first` is the leg at `at`, without the cell that the loco is on.
+proof fn one_cell_on(layout: Layout, way: WayId, loco: Cell?, route: [Leg], at: Size, first: Leg) {
+  require is_round_trip(layout, way, route) and at < route.size and route[at].roads.size > 0
+  require first.loop_id is none and first.is_homeward == route[at].is_homeward
+  require first.roads.size == route[at].roads.size and every choice, road in route[at].roads {
+    road.size > 1 and road[0] == loco and first.roads[choice] == road[1..]
+  }
+
+  claim leads_home(layout, way, loco, first.is_homeward, [first] + route[at + 1..])
+
+  prove every choice, road in first.roads {
+    is_unbroken(layout, way, road, first.is_homeward)
+      and may_enter(layout, way, loco, road[0], first.is_homeward)
+      and road.last() == route[at].roads[choice].last()
+  }
+
+  prove joins_on(layout, way, loco, first.is_homeward, first)
+}
+
+// Mileposts only rise going out and only fall coming home, so the next cell is a new one.
+pub proof fn never_comes_back(
+  layout: Layout,
+  way: WayId,
+  trail: [Cell],
+  is_homeward: Bool,
+  next: Cell,
+) {
+  require trail.last() is some(last) and may_run(layout, way, last, next, is_homeward)
+  require is_unbroken(layout, way, trail, is_homeward)
+  claim not trail.has(next)
+
+  lies_behind(layout, way, trail, is_homeward, next, 0)
+}
+
+proof fn lies_behind(
+  layout: Layout,
+  way: WayId,
+  trail: [Cell],
+  is_homeward: Bool,
+  next: Cell,
+  from: Int,
+) {
+  require trail.last() is some(last) and may_run(layout, way, last, next, is_homeward)
+  require is_unbroken(layout, way, trail, is_homeward) and 0 <= from < trail.size
+  claim every at in from..trail.size {
+    milepost(layout, way, next) is some(front)
+      and milepost(layout, way, trail[at]) is some(back)
+      and if is_homeward { front < back } else { front > back }
+  }
+
+  decreases trail.size - from
+
+  if from + 1 < trail.size { lies_behind(layout, way, trail, is_homeward, next, from + 1) }
+}

@@ -41,3 +41,8 @@ pub proof fn choices_stay_on_course(
     course.next_leg(layout, draft.trip.way, draft.cars.first(), draft.trip.has_turned, rest, road)
   }
 }
+
+pub proof fn ends_in_the_shed(layout: Layout, start: Draft, draft: Draft) {
+  require draft.is_on_course(layout, start, [])
+  claim after_all(start.cars, draft.moves).size == 0
+}
