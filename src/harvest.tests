@@ -341,3 +341,25 @@ test "a driver who has turned at B, with a train at A, doesn't wait, and says th
   while state.spot(ivy) != (5, 5) { state.tick() }
   expect state.train(ivy).bins() == 6 and state.railway.farms[1].full == 0
 }
+
+test "on the Goondi Ring, at least a third of the trips go round" {
+  var state = Harvest.new(layout.read(samples.goondi), each(1, 2, 3))
+  var has_gone_round = List.filled(state.crews.size, false), trips = List<Bool>()
+  var was_out = copy has_gone_round
+  state.bring_in(
+    (edit now) => for id in 0..now.crews.size {
+      if words.driver_says(now, id).ends_with("the long way.") { has_gone_round[id] = true }
+      is_out = not now.train(id).is_home()
+      if replace(edit was_out[id], is_out) and not is_out {
+        trips.push(replace(edit has_gone_round[id], false))
+      }
+    }
+  )
+
+  expect trips.size > 10 and 3 * trips.count(went_round => went_round) >= trips.size
+}
+
+test "a driver who waits on the Goondi Ring names a train that's in the way" {
+  var state = Harvest.new(layout.read(samples.goondi), 4)
+  state.hear_out(4, each(none, 40))
+}

@@ -151,7 +151,8 @@ test "a beat that runs out of time is cut short, but still moves the trains" {
 }
 
 test "no driver is cut short in a terminal of 80 by 24" {
-  var desk = Desk.new(), longest = 0
+  picture = each(samples.sandy_creek, samples.goondi)
+  var desk = Desk.new(picture), longest = 0
   _ = desk.press("+++")
   while not desk.app.harvest.is_in() {
     desk.watch(1)
@@ -165,8 +166,8 @@ test "no driver is cut short in a terminal of 80 by 24" {
     }
   }
 
-  // Some of those speeches needed a third row.
-  expect longest > 2 * 78
+  // Some of Sandy Creek's speeches needed a third row.
+  if picture == samples.sandy_creek { expect longest > 2 * 78 }
 }
 
 test "a bridge stays shut from one season to the next" {
@@ -228,4 +229,13 @@ test "a bridge shuts behind the train that planned to cross it, and till then th
 
   expect desk.screen().contains("#1 shut")
   while desk.app.harvest.train(1).is_home() { desk.watch(1) }
+}
+
+test "all of the Goondi Ring fits a terminal of 80 by 24" {
+  var desk = Desk.new(samples.goondi)
+  expect desk.app.signs.columns <= 80 and desk.app.signs.rows <= 14
+  expect desk.screen().contains(
+    each("Amato", "Camuglia", "#4 ≤6", "#5 bridge", "#7 bridge", "K Kidner", "Every train is home.")
+  )
+  expect not desk.screen().contains("…")
 }
