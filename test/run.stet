@@ -2,6 +2,7 @@
 //
 // Keep this to starting, a key or two and quitting. Test whole screens with a ui.Session.
 import exec
+import io
 import net
 import settings
 import tasks
@@ -15,8 +16,8 @@ fn wait_for(terminal: net.Conn, edit screen: tui.Pane, text: Str) {
   }
 }
 
-fn main() {
-  program = settings.program("PROGRAM") else panic("PROGRAM isn't set")
+// Each step is some keys to press, and what the screen then has to show.
+fn play(program: exec.Command, steps: [(Str, Str)]) {
   options = exec.Start {
     input: :terminal,
     output: :terminal,
@@ -28,14 +29,37 @@ fn main() {
   :started(child) = exec.start(program, options) else panic("it didn't start")
   terminal = Exec.stream(child, :input) else panic("it has no terminal")
   var screen = tui.Pane.new(80, 24, 0)
-  wait_for(terminal, edit screen, "Sandy Creek")
-  terminal.add("5".bytes)
-  wait_for(terminal, edit screen, "#5 shut")
-  terminal.add("++++++".bytes)
-  wait_for(terminal, edit screen, "the harvest is in!")
+  for (keys, text) in steps {
+    terminal.add(keys.bytes)
+    wait_for(terminal, edit screen, text)
+  }
+
   terminal.add("q".bytes)
 
   // Read to the end, since it can't end while the terminal's buffer is full.
   while tasks.limit_waits(10s, () => terminal.next()) is not none {}
   if not exec.wait_for_end(child) is :exited(0) { panic("it didn't end cleanly") }
+}
+
+// The most that a drawing may have: 26 farms, with 32 ways to each.
+fn largest_drawing() -> Text {
+  var cane = "    {"+-=-+  ".repeat(5)}", track = "@---{"+---+--".repeat(5)}"
+  for letter in u8('A')..=u8('Z') {
+    cane.add(" \"\" ")
+    track.add("-{Char(letter)}--")
+  }
+
+  "title: Largest\n{cane}\n{track}"
+}
+
+fn main() {
+  program = settings.program("PROGRAM") else panic("PROGRAM isn't set")
+  play(program, [("", "Sandy Creek"), ("5", "#5 shut"), ("++++++", "the harvest is in!")])
+
+  io.save("largest.txt", largest_drawing())
+  play("{program} largest.txt", [
+    ("", "Largest"),
+    ("5", "Bridge 5: It's closed."),
+    ("++++++", "the harvest is in!"),
+  ])
 }
