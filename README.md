@@ -33,17 +33,61 @@ A loco is shown by its initial, and the track that it's been granted is in its c
 ## Running it
     stet release -o out/cane-railway
     out/cane-railway                                  # Sandy Creek, which fits 80 by 24
+    out/cane-railway railways/goondi.txt              # a ring, with bridges
     out/cane-railway --seed 1 railways/mulgrave.txt   # another drawing, and the same run each time
 
 | Key | What it does |
 |-|-|
 | ↑ ↓ Tab | Select a train, and hear from its driver |
 | w | Select the next train that's waiting for another |
-| 1 to 9 | Close that loop, or open it again |
-| ← →, then c | Select any loop, and close or open it |
+| 1 to 9 | Close that loop or bridge, or open it again |
+| ← →, then c | Select any loop or bridge, and close or open it |
 | + - | Hurry time, up to 64 times, or slow it again |
 | Space | Pause |
 | q | Quit |
+
+## Ways round, and bridges
+This is railways/goondi.txt, which fits 80 by 24 too:
+
+```
+ Goondi Ring                             Season 1, crushed 6/92  Mill □6 ■7  ×1
+   ^^  ^                      ~~     ............                    ..........
+ ^^^^^^^^^       #1 ≤9        ~~     ...........ψ       #3 ≤7        ψψψψψψψψψψ
+               ╭────────╮    ~≈    Amato □0 ■10        ╭──────╮ Brennan □0 ■10
+            ╭──┴────────┴────═───────────◆─────┬───────┴──────┴──────◆─────╮
+    ░ ▒     │      #5 bridge ~~                │                           │
+  ░ ▒       │    ♣  ♣         ~~~≈~~~≈~~~≈~~   │ #6 bridge        ♣  ♣     │
+ ▐▌         │  ♣ ♣♣           ≈~         ~≈~~~ ╰───═□□□□        ♣ ♣♣       │
+ ▐▌▟█▟█▟█   │                ~~     ♣        ~~≈~~~≈~  □                   │
+ ████▀███   │               ≈~    ♣ ♣♣                 □                   │
+ ███ ▓──────╯               ~≈                         □                   │
+     ┃         #2 ≤10       ~~     Doyle □0 ■10        □  Camuglia □0 ■10  │
+     ┗━━━━━M■■■■■■■■■■■┬────═────────────◆─────────────□J━┬─────┬────◆─────╯
+ The mill    ╰──□□□□□□□E ~~~≈        ............         ╰─────╯  ..........ψψ
+                     ≈~~~ #7 bridge  .........ψψψ         #4 ≤6    ψψψψψψψψψψψψ
+  G Goondi     in the shed                     0/13
+  M Mena       homeward                       11/11 ■■■■■■■■■■■
+▸ J Johnstone  bound for Camuglia               9/9 □□□□□□□□□
+  E Ethel      bound for Brennan                7/7 □□□□□□□
+  K Kidner     in shed, waiting for Mena        0/5
+ Johnstone's driver: I have the road. I'm bound for Camuglia with 9 empties.
+ I'm taking the long way.
+ Order of getting home: Mena, Johnstone, Ethel.
+ ↑↓ train  w waiting  ←→ loop  1-9 close/open  +- speed  space pause  q quit
+```
+
+A **way** joins the mill to a farm, and uses no track twice. A passing loop's two roads count as one way. Its length is in characters, by the main roads. It's **open** if none of its bridges (═) is shut or closing.
+
+A trip goes to one farm and back, and its empties are shared out along the shortest open way. Going out, a driver plans to come back as she went. Once she has turned at her farm, she may leave it by any side, and gathers at each farm that she passes.
+
+In the shed and at each signal, she takes the shortest way on which she can be granted track. She may always keep the way that she has. She may change to another only if:
+- it's open, and at most twice as long as the shortest open way to her farm,
+- it begins with the track that she has run since the mill or, homeward, since her farm, and
+- going out, it passes every farm that she has empties for, and is long enough for her to draw them all out of the mill first.
+
+The order of getting home goes by the ways that the drivers have planned, and a waiting driver names a train on hers. A driver who has the road, on a way that's longer than the shortest one drawn, adds "I'm taking the long way."
+
+Bridges are numbered after the loops, in reading order, and close as loops do. A bridge shuts as soon as no train is on it or plans to cross it, no train leaves the mill until then, and it stays shut next season. If closing it would leave a farm with no open way, its key only selects it, and it says which farm needs it.
 
 ## Drawing your own
 This is railways/mulgrave.txt:
@@ -64,18 +108,21 @@ bins: 30
 
 - `-` and `|` are track, and `+` is a corner or a junction. Each has room for a loco or one bin.
 - `@` is the mill. A capital letter that a `-` or a `|` runs into is a farm.
-- Two plain roads between the same two `+` make a passing loop. Lines may branch, but may not meet again in any other way.
+- A `=` with a `-` on each side is a bridge. It's track, and has no signal. Any other `=` is scenery.
+- Lines may branch, and may meet again anywhere, even at the mill or a farm. Exactly two plain roads between the same two `+` make a passing loop. A road with a bridge isn't plain.
+- A drawing with more than 32 ways to one farm is refused.
 - Each `"` is a bin's worth of cane, for the nearest farm. Every farm needs some.
 - Anything else is scenery: `~` ripples, `&` is a tree, and `%` is smoke while the mill is crushing.
 - A line with a colon is a setting, and all are optional. A `loco` line gives its name, whose initial has to be one column wide, and the most bins that it can pull. `bins` is how many the railway owns. Without them there are three locos and 60 bins.
 
 ## What's proved
-These hold for any railway, and whichever loops are closed and opened. Each is about a program that keeps running: that it never stops at one of the checks below is only tested.
+These hold for any railway, and whichever loops and bridges are closed and opened. Each is about a program that keeps running: that it never stops at one of the checks below is only tested.
 
 **Track and bins**
 - No two trains are ever on the same track, counting every bin, and no train runs into its own bins.
 - The railway always has as many bins as its drawing gives it. A move changes only the siding that it names.
-- A train stays in one piece, and moves one character at a time, where the drawing's rails meet. It leaves and enters the shed only at the mill. It runs away from the mill as far as its own farm, turns round there alone, and runs back, so it never doubles back anywhere else.
+- A train stays in one piece, and moves one character at a time, where the drawing's rails meet. It leaves and enters the shed only at the mill. It runs out as far as its own farm, turns round there alone, and runs home.
+- No train runs over the same track twice going out, or twice coming home, however often it changes its way. It never changes its farm.
 - It leaves empties only at a farm on the way out, gathers full bins only from a farm that it stands across on the way home, and unloads only at the mill.
 
 **Getting home**
@@ -83,37 +130,42 @@ These hold for any railway, and whichever loops are closed and opened. Each is a
 - That route joins on to the track that the train has been granted, and leads to the mill, by way of its farm if it hasn't been there. A train has no route left only if it's in the shed or has been granted the road into it, and then it comes before every train that still has one.
 - The dispatcher refuses a request if, and only if, the track is held by another train, or is closed, or there'd be no such order.
 - A driver is refused only if one of those is true of each road to her next signal, and to each one after it, as far as the track is free. She looks beyond a loop by only one of its roads.
-- A driver with a clear road home is never refused, though while a loop is closing, those in the shed don't ask. If all the trains are standing, the first in the order that's still out has one, so they can't all be stuck.
+- That goes for the way that she has, and for each other way that she's offered. She takes the first of those on which she can be granted track. Which ways she's offered, and that the shortest comes first, is only tested.
+- A driver with a clear road home is never refused, though while a loop or a bridge is closing, those in the shed don't ask. If all the trains are standing, the first in the order that's still out has one, so they can't all be stuck.
 
-**Loops**
-- The track that's closed is just the loops that are shut, and no train is on one or has been granted it.
-- Opening a loop always works. At every moment, a loop is still closing only if a train holds it or there'd be no order without it. Closing or opening one changes no other, except that one that was closing may close.
+**Loops and bridges**
+- Every farm always has a way that crosses no bridge that's shut or closing. A key refuses to close something if, and only if, that would leave a farm without one of the ways that were found for it.
+- The track that's closed is just the loops and bridges that are shut, and no train is on one or has been granted it.
+- Opening one always works. At every moment, one is still closing only if a train holds it or there'd be no order without it. Closing or opening one changes no other, except that one that was closing may close.
 
 **What a driver says**
-- A waiting driver names a train that's on her route, or has been granted some of it. Unless she's in the shed, where nobody waits for her, that train either has track to run or is ahead of her in the order. So drivers never wait for each other in a ring.
+- A waiting driver names a train that's on the route that she has planned, or has been granted some of it. Unless she's in the shed, where nobody waits for her, that train either has track to run or is ahead of her in the order. So drivers never wait for each other in a ring.
 - If she says "Loop 1 holds only 9 bins, and I'd have 14", that loop is on her route, its longer road has room for just a loco and 9 bins, and she'd be clear of the junction in neither road. 14 is the fewest that she'd have at the end of one, worked out by the same code as the moves that she's granted. If she blames a closed loop, it's on her route and is closed.
 - Apart from "Loop 1 holds only…", these are proved of the train and the loop that she picks. Putting them into words is only tested.
 
 ### Checked at run time
-- As each season starts: that each farm's route follows the track there and back and names its loops rightly, and that no two loops share a road. The proofs above start from those checks. Finding the routes and loops is only tested.
-- That a bin is never taken from a siding that has none, and that a driver who's refused always has a train to name.
+- As each season starts: that each farm has a way, that each way's route follows the track there and back and names its loops rightly, and that no two loops or bridges share any track. The proofs above start from those checks. Finding the ways, routes, loops and bridges is only tested.
+- That a bin is never taken from a siding that has none, that a way which begins with the track that a driver has run has a route on from her signal, and that a driver who's refused always has a train to name.
 
 ### Only tested
-The tests run Sandy Creek and random railways, against checks that find their own way along the drawn track:
-- which characters are track, and that the farms, loops, cane and settings are read rightly
+The tests run Sandy Creek, the Goondi Ring and random railways, with and without rings, against checks that find their own way along the drawn track:
+- which characters are track, and that the farms, loops, bridges, cane and settings are read rightly
+- that all of the ways to a farm are found, with their lengths, and that more than 32 are refused
+- which ways a driver may change to, that she plans to come back as she went, and that empties are shared out along the shortest open way
 - how many bins a train takes and leaves, that it never has more than it can pull, and that it draws out empties only while it stands across the mill
-- that each driver gets her turn, and that every harvest comes in, whichever loops are closed
+- that each driver gets her turn, and that every harvest comes in, whichever loops and bridges are closed
 - that a train with the road into the mill is the next one home
 - that a driver says "I have the road" just when she's been granted it
 - that a driver who has been refused names a train until her way is clear, that it's the one leaving the loop ahead if another stands in it, and which loop she mentions
-- the rest of what she says, what the screen shows, and what the keys do
+- that railways with no rings or bridges run as they always have
+- the rest of what she says, which farm a bridge names, what the screen shows, and what the keys do
 
 ## The code
 | In src/ | What it has |
 |-|-|
-| drawing, layout | Reading the text, and finding the farms and loops in it |
+| drawing, layout, ways | Reading the text, and finding the farms, loops, bridges and ways in it |
 | train, finishing, dispatcher, railway, waiting | Moves, the search for an order, granting track, the bins, and whom a driver may name. Their claims hold whatever a driver asks for |
 | course | Which moves and routes the drawn track allows |
-| trip, roster, draft, driver, harvest | Routes, choosing trips, working out moves, asking for track, and the passing of time |
+| trip, roster, plans, draft, driver, harvest | Routes, choosing trips, the ways that a driver may take, working out moves, asking for track, and the passing of time |
 | lemmas/ | Steps of the proofs about course and draft |
 | words, signs, map, app, view, main | The screen and the keys |
