@@ -441,7 +441,8 @@ fn Harvest.start_trip(edit self, id: TrainId) -> Wait? {
 fn Harvest.continue_trip(edit self, id: TrainId) -> Wait? {
   require not @train(id).is_home()
 
-  // Her way may change, but never her farm.
+  // Her way may change, but never her farm, or the track that she has run.
+  claim @crews[id].trail == (old @crews)[id].trail
   claim @crews[id].trip?.way.farm == (old @crews)[id].trip?.way.farm
 
   options = @options(id)
