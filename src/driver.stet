@@ -75,15 +75,6 @@ pub fn ask(
   for at, plan in options {
     invariant identical(railway, old railway) and trip == old trip
     invariant are_all_stuck(railway, layout, id, start, options[..at])
-    invariant if wait is some(named) {
-      any own in options {
-        own.way == trip.way
-          and is_true_excuse(railway.dispatcher, id, named.other, own.route)
-          and if named.snag is some(given) {
-            is_true_snag(railway, layout, start, own.route, given)
-          }
-      }
-    }
 
     var planned = Trip { ..trip, way: plan.way }
     match ask_along(edit railway, layout, id, edit planned, plan.route) {

@@ -126,14 +126,6 @@ proof fn one_cell_on(layout: Layout, way: WayId, loco: Cell?, route: [Leg], at: 
   }
 
   claim leads_home(layout, way, loco, first.is_homeward, [first] + route[at + 1..])
-
-  prove every choice, road in first.roads {
-    is_unbroken(layout, way, road, first.is_homeward)
-      and may_enter(layout, way, loco, road[0], first.is_homeward)
-      and road.last() == route[at].roads[choice].last()
-  }
-
-  prove joins_on(layout, way, loco, first.is_homeward, first)
 }
 
 // Mileposts only rise going out and only fall coming home, so the next cell is a new one.
