@@ -1,19 +1,19 @@
 # Notes
 
 ## Open questions
-1. Should a driver take a way that's too short for her to draw out all of her empties? It can happen
-   only if a bridge is opened while she's still across the mill. Today she keeps off it, since she'd
-   reach a farm without the bins that she's to leave there. The alternative is to take fewer.
-2. Should a homeward driver mind a bridge that's behind her? Today she does, since a way is open only
-   if all of its bridges are. So once one that she has crossed is closing or shut, she keeps the way
-   that she has. The alternative is to count only the bridges ahead.
+1. What should happen when every loco has a farm, and some farm is nobody's? If they all kept to
+   their own, that harvest might never come in, which breaks rule 5. So today they keep to their own
+   farms for as long as there's work to come there, and then make the trips that nobody else would.
+   README.md says just when. The alternatives are to let the season stand still until the viewer
+   frees a loco, or to refuse the last loco a farm.
 
 ## Rules that must always hold
 1. No two trains are ever on the same track, counting every bin.
 2. A train is given track only when there's an order in which every train can get home.
 3. No bin ever appears or vanishes.
 4. No train is ever on a shut loop or bridge, and closing one never strands a train.
-5. The railway never jams: every harvest is brought in, whichever loops and bridges are closed.
+5. The railway never jams: every harvest is brought in, whichever loops and bridges are closed, and
+   whichever farms the locos have.
 6. A waiting driver names a train that really is in her way, and never one that can't move until she
    has. So no drivers ever wait for each other in a ring, on any screen, paused or not.
 7. The order on the screen is one in which the trains really could get home, from where they are, with
@@ -24,6 +24,8 @@
 9. Track is never refused without cause, and what a driver says of a loop is true.
 10. Whatever the viewer closes, every farm has an open way.
 11. No train runs over the same track twice going out, or twice coming home.
+12. A train that's out never changes the farm that she's bound for.
+13. If `f` is never pressed, each seed runs exactly as it did before locos could have farms.
 
 ## Other rules
 - An order of getting home is a queue: each train in turn runs the whole of its trip, while the ones
@@ -36,6 +38,12 @@
 - Of two ways that are as long as each other, a driver always tries the same one first.
 - In the shed, a driver's way is the shortest open one. Her job is chosen afresh as soon as a bridge
   is closed or opened.
+- A driver never takes fewer empties to suit a way that has just been opened. She keeps off it.
+- A bridge behind a driver counts against a way too. So once one that a homeward driver has crossed
+  is closing or shut, she keeps the way that she has.
+- A loco with a farm makes her trips to it, unless rule 5 needs her elsewhere, and keeps it next
+  season. In the shed, `f` has her job chosen afresh at once, even if she had none, unless she has
+  only just come in. If that leaves her with no job, she loses her place in the queue for track.
 - A driver who's granted track to her farm and back out of it, all at once, comes back as she went
   for that far.
 - Trains are always safe in the shed at the mill, which has room for them all.
