@@ -275,6 +275,15 @@ test "railways whose lines meet only in passing loops run, and are explained, as
   expect hash == 3966632532
 }
 
+test "railways with rings and bridges run, and are explained, as they always were" {
+  var hash = transcript(samples.goondi, 7, 0)
+  for seed in 0..40 {
+    hash = transcript(samples.random_network(u64(seed)), u64(seed), hash)
+  }
+
+  expect hash == 3660399093
+}
+
 test "a driver who waits in the shed gives up a way as soon as its bridge is shut" {
   picture = "  +---+\n@-+-=-+-A\"\"\"\"\"\"\nloco Ivy: 1\nloco Pip: 1"
   var state = Harvest.new(layout.read(picture), 1)
