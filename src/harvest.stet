@@ -22,6 +22,8 @@ const ticks_to_fill = 16
 const ticks_to_tip = 8
 
 pub data Crew {
+  // The farm that the viewer has given their loco, if any.
+  farm: FarmId? = none,
   // In the shed, this is the trip that they've asked to start, if any.
   trip: Trip? = none,
   // The track that they've run since the mill or, once they've turned, since their farm.
@@ -290,9 +292,24 @@ fn Harvest.replan_in_shed(edit self) {
 
   for id in 0..@crews.size {
     if not @train(id).is_home() or @crews[id].trip is none { continue }
-    @crews[id].trip = @next_trip(id)
-    if @crews[id].trip is none or @sections.has(:closing) { @crews[id].ticks_waited = 0 }
+    @replan(id)
   }
+}
+
+fn Harvest.replan(edit self, id: TrainId) {
+  require @train(id).is_home()
+
+  @crews[id].trip = @next_trip(id)
+  if @crews[id].trip is none or @sections.has(:closing) { @crews[id].ticks_waited = 0 }
+}
+
+// Gives a loco a farm of her own, or leaves her with none. A trip that has been granted track is
+// finished as it was planned.
+pub fn Harvest.give_farm(edit self, id: TrainId, farm: FarmId?) {
+  @crews[id].farm = farm
+
+  // A crew that has only just come in isn't looking for a job yet.
+  if @train(id).is_home() and @crews[id].ticks_busy == 0 { @replan(id) }
 }
 
 // Shuts each closing section that can be spared. Any move, grant or opening may have freed one.
@@ -415,7 +432,8 @@ fn Harvest.next_trip(self, id: TrainId) -> Trip? {
     if not @train(other).is_home() and crew.trip is some(theirs) { underway.push(theirs) }
   }
 
-  roster.next_trip(@layout, @sections, @railway, @fields, underway, @layout.drawing.locos[id].haul)
+  haul = @layout.drawing.locos[id].haul
+  roster.next_trip(@layout, @sections, @railway, @fields, underway, haul, only_to: @crews[id].farm)
 }
 
 // The trip is chosen afresh each time, since the bins that it counts on may have gone.

@@ -363,3 +363,100 @@ test "a driver who waits on the Goondi Ring names a train that's in the way" {
   var state = Harvest.new(layout.read(samples.goondi), 4)
   state.hear_out(4, each(none, 40))
 }
+
+fn Harvest.farm_called(self, name: Str) -> FarmId {
+  @layout.farms.find_where(farm => farm.name == name) else panic("there's no such farm")
+}
+
+// Runs to the end, and returns the letter of each trip that each loco starts.
+fn Harvest.log_trips(edit self, each_tick: fn(Harvest)) -> List<Text> {
+  var logs = List.filled(@crews.size, Text(""))
+  var was_out = @railway.dispatcher.trains.map(each => not each.is_home())
+  @bring_in((edit now) => {
+    each_tick(now)
+    for id, edit log in logs {
+      heading = now.heading(id)
+      if not was_out[id] and heading is some((letter, _)) { log.push_char(letter) }
+      was_out[id] = heading is not none
+    }
+  })
+
+  logs
+}
+
+fn is_all(log: Str, letter: Char) -> Bool {
+  not log.is_empty() and log.count("{letter}") == log.size
+}
+
+test "Nellie makes every trip to Abbott once it's hers" {
+  var state = Harvest.new(layout.read(samples.sandy_creek), u64(each(1..=5)))
+  state.give_farm(0, state.farm_called("Abbott"))
+  expect is_all(state.log_trips(_ => {})[0], 'A')
+}
+
+fn Harvest.taking_empties_to(self, farm: FarmId) -> TrainId? {
+  for id, crew in @crews {
+    theirs = crew.trip else continue
+    if not @train(id).is_home() and theirs.way.farm == farm and not theirs.deliveries.is_empty() {
+      return id
+    }
+  }
+
+  none
+}
+
+test "a loco that's bound for Cassar when she's given Abbott finishes that trip first" {
+  var state = Harvest.new(layout.read(samples.sandy_creek), 1), left = 0, has_turned = false
+  cassar = state.farm_called("Cassar")
+  while state.taking_empties_to(cassar) is none { state.tick() }
+  id = state.taking_empties_to(cassar) else panic("she was just found")
+  planned = copy (state.crews[id].trip else panic("she's out"))
+  state.give_farm(id, state.farm_called("Abbott"))
+  expect state.crews[id].trip == planned
+  while not state.train(id).is_home() {
+    expect state.way(id).farm == cassar
+    next = if state.crews[id].ticks_busy == 0 { state.train(id).moves.first() } else { none }
+    if next is some(:uncouple(:farm(_))) { left += 1 }
+    if next == :turn_round {
+      has_turned = state.train(id).cars == [state.layout.farms[cassar].cell]
+    }
+
+    state.tick()
+  }
+
+  expect has_turned and left == planned.deliveries.sum(delivery => delivery.bins)
+  expect is_all(state.log_trips(_ => {})[id], 'A')
+}
+
+test "Ivy goes only to Bonanno, and gathers at Abbott on her way home, while Pip goes to either" {
+  (ivy, pip) = (0, 1)
+  var has_gathered = false, pips_trips = ""
+  for seed in 1..=5 {
+    var state = Harvest.new(layout.read(samples.mulgrave), u64(seed))
+    state.give_farm(ivy, state.farm_called("Bonanno"))
+    logs = state.log_trips(now => {
+      if words.status(now, ivy) == "gathering at Abbott" { has_gathered = true }
+    })
+
+    expect is_all(logs[ivy], 'B')
+    pips_trips.add(logs[pip])
+  }
+
+  expect has_gathered and pips_trips.has('A') and pips_trips.has('B')
+}
+
+test "with bridge 7 shut, Goondi takes the long way to Doyle, over bridge 5" {
+  var state = Harvest.new(layout.read(samples.goondi), u64(each(1..=3)))
+  state.give_farm(0, state.farm_called("Doyle"))
+  state.toggle(6)
+  expect state.sections[6] is :closed
+  bridge = state.layout.sections[4].road[0]
+  logs = state.log_trips(now => {
+    if now.train(0).has_the_road() {
+      expect now.layout.way(now.way(0)).mileposts.has(bridge)
+      expect words.driver_says(now, 0).ends_with("I'm taking the long way.")
+    }
+  })
+
+  expect is_all(logs[0], 'D')
+}

@@ -1,5 +1,5 @@
 // Chooses the trip that a loco in the shed should make next.
-import ./layout { Layout, SectionState }
+import ./layout { FarmId, Layout, SectionState }
 import ./railway { Railway }
 import ./trip { Delivery, Trip }
 import ./ways { Way }
@@ -8,7 +8,8 @@ import ./ways { Way }
 // `cut` is how many of those have been filled.
 pub data Field { sent: Size, cut: Size }
 
-// Returns the trip that would move the most bins, or none if there's nothing to move.
+// Returns the trip that would move the most bins, or none if there's nothing to move. If
+// `only_to` names a farm, trips to the others aren't looked at.
 pub fn next_trip(
   layout: Layout,
   states: [SectionState],
@@ -16,11 +17,14 @@ pub fn next_trip(
   fields: [Field],
   underway: [Trip],
   haul: Size,
+  only_to: FarmId? = none,
 ) -> Trip? {
   claim if result is some(chosen) { not chosen.has_turned }
+  claim if result is some(chosen) and only_to is some(own) { chosen.way.farm == own }
 
   var best: Trip? = none, best_worth = (0, 0)
   for id, farm in layout.farms {
+    if only_to is some(own) and id != own { continue }
     way = ways.shortest_open(layout, states, id)
     deliveries = deliveries_along(layout, fields, layout.way(way), haul, railway.mill.empty)
     spoken_for = underway.sum(other => if other.way.farm == id and not other.has_turned {

@@ -9,9 +9,16 @@ const picture = """
 const uncut = [Field { sent: 0, cut: 0 }, Field { sent: 0, cut: 0 }]
 const all_cut = [Field { sent: 3, cut: 3 }, Field { sent: 6, cut: 6 }]
 
-fn choose(bins: Size, full: [Size], fields: [Field], underway: [Trip], haul: Size) -> Trip? {
+fn choose(
+  bins: Size,
+  full: [Size],
+  fields: [Field],
+  underway: [Trip],
+  haul: Size,
+  only_to: FarmId? = none,
+) -> Trip? {
   plan = layout.read(picture.replace("'", "\""))
-  next_trip(plan, [], Railway.new(plan.points.size, 1, bins, full), fields, underway, haul)
+  next_trip(plan, [], Railway.new(plan.points.size, 1, bins, full), fields, underway, haul, only_to)
 }
 
 fn shares(chosen: Trip?) -> List<(Int, Int)> {
@@ -32,4 +39,10 @@ test "a loco runs light to fetch full bins, unless another is on its way for the
   expect choose(20, [0, 5], all_cut, [], 7) == fetch
   expect choose(20, [0, 5], all_cut, [fetch], 7) is none
   expect choose(20, [0, 0], all_cut, [], 7) is none
+}
+
+test "a loco with a farm goes there or nowhere, and still leaves empties on the way" {
+  expect shares(choose(20, [0, 0], uncut, [], 7, only_to: 0)) == [(0, 3)]
+  expect shares(choose(20, [0, 0], uncut, [], 7, only_to: 1)) == [(1, 6), (0, 1)]
+  expect choose(20, [0, 5], all_cut, [], 7, only_to: 0) is none
 }

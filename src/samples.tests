@@ -3,6 +3,7 @@ import random
 import ./layout
 
 pub const sandy_creek: Str = embed "../railways/sandy-creek.txt"
+pub const mulgrave: Str = embed "../railways/mulgrave.txt"
 pub const goondi: Str = embed "../railways/goondi.txt"
 
 // The ways to A are 12 and 40 long, to B 24 and 28, and to C 18 and 34. Bridge 1 is the upper one.
