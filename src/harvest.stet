@@ -35,6 +35,11 @@ pub data Crew {
   ticks_busy: Int = 0,
 }
 
+// Whether their loco has a farm, and their trip is to another.
+fn Crew.is_helping_out(self) -> Bool {
+  @farm is some(own) and @trip is some(theirs) and theirs.way.farm != own
+}
+
 pub type Harvest {
   pub readonly layout: Frozen<Layout>,
   pub readonly railway: Railway,
@@ -310,6 +315,11 @@ pub fn Harvest.give_farm(edit self, id: TrainId, farm: FarmId?) {
 
   // A crew that has only just come in isn't looking for a job yet.
   if @train(id).is_home() and @crews[id].ticks_busy == 0 { @replan(id) }
+
+  // Another may have a job at a farm that was nobody's, and not be needed there any more.
+  for other in 0..@crews.size {
+    if @train(other).is_home() and @crews[other].is_helping_out() { @replan(other) }
+  }
 }
 
 // Shuts each closing section that can be spared. Any move, grant or opening may have freed one.
@@ -432,8 +442,12 @@ fn Harvest.next_trip(self, id: TrainId) -> Trip? {
     if not @train(other).is_home() and crew.trip is some(theirs) { underway.push(theirs) }
   }
 
+  // Every harvest has to come in, even from a farm that no loco would go to.
+  own_farms = @crews.map(crew => crew.farm)
+  is_stalled = roster.is_stalled(@layout, @railway, @fields, underway, own_farms)
+  only_to = if is_stalled { none } else { @crews[id].farm }
   haul = @layout.drawing.locos[id].haul
-  roster.next_trip(@layout, @sections, @railway, @fields, underway, haul, only_to: @crews[id].farm)
+  roster.next_trip(@layout, @sections, @railway, @fields, underway, haul, only_to)
 }
 
 // The trip is chosen afresh each time, since the bins that it counts on may have gone.

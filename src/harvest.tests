@@ -460,3 +460,94 @@ test "with bridge 7 shut, Goondi takes the long way to Doyle, over bridge 5" {
 
   expect is_all(logs[0], 'D')
 }
+
+test "the harvest comes in though every loco has Abbott, and Abbott's is fetched first" {
+  var state = Harvest.new(layout.read(samples.sandy_creek), u64(each(1..=2)))
+  abbott = state.farm_called("Abbott")
+  for id in 0..state.crews.size { state.give_farm(id, abbott) }
+  _ = state.log_trips(now => if now.crews.any(crew => crew.is_helping_out()) {
+    expect now.fields[abbott].cut == now.layout.farms[abbott].field.size
+    expect now.railway.farms[abbott].total() == 0
+  })
+}
+
+test "no loco leaves her farm while every farm has a loco" {
+  var state = Harvest.new(layout.read(samples.mulgrave), u64(each(1..=5)))
+  state.give_farm(0, state.farm_called("Abbott"))
+  state.give_farm(1, state.farm_called("Bonanno"))
+  logs = state.log_trips(_ => {})
+  expect is_all(logs[0], 'A') and is_all(logs[1], 'B')
+}
+
+test "no loco leaves her farm for bins that another will gather on her way home" {
+  picture = "  ''       ''''''\n@---A---------B\nloco Ivy: 9\nloco Pip: 9"
+  var state = Harvest.new(layout.read(picture.replace("'", "\"")), u64(each(1..=5)))
+  far = state.farm_called("Farm B")
+  for id in 0..2 { state.give_farm(id, far) }
+  expect is_all(state.log_trips(_ => {}).join(""), 'B')
+}
+
+test "a loco fetches the only bin from a farm that's nobody's, and goes back to her own" {
+  picture = "''''''''''''A---@---B'''\nloco Ivy: 1\nbins: 1"
+  var state = Harvest.new(layout.read(picture.replace("'", "\"")), 1)
+  (a, b) = (state.farm_called("Farm A"), state.farm_called("Farm B"))
+  state.give_farm(0, a)
+
+  // Sooner or later she comes home before it has been filled.
+  while state.railway.farms[a].total() == 0 or not state.train(0).is_home() { state.tick() }
+  sent = state.fields[a].sent
+  expect sent < 12
+  state.give_farm(0, b)
+  while state.fields[b].cut < 3 {
+    state.tick()
+    expect state.fields[a].sent == sent and state.ticks < patience
+  }
+
+  state.bring_in((edit _now) => {})
+}
+
+test "a loco in the shed gives up a job at nobody's farm as soon as another loco may go there" {
+  var state = Harvest.new(layout.read(samples.sandy_creek), 1)
+  abbott = state.farm_called("Abbott")
+  for id in 0..state.crews.size { state.give_farm(id, abbott) }
+  while state.wait(4) is none or not state.crews[4].is_helping_out() { state.tick() }
+  expect state.train(4).is_home()
+  state.give_farm(0, each(none, state.way(4).farm))
+  expect state.crews[4].trip is none and state.wait(4) is none
+}
+
+// Now and then, a loco is given a farm, or less often none, or a loop or a bridge is closed or
+// opened.
+test "whichever farms the locos are given, they keep to them, and the harvest comes in" (
+  seed: u64,
+  calm: u8,
+) {
+  var state = Harvest.new(layout.read(each(samples.random_railways(seed))), seed)
+  var rng = random.new(seed), bound_for: List<FarmId?> = state.crews.map(_ => none)
+  for id in 0..state.crews.size { state.give_farm(id, rng.below(state.layout.farms.size)) }
+  state.bring_in((edit now) => {
+    for id, edit farm in bound_for {
+      if now.train(id).is_home() {
+        farm = none
+        continue
+      }
+
+      if farm is none { model.check_job(now, id) } else { expect farm == now.way(id).farm }
+      farm = now.way(id).farm
+    }
+
+    if rng.below(8 * Int(calm) + 1) == 0 {
+      farm = FarmId(rng.below(now.layout.farms.size))
+      now.give_farm(rng.below(now.crews.size), if rng.below(5) == 0 { none } else { farm })
+    }
+
+    if not now.sections.is_empty() and rng.below(8 * Int(calm) + 1) == 0 {
+      now.toggle(rng.below(now.sections.size))
+    }
+
+    now.check_excuses()
+    for id in 0..now.crews.size {
+      if now.train(id).is_home() { model.check_job(now, id) }
+    }
+  })
+}

@@ -299,6 +299,20 @@ fn every_run(layout: Layout, way: Way) -> List<List<Cell>> {
   runs
 }
 
+// A loco with a farm has a job at another only if no loco would go there, and there's nothing to
+// fetch from any loco's own farm, and nothing that could be taken to one.
+pub fn check_job(state: Harvest, id: TrainId) {
+  own = state.crews[id].farm else return
+  farm = state.crews[id].trip?.way.farm else return
+  if farm == own { return }
+  for crew in state.crews {
+    theirs = crew.farm else panic("a loco with no farm could have gone")
+    has_cane = state.fields[theirs].sent < state.layout.farms[theirs].field.size
+    expect theirs != farm and state.railway.farms[theirs].total() == 0
+    expect not has_cane or state.railway.mill.total() == 0
+  }
+}
+
 pub fn check_rules(state: Harvest) {
   check_farms(state)
   check_track(state)

@@ -45,6 +45,34 @@ pub fn next_trip(
   best
 }
 
+// Whether the harvest could never come in if each loco kept to her own farm. `own_farms` has each
+// loco's, if any. Either those farms are all finished, or they can't go on, since every bin has
+// been left at the others.
+pub fn is_stalled(
+  layout: Layout,
+  railway: Railway,
+  fields: [Field],
+  underway: [Trip],
+  own_farms: [FarmId?],
+) -> Bool {
+  if own_farms.any(own => own is none) { return false }
+
+  // A train that's out to one of them may yet gather what's left at the farms that she passes.
+  if underway.any(other => own_farms.has(other.way.farm)) { return false }
+  var bins_elsewhere = 0, is_cane_left = false
+  for id, bins in railway.farms {
+    if not own_farms.has(id) {
+      bins_elsewhere += bins.total()
+    } else if bins.total() > 0 {
+      return false
+    } else if fields[id].cut < layout.farms[id].field.size {
+      is_cane_left = true
+    }
+  }
+
+  not is_cane_left or (bins_elsewhere == railway.bin_count and underway.is_empty())
+}
+
 // Shares out the empties among the farms on a way, starting from its far end. Empties never
 // come home unfilled, so a farm is sent no more than it has cane for.
 fn deliveries_along(
