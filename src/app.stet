@@ -3,6 +3,7 @@ import ./harvest { Harvest }
 import ./layout { Layout, SectionId }
 import ./map { Selection }
 import ./signs { Signs }
+import ./train { TrainId }
 
 // How many beats the railway rests for between one season and the next.
 const off_season = 80
@@ -49,12 +50,16 @@ pub fn App.slow_down(edit self) { @speed = max(@speed / 2, 1) }
 
 pub fn App.toggle_pause(edit self) { @is_paused = not @is_paused }
 
-// The cane grows back, and sections that were closed stay closed.
+// The cane grows back. Sections that were closed stay closed, and each loco keeps her farm.
 fn App.start_next_season(edit self) {
   @seed +%= 1
   var next = Harvest.new(@harvest.layout, @seed)
   for id, state in @harvest.sections {
     if state is not :open { next.toggle(id) }
+  }
+
+  for id, crew in @harvest.crews {
+    if crew.farm is not none { next.give_farm(id, crew.farm) }
   }
 
   (@harvest, @beats_rested) = (next, 0)
@@ -77,6 +82,11 @@ pub fn App.select_waiting_train(edit self) {
       return
     }
   }
+}
+
+// Gives a loco the next farm by letter, or none after the last.
+pub fn App.give_next_farm(edit self, id: TrainId) {
+  @harvest.give_farm(id, @harvest.layout.farm_after(@harvest.crews[id].farm))
 }
 
 // Moves so many places along the sections, which wrap round.

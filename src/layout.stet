@@ -137,6 +137,14 @@ pub fn Layout.is_bridge(self, cell: Cell) -> Bool { @drawing.at(@points[cell]) =
 
 pub fn Layout.letter(self, farm: FarmId) -> Char { @drawing.at(@points[@farms[farm].cell]) }
 
+// The next farm by letter. The first comes after none, and none comes after the last.
+pub fn Layout.farm_after(self, farm: FarmId?) -> FarmId? {
+  List
+    .filled_by(@farms.size, id => FarmId(id))
+    .filter(id => if farm is some(last) { @letter(id) > @letter(last) } else { true })
+    .min_by(id => @letter(id))
+}
+
 // Whether the character at `point` is track that could join what's on that side of it.
 fn reaches(picture: Drawing, point: Point, side: Side) -> Bool {
   match picture.at(point) {

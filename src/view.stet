@@ -38,7 +38,7 @@ pub fn show(edit app: App) {
       padding: (1, 0),
       () => speech(app.harvest, app.selection),
     )
-    ui.label(key_help(app.selection), style: faint)
+    ui.label(key_help(app.harvest, app.selection), style: faint)
   })
 }
 
@@ -46,6 +46,7 @@ fn handle_keys(edit app: App) {
   if ui.is_pressed(:down) or ui.is_pressed(:tab) { app.select_train(1) }
   if ui.is_pressed(:up) { app.select_train(-1) }
   if ui.is_pressed(:char('w')) { app.select_waiting_train() }
+  if app.selection is :train(id) and ui.is_pressed(:char('f')) { app.give_next_farm(id) }
   if ui.is_pressed(:right) { app.select_section(1) }
   if ui.is_pressed(:left) { app.select_section(-1) }
   if app.selection is :section(id) and ui.is_pressed(:char('c')) { app.toggle(id) }
@@ -59,9 +60,14 @@ fn handle_keys(edit app: App) {
   if ui.is_pressed(:char('q')) { ui.quit() }
 }
 
-fn key_help(selection: Selection) -> Text {
-  closing = if selection is :section(_) { "c close/open" } else { "1-9 close/open" }
-  " ↑↓ train  w waiting  ←→ loop  {closing}  +- speed  space pause  q quit"
+// This has to fit 80 columns.
+fn key_help(state: Harvest, selection: Selection) -> Text {
+  closing = match selection {
+    :train(_) => "1-9 close"
+    :section(id) => if state.sections[id] is :open { "c close" } else { "c open" }
+  }
+
+  " ↑↓ train  w waiting  f farm  ←→ loop  {closing}  +- speed  space pause  q quit"
 }
 
 fn heading(app: App) {
@@ -117,8 +123,7 @@ fn train_row(state: Harvest, id: TrainId, selection: Selection, expected: TrainI
 // The dispatcher's order gives way to a long speech.
 fn speech(state: Harvest, selection: Selection) {
   (speaker, color, said) = match selection {
-    :train(id) =>
-      ("{words.loco_name(state, id)}'s driver", map.livery(id), words.driver_says(state, id))
+    :train(id) => (words.driver_name(state, id), map.livery(id), words.driver_says(state, id))
     :section(id) =>
       (words.section_name(state, id), tui.Color.usual, words.signalman_says(state, id))
   }

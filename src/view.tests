@@ -239,3 +239,107 @@ test "all of the Goondi Ring fits a terminal of 80 by 24" {
   )
   expect not desk.screen().contains("…")
 }
+
+// Hurries on, with no screen, for as long as the condition holds.
+fn Desk.run_while(edit self, condition: fn(App) -> Bool) {
+  while condition(@app) { @app.beat(() => true) }
+}
+
+// The line of the list that has this loco.
+fn row_of(screen: Str, name: Str) -> Text {
+  screen.lines().first_where(line => line.contains(" {name.first_bytes(1)} {name} "))
+    else panic("she's listed")
+}
+
+test "f goes through the farms by letter and back to none, which leaves the run as it was" {
+  var desk = Desk.new()
+  desk.watch(each(10, 300, 700))
+  expect not desk.app.harvest.train(0).is_home()
+  before = desk.press(" ")
+  var usual = copy desk.app.harvest
+  for farm in ["Abbott", "Bonanno", "Cassar", "Dhillon", "Etxeberria"] {
+    expect desk.press("f").contains(" Nellie's driver, for {farm}: I")
+  }
+
+  expect desk.press("f") == before and before.contains(" Nellie's driver: I")
+  _ = desk.press(" ")
+  while not usual.is_in() {
+    usual.tick()
+    desk.app.beat(() => true)
+    expect desk.app.harvest.railway.dispatcher.trains == usual.railway.dispatcher.trains
+  }
+
+  expect desk.app.harvest.is_in()
+}
+
+test "with no job, Nellie says there's nothing for her at Abbott, and she keeps it next season" {
+  var desk = Desk.new(seed: u64(each(1..=5))), has_said_so = false
+  _ = desk.press("f")
+  while not desk.app.harvest.is_in() {
+    said = words.driver_says(desk.app.harvest, 0)
+    is_idle = desk.app.harvest.crews[0].trip is none
+    expect (said == "Nothing for me at Abbott just now. The billy's on.") == is_idle
+    if is_idle { has_said_so = true }
+    desk.app.beat(() => true)
+  }
+
+  expect has_said_so
+  expect desk.screen().contains("Nellie's driver, for Abbott: That's the last of the cane.")
+  desk.run_while(now => now.season == 1)
+  desk.watch(5)
+  expect desk.screen().contains("Nellie's driver, for Abbott: I have the road.")
+  expect desk.app.harvest.layout.letter(desk.app.harvest.way(0).farm) == 'A'
+  expect desk.app.harvest.crews[1..].all(crew => crew.farm is none)
+}
+
+// The name of a farm that has no cane left and no bins.
+fn finished_farm(state: Harvest) -> Text? {
+  for id, farm in state.layout.farms {
+    if state.fields[id].cut == farm.field.size and state.railway.farms[id].total() == 0 {
+      return farm.name
+    }
+  }
+
+  none
+}
+
+test "a loco that's waiting in the shed loses her job at once if there's nothing at her new farm" {
+  var desk = Desk.new(seed: 1)
+  desk.run_while(
+    now => finished_farm(now.harvest) is none
+      or not words.status(now.harvest, 2).starts_with("in shed, waiting for")
+  )
+  farm = finished_farm(desk.app.harvest) else panic("it was just found")
+  var screen = desk.press(" " + down + down)
+  expect row_of(screen, "Perth").contains("in shed, waiting for") and screen.contains("◂ expected")
+  while not screen.contains("for {farm}:") { screen = desk.press("f") }
+
+  expect row_of(screen, "Perth").contains("in the shed") and not screen.contains("◂ expected")
+  expect screen.words()
+    .list()
+    .join(" ")
+    .contains("Perth's driver, for {farm}: Nothing for me at {farm} just now. The billy's on.")
+}
+
+test "a loco in the shed has a job at once if there's one at her new farm" {
+  var desk = Desk.new()
+  expect desk.press(" ").contains("Nellie's driver: No job for me just now.")
+  expect desk.press("f").contains("for Abbott: I'm about to ask for the road to Abbott.")
+  expect desk.press("f").contains("for Bonanno: I'm about to ask for the road to Bonanno.")
+}
+
+test "f does nothing while a loop or a bridge is selected" {
+  (picture, keys, name) =
+    each((samples.sandy_creek, right, "Loop 1:"), (samples.goondi, left, "Bridge 7:"))
+  var desk = Desk.new(picture)
+  before = desk.press(keys)
+  expect before.contains(name) and desk.press("f") == before
+  expect desk.app.harvest.crews.all(crew => crew.farm is none)
+}
+
+test "all of the key help shows in 80 columns, whatever is selected" {
+  (keys, closing) = each((down, "1-9 close"), (right, "c close"), ("1", "c open"))
+  var desk = Desk.new()
+  expect desk.press(keys).lines()[23].trim_end()
+    == " ↑↓ train  w waiting  f farm  ←→ loop  {closing}  +- speed  space pause  q quit"
+}

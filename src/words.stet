@@ -39,7 +39,11 @@ pub fn driver_says(state: Harvest, id: TrainId) -> Text {
 
   if not state.train(id).is_home() { return "I'm at a signal. I'm {errand(state, id)}." }
   if state.is_in() { return "That's the last of the cane." }
-  if state.crews[id].trip is none { return "No job for me just now. The billy's on." }
+  if state.crews[id].trip is none {
+    own = state.crews[id].farm else return "No job for me just now. The billy's on."
+    return "Nothing for me at {farm_name(state, own)} just now. The billy's on."
+  }
+
   if state.sections.find(:closing) is some(closing) {
     "I'm held at the mill until {section_name(state, closing).lower_ascii()} has been closed."
   } else {
@@ -120,6 +124,11 @@ pub fn way_home(state: Harvest) -> Text {
 }
 
 pub fn loco_name(state: Harvest, id: TrainId) -> Text { state.layout.drawing.locos[id].name }
+
+pub fn driver_name(state: Harvest, id: TrainId) -> Text {
+  own = state.crews[id].farm else return "{loco_name(state, id)}'s driver"
+  "{loco_name(state, id)}'s driver, for {farm_name(state, own)}"
+}
 
 pub fn section_name(state: Harvest, id: SectionId) -> Text {
   "{if state.layout.sections[id].is_bridge { "Bridge" } else { "Loop" }} {id + 1}"
