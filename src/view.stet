@@ -109,6 +109,12 @@ fn train_row(state: Harvest, id: TrainId, selection: Selection, expected: TrainI
       style: Style { ..livery, bold: is_selected },
       width: :fixed(name_columns),
     )
+
+    // This column takes up room only while some loco has a farm.
+    if state.crews.any(crew => crew.farm is not none) {
+      ui.label(if state.crews[id].farm is none { " " } else { "◆" }, style: livery)
+    }
+
     ui.label(
       words.status(state, id),
       style: if is_waiting { Style {} } else { faint },

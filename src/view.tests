@@ -153,6 +153,12 @@ test "a beat that runs out of time is cut short, but still moves the trains" {
 test "no driver is cut short in a terminal of 80 by 24" {
   picture = each(samples.sandy_creek, samples.goondi)
   var desk = Desk.new(picture), longest = 0
+
+  // Farms lengthen the rows and the speeches. The last by letter has Sandy Creek's longest name.
+  if each(false, true) {
+    _ = desk.press("f" + down + "f".repeat(desk.app.harvest.layout.farms.size) + down + "ff")
+  }
+
   _ = desk.press("+++")
   while not desk.app.harvest.is_in() {
     desk.watch(1)
@@ -160,7 +166,7 @@ test "no driver is cut short in a terminal of 80 by 24" {
     expect not screen.contains("…")
     if desk.app.selection is :train(id) {
       state = desk.app.harvest
-      said = "{words.loco_name(state, id)}'s driver: {words.driver_says(state, id)}"
+      said = "{words.driver_name(state, id)}: {words.driver_says(state, id)}"
       expect screen.words().list().join(" ").contains(said)
       longest = max(longest, said.size)
     }
@@ -258,10 +264,16 @@ test "f goes through the farms by letter and back to none, which leaves the run 
   before = desk.press(" ")
   var usual = copy desk.app.harvest
   for farm in ["Abbott", "Bonanno", "Cassar", "Dhillon", "Etxeberria"] {
-    expect desk.press("f").contains(" Nellie's driver, for {farm}: I")
+    screen = desk.press("f")
+    expect screen.contains(" Nellie's driver, for {farm}: I")
+    expect row_of(screen, "Nellie").contains("◆ {words.status(desk.app.harvest, 0)}")
+    expect not ["Homebush", "Perth", "Tully", "Wattle"].any(
+      name => row_of(screen, name).contains("◆")
+    )
   }
 
   expect desk.press("f") == before and before.contains(" Nellie's driver: I")
+  expect not row_of(before, "Nellie").contains("◆")
   _ = desk.press(" ")
   while not usual.is_in() {
     usual.tick()
@@ -342,4 +354,20 @@ test "all of the key help shows in 80 columns, whatever is selected" {
   var desk = Desk.new()
   expect desk.press(keys).lines()[23].trim_end()
     == " ↑↓ train  w waiting  f farm  ←→ loop  {closing}  +- speed  space pause  q quit"
+}
+
+test "beside the column of ◆, there's still room for the longest train and its mark" {
+  var desk = Desk.new(), has_seen_it = false
+  _ = desk.press(up + "f")
+  while not desk.app.harvest.is_in() {
+    desk.app.beat(() => true)
+    state = desk.app.harvest
+    if state.wait(4)?.other != 0 or state.train(0).bins() < 14 { continue }
+    expect row_of(desk.screen(), "Nellie")
+      .contains("14/14 {map.bin_glyph(state, 0).repeat(14)} ◂ expected")
+    has_seen_it = true
+    break
+  }
+
+  expect has_seen_it
 }
