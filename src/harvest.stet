@@ -10,7 +10,7 @@ import ./draft { Draft }
 import ./driver { Wait, are_all_stuck, is_stuck, is_true_snag }
 import ./layout { Cell, FarmId, Layout, Section, SectionId, SectionState, are_separate }
 import ./plans { Plan }
-import ./railway { Railway }
+import ./railway { Bins, Railway }
 import ./roster { Field }
 import ./train { Leg, Move, Train, TrainId }
 import ./trip { Trip }
@@ -279,6 +279,8 @@ pub fn Harvest.toggle(edit self, id: SectionId) {
     other == id or state is :closing or @sections[other] == state
   }
 
+  claim every other, crew in old @crews { @train(other).is_home() or @crews[other] == crew }
+
   if @sections[id] is :open {
     if @farm_that_needs(id) is not none { return }
     @sections[id] = :closing
@@ -293,7 +295,8 @@ pub fn Harvest.toggle(edit self, id: SectionId) {
 
 // Drivers are heard from between ticks too, so a job can't be left on a way that's no longer open.
 fn Harvest.replan_in_shed(edit self) {
-  claim @sections == old @sections
+  claim @sections == old @sections and identical(@railway, old @railway)
+  claim every id, crew in old @crews { @train(id).is_home() or @crews[id] == crew }
 
   for id in 0..@crews.size {
     if not @train(id).is_home() or @crews[id].trip is none { continue }
@@ -303,6 +306,10 @@ fn Harvest.replan_in_shed(edit self) {
 
 fn Harvest.replan(edit self, id: TrainId) {
   require @train(id).is_home()
+  claim identical(@railway, old @railway) and @sections == old @sections
+  claim every other, crew in old @crews {
+    @crews[other].farm == crew.farm and (other == id or @crews[other] == crew)
+  }
 
   @crews[id].trip = @next_trip(id)
   if @crews[id].trip is none or @sections.has(:closing) { @crews[id].ticks_waited = 0 }
@@ -311,6 +318,15 @@ fn Harvest.replan(edit self, id: TrainId) {
 // Gives a loco a farm of her own, or leaves her with none. A trip that has been granted track is
 // finished as it was planned.
 pub fn Harvest.give_farm(edit self, id: TrainId, farm: FarmId?) {
+  claim @crews[id].farm == farm
+  claim every other, crew in old @crews { other == id or @crews[other].farm == crew.farm }
+
+  // It moves no train or bin, and changes nothing else about a train that's out.
+  claim identical(@railway, old @railway)
+  claim every other, crew in old @crews {
+    @train(other).is_home() or @crews[other] == Crew { ..crew, farm: @crews[other].farm }
+  }
+
   @crews[id].farm = farm
 
   // A crew that has only just come in isn't looking for a job yet.
@@ -371,6 +387,13 @@ fn Harvest.cut_cane(edit self) {
 }
 
 fn Harvest.work(edit self, id: TrainId) {
+  // A train that's out never changes the farm that she's bound for.
+  claim every other, crew in old @crews {
+    (old self).train(other).is_home()
+      or @train(other).is_home()
+      or @crews[other].trip?.way.farm == crew.trip?.way.farm
+  }
+
   if @crews[id].ticks_busy > 0 {
     @crews[id].ticks_busy -= 1
     return
@@ -436,6 +459,7 @@ table ticks_for(move: Move, is_loaded: Bool) -> Int {
 
 fn Harvest.next_trip(self, id: TrainId) -> Trip? {
   claim if result is some(chosen) { not chosen.has_turned }
+  claim if result is some(chosen) { may_go_to(@crews, @railway.farms, id, chosen.way.farm) }
 
   var underway = List<Trip>()
   for other, crew in @crews {
@@ -450,9 +474,20 @@ fn Harvest.next_trip(self, id: TrainId) -> Trip? {
   roster.next_trip(@layout, @sections, @railway, @fields, underway, haul, only_to)
 }
 
+// A loco with a farm goes to another only if every loco has one, and none of those has a bin at it.
+spec fn may_go_to(crews: [Crew], sidings: [Bins], id: TrainId, farm: FarmId) -> Bool {
+  own = crews.get(id)?.farm else return true
+  own == farm or every crew in crews {
+    crew.farm is some(theirs) and every at, bins in sidings { at != theirs or bins.total() == 0 }
+  }
+}
+
 // The trip is chosen afresh each time, since the bins that it counts on may have gone.
 fn Harvest.start_trip(edit self, id: TrainId) -> Wait? {
   require @train(id).is_home()
+  claim if @crews[id].trip is some(theirs) {
+    may_go_to(old @crews, old @railway.farms, id, theirs.way.farm)
+  }
 
   chosen = @next_trip(id)
   @crews[id].trip = chosen

@@ -55,6 +55,13 @@ pub fn is_stalled(
   underway: [Trip],
   own_farms: [FarmId?],
 ) -> Bool {
+  // A loco is never taken off her farm while another has none, or while any of theirs has a bin.
+  claim if result {
+    every own in own_farms {
+      own is some(id) and every at, bins in railway.farms { at != id or bins.total() == 0 }
+    }
+  }
+
   if own_farms.any(own => own is none) { return false }
 
   // A train that's out to one of them may yet gather what's left at the farms that she passes.
