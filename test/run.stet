@@ -62,4 +62,11 @@ fn main() {
     ("5", "Bridge 5: It's closed."),
     ("++++++", "the harvest is in!"),
   ])
+
+  // Every loco has a farm, so most of the 26 are nobody's.
+  play("{program} largest.txt", [
+    ("f".repeat(26), "Nellie's driver, for Farm Z:"),
+    ("\tf\tf", "Wattle's driver, for Farm A:"),
+    ("++++++", "the harvest is in!"),
+  ])
 }
