@@ -25,7 +25,7 @@ Abbott □0 ■8               ╭────╮ Bonanno □7 ■12    ≈~ Cas
  Perth's driver: I'm expecting Wattle, homeward with 5 full bins. If I went on
  now, we couldn't all get home. Loop 2 holds only 5 bins, and I'd have 7.
  Order of getting home: Wattle, Nellie, Tully, Homebush, Perth.
- ↑↓ train  w waiting  ←→ loop  1-9 close/open  +- speed  space pause  q quit
+ ↑↓ train  w waiting  f farm  ←→ loop  1-9 close  +- speed  space pause  q quit
 ```
 
 A loco is shown by its initial, and the track that it's been granted is in its color. `#2 ≤5` is loop 2, which holds a loco and five bins. That sign turns red when the selected train is too long for it.
@@ -40,11 +40,23 @@ A loco is shown by its initial, and the track that it's been granted is in its c
 |-|-|
 | ↑ ↓ Tab | Select a train, and hear from its driver |
 | w | Select the next train that's waiting for another |
+| f | Give the selected loco the next farm, or none after the last |
 | 1 to 9 | Close that loop or bridge, or open it again |
 | ← →, then c | Select any loop or bridge, and close or open it |
 | + - | Hurry time, up to 64 times, or slow it again |
 | Space | Pause |
 | q | Quit |
+
+## A farm of her own
+Every loco starts with no farm. With a train selected, `f` gives her the first farm by letter, then each of the others, and then none again. It works while paused, and does nothing while a loop or a bridge is selected. Her words are then headed "Nellie's driver, for Cassar:", her row has a `◆`, and she keeps the farm next season.
+
+- She makes her trips to it, and leaves trips to other farms to the other locos. With no job, she says "Nothing for me at Cassar just now. The billy's on."
+- She still leaves empties and gathers at the farms that she passes, and chooses her way as any driver does. Other locos may still go to her farm, and several may have the same one.
+- A trip that has been granted track is finished as it was planned. A job that she's still waiting in the shed to start is chosen afresh at once.
+
+There's one exception, so that every harvest comes in. If every loco has a farm, some farms may be nobody's. The locos go to those only when no train is out to any of their own, and:
+- their own are all finished, with no cane left and no bins, or
+- every bin is standing at a farm that's nobody's, and every train is home. Then one loco fetches some, and they go back to their own farms.
 
 ## Ways round, and bridges
 This is railways/goondi.txt, which fits 80 by 24 too:
@@ -73,7 +85,7 @@ This is railways/goondi.txt, which fits 80 by 24 too:
  Johnstone's driver: I have the road. I'm bound for Camuglia with 9 empties.
  I'm taking the long way.
  Order of getting home: Mena, Johnstone, Ethel.
- ↑↓ train  w waiting  ←→ loop  1-9 close/open  +- speed  space pause  q quit
+ ↑↓ train  w waiting  f farm  ←→ loop  1-9 close  +- speed  space pause  q quit
 ```
 
 A **way** joins the mill to a farm, and uses no track twice. A passing loop's two roads count as one way. Its length is in characters, by the main roads. It's **open** if none of its bridges (═) is shut or closing.
@@ -116,13 +128,13 @@ bins: 30
 - A line with a colon is a setting, and all are optional. A `loco` line gives its name, whose initial has to be one column wide, and the most bins that it can pull. `bins` is how many the railway owns. Without them there are three locos and 60 bins.
 
 ## What's proved
-These hold for any railway, and whichever loops and bridges are closed and opened. Each is about a program that keeps running: that it never stops at one of the checks below is only tested.
+These hold for any railway, whichever loops and bridges are closed and opened, and whichever farms the locos are given. Each is about a program that keeps running: that it never stops at one of the checks below is only tested.
 
 **Track and bins**
 - No two trains are ever on the same track, counting every bin, and no train runs into its own bins.
 - The railway always has as many bins as its drawing gives it. A move changes only the siding that it names.
-- A train stays in one piece, and moves one character at a time, where the drawing's rails meet. It leaves and enters the shed only at the mill. It runs out as far as its own farm, turns round there alone, and runs home.
-- No train runs over the same track twice going out, or twice coming home, however often it changes its way. It never changes its farm.
+- A train stays in one piece, and moves one character at a time, where the drawing's rails meet. It leaves and enters the shed only at the mill. It runs out as far as the farm that it's bound for, turns round there alone, and runs home.
+- No train runs over the same track twice going out, or twice coming home, however often it changes its way. While it's out, it never changes the farm that it's bound for.
 - It leaves empties only at a farm on the way out, gathers full bins only from a farm that it stands across on the way home, and unloads only at the mill.
 
 **Getting home**
@@ -137,6 +149,10 @@ These hold for any railway, and whichever loops and bridges are closed and opene
 - Every farm always has a way that crosses no bridge that's shut or closing. A key refuses to close something if, and only if, that would leave a farm without one of the ways that were found for it.
 - The track that's closed is just the loops and bridges that are shut, and no train is on one or has been granted it.
 - Opening one always works. At every moment, one is still closing only if a train holds it or there'd be no order without it. Closing or opening one changes no other, except that one that was closing may close.
+
+**A farm of her own**
+- A loco with a farm starts a trip to another only if every loco has a farm, and none of those has a bin at it. The rest of that exception, and that she does go when there's work, is only tested.
+- Giving a loco a farm moves no train or bin, changes no other loco's farm, and leaves the trip of every train that's out just as it was.
 
 **What a driver says**
 - A waiting driver names a train that's on the route that she has planned, or has been granted some of it. Unless she's in the shed, where nobody waits for her, that train either has track to run or is ahead of her in the order. So drivers never wait for each other in a ring.
@@ -153,11 +169,12 @@ The tests run Sandy Creek, the Goondi Ring and random railways, with and without
 - that all of the ways to a farm are found, with their lengths, and that more than 32 are refused
 - which ways a driver may change to, that she plans to come back as she went, and that empties are shared out along the shortest open way
 - how many bins a train takes and leaves, that it never has more than it can pull, and that it draws out empties only while it stands across the mill
-- that each driver gets her turn, and that every harvest comes in, whichever loops and bridges are closed
+- that each driver gets her turn, and that every harvest comes in, whichever loops and bridges are closed and whichever farms the locos have
+- that `f` takes the farms by letter, that a job in the shed is then chosen afresh, and that a loco keeps her farm next season
 - that a train with the road into the mill is the next one home
 - that a driver says "I have the road" just when she's been granted it
 - that a driver who has been refused names a train until her way is clear, that it's the one leaving the loop ahead if another stands in it, and which loop she mentions
-- that railways with no rings or bridges run as they always have
+- that if `f` is never pressed, railways run as they did before there was such a key
 - the rest of what she says, which farm a bridge names, what the screen shows, and what the keys do
 
 ## The code
