@@ -128,40 +128,51 @@ bins: 30
 - A line with a colon is a setting, and all are optional. A `loco` line gives its name, whose initial has to be one column wide, and the most bins that it can pull. `bins` is how many the railway owns. Without them there are three locos and 60 bins.
 
 ## What's proved
-These hold for any railway, whichever loops and bridges are closed and opened, and whichever farms the locos are given. Each is about a program that keeps running: that it never stops at one of the checks below is only tested.
+These hold for any railway, whichever loops and bridges are closed and opened, and whichever farms the locos are given. They share two gaps:
+- They're about the railway's workings. That the keys reach those, and that the screen and the drivers' words report them rightly, is only tested.
+- They're about a program that keeps running. That it never stops at one of the run-time checks below is only tested.
+
+A train asks for track a signal at a time, and there's a signal before each junction and at each farm. Her **route** is the rest of her trip, beyond the track that she has been granted.
 
 **Track and bins**
-- No two trains are ever on the same track, counting every bin, and no train runs into its own bins.
-- The railway always has as many bins as its drawing gives it. A move changes only the siding that it names.
-- A train stays in one piece, and moves one character at a time, where the drawing's rails meet. It leaves and enters the shed only at the mill. It runs out as far as the farm that it's bound for, turns round there alone, and runs home.
-- No train runs over the same track twice going out, or twice coming home, however often it changes its way. While it's out, it never changes the farm that it's bound for.
-- It leaves empties only at a farm on the way out, gathers full bins only from a farm that it stands across on the way home, and unloads only at the mill.
+- No two trains are ever on the same track, counting every bin, and no train runs into her own bins.
+- The railway always has as many bins as its drawing gives it. Leaving or taking a bin changes the count only at that farm, or at the mill.
+- A train stays in one piece, and moves one character at a time, where the drawing's rails meet. She leaves and enters the shed only at the mill.
+- While she's out, she never changes the farm that she's bound for. She turns round only there, with no bins behind her.
+- No train runs over the same track twice going out, or twice coming home, however often she changes her way.
+- She leaves empties only at a farm on the way out, gathers full bins only from a farm that she stands across on the way home, and unloads only at the mill.
 
 **Getting home**
-- At every moment, the dispatcher has an order, with each train in it once, in which each can run the rest of its route, past the places where the later ones will be standing. No grant and no closure leaves it without one.
-- That route joins on to the track that the train has been granted, and leads to the mill, by way of its farm if it hasn't been there. A train has no route left only if it's in the shed or has been granted the road into it, and then it comes before every train that still has one.
-- The dispatcher refuses a request if, and only if, the track is held by another train, or is closed, or there'd be no such order.
-- A driver is refused only if one of those is true of each road to her next signal, and to each one after it, as far as the track is free. She looks beyond a loop by only one of its roads.
-- That goes for the way that she has, and for each other way that she's offered. She takes the first of those on which she can be granted track. Which ways she's offered, and that the shortest comes first, is only tested.
-- A driver with a clear road home is never refused, though while a loop or a bridge is closing, those in the shed don't ask. If all the trains are standing, the first in the order that's still out has one, so they can't all be stuck.
+- The dispatcher always has an order in which the trains can get home, one at a time, while the later ones stand still. Each train is in it once. No grant and no closure leaves it without one.
+- A train's route joins on to the track that she has been granted, and leads to the mill, by way of her farm if she hasn't been there.
+- Trains that are in the shed, or have been granted the road into it, come first in the order.
+- The dispatcher refuses track if, and only if, another train holds it, or it's closed, or granting it would leave no such order.
+- A driver waits only if she'd be refused each road to her next signal, and to every later one as far as the track is free. She looks beyond a loop by only one of its roads.
+- She tries that on each way that she may take, and takes the first on which she can be granted track. Which ways those are, and that the shortest comes first, is only tested.
+- A driver with a clear road home is never refused, though those in the shed don't ask while a loop or a bridge is closing.
+- The trains can't all be stuck. If they're all standing, the first in the order that's still out has a clear road home. That every harvest comes in is only tested.
 
 **Loops and bridges**
-- Every farm always has a way that crosses no bridge that's shut or closing. A key refuses to close something if, and only if, that would leave a farm without one of the ways that were found for it.
-- The track that's closed is just the loops and bridges that are shut, and no train is on one or has been granted it.
-- Opening one always works. At every moment, one is still closing only if a train holds it or there'd be no order without it. Closing or opening one changes no other, except that one that was closing may close.
+- Every farm always has an open way. A closure is refused if, and only if, it would leave a farm with none. Finding the ways is only tested.
+- No train is on a loop or a bridge that's shut, or has been granted it. No other track is ever closed.
+- Opening one always works. One that's closing shuts as soon as no train holds it, and they can all get home without it.
+- Closing or opening one changes no other, except that one that was closing may shut. The proof covers just the others that are open or shut.
 
 **A farm of her own**
-- A loco with a farm starts a trip to another only if every loco has a farm, and none of those has a bin at it. The rest of that exception, and that she does go when there's work, is only tested.
-- Giving a loco a farm moves no train or bin, changes no other loco's farm, and leaves the trip of every train that's out just as it was.
+- A loco with a farm starts a trip to another only if every loco has a farm, and there's no bin at any of their farms. The other conditions for leaving her farm are only tested. So is that she keeps it from trip to trip, and goes there when there's work.
+- Giving a loco a farm moves no train or bin, and changes no other loco's farm. Every train that's out keeps her trip just as it was.
 
 **What a driver says**
-- A waiting driver names a train that's on the route that she has planned, or has been granted some of it. Unless she's in the shed, where nobody waits for her, that train either has track to run or is ahead of her in the order. So drivers never wait for each other in a ring.
-- If she says "Loop 1 holds only 9 bins, and I'd have 14", that loop is on her route, its longer road has room for just a loco and 9 bins, and she'd be clear of the junction in neither road. 14 is the fewest that she'd have at the end of one, worked out by the same code as the moves that she's granted. If she blames a closed loop, it's on her route and is closed.
-- Apart from "Loop 1 holds only…", these are proved of the train and the loop that she picks. Putting them into words is only tested.
+- A waiting driver names a train that's on her route, or has been granted some of it.
+- Drivers never wait for each other in a ring. On the line, a driver names only a train that has moves still to make, or is ahead of her in the order. Nobody waits for a train in the shed.
+- If she says "Loop 1 holds only 9 bins, and I'd have 14", that loop is on her route, and its longer road has room for just a loco and 9 bins. She'd fit in neither road, and 14 is the fewest that she'd have at the end of one. That count comes from the same code that loads her train.
+- If she blames a closed loop, it's on her route and is closed.
 
 ### Checked at run time
 - As each season starts: that each farm has a way, that each way's route follows the track there and back and names its loops rightly, and that no two loops or bridges share any track. The proofs above start from those checks. Finding the ways, routes, loops and bridges is only tested.
-- That a bin is never taken from a siding that has none, that a way which begins with the track that a driver has run has a route on from her signal, and that a driver who's refused always has a train to name.
+- That a bin is never taken from a farm or a mill that has none.
+- That a driver who may change her way has a route on from where she stands.
+- That a driver who's refused track always has a train to name.
 
 ### Only tested
 The tests run Sandy Creek, the Goondi Ring and random railways, with and without rings, against checks that find their own way along the drawn track:
