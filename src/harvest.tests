@@ -86,6 +86,24 @@ test "the same drawing, seed and keys give the same moves as they always have" {
   expect fingerprint(samples.sandy_creek, 4) == 1092618692
 }
 
+test "with no key pressed, the three railways move every car as they always have" {
+  (picture, expected) = each(
+    (samples.sandy_creek, 3872220728),
+    (samples.goondi, 1885711067),
+    (samples.mulgrave, 3873291945),
+  )
+  var hash: u32 = 0
+  for seed in 1..=6 {
+    var state = Harvest.new(layout.read(picture), u64(seed))
+    while not state.is_in() {
+      state.tick()
+      hash = fnv.hash_32("{state.railway.dispatcher.trains.map(each => each.cars)}", hash)
+    }
+  }
+
+  expect hash == expected
+}
+
 fn Harvest.has_train_in_loop(self) -> Bool {
   @layout.sections.any(
     each => @railway.dispatcher.trains.any(train => train.cars.has(each.road[0]))
