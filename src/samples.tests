@@ -20,6 +20,20 @@ pub fn ring(locos: [Str]) -> Text {
   picture.replace("'", "\"") + locos.map(name => "\nloco {name}: 6").join("")
 }
 
+// Nellie is too long for every loop, and the others can keep the line busy between them.
+pub fn long_and_short() -> Text {
+  picture = """
+             +----+    +---+  +-----+
+    @--------+----+----+---+--+-----+------------A
+    loco Pip: 4
+    loco Tom: 4
+    loco Ivy: 4
+    loco Ada: 5
+    loco Nellie: 12
+    """
+  "{"\"".repeat(46)}\n".repeat(3) + picture
+}
+
 // A line that parts so many times into a plain road and one with a bridge.
 pub fn pairs_of_roads(count: Size) -> Text {
   "    {"+-=-+  ".repeat(count)}{"\"".repeat(6)}\n@---{"+---+--".repeat(count)}--A"
