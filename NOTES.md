@@ -21,11 +21,16 @@
    road into the mill, or is unloading there, is first until she's in the shed.
 8. A train keeps to joined track, in one piece. It turns round only at its farm, and leaves and enters
    the shed only at the mill. Until it has the road into the shed, it has a route that leads there.
-9. Track is never refused without cause, and what a driver says of a loop is true.
+9. Track is never refused without cause, and what a driver says of a loop is true. Another driver's
+   turn is a fair cause.
 10. Whatever the viewer closes, every farm has an open way.
 11. No train runs over the same track twice going out, or twice coming home.
 12. A train that's out never changes the farm that she's bound for.
-13. If `f` is never pressed, each seed runs exactly as it did before locos could have farms.
+13. If `f` is never pressed, and nobody is held for another's turn, each seed runs exactly as it did
+    before locos could have farms.
+14. Between two grants of track, a driver is passed over fewer than twice as many times as there are
+    locos.
+15. A driver is never held for the turn of one who has no job.
 
 ## Other rules
 - An order of getting home is a queue: each train in turn runs the whole of its trip, while the ones
@@ -43,7 +48,8 @@
   is closing or shut, she keeps the way that she has.
 - A loco with a farm makes her trips to it, unless rule 5 needs her elsewhere, and keeps it next
   season. In the shed, `f` has her job chosen afresh at once, even if she had none, unless she has
-  only just come in. If that leaves her with no job, she loses her place in the queue for track.
+  only just come in. If that leaves her with no job, she loses her place in the queue for track, but
+  keeps her count of times passed over.
 - A driver who's granted track to her farm and back out of it, all at once, comes back as she went
   for that far.
 - Trains are always safe in the shed at the mill, which has room for them all.
@@ -59,7 +65,9 @@
   one season to the next.
 - A train keeps to the main road at a loop, unless only the longer road holds it or lets it go on.
 - When several trains want track, those on the line ask before those in the shed, and then the one
-  that has waited longest.
+  that has waited longest. Being held at the mill, for a turn or a closure, starts that wait afresh.
+- A driver is passed over if she was refused track when she last asked, even if her way has cleared
+  in the very tick that the other loco starts. One who's held at the mill isn't passed over.
 - Where one train stands in the loop ahead and another has been granted track right out of its other
   road, a driver names the one that's leaving. The loop ahead is the next one on her route, if the
   line is clear up to it.

@@ -47,6 +47,11 @@ A loco is shown by its initial, and the track that it's been granted is in its c
 | Space | Pause |
 | q | Quit |
 
+## Every driver gets her turn
+A driver is **passed over** each time another loco starts a trip while she's waiting for a train, in the shed or on the line. Her count goes back to zero when she's granted track, or a season starts. When it reaches the number of locos, she's **overdue**.
+
+It's then the turn of the driver who has been overdue longest, leaving out any with no job. Ties go by the list. Until she's granted track, no other train leaves the mill, though those that are out run on. A driver who's kept in the shed says "I'm held at the mill. It's Nellie's turn." A loop or a bridge that's closing holds everyone, whoever's turn it is.
+
 ## A farm of her own
 Every loco starts with no farm. With a train selected, `f` gives her the first farm by letter, then each of the others, and then none again. It works while paused, and does nothing while a loop or a bridge is selected. Her words are then headed "Nellie's driver, for Cassar:", her row has a `◆`, and she keeps the farm next season.
 
@@ -149,7 +154,7 @@ A train asks for track a signal at a time, and there's a signal before each junc
 - The dispatcher refuses track if, and only if, another train holds it, or it's closed, or granting it would leave no such order.
 - A driver waits only if she'd be refused each road to her next signal, and to every later one as far as the track is free. She looks beyond a loop by only one of its roads.
 - She tries that on each way that she may take, and takes the first on which she can be granted track. Which ways those are, and that the shortest comes first, is only tested.
-- A driver with a clear road home is never refused, though those in the shed don't ask while a loop or a bridge is closing.
+- A driver with a clear road home is never refused, though those in the shed don't ask while a loop or a bridge is closing, or it's another driver's turn.
 - The trains can't all be stuck. If they're all standing, the first in the order that's still out has a clear road home. That every harvest comes in is only tested.
 
 **Loops and bridges**
@@ -185,7 +190,7 @@ The tests run Sandy Creek, the Goondi Ring and random railways, with and without
 - that a train with the road into the mill is the next one home
 - that a driver says "I have the road" just when she's been granted it
 - that a driver who has been refused names a train until her way is clear, that it's the one leaving the loop ahead if another stands in it, and which loop she mentions
-- that if `f` is never pressed, railways run as they did before there was such a key
+- that if `f` is never pressed, and nobody is held for another's turn, railways run as they did before there was such a key
 - the rest of what she says, which farm a bridge names, what the screen shows, and what the keys do
 
 ## The code
@@ -194,6 +199,6 @@ The tests run Sandy Creek, the Goondi Ring and random railways, with and without
 | drawing, layout, ways | Reading the text, and finding the farms, loops, bridges and ways in it |
 | train, finishing, dispatcher, railway, waiting | Moves, the search for an order, granting track, the bins, and whom a driver may name. Their claims hold whatever a driver asks for |
 | course | Which moves and routes the drawn track allows |
-| trip, roster, plans, draft, driver, harvest | Routes, choosing trips, the ways that a driver may take, working out moves, asking for track, and the passing of time |
+| trip, roster, plans, draft, driver, turns, harvest | Routes, choosing trips, the ways that a driver may take, working out moves, asking for track, who has been passed over, and the passing of time |
 | lemmas/ | Steps of the proofs about course and draft |
 | words, signs, map, app, view, main | The screen and the keys |

@@ -14,6 +14,7 @@ import ./railway { Bins, Railway }
 import ./roster { Field }
 import ./train { Leg, Move, Train, TrainId }
 import ./trip { Trip }
+import ./turns { Turns }
 import ./waiting { is_in_the_way, may_wait_for }
 import ./ways { WayId, reach_every_farm }
 
@@ -44,6 +45,7 @@ pub type Harvest {
   pub readonly layout: Frozen<Layout>,
   pub readonly railway: Railway,
   pub readonly crews: List<Crew>,
+  pub readonly turns: Turns,
   pub readonly fields: List<Field>,
   pub readonly sections: List<SectionState>,
   pub readonly ticks: Int = 0,
@@ -148,6 +150,7 @@ pub fn Harvest.new(take layout: Layout, seed: u64) -> Harvest {
   Harvest {
     railway: Railway.new(layout.points.size, loco_count, bins, full),
     crews: List.filled(loco_count, Crew {}),
+    turns: Turns.new(loco_count),
     fields: full.map(count => Field { sent: count, cut: count }),
     sections: List.filled(layout.sections.size, SectionState.open),
     routes: trip.routes(layout),
@@ -168,6 +171,13 @@ pub fn Harvest.is_in(self) -> Bool {
 // A train's bins are full if it's homeward, and otherwise empty.
 pub fn Harvest.is_homeward(self, id: TrainId) -> Bool {
   @crews[id].trip?.has_turned == true and not @train(id).moves.has(:turn_round)
+}
+
+// The driver whose turn keeps this one, who has a job, from leaving the mill.
+pub fn Harvest.held_for(self, id: TrainId) -> TrainId? {
+  if not @train(id).is_home() or @crews[id].trip is none { return none }
+  turn = try @turns.overdue.first_where(other => @crews[other].trip is not none)
+  if turn == id { none } else { turn }
 }
 
 // Why a train that was refused track still can't go on. Other trains and the viewer may have acted
@@ -209,7 +219,7 @@ pub fn Harvest.wait(self, id: TrainId) -> Wait? {
       )
   }
 
-  if @crews[id].ticks_waited == 0 { return none }
+  if @crews[id].ticks_waited == 0 or @held_for(id) is not none { return none }
   var railway = copy @railway, planned = @crews[id].trip else panic("a train that waits has a trip")
   driver.ask(edit railway, @layout, id, edit planned, @options(id))
 }
@@ -493,13 +503,15 @@ fn Harvest.start_trip(edit self, id: TrainId) -> Wait? {
   @crews[id].trip = chosen
   planned = try chosen
 
-  // With no new trains to use it, a closing section is sure to fall free.
-  if @sections.has(:closing) { return none }
+  // With no new trains to use it, a closing section is sure to fall free. So is the track that an
+  // overdue driver needs.
+  if @sections.has(:closing) or @held_for(id) is not none { return none }
   options = @options(id)
   edit current = @crews[id].trip else panic("it was just set")
   wait = driver.ask(edit @railway, @layout, id, edit current, options)
   if wait is none {
     for delivery in planned.deliveries { @fields[delivery.farm].sent += delivery.bins }
+    @turns.start_trip(id, @crews.map(crew => crew.ticks_waited > 0))
   }
 
   wait
@@ -516,6 +528,7 @@ fn Harvest.continue_trip(edit self, id: TrainId) -> Wait? {
   edit current = @crews[id].trip else panic("a train on the line has a trip")
   wait = driver.ask(edit @railway, @layout, id, edit current, options)
   if wait is none {
+    @turns.reset(id)
     close_sections(edit @railway, @layout.sections, edit @sections)
   }
 

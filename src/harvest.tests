@@ -97,6 +97,7 @@ test "with no key pressed, the three railways move every car as they always have
     var state = Harvest.new(layout.read(picture), u64(seed))
     while not state.is_in() {
       state.tick()
+      for id in 0..state.crews.size { expect state.held_for(id) is none }
       hash = fnv.hash_32("{state.railway.dispatcher.trains.map(each => each.cars)}", hash)
     }
   }
@@ -155,7 +156,7 @@ test "a loop that's closing shuts behind the train that leaves it, before anothe
 
 // Checks what's on the screen against where the trains are now.
 fn Harvest.check_excuse(self, id: TrainId) {
-  if @crews[id].ticks_waited == 0 {
+  if @crews[id].ticks_waited == 0 or @held_for(id) is not none {
     expect @wait(id) is none
     return
   }

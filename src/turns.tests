@@ -2,7 +2,6 @@ import random
 import ./harvest { Harvest }
 import ./layout { FarmId }
 import ./samples
-import ./train { TrainId }
 import ./words
 
 const nellie = 4
@@ -85,5 +84,126 @@ test "a driver is passed over fewer than twice as many times as there are locos"
     meddle(edit state, edit rng, calm)
     tick_and_count(edit state, edit times_passed)
     expect times_passed.all(times => times < 2 * state.crews.size)
+  }
+}
+
+test "those who become overdue together go by the list, and behind any who were before" {
+  var turns = Turns.new(4)
+  turns.start_trip(0, [false, false, false, true])
+  for _ in 0..3 { turns.start_trip(0, [true, true, true, true]) }
+  expect turns.overdue == [3] and turns.times_passed == [0, 3, 3, 4]
+  turns.reset(0)
+  turns.start_trip(0, [false, true, true, false])
+  expect turns.overdue == [3, 1, 2]
+  turns.start_trip(3, [false, true, false, true])
+  expect turns.overdue == [1, 2] and turns.times_passed == [0, 5, 4, 0]
+}
+
+test "once Perth is overdue on the line, only a driver who was overdue by then leaves the mill" {
+  perth = 2
+  var state = Harvest.new(layout.read(samples.sandy_creek), 1472), was_held_for_her = false
+  bonanno = state.layout.farms.find_where(farm => farm.name == "Bonanno")
+  for id in [0, 4] { state.give_farm(id, bonanno) }
+  for number in [2, 4, 5, 6] { state.toggle(number - 1) }
+  while not state.is_in() {
+    before = copy state
+    state.tick()
+    place = before.turns.overdue.find(perth) else continue
+    if not state.turns.overdue.has(perth) { continue }
+    started = starter(before, state)
+    expect started is none or before.turns.overdue[..place].any(id => started == id)
+    for id in 0..state.crews.size {
+      if state.held_for(id) == perth and not state.train(perth).is_home() {
+        was_held_for_her = true
+      }
+    }
+  }
+
+  expect was_held_for_her and state.bins_crushed == 131
+}
+
+// `since` has the tick at which each driver became overdue, if she is.
+fn whose_turn(state: Harvest, since: [Int?]) -> TrainId? {
+  var waiting = List<(Int, TrainId)>()
+  for id, crew in state.crews {
+    if crew.trip is not none and since[id] is some(tick) { waiting.push((tick, id)) }
+  }
+
+  waiting.min()?.1
+}
+
+fn check_who_is_held(state: Harvest, since: [Int?]) {
+  turn = whose_turn(state, since)
+  for id, crew in state.crews {
+    said = words.driver_says(state, id)
+    if turn is some(other) and other != id and state.train(id).is_home() and crew.trip is not none {
+      expect words.status(state, id) == "in the shed"
+      expect if state.sections.has(:closing) {
+        said.starts_with("I'm held at the mill until")
+      } else {
+        said == "I'm held at the mill. It's {words.loco_name(state, other)}'s turn."
+      }
+    } else {
+      expect not said.contains("'s turn")
+    }
+  }
+}
+
+// Compares each driver's count with what it was a tick ago.
+fn check_counts(before: Harvest, now: Harvest) {
+  started = starter(before, now)
+  for id, times in now.turns.times_passed {
+    gained = times - before.turns.times_passed[id]
+    is_standing = before.train(id).moves.is_empty()
+    if is_standing and now.train(id) != before.train(id) {
+      expect times == 0
+    } else if started is none or not is_standing or before.crews[id].ticks_busy > 0 {
+      expect gained == 0
+    } else if before.held_for(id) == started {
+      expect gained == 0
+    } else if before.wait(id) is not none and now.wait(id) is not none {
+      expect gained == 1
+    } else {
+      // She began or stopped waiting in this very tick.
+      expect gained is 0 | 1
+    }
+  }
+}
+
+test "the mill is held for whoever has a job and is overdue longest, and the harvest comes in" (
+  seed: u64,
+  calm: u8?,
+) {
+  set_time_limit(120s)
+  var state = Harvest.new(layout.read(busy_railway(seed)), seed), rng = random.new(seed)
+  var since: List<Int?> = state.crews.map(_ => none), last_crush = 0
+  while not state.is_in() {
+    counts = copy state.turns
+    meddle(edit state, edit rng, calm)
+    expect state.turns == counts
+    check_who_is_held(state, since)
+
+    before = copy state
+    state.tick()
+    check_counts(before, state)
+    if starter(before, state) is some(id) and whose_turn(before, since) is some(other) {
+      // She may have lost her job in this tick, or been granted track.
+      expect (since[id] is some(mine)
+          and since[other] is some(hers)
+          and (mine, id) <= (hers, other))
+        or state.crews[other].trip is none
+        or not state.turns.overdue.has(other)
+    }
+
+    for id, edit tick in since {
+      tick = if state.turns.times_passed[id] < state.crews.size {
+        none
+      } else {
+        tick else state.ticks
+      }
+    }
+
+    if state.bins_crushed > before.bins_crushed { last_crush = state.ticks }
+    expect state.ticks - last_crush < 5000
   }
 }

@@ -371,3 +371,64 @@ test "beside the column of ◆, there's still room for the longest train and its
 
   expect has_seen_it
 }
+
+// A loco other than Nellie, who's last, that's in the shed with a job.
+fn ready_in_shed(state: Harvest) -> TrainId? {
+  for id, crew in state.crews[..4] {
+    if state.train(id).is_home() and crew.trip is not none { return id }
+  }
+
+  none
+}
+
+// Pauses once Nellie is overdue, and selects another loco that's ready to go. Returns her name.
+fn Desk.pause_in_nellies_turn(edit self) -> Text {
+  @run_while(now => now.harvest.turns.times_passed[4] < 5 or ready_in_shed(now.harvest) is none)
+  id = ready_in_shed(@app.harvest) else panic("she was just found")
+  _ = @press(" " + down.repeat(id))
+  words.loco_name(@app.harvest, id)
+}
+
+test "a driver who's held for Nellie's turn says so, and Nellie still names a train" {
+  var desk = Desk.new(samples.long_and_short())
+  name = desk.pause_in_nellies_turn()
+  screen = desk.screen()
+  expect screen.contains("{name}'s driver: I'm held at the mill. It's Nellie's turn.")
+  expect row_of(screen, name).contains("in the shed") and not screen.contains("◂ expected")
+
+  other = desk.app.harvest.wait(4)?.other else panic("Nellie is waiting")
+  expected = words.loco_name(desk.app.harvest, other)
+  expect row_of(screen, "Nellie").contains("in shed, waiting for {expected}")
+  while desk.app.selection != :train(4) { _ = desk.press(down) }
+  expect desk.screen().contains("Nellie's driver: I'm ")
+  expect row_of(desk.screen(), expected).contains("◂ expected")
+}
+
+test "a closing loop holds everyone, whoever's turn it is" {
+  var desk = Desk.new(samples.long_and_short())
+  name = desk.pause_in_nellies_turn()
+  _ = desk.press("123 ")
+  desk.watch(1)
+  closing = desk.app.harvest.sections.find(:closing) else panic("a loop is in use")
+  for id, loco in desk.app.harvest.layout.drawing.locos {
+    if loco.name != name and loco.name != "Nellie" { continue }
+    expect words.driver_says(desk.app.harvest, id)
+      == "I'm held at the mill until loop {closing + 1} has been closed."
+  }
+}
+
+test "nobody is held for a loco that f leaves with no job, but she keeps her count" {
+  var desk = Desk.new(samples.long_and_short().replace("A\n", "A\n|\nB\n\"\n"))
+
+  // Farm B has little cane, so it's finished first.
+  desk.run_while(now => finished_farm(now.harvest) is none)
+  name = desk.pause_in_nellies_turn()
+  held = "{name}'s driver: I'm held at the mill. It's Nellie's turn."
+  expect desk.screen().contains(held)
+  while desk.app.harvest.crews[4].trip is not none { desk.app.give_next_farm(4) }
+  expect not desk.screen().contains("held") and desk.app.harvest.crews[4].ticks_waited == 0
+  expect desk.app.harvest.turns.times_passed[4] == 5
+
+  desk.app.give_next_farm(4)
+  expect desk.screen().contains(held)
+}

@@ -46,6 +46,8 @@ pub fn driver_says(state: Harvest, id: TrainId) -> Text {
 
   if state.sections.find(:closing) is some(closing) {
     "I'm held at the mill until {section_name(state, closing).lower_ascii()} has been closed."
+  } else if state.held_for(id) is some(other) {
+    "I'm held at the mill. It's {loco_name(state, other)}'s turn."
   } else {
     "I'm about to ask for the road to {destination(state, id)}."
   }

@@ -272,7 +272,7 @@ test "railways whose lines meet only in passing loops run, and are explained, as
     hash = transcript(samples.random_railway(u64(seed)), u64(seed), hash)
   }
 
-  expect hash == 3966632532
+  expect hash == 3617093169
 }
 
 test "railways with rings and bridges run, and are explained, as they always were" {
@@ -281,7 +281,7 @@ test "railways with rings and bridges run, and are explained, as they always wer
     hash = transcript(samples.random_network(u64(seed)), u64(seed), hash)
   }
 
-  expect hash == 3660399093
+  expect hash == 1892556968
 }
 
 test "a driver who waits in the shed gives up a way as soon as its bridge is shut" {
