@@ -157,6 +157,10 @@ A train asks for track a signal at a time, and there's a signal before each junc
 - A driver with a clear road home is never refused, though those in the shed don't ask while a loop or a bridge is closing, or it's another driver's turn.
 - The trains can't all be stuck. If they're all standing, the first in the order that's still out has a clear road home. That every harvest comes in is only tested.
 
+**Turns**
+- Between two grants of track, a driver is passed over fewer than twice as many times as there are locos. Each trip that starts is counted against every other driver who's waiting, and only a grant clears her count.
+- A driver in the shed who has a job is kept from asking for track only by a closure, or for the turn of an overdue driver who has a job. That it's the one who has been overdue longest is only tested.
+
 **Loops and bridges**
 - Every farm always has an open way. A closure is refused if, and only if, it would leave a farm with none. Finding the ways is only tested.
 - No train is on a loop or a bridge that's shut, or has been granted it. No other track is ever closed.
@@ -185,7 +189,8 @@ The tests run Sandy Creek, the Goondi Ring and random railways, with and without
 - that all of the ways to a farm are found, with their lengths, and that more than 32 are refused
 - which ways a driver may change to, that she plans to come back as she went, and that empties are shared out along the shortest open way
 - how many bins a train takes and leaves, that it never has more than it can pull, and that it draws out empties only while it stands across the mill
-- that each driver gets her turn, and that every harvest comes in, whichever loops and bridges are closed and whichever farms the locos have
+- whose turn it is when several drivers are overdue
+- that every harvest comes in, whichever loops and bridges are closed and whichever farms the locos have
 - that `f` takes the farms by letter, that a job in the shed is then chosen afresh, and that a loco keeps her farm next season
 - that a train with the road into the mill is the next one home
 - that a driver says "I have the road" just when she's been granted it

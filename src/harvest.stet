@@ -30,11 +30,14 @@ pub data Crew {
   // The track that they've run since the mill or, once they've turned, since their farm.
   trail: List<Cell> = [],
   // How many times running they've been refused track.
-  ticks_waited: Int = 0,
+  ticks_waited: Size = 0,
   last_move: Move? = none,
   // How long until they've finished that move.
   ticks_busy: Int = 0,
 }
+
+// Whether they have a job, and were refused track when they last asked.
+fn Crew.is_waiting(self) -> Bool { @trip is not none and @ticks_waited > 0 }
 
 // Whether their loco has a farm, and their trip is to another.
 fn Crew.is_helping_out(self) -> Bool {
@@ -59,6 +62,8 @@ pub type Harvest {
   claim every way, route in @routes { is_round_trip(@layout, way, route) }
   claim @crews.size == @railway.dispatcher.trains.size
     and every id, crew in @crews { crew.keeps_course(@layout, @railway.dispatcher.trains[id]) }
+  claim @turns.times_passed.size == @crews.size
+  claim every method except [tick, work, start_trip, continue_trip] { @turns == old @turns }
   claim are_separate(@layout.sections)
     and matches_closures(@layout.sections, @sections, @railway.dispatcher.closed)
   claim closes_promptly(@railway, @layout.sections, @sections)
@@ -175,6 +180,10 @@ pub fn Harvest.is_homeward(self, id: TrainId) -> Bool {
 
 // The driver whose turn keeps this one, who has a job, from leaving the mill.
 pub fn Harvest.held_for(self, id: TrainId) -> TrainId? {
+  claim if result is some(other) {
+    other != id and @crews[other].trip is not none and @turns.times_passed[other] >= @crews.size
+  }
+
   if not @train(id).is_home() or @crews[id].trip is none { return none }
   turn = try @turns.overdue.first_where(other => @crews[other].trip is not none)
   if turn == id { none } else { turn }
@@ -196,6 +205,7 @@ pub fn Harvest.wait(self, id: TrainId) -> Wait? {
       )
   }
 
+  claim if result is not none { @crews[id].is_waiting() }
   claim if result is not none { not is_clear(@railway.dispatcher, id, @route_ahead(id)) }
   claim if result is not none {
     @crews[id].trip is some(theirs)
@@ -404,6 +414,14 @@ fn Harvest.work(edit self, id: TrainId) {
       or @crews[other].trip?.way.farm == crew.trip?.way.farm
   }
 
+  // Each trip that starts counts against every driver who's waiting, and nothing else does.
+  claim every other, times in old @turns.times_passed {
+    has_started = (old self).train(id).is_home() and not @train(id).is_home()
+    other == id
+      or @turns.times_passed[other]
+        == if has_started and (old @crews)[other].is_waiting() { times + 1 } else { times }
+  }
+
   if @crews[id].ticks_busy > 0 {
     @crews[id].ticks_busy -= 1
     return
@@ -499,6 +517,14 @@ fn Harvest.start_trip(edit self, id: TrainId) -> Wait? {
     may_go_to(old @crews, old @railway.farms, id, theirs.way.farm)
   }
 
+  claim @turns.times_passed[id]
+    == if @train(id).is_home() { (old @turns).times_passed[id] } else { 0 }
+
+  // With a job, she's kept from asking for track only by a closure or another driver's turn.
+  claim if result is none and @train(id).is_home() and @crews[id].trip is not none {
+    @sections.has(:closing) or @held_for(id) is not none
+  }
+
   chosen = @next_trip(id)
   @crews[id].trip = chosen
   planned = try chosen
@@ -511,7 +537,7 @@ fn Harvest.start_trip(edit self, id: TrainId) -> Wait? {
   wait = driver.ask(edit @railway, @layout, id, edit current, options)
   if wait is none {
     for delivery in planned.deliveries { @fields[delivery.farm].sent += delivery.bins }
-    @turns.start_trip(id, @crews.map(crew => crew.ticks_waited > 0))
+    @turns.start_trip(id, @crews.map(crew => crew.is_waiting()))
   }
 
   wait
@@ -523,6 +549,7 @@ fn Harvest.continue_trip(edit self, id: TrainId) -> Wait? {
   // Her way may change, but never her farm, or the track that she has run.
   claim @crews[id].trail == (old @crews)[id].trail
   claim @crews[id].trip?.way.farm == (old @crews)[id].trip?.way.farm
+  claim @turns.times_passed[id] == if result is none { 0 } else { (old @turns).times_passed[id] }
 
   options = @options(id)
   edit current = @crews[id].trip else panic("a train on the line has a trip")
