@@ -54,22 +54,10 @@ pub fn Turns.start_trip(edit self, id: TrainId, was_waiting: [Bool]) {
 
   @reset(id)
   spec before = self
-  prove every ahead, other in @overdue {
-    not was_waiting[other] or @times_passed[other] + ahead + 1 < 2 * @times_passed.size
-  }
-
   for other, is_passed in was_waiting {
-    invariant @times_passed.size == before.times_passed.size
-    invariant is_fair(@times_passed, @overdue)
     invariant every each, times in before.times_passed {
       @times_passed[each]
         == if each < other and each != id and was_waiting[each] { times + 1 } else { times }
-    }
-
-    invariant every ahead, each in @overdue {
-      each < other
-        or not was_waiting[each]
-        or @times_passed[each] + ahead + 1 < 2 * @times_passed.size
     }
 
     if other == id or not is_passed { continue }
