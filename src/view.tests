@@ -432,3 +432,24 @@ test "nobody is held for a loco that f leaves with no job, but she keeps her cou
   desk.app.give_next_farm(4)
   expect desk.screen().contains(held)
 }
+
+test "a driver who has just come in says that she'll look for a job, whichever farm is hers" {
+  var desk = Desk.new(seed: 6)
+  _ = desk.press("f")
+  desk.run_while(now => now.harvest.crews[0].last_move != :enter_shed)
+  abbott = desk.app.harvest.crews[0].farm else panic("it's hers")
+  expect desk.app.harvest.railway.farms[abbott].full == 14
+  before = desk.press(" ")
+  expect before.contains("Nellie's driver, for Abbott: I'll look for a job in a moment.")
+  for farm in ["Bonanno", "Cassar", "Dhillon", "Etxeberria"] {
+    expect desk.press("f").lines().map(line => Text(line.trim_end()))
+      == before.lines().map(line => line.trim_end().replace("for Abbott:", "for {farm}:"))
+  }
+
+  expect desk.press("f").contains("Nellie's driver: I'll look for a job in a moment.")
+  expect desk.press("f") == before
+
+  _ = desk.press(" ")
+  desk.run_while(now => now.harvest.train(0).is_home())
+  expect desk.app.harvest.ticks == 1000 and desk.app.harvest.way(0).farm == abbott
+}
