@@ -570,3 +570,50 @@ test "whichever farms the locos are given, they keep to them, and the harvest co
     }
   })
 }
+
+// Checks what a driver in the shed says of her job against the work that there is.
+fn Harvest.check_job_news(self, id: TrainId, has_looked: Bool) {
+  said = words.driver_says(self, id)
+  if @is_in() {
+    expect said == "That's the last of the cane."
+    return
+  }
+
+  says_none = said.starts_with("No job for me") or said.starts_with("Nothing for me")
+  if says_none { expect @next_trip(id) is none and has_looked }
+  expect (said == "I'll look for a job in a moment.") == not has_looked
+}
+
+test "a driver says that there's no job only if she has looked, and there's none" (
+  seed: u64,
+  calm: u8,
+) {
+  var state = Harvest.new(layout.read(each(samples.random_railways(seed))), seed)
+
+  // The tick at which each will have looked. She rests for 24 after she comes in.
+  var rng = random.new(seed), looks_at = List.filled(state.crews.size, 1)
+  loop {
+    for id in 0..state.crews.size {
+      if not state.train(id).is_home() {
+        looks_at[id] = state.ticks + 1 + 24
+        continue
+      }
+
+      state.check_job_news(id, state.ticks >= looks_at[id])
+    }
+
+    if state.is_in() { break }
+    id = rng.below(state.crews.size)
+    if rng.below(Int(calm) + 1) == 0 {
+      state.give_farm(id, state.layout.farm_after(state.crews[id].farm))
+
+      // Once her rest is over, a new farm has her look at once.
+      if state.train(id).is_home() {
+        if state.ticks + 1 == looks_at[id] { looks_at[id] = state.ticks }
+        state.check_job_news(id, state.ticks >= looks_at[id])
+      }
+    }
+
+    state.tick()
+  }
+}
