@@ -31,6 +31,7 @@
 14. Between two grants of track, a driver is passed over fewer than twice as many times as there are
     locos.
 15. A driver is never held for the turn of one who has no job.
+16. A driver says that there's no job for her only if she has looked, and found none.
 
 ## Other rules
 - An order of getting home is a queue: each train in turn runs the whole of its trip, while the ones
@@ -50,6 +51,9 @@
   season. In the shed, `f` has her job chosen afresh at once, even if she had none, unless she has
   only just come in. If that leaves her with no job, she loses her place in the queue for track, but
   keeps her count of times passed over.
+- A driver rests for two seconds after she comes in. Until she has looked for a job, then or as a
+  season starts, she says "I'll look for a job in a moment", unless the harvest is in. One who keeps
+  her farm from last season has looked before the first tick.
 - A driver who's granted track to her farm and back out of it, all at once, comes back as she went
   for that far.
 - Trains are always safe in the shed at the mill, which has room for them all.

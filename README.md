@@ -55,7 +55,7 @@ It's then the turn of the driver who has been overdue longest, leaving out any w
 ## A farm of her own
 Every loco starts with no farm. With a train selected, `f` gives her the first farm by letter, then each of the others, and then none again. It works while paused, and does nothing while a loop or a bridge is selected. Her words are then headed "Nellie's driver, for Cassar:", her row has a `◆`, and she keeps the farm next season.
 
-- She makes her trips to it, and leaves trips to other farms to the other locos. With no job, she says "Nothing for me at Cassar just now. The billy's on."
+- She makes her trips to it, and leaves trips to other farms to the other locos. If she has looked and found no job, she says "Nothing for me at Cassar just now. The billy's on."
 - She still leaves empties and gathers at the farms that she passes, and chooses her way as any driver does. Other locos may still go to her farm, and several may have the same one.
 - A trip that has been granted track is finished as it was planned. A job that she's still waiting in the shed to start is chosen afresh at once.
 
@@ -193,7 +193,7 @@ The tests run Sandy Creek, the Goondi Ring and random railways, with and without
 - that every harvest comes in, whichever loops and bridges are closed and whichever farms the locos have
 - that `f` takes the farms by letter, that a job in the shed is then chosen afresh, and that a loco keeps her farm next season
 - that a train with the road into the mill is the next one home
-- that a driver says "I have the road" just when she's been granted it
+- that a driver says "I have the road" just when she's been granted it, and that there's no job only if she has looked and found none
 - that a driver who has been refused names a train until her way is clear, that it's the one leaving the loop ahead if another stands in it, and which loop she mentions
 - that if `f` is never pressed, and nobody is held for another's turn, railways run as they did before there was such a key
 - the rest of what she says, which farm a bridge names, what the screen shows, and what the keys do

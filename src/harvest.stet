@@ -27,6 +27,8 @@ pub data Crew {
   farm: FarmId? = none,
   // In the shed, this is the trip that they've asked to start, if any.
   trip: Trip? = none,
+  // Whether they've looked for a job since they came in, or the season started.
+  has_looked: Bool = false,
   // The track that they've run since the mill or, once they've turned, since their farm.
   trail: List<Cell> = [],
   // How many times running they've been refused track.
@@ -332,6 +334,7 @@ fn Harvest.replan(edit self, id: TrainId) {
   }
 
   @crews[id].trip = @next_trip(id)
+  @crews[id].has_looked = true
   if @crews[id].trip is none or @sections.has(:closing) { @crews[id].ticks_waited = 0 }
 }
 
@@ -470,7 +473,7 @@ fn Harvest.make_move(edit self, id: TrainId) -> Move {
     )
   }
 
-  if move is :enter_shed { @crews[id].trip = none }
+  if move is :enter_shed { (@crews[id].trip, @crews[id].has_looked) = (none, false) }
   close_sections(edit @railway, @layout.sections, edit @sections)
   move
 }
@@ -527,6 +530,7 @@ fn Harvest.start_trip(edit self, id: TrainId) -> Wait? {
 
   chosen = @next_trip(id)
   @crews[id].trip = chosen
+  @crews[id].has_looked = true
   planned = try chosen
 
   // With no new trains to use it, a closing section is sure to fall free. So is the track that an

@@ -289,7 +289,8 @@ test "with no job, Nellie says there's nothing for her at Abbott, and she keeps 
   _ = desk.press("f")
   while not desk.app.harvest.is_in() {
     said = words.driver_says(desk.app.harvest, 0)
-    is_idle = desk.app.harvest.crews[0].trip is none
+    crew = desk.app.harvest.crews[0]
+    is_idle = crew.has_looked and crew.trip is none
     expect (said == "Nothing for me at Abbott just now. The billy's on.") == is_idle
     if is_idle { has_said_so = true }
     desk.app.beat(() => true)
@@ -335,7 +336,7 @@ test "a loco that's waiting in the shed loses her job at once if there's nothing
 
 test "a loco in the shed has a job at once if there's one at her new farm" {
   var desk = Desk.new()
-  expect desk.press(" ").contains("Nellie's driver: No job for me just now.")
+  expect desk.press(" ").contains("Nellie's driver: I'll look for a job in a moment.")
   expect desk.press("f").contains("for Abbott: I'm about to ask for the road to Abbott.")
   expect desk.press("f").contains("for Bonanno: I'm about to ask for the road to Bonanno.")
 }

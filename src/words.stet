@@ -39,6 +39,7 @@ pub fn driver_says(state: Harvest, id: TrainId) -> Text {
 
   if not state.train(id).is_home() { return "I'm at a signal. I'm {errand(state, id)}." }
   if state.is_in() { return "That's the last of the cane." }
+  if not state.crews[id].has_looked { return "I'll look for a job in a moment." }
   if state.crews[id].trip is none {
     own = state.crews[id].farm else return "No job for me just now. The billy's on."
     return "Nothing for me at {farm_name(state, own)} just now. The billy's on."

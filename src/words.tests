@@ -231,7 +231,8 @@ fn check_own_news(state: Harvest) {
   for id, crew in state.crews {
     said = driver_says(state, id)
     expect said.contains("I have the road") == model.will_move_on(state.train(id))
-    expect (said.contains("No job") or said.contains("last of the cane")) == (crew.trip is none)
+    expect ["No job", "look for a job", "last of the cane"].any(news => said.contains(news))
+      == (crew.trip is none)
   }
 }
 
@@ -272,7 +273,7 @@ test "railways whose lines meet only in passing loops run, and are explained, as
     hash = transcript(samples.random_railway(u64(seed)), u64(seed), hash)
   }
 
-  expect hash == 3617093169
+  expect hash == 1785641036
 }
 
 test "railways with rings and bridges run, and are explained, as they always were" {
@@ -281,7 +282,7 @@ test "railways with rings and bridges run, and are explained, as they always wer
     hash = transcript(samples.random_network(u64(seed)), u64(seed), hash)
   }
 
-  expect hash == 1892556968
+  expect hash == 1420720687
 }
 
 test "a driver who waits in the shed gives up a way as soon as its bridge is shut" {
