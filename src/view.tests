@@ -454,3 +454,37 @@ test "a driver who has just come in says that she'll look for a job, whichever f
   desk.run_while(now => now.harvest.train(0).is_home())
   expect desk.app.harvest.ticks == 1000 and desk.app.harvest.way(0).farm == abbott
 }
+
+const seven_more = """
+  loco Ivy: 6
+  loco Ada: 8
+  loco Bundy: 10
+  loco Kate: 4
+  loco Sid: 11
+  loco Moreton: 13
+  loco Oakey: 3
+  """
+
+// The locos that have a row, from the top down.
+fn listed(screen: Str, state: Harvest) -> List<TrainId> {
+  screen.lines().filter_map(line => {
+    state.layout.drawing.locos.find_where(
+      loco => line.contains(" {loco.name.first_bytes(1)} {loco.name} ")
+    )
+  })
+}
+
+test "with twelve locos, Homebush and Kate, whom she waits for, are listed, and seven are left out" {
+  (homebush, kate) = (1, 8)
+  var desk = Desk.new(samples.sandy_creek + seven_more)
+  desk.run_while(now => now.harvest.wait(homebush)?.other != kate)
+  screen = desk.press(" " + down)
+  expect listed(screen, desk.app.harvest) == [0, homebush, 2, 3, kate]
+  expect row_of(screen, "Kate").contains("◂ expected") and screen.contains("+7 more")
+  expect screen.lines()[14].contains("The mill")
+}
+
+test "with Sandy Creek's own five, nothing is said of more" {
+  var desk = Desk.new()
+  expect not desk.screen().contains("more")
+}
