@@ -488,3 +488,35 @@ test "with Sandy Creek's own five, nothing is said of more" {
   var desk = Desk.new()
   expect not desk.screen().contains("more")
 }
+
+// The number in "+7 more", or 0 if the screen has none.
+fn said_to_be_left_out(screen: Str) -> Int {
+  (before, some(_)) = screen.cut_text(" more") else return 0
+  (_, some(digits)) = before.cut_last('+') else panic("it has a plus")
+  count = digits.to_int() else panic("it has a number")
+  expect count > 0
+  count
+}
+
+test "in any terminal, every train is listed or counted, and the two that matter are listed" (
+  seed: u64,
+  size: (u8, u8),
+  ticks: u8,
+) {
+  picture = each(samples.random_railways(seed)) + each("", "\n" + seven_more)
+
+  // It has room for at least a loco's name, and one row of the list.
+  var desk = Desk.new(picture, (30 + size.0 / 4, 6 + size.1 / 8), seed)
+  for _ in 0..ticks { desk.app.beat(() => true) }
+  state = desk.app.harvest
+  for _ in 0..=state.crews.size {
+    screen =
+      desk.press(if desk.app.selection == :train(state.crews.size - 1) { right } else { down })
+    shown = listed(screen, state)
+    expect shown.size + said_to_be_left_out(screen) == state.crews.size
+    expect shown.is_sorted() and Set.of(shown).size == shown.size
+    :train(id) = desk.app.selection else continue
+    expect shown.has(id)
+    if shown.size >= 2 and state.wait(id) is some(wait) { expect shown.has(wait.other) }
+  }
+}
