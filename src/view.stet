@@ -26,13 +26,13 @@ pub fn show(edit app: App) {
 
   handle_keys(edit app)
 
-  ui.with_size((_, rows) => {
+  ui.with_size((columns, rows) => {
     // The map comes first, but the list always gets a few rows.
     train_rows =
       min(app.harvest.crews.size, max(rows - fixed_rows - app.signs.rows, max(rows / 6, 1)))
     heading(app)
     ui.canvas((edit frame) => map.paint(edit frame, app.harvest, app.signs, app.selection))
-    train_list(app.harvest, app.selection, train_rows)
+    train_list(app.harvest, app.selection, columns, train_rows)
     ui.column(
       height: :fixed(speech_rows),
       padding: (1, 0),
@@ -89,19 +89,43 @@ fn heading(app: App) {
   })
 }
 
-// If there are more trains than rows, the list scrolls to keep the selected one in sight.
-fn train_list(state: Harvest, selection: Selection, rows: Int) {
-  first = if selection is :train(id) { max(id + 1 - rows, 0) } else { 0 }
+// The number of trains that are left out takes no row of its own. It goes at the end of the last
+// one that has no other mark there.
+fn train_list(state: Harvest, selection: Selection, columns: Int, rows: Int) {
   expected = map.expected_train(state, selection)
-  for id in first..first + rows { train_row(state, id, selection, expected) }
+  shown = trains_shown(rows, selection, expected)
+  left_out = state.crews.size - shown.size
+  last_unmarked = shown.last_where(id => expected != id)
+  for id in shown {
+    more = if left_out > 0 and last_unmarked == id { " +{left_out} more " } else { "" }
+    ui.row(() => {
+      train_row(state, id, selection, expected, max(columns - more.size, 0))
+      ui.label(more)
+    })
+  }
 }
 
-fn train_row(state: Harvest, id: TrainId, selection: Selection, expected: TrainId?) {
+// The list scrolls to keep the selected train in sight. If the one that she's waiting for is out of
+// sight, it takes the place of another.
+fn trains_shown(rows: Int, selection: Selection, expected: TrainId?) -> List<TrainId> {
+  first = if selection is :train(id) { max(id + 1 - rows, 0) } else { 0 }
+  var shown = List.filled_by(rows, row => TrainId(first + row))
+  if expected is some(other)
+      and not shown.has(other)
+      and shown.find_last_where(id => selection != :train(id)) is some(spare) {
+    shown[spare] = other
+    shown.sort()
+  }
+
+  shown
+}
+
+fn train_row(state: Harvest, id: TrainId, selection: Selection, expected: TrainId?, columns: Size) {
   livery = Style { color: map.livery(id) }
   is_selected = selection == :train(id)
   is_waiting = state.wait(id) is not none
   bins = state.train(id).bins()
-  ui.row(gap: 1, () => {
+  ui.row(width: :fixed(columns), gap: 1, () => {
     ui.label(if is_selected { "▸" } else { " " }, style: livery)
     ui.label(map.initial(state, id), style: Style { ..livery, reverse: true, bold: true })
     ui.label(
