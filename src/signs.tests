@@ -32,3 +32,10 @@ test "the signs of Sandy Creek and the Goondi Ring are where they always were" {
   expect starts(samples.sandy_creek) == "61,11 62,8 0,2 34,2 55,2 15,10 31,10 47,10 46,5 29,5 27,1"
   expect starts(samples.goondi) == "35,2 35,10 64,2 58,10 17,1 15,10 56,1 58,13 19,4 49,5 26,13"
 }
+
+test "a farm at the right of a narrow picture has its sign just beside it" {
+  plan = layout.read(samples.ring([]))
+  b = plan.farms.find_where(farm => farm.name == "Farm B") else panic("it's drawn")
+  gate = plan.points[plan.farms[b].cell]
+  expect place(plan).farms[b] == Point { x: gate.x + 2, y: gate.y }
+}
