@@ -39,3 +39,50 @@ test "a farm at the right of a narrow picture has its sign just beside it" {
   gate = plan.points[plan.farms[b].cell]
   expect place(plan).farms[b] == Point { x: gate.x + 2, y: gate.y }
 }
+
+// A sign, and the point of the track that it names.
+data Placed { start: Point, width: Int, named: Point }
+
+fn Placed.distance(self, start: Point) -> Int {
+  layout.distance(Point { x: start.x + @width / 2, y: start.y }, @named)
+}
+
+// Whether a sign of this width could begin here, with a space between it and this one.
+fn Placed.is_clear_of(self, start: Point, width: Int) -> Bool {
+  start.y != @start.y or start.x > @start.x + @width or start.x + width < @start.x
+}
+
+fn all_placed(plan: Layout) -> List<Placed> {
+  signs = place(plan)
+  var placed = List<Placed>()
+  for id, each in plan.sections {
+    width = max(open_text(id, each).char_count(), shut_text(id).char_count())
+    named = plan.points[each.road[each.road.size / 2]]
+    placed.push(Placed { start: signs.sections[id], width, named })
+  }
+
+  for id, farm in plan.farms {
+    most = min(farm.field.size, plan.drawing.bins)
+    width = farm_text(farm.name, most, most).char_count()
+    placed.push(Placed { start: signs.farms[id], width, named: plan.points[farm.cell] })
+  }
+
+  placed
+}
+
+test "in the first 79 columns, no blank space is nearer to what a sign names" (seed: u64) {
+  plan = layout.read(each(samples.random_railways(seed)))
+  placed = all_placed(plan)
+  for sign in placed {
+    expect sign.start.x + sign.width <= 79 or plan.drawing.rows.any(row => row.size > 79)
+    for y in 0..plan.drawing.rows.size {
+      for x in 0..=79 - sign.width {
+        start = Point { x, y }
+        if sign.distance(start) >= sign.distance(sign.start) { continue }
+        under = List.filled_by(sign.width + 2, at => plan.drawing.at(Point { x: x - 1 + at, y }))
+        expect under.any(char => char != ' ')
+          or placed.any(other => other != sign and not other.is_clear_of(start, sign.width))
+      }
+    }
+  }
+}
