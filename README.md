@@ -132,6 +132,7 @@ bins: 30
 - A drawing with more than 32 ways to one farm is refused.
 - Each `"` is a bin's worth of cane, for the nearest farm. Every farm needs some.
 - Anything else is scenery: `~` ripples, `&` is a tree, and `%` is smoke while the mill is crushing.
+- Each farm, loop and bridge gets a sign, which needs a gap near what it names: a run of blanks as long as the sign, and one more at each end. It takes the nearest, which may be to the right of a narrow picture, out to 79 columns. In a crowded picture it may be far off, or below the picture.
 - A line with a colon is a setting, and all are optional. A `loco` line gives its name, whose initial has to be one column wide, and the most bins that it can pull. `bins` is how many the railway owns. Without them there are three locos and 60 bins.
 
 ## What's proved

@@ -20,23 +20,16 @@ fn painted(state: Harvest, size: (Int, Int), selection: Selection = :train(0)) -
 test "a train of empties is granted the loop" {
   var state = new_harvest()
   for _ in 0..20 { state.tick() }
-  expect painted(state, (18, 4)).lines() == [
-    "......ψψψψψψ ≈",
-    "     I━━━━┓",
-    "▓─□□□□────┴──────◆",
-    "     #1 ≤5",
-  ]
+  expect painted(state, (26, 4)).lines()
+    == ["......ψψψψψψ ≈", "     I━━━━┓ Farm A □0 ■6", "▓─□□□□────┴──────◆", "     #1 ≤5"]
 }
 
 test "a loaded train comes home toward a closed loop" {
   var state = new_harvest()
   state.toggle(0)
   for _ in 0..90 { state.tick() }
-  expect painted(state, (18, 4)).lines()[1..] == [
-    "     ╭××××╮",
-    "▓────┴────┴━━I■■■■",
-    "     #1 shut",
-  ]
+  expect painted(state, (26, 4)).lines()[1..]
+    == ["     ╭××××╮ Farm A □3 ■3", "▓────┴────┴━━I■■■■", "     #1 shut"]
 }
 
 test "every bin in a train is painted, wherever the trains are" (seed: u64, ticks: u8) {

@@ -3,6 +3,9 @@ import extra/tui
 import ./drawing { Point }
 import ./layout { Layout, Section }
 
+// Signs may go to the right of a picture that's narrower than this.
+const usable_columns = 79
+
 // Where each sign begins, and the size of the picture with its signs.
 pub data Signs { farms: List<Point> = [], sections: List<Point> = [], columns: Int, rows: Int }
 
@@ -37,10 +40,10 @@ pub fn place(plan: Layout) -> Signs {
 
 // Takes the nearest gap that's wide enough. The row below the picture always has one.
 fn Signs.put_near(edit self, edit taken: Set<Point>, near: Point, width: Int) -> Point {
-  @columns = max(@columns, width)
+  room = max(max(@columns, usable_columns), width)
   var best: Point? = none, least_distance = Int.max_value()
   for y in 0..=@rows {
-    for x in 0..=@columns - width {
+    for x in 0..=room - width {
       distance = layout.distance(Point { x: x + width / 2, y }, near)
       if distance < least_distance and is_gap(taken, Point { x, y }, width) {
         (best, least_distance) = (Point { x, y }, distance)
@@ -50,6 +53,7 @@ fn Signs.put_near(edit self, edit taken: Set<Point>, near: Point, width: Int) ->
 
   start = best else panic("the row below the picture is blank")
   for x in start.x..start.x + width { taken.add(Point { x, y: start.y }) }
+  @columns = max(@columns, start.x + width)
   @rows = max(@rows, start.y + 1)
   start
 }
