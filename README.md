@@ -28,7 +28,7 @@ Abbott □0 ■8               ╭────╮ Bonanno □7 ■12    ≈~ Cas
  ↑↓ train  w waiting  f farm  ←→ loop  1-9 close  +- speed  space pause  q quit
 ```
 
-A loco is shown by its initial, and the track that it's been granted is in its color. `#2 ≤5` is loop 2, which holds a loco and five bins. That sign turns red when the selected train is too long for it.
+A loco is shown by its initial, and the track that it's been granted is in its color. `#2 ≤5` is loop 2, which holds a loco and five bins. That sign turns red when the selected train is too long for it. A selected loop or bridge is marked on the track, as well as on its sign.
 
 If the list can't show every train, it says how many it leaves out, as in `+7 more`. It keeps the selected train in sight and, if it has room for two, the one that she's waiting for.
 

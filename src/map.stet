@@ -16,11 +16,13 @@ pub const straw = Style { color: :numbered(179) }
 
 pub fn livery(id: TrainId) -> Color { :numbered(liveries[id % liveries.size]) }
 
-// `origin` is the point of the drawing that's at the frame's top left.
-type Brush { origin: Point }
+// `origin` is the point of the drawing that's at the frame's top left. Whatever is painted on a
+// `marked` point is inverted, so the mark shows through granted track and trains too.
+type Brush { origin: Point, marked: Set<Point> }
 
 fn Brush.put(self, edit frame: Frame, point: Point, text: Str, style: Style) {
-  frame.put(point.x - @origin.x, point.y - @origin.y, text, style)
+  reverse = style.reverse != @marked.has(point)
+  frame.put(point.x - @origin.x, point.y - @origin.y, text, Style { ..style, reverse })
 }
 
 pub fn paint(edit frame: Frame, state: Harvest, places: Signs, selection: Selection) {
@@ -30,6 +32,7 @@ pub fn paint(edit frame: Frame, state: Harvest, places: Signs, selection: Select
       x: first_shown(places.columns, frame.columns, focus.x),
       y: first_shown(places.rows, frame.rows, focus.y),
     },
+    marked: selected_track(state.layout, selection),
   }
 
   brush.scenery(edit frame, state)
@@ -50,6 +53,11 @@ fn cell_of(state: Harvest, selection: Selection) -> Cell {
     :train(id) => state.train(id).cars.first() else state.layout.mill
     :section(id) => state.layout.sections[id].road[state.layout.sections[id].road.size / 2]
   }
+}
+
+fn selected_track(plan: Layout, selection: Selection) -> Set<Point> {
+  :section(id) = selection else return Set()
+  Set.of(plan.sections[id].road.map(cell => plan.points[cell]))
 }
 
 fn Brush.scenery(self, edit frame: Frame, state: Harvest) {

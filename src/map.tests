@@ -119,3 +119,43 @@ test "a bridge is painted, with its sign, and is crossed out when it's shut" {
   state.toggle(0)
   expect painted(state, (12, 4)).lines()[..3] == ["  ╭─×─╮", "▓─┴───┴─◆ψ", "#1 shut"]
 }
+
+// The style of each cell of track.
+fn track_styles(state: Harvest, selection: Selection) -> List<Style> {
+  places = signs.place(state.layout)
+  var frame = Frame.new((places.columns, places.rows))
+  paint(edit frame, state, places, selection)
+  rows =
+    frame.runs().map(runs => runs.flat_map(run => List.filled(run.text.char_count(), run.style)))
+  state.layout.points.map(point => rows[point.y][point.x])
+}
+
+test "in a picture with no room for signs, just the selected loop's track is marked" {
+  (top, settings) = samples.sandy_creek.cut_text("\n\nfarm A")
+  dotted = top.lines()[2..].map(line => line.replace(" ", ".").pad_end(79, '.')).join("\n")
+  state = Harvest.new(layout.read("{dotted}\nfarm A{settings else ""}"), 1)
+  expect signs.place(state.layout).sections.all(start => start.y >= 14)
+  for id in [1, 2] {
+    for cell, style in track_styles(state, :section(id)) {
+      expect style.reverse == state.layout.sections[id].road.has(cell)
+    }
+  }
+
+  expect not track_styles(state, :train(0)).any(style => style.reverse)
+}
+
+test "a selected loop or bridge looks different, even if it's closed or a train is on it" (
+  seed: u64,
+  ticks: u8,
+  toggled: u8?,
+) {
+  var state = Harvest.new(layout.read(each(samples.random_railways(seed))), seed)
+  if state.sections.size < 2 { return }
+  for _ in 0..ticks { state.tick() }
+  if toggled is some(number) { state.toggle(number % state.sections.size) }
+  for id, each in state.layout.sections {
+    selected = track_styles(state, :section(id))
+    unselected = track_styles(state, :section((id + 1) % state.sections.size))
+    expect each.road.all(cell => selected[cell] != unselected[cell])
+  }
+}
