@@ -345,3 +345,29 @@ test "a driver follows a train that's facing away from her, whichever of them is
 
   expect surprises > 0
 }
+
+test "a driver with Abbott who has the road to Cassar says that she's helping out" {
+  var state = Harvest.new(layout.read(samples.sandy_creek), 1)
+  abbott = state.layout.farms.find_where(farm => farm.name == "Abbott")
+  for id in 0..state.crews.size { state.give_farm(id, abbott) }
+  while not state.train(nellie).has_the_road() or destination(state, nellie) != "Cassar" {
+    for id in 0..state.crews.size {
+      if state.crews[id].trip?.way.farm != abbott { continue }
+      expect not driver_says(state, id).contains("helping out")
+    }
+
+    state.tick()
+  }
+
+  expect driver_says(state, nellie).ends_with(". Cassar has no loco, so I'm helping out.")
+
+  var freed = copy state
+  freed.give_farm(perth, none)
+  expect not driver_says(freed, nellie).contains("helping out")
+
+  while state.crews[nellie].last_move != :turn_round { state.tick() }
+  while not state.train(nellie).is_home() {
+    expect not driver_says(state, nellie).contains("helping out")
+    state.tick()
+  }
+}
