@@ -371,3 +371,39 @@ test "a driver with Abbott who has the road to Cassar says that she's helping ou
     state.tick()
   }
 }
+
+// `has_turned` is whether she has been seen to turn round on this trip.
+fn check_helping_out(state: Harvest, id: TrainId, has_turned: Bool) {
+  said = driver_says(state, id)
+  if said.starts_with("I have the road")
+      and not has_turned
+      and state.crews.all(crew => crew.farm is some(own) and own != state.way(id).farm) {
+    expect said.ends_with(". {destination(state, id)} has no loco, so I'm helping out.")
+  } else {
+    expect not said.contains("helping out")
+  }
+}
+
+test "whichever farms the locos have, a driver says so just when she's helping out" (
+  seed: u64,
+  calm: u8,
+) {
+  var state = Harvest.new(layout.read(each(samples.random_railways(seed))), seed)
+  var rng = random.new(seed), has_turned = List.filled(state.crews.size, false)
+  for id in 0..state.crews.size { state.give_farm(id, rng.below(state.layout.farms.size)) }
+  while not state.is_in() {
+    state.tick()
+    if rng.below(8 * Int(calm) + 1) == 0 {
+      farm = FarmId(rng.below(state.layout.farms.size))
+      state.give_farm(rng.below(state.crews.size), if rng.below(5) == 0 { none } else { farm })
+    }
+
+    for id, crew in state.crews {
+      if crew.last_move is some(:turn_round | :leave_shed(_)) {
+        has_turned[id] = crew.last_move == :turn_round
+      }
+
+      check_helping_out(state, id, has_turned[id])
+    }
+  }
+}
