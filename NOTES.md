@@ -1,11 +1,7 @@
 # Notes
 
 ## Open questions
-1. What should happen when every loco has a farm, and some farm is nobody's? If they all kept to
-   their own, that harvest might never come in, which breaks rule 5. So today they keep to their own
-   farms for as long as there's work to come there, and then make the trips that nobody else would.
-   README.md says just when. The alternatives are to let the season stand still until the viewer
-   frees a loco, or to refuse the last loco a farm.
+None.
 
 ## Rules that must always hold
 1. No two trains are ever on the same track, counting every bin.
@@ -51,6 +47,9 @@
   season. In the shed, `f` has her job chosen afresh at once, even if she had none, unless she has
   only just come in. If that leaves her with no job, she loses her place in the queue for track, but
   keeps her count of times passed over.
+- When every loco has a farm, they keep to their own for as long as there's work to come there, and
+  then make the trips that nobody else would. README.md says just when. A driver says that she's
+  helping out even if she set off before her farm was given to her.
 - A driver rests for two seconds after she comes in. Until she has looked for a job, then or as a
   season starts, she says "I'll look for a job in a moment", unless the harvest is in. One who keeps
   her farm from last season has looked before the first tick.

@@ -65,6 +65,8 @@ There's one exception, so that every harvest comes in. If every loco has a farm,
 - their own are all finished, with no cane left and no bins, or
 - every bin is standing at a farm that's nobody's, and every train is home. Then one loco fetches some, and they go back to their own farms.
 
+While every loco has a farm, a driver who has the road outward to one that's nobody's ends with "Cassar has no loco, so I'm helping out."
+
 ## Ways round, and bridges
 This is railways/goondi.txt, which fits 80 by 24 too:
 

@@ -34,7 +34,13 @@ pub fn driver_says(state: Harvest, id: TrainId) -> Text {
   if state.wait(id) is some(wait) { return explain(state, id, wait) }
   if state.train(id).has_the_road() {
     detour = if is_on_long_way(state, id) { " I'm taking the long way." } else { "" }
-    return "I have the road. I'm {errand(state, id)}.{detour}"
+    favor = if is_bound_for_nobodys_farm(state, id) {
+      " {destination(state, id)} has no loco, so I'm helping out."
+    } else {
+      ""
+    }
+
+    return "I have the road. I'm {errand(state, id)}.{detour}{favor}"
   }
 
   if not state.train(id).is_home() { return "I'm at a signal. I'm {errand(state, id)}." }
@@ -58,6 +64,12 @@ pub fn driver_says(state: Harvest, id: TrainId) -> Text {
 fn is_on_long_way(state: Harvest, id: TrainId) -> Bool {
   way = state.way(id)
   state.layout.way(way).length > state.layout.farms[way.farm].ways[0].length
+}
+
+// No farm is nobody's while some loco has none, since she may go anywhere.
+fn is_bound_for_nobodys_farm(state: Harvest, id: TrainId) -> Bool {
+  farm = state.way(id).farm
+  not state.is_homeward(id) and state.crews.all(crew => crew.farm is some(own) and own != farm)
 }
 
 fn explain(state: Harvest, id: TrainId, wait: Wait) -> Text {

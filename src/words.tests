@@ -407,3 +407,11 @@ test "whichever farms the locos have, a driver says so just when she's helping o
     }
   }
 }
+
+test "a driver who's helping out by the long way ends with the helping" {
+  var state = Harvest.new(layout.read(samples.ring(["Ivy"])), 1)
+  state.give_farm(0, state.layout.farm_after(none))
+  state.toggle(0)
+  expect overheard(state)
+    .any(line => line.ends_with("I'm taking the long way. Farm B has no loco, so I'm helping out."))
+}
