@@ -8,6 +8,8 @@ import settings
 import tasks
 import extra/tui
 
+const sandy_creek: Str = embed "../railways/sandy-creek.txt"
+
 // Plays the program's output on `screen`, which is a terminal emulator, until that shows `text`.
 fn wait_for(terminal: net.Conn, edit screen: tui.Pane, text: Str) {
   while not screen.frame(0).text().contains(text) {
@@ -69,4 +71,9 @@ fn main() {
     ("\tf\tf", "Wattle's driver, for Farm A:"),
     ("++++++", "the harvest is in!"),
   ])
+
+  // There are more locos than the list has rows for.
+  locos = List.filled_by(20, id => "loco L{id}: {1 + id % 14}\n").join("")
+  io.save("crowded.txt", sandy_creek + locos)
+  play("{program} crowded.txt", [("", "+20 more"), ("++++++", "the harvest is in!")])
 }
