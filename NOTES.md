@@ -69,8 +69,8 @@ None.
 - A train keeps to the main road at a loop, unless only the longer road holds it or lets it go on.
 - When several trains want track, those on the line ask before those in the shed, and then the one
   that has waited longest. Being held at the mill, for a turn or a closure, starts that wait afresh.
-- A driver is passed over if she was refused track when she last asked, even if her way has cleared
-  in the very tick that the other loco starts. One who's held at the mill isn't passed over.
+- A driver is passed over if she was refused track when she last asked, even if her way has only
+  just cleared when the other loco starts. One who's held at the mill isn't passed over.
 - Where one train stands in the loop ahead and another has been granted track right out of its other
   road, a driver names the one that's leaving. The loop ahead is the next one on her route, if the
   line is clear up to it.
