@@ -417,14 +417,6 @@ fn Harvest.work(edit self, id: TrainId) {
       or @crews[other].trip?.way.farm == crew.trip?.way.farm
   }
 
-  // Each trip that starts counts against every driver who's waiting, and nothing else does.
-  claim every other, times in old @turns.times_passed {
-    has_started = (old self).train(id).is_home() and not @train(id).is_home()
-    other == id
-      or @turns.times_passed[other]
-        == if has_started and (old @crews)[other].is_waiting() { times + 1 } else { times }
-  }
-
   if @crews[id].ticks_busy > 0 {
     @crews[id].ticks_busy -= 1
     return
@@ -451,6 +443,9 @@ fn Harvest.make_move(edit self, id: TrainId) -> Move {
       (old self).is_homeward(id),
       result,
     )
+
+  claim @changes_only(old self, id)
+  claim @train(id).is_home() or @crews[id].trip == (old @crews)[id].trip
 
   // No train runs over the same track twice going out, or twice coming home.
   claim @crews[id].trail == trail_after((old @crews)[id].trail, result)
@@ -513,6 +508,15 @@ spec fn may_go_to(crews: [Crew], sidings: [Bins], id: TrainId, farm: FarmId) -> 
   }
 }
 
+// Every crew and train but this one is as it was.
+spec fn Harvest.changes_only(self, before: Harvest, id: TrainId) -> Bool {
+  every other, crew in before.crews {
+    other == id
+      or (@crews.get(other) == crew
+        and @railway.dispatcher.trains.get(other) == before.railway.dispatcher.trains.get(other))
+  }
+}
+
 // The trip is chosen afresh each time, since the bins that it counts on may have gone.
 fn Harvest.start_trip(edit self, id: TrainId) -> Wait? {
   require @train(id).is_home()
@@ -520,8 +524,17 @@ fn Harvest.start_trip(edit self, id: TrainId) -> Wait? {
     may_go_to(old @crews, old @railway.farms, id, theirs.way.farm)
   }
 
-  claim @turns.times_passed[id]
-    == if @train(id).is_home() { (old @turns).times_passed[id] } else { 0 }
+  claim @changes_only(old self, id)
+
+  // A trip that starts clears her count, and adds to that of every other driver who's waiting.
+  claim if @train(id).is_home() {
+    @turns == old @turns
+  } else {
+    every other, times in old @turns.times_passed {
+      @turns.times_passed[other]
+        == if other == id { 0 } else if @crews[other].is_waiting() { times + 1 } else { times }
+    }
+  }
 
   // With a job, she's kept from asking for track only by a closure or another driver's turn.
   claim if result is none and @train(id).is_home() and @crews[id].trip is not none {
@@ -553,7 +566,10 @@ fn Harvest.continue_trip(edit self, id: TrainId) -> Wait? {
   // Her way may change, but never her farm, or the track that she has run.
   claim @crews[id].trail == (old @crews)[id].trail
   claim @crews[id].trip?.way.farm == (old @crews)[id].trip?.way.farm
-  claim @turns.times_passed[id] == if result is none { 0 } else { (old @turns).times_passed[id] }
+  claim @changes_only(old self, id)
+  claim every other, times in old @turns.times_passed {
+    @turns.times_passed[other] == if other == id and result is none { 0 } else { times }
+  }
 
   options = @options(id)
   edit current = @crews[id].trip else panic("a train on the line has a trip")

@@ -20,7 +20,7 @@ spec fn is_fair(times_passed: [Size], overdue: [TrainId]) -> Bool {
 }
 
 // The harm that turns are meant to prevent.
-pub proof fn no_driver_is_passed_over_for_ever(turns: Turns) {
+pub proof fn no_driver_is_passed_over_forever(turns: Turns) {
   claim every times in turns.times_passed { times < 2 * turns.times_passed.size }
 }
 
