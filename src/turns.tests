@@ -78,6 +78,7 @@ test "a driver is passed over fewer than twice as many times as there are locos"
   seed: u64,
   calm: u8?,
 ) {
+  set_time_limit(120s)
   var state = Harvest.new(layout.read(busy_railway(seed)), seed), rng = random.new(seed)
   var times_passed = List.filled(state.crews.size, 0)
   while not state.is_in() {
