@@ -5,29 +5,26 @@ None.
 
 ## Rules that must always hold
 1. No two trains are ever on the same track, counting every bin.
-2. A train is given track only when there's an order in which every train can get home.
+2. A train is given track only when there's an order in which every train can get home, from where
+   they are, with the track that they've been granted and by the ways that they've planned. The
+   screen shows such an order. So a train that has the road into the mill, or is unloading there, is
+   first until she's in the shed.
 3. No bin ever appears or vanishes.
-4. No train is ever on a shut loop or bridge, and closing one never strands a train.
+4. No train is ever on a shut loop or bridge. Closing one never strands a train, or leaves a farm
+   with no open way.
 5. The railway never jams: every harvest is brought in, whichever loops and bridges are closed, and
    whichever farms the locos have.
-6. A waiting driver names a train that really is in her way, and never one that can't move until she
-   has. So no drivers ever wait for each other in a ring, on any screen, paused or not.
-7. The order on the screen is one in which the trains really could get home, from where they are, with
-   the track that they've been granted and by the ways that they've planned. So a train that has the
-   road into the mill, or is unloading there, is first until she's in the shed.
-8. A train keeps to joined track, in one piece. It turns round only at its farm, and leaves and enters
-   the shed only at the mill. Until it has the road into the shed, it has a route that leads there.
-9. Track is never refused without cause, and what a driver says of a loop is true. Another driver's
-   turn is a fair cause.
-10. Whatever the viewer closes, every farm has an open way.
-11. No train runs over the same track twice going out, or twice coming home.
-12. A train that's out never changes the farm that she's bound for.
-13. If `f` is never pressed, and nobody is held for another's turn, each seed runs exactly as it did
-    before locos could have farms.
-14. Between two grants of track, a driver is passed over fewer than twice as many times as there are
-    locos.
-15. A driver is never held for the turn of one who has no job.
-16. A driver says that there's no job for her only if she has looked, and found none.
+6. A train makes one round trip at a time, in one piece and on joined track. She leaves the shed at
+   the mill, turns round only at the farm that she set out for, and enters the shed at the mill. She
+   runs over no track twice going out, or twice coming home. Until she has the road into the shed,
+   she has a route that leads there.
+7. Track is never refused without cause. Another driver's turn is a fair cause, but only if that
+   driver has a job. Between two grants of track, a driver is passed over fewer than twice as many
+   times as there are locos.
+8. What a driver says is true. If she's waiting, she names a train that really is in her way, and
+   never one that can't move until she has. So no drivers ever wait for each other in a ring, on any
+   screen, paused or not. What she says of a loop is so, and she says that there's no job for her
+   only if she has looked, and found none.
 
 ## Other rules
 - An order of getting home is a queue: each train in turn runs the whole of its trip, while the ones
