@@ -1,41 +1,7 @@
-// A Session runs the view with no terminal.
-import ./layout
+import ./desk { Desk, down, left, right, row_of, up }
 import ./model
 import ./samples
 import ./ways { WayId }
-
-const up = "\x1b[A"
-const down = "\x1b[B"
-const right = "\x1b[C"
-const left = "\x1b[D"
-
-type Desk { app: App, session: ui.Session }
-
-fn Desk.new(
-  picture: Str = samples.sandy_creek,
-  size: (Int, Int) = (80, 24),
-  seed: u64 = 1,
-) -> Desk {
-  var desk = Desk { app: App.new(layout.read(picture), seed), session: ui.Session.new(size) }
-  _ = desk.screen()
-  desk
-}
-
-fn Desk.screen(edit self) -> Text {
-  @session.render((edit provider) => with ui.View = edit provider { show(edit @app) }).text()
-}
-
-fn Desk.press(edit self, keys: Str) -> Text {
-  @session.send_keys(keys)
-  @screen()
-}
-
-fn Desk.watch(edit self, beats: Int) {
-  for _ in 0..beats {
-    @session.advance(beat)
-    _ = @screen()
-  }
-}
 
 test "all of Sandy Creek fits a terminal of 80 by 24" {
   var desk = Desk.new()
@@ -244,17 +210,6 @@ test "all of the Goondi Ring fits a terminal of 80 by 24" {
     each("Amato", "Camuglia", "#4 ≤6", "#5 bridge", "#7 bridge", "K Kidner", "Every train is home.")
   )
   expect not desk.screen().contains("…")
-}
-
-// Hurries on, with no screen, for as long as the condition holds.
-fn Desk.run_while(edit self, condition: fn(App) -> Bool) {
-  while condition(@app) { @app.beat(() => true) }
-}
-
-// The line of the list that has this loco.
-fn row_of(screen: Str, name: Str) -> Text {
-  screen.lines().first_where(line => line.contains(" {name.first_bytes(1)} {name} "))
-    else panic("she's listed")
 }
 
 test "f goes through the farms by letter and back to none, which leaves the run as it was" {
