@@ -51,3 +51,12 @@ pub fn row_of(screen: Str, name: Str) -> Text {
   screen.lines().first_where(line => line.contains(" {name.first_bytes(1)} {name} "))
     else panic("she's listed")
 }
+
+// Sandy Creek, paused when Perth first has 9 bins. She's entering loop 1, and Homebush is waiting
+// for her in the shed. Nellie is still selected.
+pub fn Desk.with_perth_entering_loop() -> Desk {
+  var desk = Desk.new()
+  desk.run_while(now => now.harvest.train(samples.perth).bins() < 9)
+  _ = desk.press(" ")
+  desk
+}

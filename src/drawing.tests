@@ -1,3 +1,6 @@
+import ./desk { Desk }
+import ./samples
+
 fn complaint(text: Str) -> Text {
   _ = read(text) catch mistake { return mistake.message }
   "none"
@@ -43,4 +46,14 @@ test "a loco is refused if its initial wouldn't take up just its own place on th
   expect complaint("@-A\nloco {each("🚂 Thomas", "蔗号", "\u{200b}Ivy", "\x1bIvy")}: 4")
     == "line 2: a loco is shown by its initial, which has to be one column wide"
   expect complaint("@-A\nloco {each("Thomas 🚂", "Émile", "E\u{301}mile", "№ 1")}: 4") == "none"
+}
+
+test "a byte order mark, or a name for a farm that isn't drawn, leaves the screen as it was" {
+  var plain = Desk.new(samples.mulgrave)
+  var changed = Desk.new(each("\u{feff}" + samples.mulgrave, samples.mulgrave + "farm Z: Zed\n"))
+  for _ in 0..100 {
+    expect changed.frame().runs() == plain.frame().runs()
+    changed.watch(1)
+    plain.watch(1)
+  }
 }

@@ -1,3 +1,4 @@
+import ./desk { Desk, down, right }
 import ./samples
 
 const picture = """
@@ -158,4 +159,31 @@ test "a selected loop or bridge looks different, even if it's closed or a train 
     unselected = track_styles(state, :section((id + 1) % state.sections.size))
     expect each.road.all(cell => selected[cell] != unselected[cell])
   }
+}
+
+// The number of each loop whose sign is red.
+fn red_signs(frame: Frame) -> List<Text> {
+  red = frame.runs().flat_map(row => row.filter(run => run.style.color == warning.color))
+  red.map(run => Text(run.text.first_bytes(2))).sorted()
+}
+
+test "a loop's sign is red just when the selected train is too long for it" {
+  var desk = Desk.with_perth_entering_loop()
+  screen = desk.press(down + down)
+  expect screen.contains("Perth's driver") and screen.contains("#1 ≤9") and screen.contains("#5 ≤")
+  expect red_signs(desk.frame()) == ["#2", "#3", "#4", "#6"]
+  expect desk.press(right).contains("Loop 1:") and red_signs(desk.frame()).is_empty()
+}
+
+test "there's smoke over the mill just when the heading shows a full bin there" {
+  var desk = Desk.new(), seen = Set<Bool>()
+  while not desk.app.harvest.is_in() {
+    desk.watch(1)
+    screen = desk.screen()
+    has_smoke = screen.contains("░") or screen.contains("▒")
+    expect has_smoke == not screen.lines()[0].contains("■0 ")
+    seen.add(has_smoke)
+  }
+
+  expect seen.size == 2
 }

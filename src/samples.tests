@@ -6,6 +6,13 @@ pub const sandy_creek: Str = embed "../railways/sandy-creek.txt"
 pub const mulgrave: Str = embed "../railways/mulgrave.txt"
 pub const goondi: Str = embed "../railways/goondi.txt"
 
+// Sandy Creek's locos.
+pub const nellie = 0
+pub const homebush = 1
+pub const perth = 2
+pub const tully = 3
+pub const wattle = 4
+
 // The ways to A are 12 and 40 long, to B 24 and 28, and to C 18 and 34. Bridge 1 is the upper one.
 pub fn ring(locos: [Str]) -> Text {
   picture = """

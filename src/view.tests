@@ -1,4 +1,5 @@
 import ./desk { Desk, down, left, right, row_of, up }
+import ./layout
 import ./model
 import ./samples
 import ./ways { WayId }
@@ -474,4 +475,13 @@ test "in any terminal, every train is listed or counted, and the two that matter
     expect shown.has(id)
     if shown.size >= 2 and state.wait(id) is some(wait) { expect shown.has(wait.other) }
   }
+}
+
+test "the tenth loop has no number key, but can be selected and closed" {
+  var desk = Desk.new("  {"+-+ ".repeat(10)} \"\"\n@-{"+-".repeat(20)}A")
+  before = desk.screen()
+  expect desk.press("0") == before
+  expect desk.press(left).contains("Loop 10:")
+  expect desk.press("c").contains("#10 shut")
+  expect desk.app.harvest.sections == List.filled(9, layout.SectionState.open) + [:closed]
 }

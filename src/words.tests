@@ -1,7 +1,8 @@
 import fnv
 import random
 import ./model
-import ./samples
+import ./desk { Desk, down, row_of }
+import ./samples { homebush, nellie, perth, tully }
 
 const one_loop = """
             +---+         ''''''''''''''''''''''''
@@ -99,11 +100,6 @@ test "the order names just the trains that are out" {
   state.tick()
   expect way_home(state) == "Order of getting home: Ivy."
 }
-
-const nellie = 0
-const homebush = 1
-const perth = 2
-const tully = 3
 
 fn sandy_creek_at(seed: u64, ticks: Int, crushed: Int) -> Harvest {
   var state = Harvest.new(layout.read(samples.sandy_creek), seed)
@@ -414,4 +410,18 @@ test "a driver who's helping out by the long way ends with the helping" {
   state.toggle(0)
   expect overheard(state)
     .any(line => line.ends_with("I'm taking the long way. Farm B has no loco, so I'm helping out."))
+}
+
+test "a driver who's waiting in the shed as a loop starts to close is held from the next tick" {
+  var desk = Desk.with_perth_entering_loop()
+  screen = desk.press("1" + down + down)
+  expect desk.app.harvest.sections[0] is :closing
+  expect row_of(screen, "Homebush").contains("in shed, waiting for Perth")
+  expect screen.contains("Homebush's driver: I'm following Perth")
+
+  _ = desk.press(" ")
+  desk.watch(1)
+  expect row_of(desk.screen(), "Homebush").contains("in the shed")
+  expect desk.screen()
+    .contains("Homebush's driver: I'm held at the mill until loop 1 has been closed.")
 }

@@ -1,0 +1,48 @@
+import ./desk { Desk }
+import ./view
+
+test "while it's paused, - slows it and leaves it paused, but + starts it again" {
+  var desk = Desk.new()
+  expect desk.press("+++").contains("×8")
+  desk.watch(5)
+  paused = desk.press(" ")
+  expect paused.lines()[0].contains("paused") and desk.press("-") == paused
+  desk.watch(5)
+  expect desk.screen() == paused and desk.app.harvest.ticks == 40
+
+  expect desk.press(" ").contains("×4")
+  desk.watch(1)
+  expect desk.app.harvest.ticks == 44
+
+  expect desk.press(" ").contains("paused") and desk.press("+").contains("×8")
+  desk.watch(1)
+  expect desk.app.harvest.ticks == 52
+}
+
+test "season 2 starts 6.4 seconds after the harvest is in, at any speed, not counting a pause" {
+  var desk = Desk.new("@---A\"\"")
+  _ = desk.press(each("++", "++++++"))
+  while not desk.app.harvest.is_in() { desk.watch(1) }
+  desk.watch(40)
+  _ = desk.press(" ")
+  desk.watch(each(0, 200))
+  _ = desk.press(" ")
+  desk.watch(39)
+  expect desk.screen().contains("Season 1, the harvest is in!")
+  desk.watch(1)
+  expect desk.screen().contains("Season 2, crushed 0/2") and view.beat * 80 == 6.4s
+}
+
+test "the next season runs as the next seed's first does, and the last seed is followed by 0" {
+  (seed, next_seed) = each((u64(1), u64(2)), (u64.max_value(), u64(0)))
+  var later = Desk.new(seed: seed), first = Desk.new(seed: next_seed)
+  later.run_while(now => now.season == 1)
+  while not first.app.harvest.is_in() {
+    first.app.beat(() => true)
+    later.app.beat(() => true)
+    (second, usual) = (later.app.harvest, first.app.harvest)
+    expect second.railway == usual.railway and second.crews == usual.crews
+  }
+
+  expect later.screen() == first.screen().replace("Season 1", "Season 2")
+}
