@@ -1,10 +1,13 @@
 // Runs a harvest, a tick at a time. The cutters fill bins, the mill tips them, and the trains take
 // them to and fro.
+part harvest/closures, harvest/safety
+
 import random
 import ./course {
   is_allowed, is_heading_home, is_in_one_piece, is_on_course, is_on_trail, is_round_trip,
   trail_after,
 }
+import ./crew { Crew }
 import ./dispatcher { can_spare, is_clear }
 import ./draft { Draft }
 import ./driver { Wait, are_all_stuck, is_stuck, is_true_snag }
@@ -21,30 +24,6 @@ import ./ways { WayId, reach_every_farm }
 // On average, a farm fills a bin in this many ticks.
 const ticks_to_fill = 16
 const ticks_to_tip = 8
-
-pub data Crew {
-  // The farm that the viewer has given their loco, if any.
-  farm: FarmId? = none,
-  // In the shed, this is the trip that they've asked to start, if any.
-  trip: Trip? = none,
-  // Whether they've looked for a job since they came in, or the season started.
-  has_looked: Bool = false,
-  // The track that they've run since the mill or, once they've turned, since their farm.
-  trail: List<Cell> = [],
-  // How many times running they've been refused track.
-  ticks_waited: Size = 0,
-  last_move: Move? = none,
-  // How long until they've finished that move.
-  ticks_busy: Int = 0,
-}
-
-// Whether they have a job, and were refused track when they last asked.
-fn Crew.is_waiting(self) -> Bool { @trip is not none and @ticks_waited > 0 }
-
-// Whether their loco has a farm, and their trip is to another.
-fn Crew.is_helping_out(self) -> Bool {
-  @farm is some(own) and @trip is some(theirs) and theirs.way.farm != own
-}
 
 pub type Harvest {
   pub readonly layout: Frozen<Layout>,
@@ -70,81 +49,6 @@ pub type Harvest {
     and matches_closures(@layout.sections, @sections, @railway.dispatcher.closed)
   claim closes_promptly(@railway, @layout.sections, @sections)
   claim reach_every_farm(@layout, @sections)
-
-// The dispatcher has closed the sections that are shown as shut, and no other track.
-spec fn matches_closures(sections: [Section], states: [SectionState], closed: [Bool]) -> Bool {
-  states.size == sections.size
-    and every id, each in sections {
-      every cell in each.road { (closed.get(cell) == true) == (states[id] is :closed) }
-    }
-    and every cell, is_closed in closed {
-      not is_closed or any each in sections { each.road.has(cell) }
-    }
-}
-
-pub proof fn no_train_is_on_a_shut_section(state: Harvest, section: SectionId, id: TrainId) {
-  require state.sections.get(section) == :closed and id < state.crews.size
-  claim every cell in state.layout.sections[section].road {
-    not state.railway.dispatcher.trains[id].holds(cell)
-  }
-}
-
-// No section is kept waiting to close when it could be spared.
-spec fn closes_promptly(railway: Railway, sections: [Section], states: [SectionState]) -> Bool {
-  every id, each in sections {
-    states.get(id) != :closing or not can_spare(railway.dispatcher, each.road)
-  }
-}
-
-spec fn Crew.keeps_course(self, layout: Layout, train: Train) -> Bool {
-  if train.is_home() {
-    return train.route.size == 0 and @trip?.has_turned != true and @trail.size == 0
-  }
-
-  @trip is some(theirs)
-    and is_on_course(layout, theirs.way, theirs.has_turned, train)
-    and is_in_one_piece(layout, theirs.way, theirs.has_turned, train)
-    and is_on_trail(layout, theirs.way, theirs.has_turned, train, @trail)
-}
-
-// The dispatcher puts a train with no route left first in the order. That's never one that has been
-// left standing on the line.
-pub proof fn no_train_is_abandoned(state: Harvest, id: TrainId) {
-  require id < state.crews.size
-
-  spec train = state.railway.dispatcher.trains[id]
-  claim if train.route.size == 0 { train.is_home() or train.moves.last() == :enter_shed }
-
-  if state.crews[id].trip is some(theirs) and train.moves.size > 0 {
-    course.leaves_by_the_shed(
-      state.layout,
-      theirs.way,
-      train.cars,
-      is_heading_home(theirs.has_turned, train),
-      train.moves,
-    )
-  }
-}
-
-// The dispatcher only keeps a train apart from the others, and not from its own bins.
-pub proof fn no_train_runs_into_itself(state: Harvest, id: TrainId) {
-  require id < state.crews.size
-
-  spec cars = state.railway.dispatcher.trains[id].cars
-  claim every behind in 0..cars.size {
-    every ahead in 0..behind { cars[ahead] != cars[behind] }
-  }
-
-  if state.crews[id].trip is some(theirs) {
-    course.cars_are_apart(
-      state.layout,
-      theirs.way,
-      theirs.has_turned,
-      state.railway.dispatcher.trains[id],
-      cars.size,
-    )
-  }
-}
 
 // Up to half of the bins start at the farms, already full, so that the first trains have loads.
 pub fn Harvest.new(take layout: Layout, seed: u64) -> Harvest {
@@ -283,38 +187,6 @@ fn Harvest.may_run(self, id: TrainId, from: Cell, to: Cell) -> Bool {
   course.may_run(@layout, @way(id), from, to, @is_homeward(id))
 }
 
-// The first farm that would have no open way if this section were closed.
-pub fn Harvest.farm_that_needs(self, id: SectionId) -> FarmId? {
-  claim (result is none) == reach_every_farm(@layout, @sections.with_item_at(id, :closing))
-
-  var states = copy @sections
-  states[id] = :closing
-  ways.first_cut_off(@layout, states)
-}
-
-// Closes a section that's open, unless a farm needs it, and opens any other.
-pub fn Harvest.toggle(edit self, id: SectionId) {
-  claim (@sections[id] is :open)
-    == ((old @sections)[id] is not :open
-      or not reach_every_farm(@layout, (old @sections).with_item_at(id, :closing)))
-  claim every other, state in old @sections {
-    other == id or state is :closing or @sections[other] == state
-  }
-
-  claim every other, crew in old @crews { @train(other).is_home() or @crews[other] == crew }
-
-  if @sections[id] is :open {
-    if @farm_that_needs(id) is not none { return }
-    @sections[id] = :closing
-  } else {
-    @railway.open(@layout.sections[id].road)
-    @sections[id] = :open
-  }
-
-  close_sections(edit @railway, @layout.sections, edit @sections)
-  if @layout.sections[id].is_bridge { @replan_in_shed() }
-}
-
 // Drivers are heard from between ticks too, so a job can't be left on a way that's no longer open.
 fn Harvest.replan_in_shed(edit self) {
   claim @sections == old @sections and identical(@railway, old @railway)
@@ -358,30 +230,6 @@ pub fn Harvest.give_farm(edit self, id: TrainId, farm: FarmId?) {
   // Another may have a job at a farm that was nobody's, and not be needed there any more.
   for other in 0..@crews.size {
     if @train(other).is_home() and @crews[other].is_helping_out() { @replan(other) }
-  }
-}
-
-// Shuts each closing section that can be spared. Any move, grant or opening may have freed one.
-fn close_sections(edit railway: Railway, sections: [Section], edit states: List<SectionState>) {
-  proved require are_separate(sections)
-    and matches_closures(sections, states, railway.dispatcher.closed)
-  claim matches_closures(sections, states, railway.dispatcher.closed)
-  claim railway.dispatcher.trains == (old railway).dispatcher.trains
-    and railway.bin_count == (old railway).bin_count
-  claim every id, state in old states {
-    states[id] == state or (state is :closing and states[id] is :closed)
-  }
-
-  claim closes_promptly(railway, sections, states)
-
-  for id, edit state in states {
-    spec before = railway.dispatcher
-    if state is :closing and railway.close(sections[id].road) { state = :closed }
-    prove every each in sections {
-      if can_spare(railway.dispatcher, each.road) { can_spare(before, each.road) }
-    } by {
-      dispatcher.closing_spares_nothing(before, railway.dispatcher, each.road)
-    }
   }
 }
 
