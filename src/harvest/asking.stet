@@ -1,0 +1,94 @@
+// Has a driver ask for track, in the shed or at a signal, and records what comes of it.
+part of harvest
+
+// The trip is chosen afresh each time, since the bins that it counts on may have gone.
+fn Harvest.start_trip(edit self, id: TrainId) -> Wait? {
+  require @train(id).is_home()
+  claim if @crews[id].trip is some(theirs) {
+    may_go_to(old @crews, old @railway.farms, id, theirs.way.farm)
+  }
+
+  claim @changes_only(old self, id)
+
+  // A trip that starts clears her count, and adds to that of every other driver who's waiting.
+  claim if @train(id).is_home() {
+    @turns == old @turns
+  } else {
+    every other, times in old @turns.times_passed {
+      @turns.times_passed[other]
+        == if other == id { 0 } else if @crews[other].is_waiting() { times + 1 } else { times }
+    }
+  }
+
+  // With a job, she's kept from asking for track only by a closure or another driver's turn.
+  claim if result is none and @train(id).is_home() and @crews[id].trip is not none {
+    @sections.has(:closing) or @held_for(id) is not none
+  }
+
+  chosen = @next_trip(id)
+  @crews[id].trip = chosen
+  @crews[id].has_looked = true
+  planned = try chosen
+
+  // With no new trains to use it, a closing section is sure to fall free. So is the track that an
+  // overdue driver needs.
+  if @sections.has(:closing) or @held_for(id) is not none { return none }
+  options = @options(id)
+  edit current = @crews[id].trip else panic("it was just set")
+  wait = driver.ask(edit @railway, @layout, id, edit current, options)
+  if wait is none {
+    for delivery in planned.deliveries { @fields[delivery.farm].sent += delivery.bins }
+    @turns.start_trip(id, @crews.map(crew => crew.is_waiting()))
+  }
+
+  wait
+}
+
+fn Harvest.continue_trip(edit self, id: TrainId) -> Wait? {
+  require not @train(id).is_home()
+
+  // Her way may change, but never her farm, or the track that she has run.
+  claim @crews[id].trail == (old @crews)[id].trail
+  claim @crews[id].trip?.way.farm == (old @crews)[id].trip?.way.farm
+  claim @changes_only(old self, id)
+  claim every other, times in old @turns.times_passed {
+    @turns.times_passed[other] == if other == id and result is none { 0 } else { times }
+  }
+
+  options = @options(id)
+  edit current = @crews[id].trip else panic("a train on the line has a trip")
+  wait = driver.ask(edit @railway, @layout, id, edit current, options)
+  if wait is none {
+    @turns.reset(id)
+    close_sections(edit @railway, @layout.sections, edit @sections)
+  }
+
+  wait
+}
+
+// The ways that a standing train may take, shortest first.
+fn Harvest.options(self, id: TrainId) -> List<Plan> {
+  require @train(id).moves.is_empty()
+  claim @crews[id].trip is some(theirs) and every plan in result {
+    plan.way.farm == theirs.way.farm
+      and plan.route.size > 0
+      and course.leads_home(
+        @layout,
+        plan.way,
+        @train(id).berth.first(),
+        theirs.has_turned,
+        plan.route,
+      )
+      and course.is_unbroken(@layout, plan.way, @crews[id].trail, theirs.has_turned)
+      and if plan.way == theirs.way { plan.route == @route_ahead(id) }
+  }
+
+  theirs = @crews[id].trip else panic("a train that asks for track has a trip")
+  standing = Draft { trip: theirs, cars: @train(id).cars }
+  plans.choices(@layout, @sections, @routes, standing, @crews[id].trail, @route_ahead(id))
+}
+
+fn Harvest.route_ahead(self, id: TrainId) -> List<Leg> {
+  if not @train(id).is_home() { return @train(id).route }
+  @routes[@way(id)]
+}
