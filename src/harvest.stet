@@ -1,6 +1,6 @@
 // Runs a harvest, a tick at a time. The cutters fill bins, the mill tips them, and the trains take
 // them to and fro.
-part harvest/asking, harvest/closures, harvest/jobs, harvest/safety, harvest/waits
+part harvest/asking, harvest/closures, harvest/jobs, harvest/safety, harvest/shed, harvest/waits
 
 import random
 import ./course {
@@ -84,17 +84,6 @@ pub fn Harvest.is_homeward(self, id: TrainId) -> Bool {
   @crews[id].trip?.has_turned == true and not @train(id).moves.has(:turn_round)
 }
 
-// The driver whose turn keeps this one, who has a job, from leaving the mill.
-pub fn Harvest.held_for(self, id: TrainId) -> TrainId? {
-  claim if result is some(other) {
-    other != id and @crews[other].trip is not none and @turns.times_passed[other] >= @crews.size
-  }
-
-  if not @train(id).is_home() or @crews[id].trip is none { return none }
-  turn = try @turns.overdue.first_where(other => @crews[other].trip is not none)
-  if turn == id { none } else { turn }
-}
-
 pub fn Harvest.way(self, id: TrainId) -> WayId {
   @crews[id].trip?.way else panic("a train that's out or waiting has a trip")
 }
@@ -137,9 +126,9 @@ fn Harvest.work(edit self, id: TrainId) {
   }
 
   if @train(id).moves.is_empty() {
-    wait = if @train(id).is_home() { @start_trip(id) } else { @continue_trip(id) }
+    outcome = if @train(id).is_home() { @start_trip(id) } else { @continue_trip(id) }
     edit crew = @crews[id]
-    crew.ticks_waited = if wait is none { 0 } else { crew.ticks_waited + 1 }
+    crew.ticks_waited = if outcome is :refused { crew.ticks_waited + 1 } else { 0 }
   }
 
   if @train(id).moves.is_empty() { return }

@@ -45,18 +45,21 @@ pub fn driver_says(state: Harvest, id: TrainId) -> Text {
 
   if not state.train(id).is_home() { return "I'm at a signal. I'm {errand(state, id)}." }
   if state.is_in() { return "That's the last of the cane." }
-  if not state.crews[id].has_looked { return "I'll look for a job in a moment." }
-  if state.crews[id].trip is none {
-    own = state.crews[id].farm else return "No job for me just now. The billy's on."
-    return "Nothing for me at {farm_name(state, own)} just now. The billy's on."
-  }
+  why_in_shed(state, id)
+}
 
-  if state.sections.find(:closing) is some(closing) {
-    "I'm held at the mill until {section_name(state, closing).lower_ascii()} has been closed."
-  } else if state.held_for(id) is some(other) {
-    "I'm held at the mill. It's {loco_name(state, other)}'s turn."
-  } else {
-    "I'm about to ask for the road to {destination(state, id)}."
+fn why_in_shed(state: Harvest, id: TrainId) -> Text {
+  match state.shed_state(id) {
+    :resting | :about_to_look => "I'll look for a job in a moment."
+    :no_job => if state.crews[id].farm is some(own) {
+      "Nothing for me at {farm_name(state, own)} just now. The billy's on."
+    } else {
+      "No job for me just now. The billy's on."
+    }
+    :held_for_closure(section) =>
+      "I'm held at the mill until {section_name(state, section).lower_ascii()} has been closed."
+    :held_for_turn(other) => "I'm held at the mill. It's {loco_name(state, other)}'s turn."
+    :free_to_ask => "I'm about to ask for the road to {destination(state, id)}."
   }
 }
 

@@ -1,14 +1,18 @@
 // Has a driver ask for track, in the shed or at a signal, and records what comes of it.
 part of harvest
 
+// A driver in the shed doesn't ask if she has no job, or is held.
+type Outcome = granted | refused | not_asked
+
 // The trip is chosen afresh each time, since the bins that it counts on may have gone.
-fn Harvest.start_trip(edit self, id: TrainId) -> Wait? {
+fn Harvest.start_trip(edit self, id: TrainId) -> Outcome {
   require @train(id).is_home()
   claim if @crews[id].trip is some(theirs) {
     may_go_to(old @crews, old @railway.farms, id, theirs.way.farm)
   }
 
   claim @changes_only(old self, id)
+  claim (result is :granted) == not @train(id).is_home()
 
   // A trip that starts clears her count, and adds to that of every other driver who's waiting.
   claim if @train(id).is_home() {
@@ -21,30 +25,23 @@ fn Harvest.start_trip(edit self, id: TrainId) -> Wait? {
   }
 
   // With a job, she's kept from asking for track only by a closure or another driver's turn.
-  claim if result is none and @train(id).is_home() and @crews[id].trip is not none {
+  claim if result is :not_asked and @crews[id].trip is not none {
     @sections.has(:closing) or @held_for(id) is not none
   }
 
-  chosen = @next_trip(id)
-  @crews[id].trip = chosen
-  @crews[id].has_looked = true
-  planned = try chosen
-
-  // With no new trains to use it, a closing section is sure to fall free. So is the track that an
-  // overdue driver needs.
-  if @sections.has(:closing) or @held_for(id) is not none { return none }
+  if @choose_job(id) is not :free_to_ask { return :not_asked }
   options = @options(id)
-  edit current = @crews[id].trip else panic("it was just set")
-  wait = driver.ask(edit @railway, @layout, id, edit current, options)
-  if wait is none {
-    for delivery in planned.deliveries { @fields[delivery.farm].sent += delivery.bins }
-    @turns.start_trip(id, @crews.map(crew => crew.is_waiting()))
-  }
+  edit job = @crews[id].trip else panic("she's free to ask only if she has a job")
 
-  wait
+  // A grant that takes her as far as a farm strikes its empties off her trip.
+  deliveries = copy job.deliveries
+  if driver.ask(edit @railway, @layout, id, edit job, options) is not none { return :refused }
+  for delivery in deliveries { @fields[delivery.farm].sent += delivery.bins }
+  @turns.start_trip(id, @crews.map(crew => crew.is_waiting()))
+  :granted
 }
 
-fn Harvest.continue_trip(edit self, id: TrainId) -> Wait? {
+fn Harvest.continue_trip(edit self, id: TrainId) -> Outcome {
   require not @train(id).is_home()
 
   // Her way may change, but never her farm, or the track that she has run.
@@ -52,18 +49,15 @@ fn Harvest.continue_trip(edit self, id: TrainId) -> Wait? {
   claim @crews[id].trip?.way.farm == (old @crews)[id].trip?.way.farm
   claim @changes_only(old self, id)
   claim every other, times in old @turns.times_passed {
-    @turns.times_passed[other] == if other == id and result is none { 0 } else { times }
+    @turns.times_passed[other] == if other == id and result is :granted { 0 } else { times }
   }
 
   options = @options(id)
   edit current = @crews[id].trip else panic("a train on the line has a trip")
-  wait = driver.ask(edit @railway, @layout, id, edit current, options)
-  if wait is none {
-    @turns.reset(id)
-    close_sections(edit @railway, @layout.sections, edit @sections)
-  }
-
-  wait
+  if driver.ask(edit @railway, @layout, id, edit current, options) is not none { return :refused }
+  @turns.reset(id)
+  close_sections(edit @railway, @layout.sections, edit @sections)
+  :granted
 }
 
 // The ways that a standing train may take, shortest first.

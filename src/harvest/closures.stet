@@ -21,7 +21,7 @@ pub fn Harvest.toggle(edit self, id: SectionId) {
   }
 
   close_sections(edit @railway, @layout.sections, edit @sections)
-  if @layout.sections[id].is_bridge { @replan_in_shed() }
+  if @layout.sections[id].is_bridge { @choose_jobs_afresh() }
 }
 
 // The first farm that would have no open way if this section were closed.

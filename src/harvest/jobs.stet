@@ -27,8 +27,14 @@ spec fn may_go_to(crews: [Crew], sidings: [Bins], id: TrainId, farm: FarmId) -> 
   }
 }
 
-fn Harvest.replan(edit self, id: TrainId) {
+// Has a driver in the shed look for a job, in place of any that she has.
+fn Harvest.choose_job(edit self, id: TrainId) -> ShedState {
   require @train(id).is_home()
+  claim result == @shed_state(id) and @crews[id].has_looked
+  claim if @crews[id].trip is some(theirs) {
+    may_go_to(old @crews, old @railway.farms, id, theirs.way.farm)
+  }
+
   claim identical(@railway, old @railway) and @sections == old @sections
   claim every other, crew in old @crews {
     @crews[other].farm == crew.farm and (other == id or @crews[other] == crew)
@@ -36,17 +42,21 @@ fn Harvest.replan(edit self, id: TrainId) {
 
   @crews[id].trip = @next_trip(id)
   @crews[id].has_looked = true
-  if @crews[id].trip is none or @sections.has(:closing) { @crews[id].ticks_waited = 0 }
+  state = @shed_state(id)
+
+  // She loses her place in the queue for track. `stands_refused` says why a turn isn't among these.
+  if state is :no_job | :held_for_closure(_) { @crews[id].ticks_waited = 0 }
+  state
 }
 
 // Drivers are heard from between ticks too, so a job can't be left on a way that's no longer open.
-fn Harvest.replan_in_shed(edit self) {
+fn Harvest.choose_jobs_afresh(edit self) {
   claim @sections == old @sections and identical(@railway, old @railway)
   claim every id, crew in old @crews { @train(id).is_home() or @crews[id] == crew }
 
   for id in 0..@crews.size {
     if not @train(id).is_home() or @crews[id].trip is none { continue }
-    @replan(id)
+    _ = @choose_job(id)
   }
 }
 
@@ -63,12 +73,10 @@ pub fn Harvest.give_farm(edit self, id: TrainId, farm: FarmId?) {
   }
 
   @crews[id].farm = farm
-
-  // A crew that has only just come in isn't looking for a job yet.
-  if @train(id).is_home() and @crews[id].ticks_busy == 0 { @replan(id) }
+  if @train(id).is_home() and @shed_state(id) is not :resting { _ = @choose_job(id) }
 
   // Another may have a job at a farm that was nobody's, and not be needed there any more.
   for other in 0..@crews.size {
-    if @train(other).is_home() and @crews[other].is_helping_out() { @replan(other) }
+    if @train(other).is_home() and @crews[other].is_helping_out() { _ = @choose_job(other) }
   }
 }

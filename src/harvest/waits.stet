@@ -42,7 +42,7 @@ pub fn Harvest.wait(self, id: TrainId) -> Wait? {
       )
   }
 
-  if @crews[id].ticks_waited == 0 or @held_for(id) is not none { return none }
+  if not @stands_refused(id) { return none }
   var railway = copy @railway, planned = @crews[id].trip else panic("a train that waits has a trip")
   driver.ask(edit railway, @layout, id, edit planned, @options(id))
 }
