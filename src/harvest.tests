@@ -1,6 +1,6 @@
 import fnv
 import ./model
-import ./samples
+import ./samples { farm_called, nellie, wattle }
 import ./words
 
 // No test railway goes this long without crushing a bin, unless it has jammed.
@@ -383,10 +383,6 @@ test "a driver who waits on the Goondi Ring names a train that's in the way" {
   state.hear_out(4, each(none, 40))
 }
 
-fn Harvest.farm_called(self, name: Str) -> FarmId {
-  @layout.farms.find_where(farm => farm.name == name) else panic("there's no such farm")
-}
-
 // Runs to the end, and returns the letter of each trip that each loco starts.
 fn Harvest.log_trips(edit self, each_tick: fn(Harvest)) -> List<Text> {
   var logs = List.filled(@crews.size, Text(""))
@@ -409,8 +405,8 @@ fn is_all(log: Str, letter: Char) -> Bool {
 
 test "Nellie makes every trip to Abbott once it's hers" {
   var state = Harvest.new(layout.read(samples.sandy_creek), u64(each(1..=5)))
-  state.give_farm(0, state.farm_called("Abbott"))
-  expect is_all(state.log_trips(_ => {})[0], 'A')
+  state.give_farm(nellie, farm_called(state.layout, "Abbott"))
+  expect is_all(state.log_trips(_ => {})[nellie], 'A')
 }
 
 fn Harvest.taking_empties_to(self, farm: FarmId) -> TrainId? {
@@ -426,11 +422,11 @@ fn Harvest.taking_empties_to(self, farm: FarmId) -> TrainId? {
 
 test "a loco that's bound for Cassar when she's given Abbott finishes that trip first" {
   var state = Harvest.new(layout.read(samples.sandy_creek), 1), left = 0, has_turned = false
-  cassar = state.farm_called("Cassar")
+  cassar = farm_called(state.layout, "Cassar")
   while state.taking_empties_to(cassar) is none { state.tick() }
   id = state.taking_empties_to(cassar) else panic("she was just found")
   planned = copy (state.crews[id].trip else panic("she's out"))
-  state.give_farm(id, state.farm_called("Abbott"))
+  state.give_farm(id, farm_called(state.layout, "Abbott"))
   expect state.crews[id].trip == planned
   while not state.train(id).is_home() {
     expect state.way(id).farm == cassar
@@ -452,7 +448,7 @@ test "Ivy goes only to Bonanno, and gathers at Abbott on her way home, while Pip
   var has_gathered = false, pips_trips = ""
   for seed in 1..=5 {
     var state = Harvest.new(layout.read(samples.mulgrave), u64(seed))
-    state.give_farm(ivy, state.farm_called("Bonanno"))
+    state.give_farm(ivy, farm_called(state.layout, "Bonanno"))
     logs = state.log_trips(now => {
       if words.status(now, ivy) == "gathering at Abbott" { has_gathered = true }
     })
@@ -466,7 +462,7 @@ test "Ivy goes only to Bonanno, and gathers at Abbott on her way home, while Pip
 
 test "with bridge 7 shut, Goondi takes the long way to Doyle, over bridge 5" {
   var state = Harvest.new(layout.read(samples.goondi), u64(each(1..=3)))
-  state.give_farm(0, state.farm_called("Doyle"))
+  state.give_farm(0, farm_called(state.layout, "Doyle"))
   state.toggle(6)
   expect state.sections[6] is :closed
   bridge = state.layout.sections[4].road[0]
@@ -482,7 +478,7 @@ test "with bridge 7 shut, Goondi takes the long way to Doyle, over bridge 5" {
 
 test "the harvest comes in though every loco has Abbott, and Abbott's is fetched first" {
   var state = Harvest.new(layout.read(samples.sandy_creek), u64(each(1..=2)))
-  abbott = state.farm_called("Abbott")
+  abbott = farm_called(state.layout, "Abbott")
   for id in 0..state.crews.size { state.give_farm(id, abbott) }
   _ = state.log_trips(now => if now.crews.any(crew => crew.is_helping_out()) {
     expect now.fields[abbott].cut == now.layout.farms[abbott].field.size
@@ -492,24 +488,24 @@ test "the harvest comes in though every loco has Abbott, and Abbott's is fetched
 
 test "no loco leaves her farm while every farm has a loco" {
   var state = Harvest.new(layout.read(samples.mulgrave), u64(each(1..=5)))
-  state.give_farm(0, state.farm_called("Abbott"))
-  state.give_farm(1, state.farm_called("Bonanno"))
+  state.give_farm(0, farm_called(state.layout, "Abbott"))
+  state.give_farm(1, farm_called(state.layout, "Bonanno"))
   logs = state.log_trips(_ => {})
   expect is_all(logs[0], 'A') and is_all(logs[1], 'B')
 }
 
 test "no loco leaves her farm for bins that another will gather on her way home" {
   picture = "  ''       ''''''\n@---A---------B\nloco Ivy: 9\nloco Pip: 9"
-  var state = Harvest.new(layout.read(picture.replace("'", "\"")), u64(each(1..=5)))
-  far = state.farm_called("Farm B")
+  var state = Harvest.new(layout.read(samples.with_cane(picture)), u64(each(1..=5)))
+  far = farm_called(state.layout, "Farm B")
   for id in 0..2 { state.give_farm(id, far) }
   expect is_all(state.log_trips(_ => {}).join(""), 'B')
 }
 
 test "a loco fetches the only bin from a farm that's nobody's, and goes back to her own" {
   picture = "''''''''''''A---@---B'''\nloco Ivy: 1\nbins: 1"
-  var state = Harvest.new(layout.read(picture.replace("'", "\"")), 1)
-  (a, b) = (state.farm_called("Farm A"), state.farm_called("Farm B"))
+  var state = Harvest.new(layout.read(samples.with_cane(picture)), 1)
+  (a, b) = (farm_called(state.layout, "Farm A"), farm_called(state.layout, "Farm B"))
   state.give_farm(0, a)
 
   // Sooner or later she comes home before it has been filled.
@@ -527,12 +523,12 @@ test "a loco fetches the only bin from a farm that's nobody's, and goes back to 
 
 test "a loco in the shed gives up a job at nobody's farm as soon as another loco may go there" {
   var state = Harvest.new(layout.read(samples.sandy_creek), 1)
-  abbott = state.farm_called("Abbott")
+  abbott = farm_called(state.layout, "Abbott")
   for id in 0..state.crews.size { state.give_farm(id, abbott) }
-  while state.wait(4) is none or not state.crews[4].is_helping_out() { state.tick() }
-  expect state.train(4).is_home()
-  state.give_farm(0, each(none, state.way(4).farm))
-  expect state.crews[4].trip is none and state.wait(4) is none
+  while state.wait(wattle) is none or not state.crews[wattle].is_helping_out() { state.tick() }
+  expect state.train(wattle).is_home()
+  state.give_farm(nellie, each(none, state.way(wattle).farm))
+  expect state.crews[wattle].trip is none and state.wait(wattle) is none
 }
 
 // Now and then, a loco is given a farm, or less often none, or a loop or a bridge is closed or

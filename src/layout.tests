@@ -73,7 +73,7 @@ fn way_lengths(layout: Layout) -> List<List<Int>> {
 }
 
 fn survey_of(picture: Str) -> (List<List<Int>>, Int) {
-  layout = read(picture.replace("'", "\""))
+  layout = read(samples.with_cane(picture))
   (way_lengths(layout), layout.sections.size)
 }
 

@@ -10,7 +10,7 @@ const picture = """
   loco Ivy: 4
   """
 
-fn new_harvest() -> Harvest { Harvest.new(layout.read(picture.replace("'", "\"")), 1) }
+fn new_harvest() -> Harvest { Harvest.new(layout.read(samples.with_cane(picture)), 1) }
 
 fn painted(state: Harvest, size: (Int, Int), selection: Selection = :train(0)) -> Text {
   var frame = Frame.new(size)

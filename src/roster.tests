@@ -1,3 +1,4 @@
+import ./samples
 import ./ways { WayId }
 
 // A has 3 bins of cane and B has 6.
@@ -17,7 +18,7 @@ fn choose(
   haul: Size,
   only_to: FarmId? = none,
 ) -> Trip? {
-  plan = layout.read(picture.replace("'", "\""))
+  plan = layout.read(samples.with_cane(picture))
   next_trip(plan, [], Railway.new(plan.points.size, 1, bins, full), fields, underway, haul, only_to)
 }
 

@@ -1,6 +1,6 @@
 // Railways for other tests to run.
 import random
-import ./layout
+import ./layout { FarmId, Layout }
 
 pub const sandy_creek: Str = embed "../railways/sandy-creek.txt"
 pub const mulgrave: Str = embed "../railways/mulgrave.txt"
@@ -13,6 +13,14 @@ pub const perth = 2
 pub const tully = 3
 pub const wattle = 4
 
+// Lets a test draw cane as ' in place of ". Three of those at the start of a line would end a long
+// string, and escaping them would put the picture's columns out of line.
+pub fn with_cane(picture: Str) -> Text { picture.replace("'", "\"") }
+
+pub fn farm_called(layout: Layout, name: Str) -> FarmId {
+  layout.farms.find_where(farm => farm.name == name) else panic("there's no such farm")
+}
+
 // The ways to A are 12 and 40 long, to B 24 and 28, and to C 18 and 34. Bridge 1 is the upper one.
 pub fn ring(locos: [Str]) -> Text {
   picture = """
@@ -24,10 +32,13 @@ pub fn ring(locos: [Str]) -> Text {
          +------=---C-----+
                   ''''''
     """
-  picture.replace("'", "\"") + locos.map(name => "\nloco {name}: 6").join("")
+  with_cane(picture) + locos.map(name => "\nloco {name}: 6").join("")
 }
 
-// Nellie is too long for every loop, and the others can keep the line busy between them.
+// The last loco of `long_and_short`. She's called Nellie, as Sandy Creek's first is.
+pub const long_loco = 4
+
+// The long loco is too long for every loop, and the others can keep the line busy between them.
 pub fn long_and_short() -> Text {
   picture = """
              +----+    +---+  +-----+

@@ -35,7 +35,7 @@ test "the signs of Sandy Creek and the Goondi Ring are where they always were" {
 
 test "a farm at the right of a narrow picture has its sign just beside it" {
   plan = layout.read(samples.ring([]))
-  b = plan.farms.find_where(farm => farm.name == "Farm B") else panic("it's drawn")
+  b = samples.farm_called(plan, "Farm B")
   gate = plan.points[plan.farms[b].cell]
   expect place(plan).farms[b] == Point { x: gate.x + 2, y: gate.y }
 }

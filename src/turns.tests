@@ -1,10 +1,8 @@
 import random
 import ./harvest { Harvest }
 import ./layout { FarmId }
-import ./samples
+import ./samples { farm_called, long_loco, nellie, perth, wattle }
 import ./words
-
-const nellie = 4
 
 // The loco that has left the mill since `before`, a tick ago.
 fn starter(before: Harvest, now: Harvest) -> TrainId? {
@@ -15,14 +13,14 @@ fn starter(before: Harvest, now: Harvest) -> TrainId? {
   none
 }
 
-// Runs to the end. For each trip, returns who started it, and whether Nellie was waiting.
+// Runs to the end. For each trip, returns who started it, and whether the long loco was waiting.
 fn trips_started(take state: Harvest) -> List<(TrainId, Bool)> {
   var trips = List<(TrainId, Bool)>()
   while not state.is_in() {
     before = copy state
     state.tick()
     id = starter(before, state) else continue
-    trips.push((id, words.status(before, nellie).contains("waiting for")))
+    trips.push((id, words.status(before, long_loco).contains("waiting for")))
   }
 
   expect state.bins_crushed == 138
@@ -31,13 +29,13 @@ fn trips_started(take state: Harvest) -> List<(TrainId, Bool)> {
 
 test "five trips start while the long train waits, and the next is hers" {
   trips = trips_started(Harvest.new(layout.read(samples.long_and_short()), 1))
-  hers = trips.find_where(trip => trip.0 == nellie) else panic("she makes a trip")
+  hers = trips.find_where(trip => trip.0 == long_loco) else panic("she makes a trip")
   expect trips[..hers].count(trip => trip.1) == 5
 }
 
 test "the long train makes at least two trips in a season" {
   trips = trips_started(Harvest.new(layout.read(samples.long_and_short()), u64(each(1..=20))))
-  expect trips.count(trip => trip.0 == nellie) >= 2
+  expect trips.count(trip => trip.0 == long_loco) >= 2
 }
 
 // Runs a tick, and counts the trips that have started while each driver's row said that she was
@@ -101,10 +99,9 @@ test "those who become overdue together go by the list, and behind any who were 
 }
 
 test "once Perth is overdue on the line, only a driver who was overdue by then leaves the mill" {
-  perth = 2
   var state = Harvest.new(layout.read(samples.sandy_creek), 1472), was_held_for_her = false
-  bonanno = state.layout.farms.find_where(farm => farm.name == "Bonanno")
-  for id in [0, 4] { state.give_farm(id, bonanno) }
+  bonanno = farm_called(state.layout, "Bonanno")
+  for id in [nellie, wattle] { state.give_farm(id, bonanno) }
   for number in [2, 4, 5, 6] { state.toggle(number - 1) }
   while not state.is_in() {
     before = copy state

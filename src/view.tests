@@ -1,7 +1,7 @@
 import ./desk { Desk, down, left, right, row_of, up }
 import ./layout
 import ./model
-import ./samples
+import ./samples { homebush, long_loco, nellie, perth, wattle }
 import ./ways { WayId }
 
 test "all of Sandy Creek fits a terminal of 80 by 24" {
@@ -276,7 +276,7 @@ test "a loco that's waiting in the shed loses her job at once if there's nothing
   var desk = Desk.new(seed: 1)
   desk.run_while(
     now => finished_farm(now.harvest) is none
-      or not words.status(now.harvest, 2).starts_with("in shed, waiting for")
+      or not words.status(now.harvest, perth).starts_with("in shed, waiting for")
   )
   farm = finished_farm(desk.app.harvest) else panic("it was just found")
   var screen = desk.press(" " + down + down)
@@ -319,9 +319,9 @@ test "beside the column of ◆, there's still room for the longest train and its
   while not desk.app.harvest.is_in() {
     desk.app.beat(() => true)
     state = desk.app.harvest
-    if state.wait(4)?.other != 0 or state.train(0).bins() < 14 { continue }
+    if state.wait(wattle)?.other != nellie or state.train(nellie).bins() < 14 { continue }
     expect row_of(desk.screen(), "Nellie")
-      .contains("14/14 {map.bin_glyph(state, 0).repeat(14)} ◂ expected")
+      .contains("14/14 {map.bin_glyph(state, nellie).repeat(14)} ◂ expected")
     has_seen_it = true
     break
   }
@@ -331,7 +331,7 @@ test "beside the column of ◆, there's still room for the longest train and its
 
 // A loco other than Nellie, who's last, that's in the shed with a job.
 fn ready_in_shed(state: Harvest) -> TrainId? {
-  for id, crew in state.crews[..4] {
+  for id, crew in state.crews[..long_loco] {
     if state.train(id).is_home() and crew.trip is not none { return id }
   }
 
@@ -340,7 +340,9 @@ fn ready_in_shed(state: Harvest) -> TrainId? {
 
 // Pauses once Nellie is overdue, and selects another loco that's ready to go. Returns her name.
 fn Desk.pause_in_nellies_turn(edit self) -> Text {
-  @run_while(now => now.harvest.turns.times_passed[4] < 5 or ready_in_shed(now.harvest) is none)
+  @run_while(
+    now => now.harvest.turns.times_passed[long_loco] < 5 or ready_in_shed(now.harvest) is none
+  )
   id = ready_in_shed(@app.harvest) else panic("she was just found")
   _ = @press(" " + down.repeat(id))
   words.loco_name(@app.harvest, id)
@@ -353,10 +355,10 @@ test "a driver who's held for Nellie's turn says so, and Nellie still names a tr
   expect screen.contains("{name}'s driver: I'm held at the mill. It's Nellie's turn.")
   expect row_of(screen, name).contains("in the shed") and not screen.contains("◂ expected")
 
-  other = desk.app.harvest.wait(4)?.other else panic("Nellie is waiting")
+  other = desk.app.harvest.wait(long_loco)?.other else panic("Nellie is waiting")
   expected = words.loco_name(desk.app.harvest, other)
   expect row_of(screen, "Nellie").contains("in shed, waiting for {expected}")
-  while desk.app.selection != :train(4) { _ = desk.press(down) }
+  while desk.app.selection != :train(long_loco) { _ = desk.press(down) }
   expect desk.screen().contains("Nellie's driver: I'm ")
   expect row_of(desk.screen(), expected).contains("◂ expected")
 }
@@ -382,11 +384,11 @@ test "nobody is held for a loco that f leaves with no job, but she keeps her cou
   name = desk.pause_in_nellies_turn()
   held = "{name}'s driver: I'm held at the mill. It's Nellie's turn."
   expect desk.screen().contains(held)
-  while desk.app.harvest.crews[4].trip is not none { desk.app.give_next_farm(4) }
-  expect not desk.screen().contains("held") and desk.app.harvest.crews[4].ticks_waited == 0
-  expect desk.app.harvest.turns.times_passed[4] == 5
+  while desk.app.harvest.crews[long_loco].trip is not none { desk.app.give_next_farm(long_loco) }
+  expect not desk.screen().contains("held") and desk.app.harvest.crews[long_loco].ticks_waited == 0
+  expect desk.app.harvest.turns.times_passed[long_loco] == 5
 
-  desk.app.give_next_farm(4)
+  desk.app.give_next_farm(long_loco)
   expect desk.screen().contains(held)
 }
 
@@ -431,7 +433,7 @@ fn listed(screen: Str, state: Harvest) -> List<TrainId> {
 }
 
 test "with twelve locos, Homebush and Kate, whom she waits for, are listed, and seven are left out" {
-  (homebush, kate) = (1, 8)
+  kate = 8
   var desk = Desk.new(samples.sandy_creek + seven_more)
   desk.run_while(now => now.harvest.wait(homebush)?.other != kate)
   screen = desk.press(" " + down)

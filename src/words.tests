@@ -2,7 +2,7 @@ import fnv
 import random
 import ./model
 import ./desk { Desk, down, row_of }
-import ./samples { homebush, nellie, perth, tully }
+import ./samples { farm_called, homebush, nellie, perth, tully }
 
 const one_loop = """
             +---+         ''''''''''''''''''''''''
@@ -13,7 +13,7 @@ const one_loop = """
   loco Pip: 2
   """
 
-fn new_harvest() -> Harvest { Harvest.new(layout.read(one_loop.replace("'", "\"")), 1) }
+fn new_harvest() -> Harvest { Harvest.new(layout.read(samples.with_cane(one_loop)), 1) }
 
 // Everything that the drivers say, from now to the end of the harvest.
 fn overheard(take state: Harvest) -> Set<Text> {
@@ -344,7 +344,7 @@ test "a driver follows a train that's facing away from her, whichever of them is
 
 test "a driver with Abbott who has the road to Cassar says that she's helping out" {
   var state = Harvest.new(layout.read(samples.sandy_creek), 1)
-  abbott = state.layout.farms.find_where(farm => farm.name == "Abbott")
+  abbott = farm_called(state.layout, "Abbott")
   for id in 0..state.crews.size { state.give_farm(id, abbott) }
   while not state.train(nellie).has_the_road() or destination(state, nellie) != "Cassar" {
     for id in 0..state.crews.size {
