@@ -1,6 +1,7 @@
 import fnv
 import ./model
 import ./samples { farm_called, nellie, wattle }
+import ./viewer { Viewer }
 import ./words
 
 // No test railway goes this long without crushing a bin, unless it has jammed.
@@ -62,10 +63,8 @@ test "a harvest comes in at the extremes" {
 
 test "every harvest comes in, however often loops are closed and opened" (seed: u64, calm: u8) {
   var state = Harvest.new(layout.read(each(samples.random_railways(seed))), seed)
-  var rng = random.new(seed)
-  state.bring_in((edit now) => if not now.sections.is_empty() and rng.below(Int(calm) + 1) == 0 {
-    now.toggle(rng.below(now.sections.size))
-  })
+  var viewer = Viewer.new(seed, calm)
+  state.bring_in((edit now) => { _ = viewer.maybe_toggle(edit now) })
 }
 
 // A hash of where every car is at every tick. Now and then, a loop is closed or opened.
@@ -213,13 +212,10 @@ fn Harvest.check_excuses(self) {
 // Runs to the end, and checks the excuses after every tick, and after each loop is closed or
 // opened.
 fn Harvest.hear_out(edit self, seed: u64, calm: u8?) {
-  var rng = random.new(seed)
+  var viewer = Viewer.new(seed, calm)
   @bring_in((edit now) => {
     now.check_excuses()
-    if calm is some(odds) and not now.sections.is_empty() and rng.below(Int(odds) + 1) == 0 {
-      now.toggle(rng.below(now.sections.size))
-      now.check_excuses()
-    }
+    if viewer.maybe_toggle(edit now) { now.check_excuses() }
   })
 }
 
@@ -264,13 +260,11 @@ test "a harvest comes in by 32 ways, and by the one that's left when five bridge
 }
 
 test "a driver may take just the ways that the rules allow" (seed: u64, calm: u8) {
-  var state = Harvest.new(layout.read(samples.random_network(seed)), seed), rng = random.new(seed)
+  var state = Harvest.new(layout.read(samples.random_network(seed)), seed)
+  var viewer = Viewer.new(seed, calm)
   var watchers = List.filled(state.crews.size, model.Watcher.new())
   state.bring_in((edit now) => {
-    if not now.sections.is_empty() and rng.below(Int(calm) + 1) == 0 {
-      now.toggle(rng.below(now.sections.size))
-    }
-
+    _ = viewer.maybe_toggle(edit now)
     for id, crew in now.crews {
       watchers[id].check(now, id)
       if crew.trip is none or not now.train(id).moves.is_empty() { continue }
@@ -531,15 +525,13 @@ test "a loco in the shed gives up a job at nobody's farm as soon as another loco
   expect state.crews[wattle].trip is none and state.wait(wattle) is none
 }
 
-// Now and then, a loco is given a farm, or less often none, or a loop or a bridge is closed or
-// opened.
 test "whichever farms the locos are given, they keep to them, and the harvest comes in" (
   seed: u64,
   calm: u8,
 ) {
   var state = Harvest.new(layout.read(each(samples.random_railways(seed))), seed)
-  var rng = random.new(seed), bound_for: List<FarmId?> = state.crews.map(_ => none)
-  for id in 0..state.crews.size { state.give_farm(id, rng.below(state.layout.farms.size)) }
+  var viewer = Viewer.patient(seed, calm), bound_for: List<FarmId?> = state.crews.map(_ => none)
+  viewer.give_every_loco_a_farm(edit state)
   state.bring_in((edit now) => {
     for id, edit farm in bound_for {
       if now.train(id).is_home() {
@@ -551,15 +543,7 @@ test "whichever farms the locos are given, they keep to them, and the harvest co
       farm = now.way(id).farm
     }
 
-    if rng.below(8 * Int(calm) + 1) == 0 {
-      farm = FarmId(rng.below(now.layout.farms.size))
-      now.give_farm(rng.below(now.crews.size), if rng.below(5) == 0 { none } else { farm })
-    }
-
-    if not now.sections.is_empty() and rng.below(8 * Int(calm) + 1) == 0 {
-      now.toggle(rng.below(now.sections.size))
-    }
-
+    viewer.meddle(edit now)
     now.check_excuses()
     for id in 0..now.crews.size {
       if now.train(id).is_home() { model.check_job(now, id) }
@@ -585,9 +569,10 @@ test "a driver says that there's no job only if she has looked, and there's none
   calm: u8,
 ) {
   var state = Harvest.new(layout.read(each(samples.random_railways(seed))), seed)
+  var viewer = Viewer.new(seed, calm)
 
   // The tick at which each will have looked. She rests for 24 after she comes in.
-  var rng = random.new(seed), looks_at = List.filled(state.crews.size, 1)
+  var looks_at = List.filled(state.crews.size, 1)
   loop {
     for id in 0..state.crews.size {
       if not state.train(id).is_home() {
@@ -599,15 +584,11 @@ test "a driver says that there's no job only if she has looked, and there's none
     }
 
     if state.is_in() { break }
-    id = rng.below(state.crews.size)
-    if rng.below(Int(calm) + 1) == 0 {
-      state.give_farm(id, state.layout.farm_after(state.crews[id].farm))
 
-      // Once her rest is over, a new farm has her look at once.
-      if state.train(id).is_home() {
-        if state.ticks + 1 == looks_at[id] { looks_at[id] = state.ticks }
-        state.check_job_news(id, state.ticks >= looks_at[id])
-      }
+    // Once her rest is over, a new farm has her look at once.
+    if viewer.maybe_give_next_farm(edit state) is some(id) and state.train(id).is_home() {
+      if state.ticks + 1 == looks_at[id] { looks_at[id] = state.ticks }
+      state.check_job_news(id, state.ticks >= looks_at[id])
     }
 
     state.tick()

@@ -1,7 +1,7 @@
-import random
 import ./harvest { Harvest }
-import ./layout { FarmId }
+import ./layout
 import ./samples { farm_called, long_loco, nellie, perth, wattle }
+import ./viewer { Viewer }
 import ./words
 
 // The loco that has left the mill since `before`, a tick ago.
@@ -59,28 +59,16 @@ fn busy_railway(seed: u64) -> Text {
   "{"{"\"".repeat(20)}\n".repeat(4)}{picture}\nloco Long: 14\nloco Pip: 2\nloco Tom: 3"
 }
 
-// Now and then, a loco is given a farm or none, or a loop or a bridge is closed or opened.
-fn meddle(edit state: Harvest, edit rng: random.Rng, calm: u8?) {
-  odds = calm else return
-  if rng.below(8 * Int(odds) + 1) == 0 {
-    farm = FarmId(rng.below(state.layout.farms.size))
-    state.give_farm(rng.below(state.crews.size), if rng.below(5) == 0 { none } else { farm })
-  }
-
-  if not state.sections.is_empty() and rng.below(8 * Int(odds) + 1) == 0 {
-    state.toggle(rng.below(state.sections.size))
-  }
-}
-
 test "a driver is passed over fewer than twice as many times as there are locos" (
   seed: u64,
   calm: u8?,
 ) {
   set_time_limit(120s)
-  var state = Harvest.new(layout.read(busy_railway(seed)), seed), rng = random.new(seed)
+  var state = Harvest.new(layout.read(busy_railway(seed)), seed)
+  var viewer = Viewer.patient(seed, calm)
   var times_passed = List.filled(state.crews.size, 0)
   while not state.is_in() {
-    meddle(edit state, edit rng, calm)
+    viewer.meddle(edit state)
     tick_and_count(edit state, edit times_passed)
     expect times_passed.all(times => times < 2 * state.crews.size)
   }
@@ -173,11 +161,12 @@ test "the mill is held for whoever has a job and is overdue longest, and the har
   calm: u8?,
 ) {
   set_time_limit(120s)
-  var state = Harvest.new(layout.read(busy_railway(seed)), seed), rng = random.new(seed)
+  var state = Harvest.new(layout.read(busy_railway(seed)), seed)
+  var viewer = Viewer.patient(seed, calm)
   var since: List<Int?> = state.crews.map(_ => none), last_crush = 0
   while not state.is_in() {
     counts = copy state.turns
-    meddle(edit state, edit rng, calm)
+    viewer.meddle(edit state)
     expect state.turns == counts
     check_who_is_held(state, since)
 

@@ -1,8 +1,8 @@
 import fnv
-import random
 import ./model
 import ./desk { Desk, down, row_of }
 import ./samples { farm_called, homebush, nellie, perth, tully }
+import ./viewer { Viewer }
 
 const one_loop = """
             +---+         ''''''''''''''''''''''''
@@ -126,13 +126,10 @@ test "whichever loops are closed and opened, a train that's unloading is first" 
   calm: u8,
 ) {
   var state = Harvest.new(layout.read(each(samples.random_railways(seed))), seed)
-  var rng = random.new(seed)
+  var viewer = Viewer.new(seed, calm)
   while not state.is_in() {
     state.tick()
-    if not state.sections.is_empty() and rng.below(Int(calm) + 1) == 0 {
-      state.toggle(rng.below(state.sections.size))
-    }
-
+    _ = viewer.maybe_toggle(edit state)
     for id in 0..state.crews.size {
       if status(state, id) != "unloading" { continue }
       expect way_home(state).starts_with("Order of getting home: {loco_name(state, id)}")
@@ -234,14 +231,11 @@ fn check_own_news(state: Harvest) {
 
 test "a driver says that she has the road, or has no job, just when it's so" (seed: u64, calm: u8) {
   var state = Harvest.new(layout.read(each(samples.random_railways(seed))), seed)
-  var rng = random.new(seed)
+  var viewer = Viewer.new(seed, calm)
   while not state.is_in() {
     state.tick()
     check_own_news(state)
-    if not state.sections.is_empty() and rng.below(Int(calm) + 1) == 0 {
-      state.toggle(rng.below(state.sections.size))
-      check_own_news(state)
-    }
+    if viewer.maybe_toggle(edit state) { check_own_news(state) }
   }
 }
 
@@ -385,15 +379,11 @@ test "whichever farms the locos have, a driver says so just when she's helping o
   calm: u8,
 ) {
   var state = Harvest.new(layout.read(each(samples.random_railways(seed))), seed)
-  var rng = random.new(seed), has_turned = List.filled(state.crews.size, false)
-  for id in 0..state.crews.size { state.give_farm(id, rng.below(state.layout.farms.size)) }
+  var viewer = Viewer.patient(seed, calm), has_turned = List.filled(state.crews.size, false)
+  viewer.give_every_loco_a_farm(edit state)
   while not state.is_in() {
     state.tick()
-    if rng.below(8 * Int(calm) + 1) == 0 {
-      farm = FarmId(rng.below(state.layout.farms.size))
-      state.give_farm(rng.below(state.crews.size), if rng.below(5) == 0 { none } else { farm })
-    }
-
+    viewer.maybe_give_farm(edit state)
     for id, crew in state.crews {
       if crew.last_move is some(:turn_round | :leave_shed(_)) {
         has_turned[id] = crew.last_move == :turn_round
