@@ -1,4 +1,5 @@
 import ./desk { Desk }
+import ./runs { JamWatch }
 import ./view
 
 test "while it's paused, - slows it and leaves it paused, but + starts it again" {
@@ -22,7 +23,8 @@ test "while it's paused, - slows it and leaves it paused, but + starts it again"
 test "season 2 starts 6.4 seconds after the harvest is in, at any speed, not counting a pause" {
   var desk = Desk.new("@---A\"\"")
   _ = desk.press(each("++", "++++++"))
-  while not desk.app.harvest.is_in() { desk.watch(1) }
+  var jams = JamWatch.new(desk.app.harvest)
+  while jams.is_running(desk.app.harvest) { desk.watch(1) }
   desk.watch(40)
   _ = desk.press(" ")
   desk.watch(each(0, 200))
@@ -37,7 +39,8 @@ test "the next season runs as the next seed's first does, and the last seed is f
   (seed, next_seed) = each((u64(1), u64(2)), (u64.max_value(), u64(0)))
   var later = Desk.new(seed: seed), first = Desk.new(seed: next_seed)
   later.run_while(now => now.season == 1)
-  while not first.app.harvest.is_in() {
+  var jams = JamWatch.new(first.app.harvest)
+  while jams.is_running(first.app.harvest) {
     first.app.beat(() => true)
     later.app.beat(() => true)
     (second, usual) = (later.app.harvest, first.app.harvest)

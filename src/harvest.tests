@@ -1,47 +1,34 @@
 import fnv
 import ./model
+import ./runs { JamWatch, bring_in, bring_in_with, patience }
 import ./samples { farm_called, nellie, wattle }
 import ./viewer { Viewer }
 import ./words
 
-// No test railway goes this long without crushing a bin, unless it has jammed.
-const patience = 5000
-
-// Runs to the end, and checks every rule at every tick.
-fn Harvest.bring_in(edit self, each_tick: fn(edit Harvest)) {
-  var last_crush = (@ticks, @bins_crushed)
-  while not @is_in() {
-    each_tick(edit self)
-    @tick()
-    model.check_rules(self)
-    if @bins_crushed > last_crush.1 { last_crush = (@ticks, @bins_crushed) }
-    expect @ticks - last_crush.0 < patience
-  }
-
-  expect @railway.mill.empty == @layout.drawing.bins
-  for id, field in @fields { expect field.cut == @layout.farms[id].field.size }
-}
-
 test "Sandy Creek's harvest comes in, and its trains outgrow the loops" {
   var state = Harvest.new(layout.read(samples.sandy_creek), each(1, 2, 3))
   var longest = 0, was_too_long = false
-  state.bring_in(
+  bring_in_with(
+    edit state,
     (edit now) => for id in 0..now.crews.size {
       longest = max(longest, now.train(id).bins())
       if now.wait(id)?.snag is some(:too_short(_, _)) { was_too_long = true }
-    }
+    },
   )
   expect longest == 14 and was_too_long
 }
 
 test "every harvest comes in" (seed: u64) {
   var state = Harvest.new(layout.read(each(samples.random_railways(seed))), seed)
-  state.bring_in((edit _now) => {})
+  bring_in(edit state)
 }
 
 fn Harvest.watch_trains(edit self) {
   var watchers = List.filled(@crews.size, model.Watcher.new())
-  @bring_in((edit now) => for id, edit watcher in watchers { watcher.check(now, id) })
+  bring_in_with(
+    edit self,
+    (edit now) => for id, edit watcher in watchers { watcher.check(now, id) },
+  )
 }
 
 test "a train keeps to the track, turns only at its farm and loads only at a siding" (seed: u64) {
@@ -58,19 +45,20 @@ test "a harvest comes in at the extremes" {
   picture = each("@A-\"\"\"", "\"\"A-@-B\"\"", "@+A-\"\"\"\n |", "@-----------A\"\"\"\"")
   settings = each("bins: 1", "bins: 4294967295\nloco A: 4294967295\nloco B: 4294967295")
   var state = Harvest.new(layout.read("{picture}\n{settings}"), 0)
-  state.bring_in((edit _now) => {})
+  bring_in(edit state)
 }
 
 test "every harvest comes in, however often loops are closed and opened" (seed: u64, calm: u8) {
   var state = Harvest.new(layout.read(each(samples.random_railways(seed))), seed)
   var viewer = Viewer.new(seed, calm)
-  state.bring_in((edit now) => { _ = viewer.maybe_toggle(edit now) })
+  bring_in_with(edit state, (edit now) => { _ = viewer.maybe_toggle(edit now) })
 }
 
 // A hash of where every car is at every tick. Now and then, a loop is closed or opened.
 fn fingerprint(picture: Str, seed: u64) -> u32 {
   var state = Harvest.new(layout.read(picture), seed), hash: u32 = 0
-  while not state.is_in() {
+  var jams = JamWatch.new(state)
+  while jams.is_running(state) {
     state.tick()
     if state.ticks % 300 == 0 { state.toggle(state.ticks / 300 % state.sections.size) }
     hash = fnv.hash_32("{state.railway.dispatcher.trains.map(each => each.cars)}", hash)
@@ -94,7 +82,8 @@ test "with no key pressed, the three railways move every car as they always have
   var hash: u32 = 0
   for seed in 1..=6 {
     var state = Harvest.new(layout.read(picture), u64(seed))
-    while not state.is_in() {
+    var jams = JamWatch.new(state)
+    while jams.is_running(state) {
       state.tick()
       for id in 0..state.crews.size { expect state.held_for(id) is none }
       hash = fnv.hash_32("{state.railway.dispatcher.trains.map(each => each.cars)}", hash)
@@ -118,8 +107,8 @@ test "with every loop closed in the thick of it, they all close, and the harvest
   for id in 0..hindered.sections.size { hindered.toggle(id) }
   expect hindered.sections.has(:closing)
 
-  usual.bring_in((edit _now) => {})
-  hindered.bring_in((edit _now) => {})
+  bring_in(edit usual)
+  bring_in(edit hindered)
   expect hindered.sections.all(state => state is :closed) and hindered.ticks > usual.ticks
 }
 
@@ -213,7 +202,7 @@ fn Harvest.check_excuses(self) {
 // opened.
 fn Harvest.hear_out(edit self, seed: u64, calm: u8?) {
   var viewer = Viewer.new(seed, calm)
-  @bring_in((edit now) => {
+  bring_in_with(edit self, (edit now) => {
     now.check_excuses()
     if viewer.maybe_toggle(edit now) { now.check_excuses() }
   })
@@ -241,7 +230,7 @@ test "a scribble is either refused, or its harvest comes in" {
     picture = rows.map(row => "\"\"\"\"{row.map(char => "{char}").join("")}\"\"\"\"").join("\n")
     plan = layout.read(picture) catch _ { continue }
     var state = Harvest.new(plan, 1)
-    state.bring_in((edit now) => now.check_excuses())
+    bring_in_with(edit state, (edit now) => now.check_excuses())
     accepted += 1
   }
 
@@ -263,7 +252,7 @@ test "a driver may take just the ways that the rules allow" (seed: u64, calm: u8
   var state = Harvest.new(layout.read(samples.random_network(seed)), seed)
   var viewer = Viewer.new(seed, calm)
   var watchers = List.filled(state.crews.size, model.Watcher.new())
-  state.bring_in((edit now) => {
+  bring_in_with(edit state, (edit now) => {
     _ = viewer.maybe_toggle(edit now)
     for id, crew in now.crews {
       watchers[id].check(now, id)
@@ -295,7 +284,7 @@ test "a train that has the ring to herself goes the shortest open way, and comes
   var state = Harvest.new(layout.read(samples.ring(["Ivy"])), 1)
   if shut is some(id) { state.toggle(id) }
   var taken = Set<(Char, Int)>(), was_between_b_and_c = false
-  state.bring_in((edit now) => {
+  bring_in_with(edit state, (edit now) => {
     if now.heading(0) is some(heading) { taken.add(heading) }
     (x, y) = now.spot(0)
     if x > 16 and y > 1 { was_between_b_and_c = true }
@@ -307,13 +296,14 @@ test "a train that has the ring to herself goes the shortest open way, and comes
 
 test "on a busy ring, no way is over twice the shortest, or misses a farm that's owed empties" {
   var state = Harvest.new(layout.read(samples.ring(["Ivy", "Pip", "Tom"])), u64(each(1..=10)))
-  state.bring_in(
+  bring_in_with(
+    edit state,
     (edit now) => for id, crew in now.crews {
       expect now.heading(id) != ('A', 40)
       has_empties_for_a = crew.trip is some(theirs)
         and theirs.deliveries.any(delivery => now.layout.letter(delivery.farm) == 'A')
       expect not (has_empties_for_a and now.spot(id).1 > 3)
-    }
+    },
   )
 }
 
@@ -328,7 +318,7 @@ test "a driver takes a bridge that has just been opened, unless she couldn't dra
   state.toggle(0)
   while state.spot(0).0 <= 2 { state.tick() }
   expect state.heading(0) == ('A', length)
-  state.bring_in((edit _now) => {})
+  bring_in(edit state)
 }
 
 // Runs one loco from the shed until it has turned at a farm, while the others stand still.
@@ -359,14 +349,15 @@ test "on the Goondi Ring, at least a third of the trips go round" {
   var state = Harvest.new(layout.read(samples.goondi), each(1, 2, 3))
   var has_gone_round = List.filled(state.crews.size, false), trips = List<Bool>()
   var was_out = copy has_gone_round
-  state.bring_in(
+  bring_in_with(
+    edit state,
     (edit now) => for id in 0..now.crews.size {
       if words.driver_says(now, id).ends_with("the long way.") { has_gone_round[id] = true }
       is_out = not now.train(id).is_home()
       if replace(edit was_out[id], is_out) and not is_out {
         trips.push(replace(edit has_gone_round[id], false))
       }
-    }
+    },
   )
 
   expect trips.size > 10 and 3 * trips.count(went_round => went_round) >= trips.size
@@ -381,7 +372,7 @@ test "a driver who waits on the Goondi Ring names a train that's in the way" {
 fn Harvest.log_trips(edit self, each_tick: fn(Harvest)) -> List<Text> {
   var logs = List.filled(@crews.size, Text(""))
   var was_out = @railway.dispatcher.trains.map(each => not each.is_home())
-  @bring_in((edit now) => {
+  bring_in_with(edit self, (edit now) => {
     each_tick(now)
     for id, edit log in logs {
       heading = now.heading(id)
@@ -512,7 +503,7 @@ test "a loco fetches the only bin from a farm that's nobody's, and goes back to 
     expect state.fields[a].sent == sent and state.ticks < patience
   }
 
-  state.bring_in((edit _now) => {})
+  bring_in(edit state)
 }
 
 test "a loco in the shed gives up a job at nobody's farm as soon as another loco may go there" {
@@ -532,7 +523,7 @@ test "whichever farms the locos are given, they keep to them, and the harvest co
   var state = Harvest.new(layout.read(each(samples.random_railways(seed))), seed)
   var viewer = Viewer.patient(seed, calm), bound_for: List<FarmId?> = state.crews.map(_ => none)
   viewer.give_every_loco_a_farm(edit state)
-  state.bring_in((edit now) => {
+  bring_in_with(edit state, (edit now) => {
     for id, edit farm in bound_for {
       if now.train(id).is_home() {
         farm = none
@@ -572,7 +563,7 @@ test "a driver says that there's no job only if she has looked, and there's none
   var viewer = Viewer.new(seed, calm)
 
   // The tick at which each will have looked. She rests for 24 after she comes in.
-  var looks_at = List.filled(state.crews.size, 1)
+  var looks_at = List.filled(state.crews.size, 1), jams = JamWatch.new(state)
   loop {
     for id in 0..state.crews.size {
       if not state.train(id).is_home() {
@@ -583,7 +574,7 @@ test "a driver says that there's no job only if she has looked, and there's none
       state.check_job_news(id, state.ticks >= looks_at[id])
     }
 
-    if state.is_in() { break }
+    if not jams.is_running(state) { break }
 
     // Once her rest is over, a new farm has her look at once.
     if viewer.maybe_give_next_farm(edit state) is some(id) and state.train(id).is_home() {

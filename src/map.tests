@@ -1,4 +1,5 @@
 import ./desk { Desk, down, right }
+import ./runs { JamWatch }
 import ./samples
 
 const picture = """
@@ -177,7 +178,8 @@ test "a loop's sign is red just when the selected train is too long for it" {
 
 test "there's smoke over the mill just when the heading shows a full bin there" {
   var desk = Desk.new(), seen = Set<Bool>()
-  while not desk.app.harvest.is_in() {
+  var jams = JamWatch.new(desk.app.harvest)
+  while jams.is_running(desk.app.harvest) {
     desk.watch(1)
     screen = desk.screen()
     has_smoke = screen.contains("░") or screen.contains("▒")

@@ -1,5 +1,6 @@
 import ./harvest { Harvest }
 import ./layout
+import ./runs { JamWatch }
 import ./samples { farm_called, long_loco, nellie, perth, wattle }
 import ./viewer { Viewer }
 import ./words
@@ -16,7 +17,8 @@ fn starter(before: Harvest, now: Harvest) -> TrainId? {
 // Runs to the end. For each trip, returns who started it, and whether the long loco was waiting.
 fn trips_started(take state: Harvest) -> List<(TrainId, Bool)> {
   var trips = List<(TrainId, Bool)>()
-  while not state.is_in() {
+  var jams = JamWatch.new(state)
+  while jams.is_running(state) {
     before = copy state
     state.tick()
     id = starter(before, state) else continue
@@ -67,7 +69,8 @@ test "a driver is passed over fewer than twice as many times as there are locos"
   var state = Harvest.new(layout.read(busy_railway(seed)), seed)
   var viewer = Viewer.patient(seed, calm)
   var times_passed = List.filled(state.crews.size, 0)
-  while not state.is_in() {
+  var jams = JamWatch.new(state)
+  while jams.is_running(state) {
     viewer.meddle(edit state)
     tick_and_count(edit state, edit times_passed)
     expect times_passed.all(times => times < 2 * state.crews.size)
@@ -91,7 +94,8 @@ test "once Perth is overdue on the line, only a driver who was overdue by then l
   bonanno = farm_called(state.layout, "Bonanno")
   for id in [nellie, wattle] { state.give_farm(id, bonanno) }
   for number in [2, 4, 5, 6] { state.toggle(number - 1) }
-  while not state.is_in() {
+  var jams = JamWatch.new(state)
+  while jams.is_running(state) {
     before = copy state
     state.tick()
     place = before.turns.overdue.find(perth) else continue
@@ -163,8 +167,9 @@ test "the mill is held for whoever has a job and is overdue longest, and the har
   set_time_limit(120s)
   var state = Harvest.new(layout.read(busy_railway(seed)), seed)
   var viewer = Viewer.patient(seed, calm)
-  var since: List<Int?> = state.crews.map(_ => none), last_crush = 0
-  while not state.is_in() {
+  var since: List<Int?> = state.crews.map(_ => none)
+  var jams = JamWatch.new(state)
+  while jams.is_running(state) {
     counts = copy state.turns
     viewer.meddle(edit state)
     expect state.turns == counts
@@ -189,8 +194,5 @@ test "the mill is held for whoever has a job and is overdue longest, and the har
         tick else state.ticks
       }
     }
-
-    if state.bins_crushed > before.bins_crushed { last_crush = state.ticks }
-    expect state.ticks - last_crush < 5000
   }
 }

@@ -1,6 +1,7 @@
 import ./desk { Desk, down, left, right, row_of, up }
 import ./layout
 import ./model
+import ./runs { JamWatch }
 import ./samples { homebush, long_loco, nellie, perth, wattle }
 import ./ways { WayId }
 
@@ -59,7 +60,8 @@ test "the list, the driver and the mark agree on the train that's leaving the lo
 
 test "a new season follows the harvest" {
   var desk = Desk.new("@---A\"\"")
-  while not desk.app.harvest.is_in() { desk.watch(1) }
+  var jams = JamWatch.new(desk.app.harvest)
+  while jams.is_running(desk.app.harvest) { desk.watch(1) }
   expect desk.screen().contains("Season 1, the harvest is in!")
   desk.watch(80)
   expect desk.screen().contains("Season 2, crushed 0/2")
@@ -127,7 +129,8 @@ test "no driver is cut short in a terminal of 80 by 24" {
   }
 
   _ = desk.press("+++")
-  while not desk.app.harvest.is_in() {
+  var jams = JamWatch.new(desk.app.harvest)
+  while jams.is_running(desk.app.harvest) {
     desk.watch(1)
     screen = desk.press("w")
     expect not screen.contains("…")
@@ -231,7 +234,8 @@ test "f goes through the farms by letter and back to none, which leaves the run 
   expect desk.press("f") == before and before.contains(" Nellie's driver: I")
   expect not row_of(before, "Nellie").contains("◆")
   _ = desk.press(" ")
-  while not usual.is_in() {
+  var jams = JamWatch.new(usual)
+  while jams.is_running(usual) {
     usual.tick()
     desk.app.beat(() => true)
     expect desk.app.harvest.railway.dispatcher.trains == usual.railway.dispatcher.trains
@@ -243,7 +247,8 @@ test "f goes through the farms by letter and back to none, which leaves the run 
 test "with no job, Nellie says there's nothing for her at Abbott, and she keeps it next season" {
   var desk = Desk.new(seed: u64(each(1..=5))), has_said_so = false
   _ = desk.press("f")
-  while not desk.app.harvest.is_in() {
+  var jams = JamWatch.new(desk.app.harvest)
+  while jams.is_running(desk.app.harvest) {
     said = words.driver_says(desk.app.harvest, 0)
     crew = desk.app.harvest.crews[0]
     is_idle = crew.has_looked and crew.trip is none
@@ -316,7 +321,8 @@ test "all of the key help shows in 80 columns, whatever is selected" {
 test "beside the column of ◆, there's still room for the longest train and its mark" {
   var desk = Desk.new(), has_seen_it = false
   _ = desk.press(up + "f")
-  while not desk.app.harvest.is_in() {
+  var jams = JamWatch.new(desk.app.harvest)
+  while jams.is_running(desk.app.harvest) {
     desk.app.beat(() => true)
     state = desk.app.harvest
     if state.wait(wattle)?.other != nellie or state.train(nellie).bins() < 14 { continue }

@@ -1,6 +1,7 @@
 import fnv
 import ./model
 import ./desk { Desk, down, row_of }
+import ./runs { JamWatch }
 import ./samples { farm_called, homebush, nellie, perth, tully }
 import ./viewer { Viewer }
 
@@ -18,7 +19,8 @@ fn new_harvest() -> Harvest { Harvest.new(layout.read(samples.with_cane(one_loop
 // Everything that the drivers say, from now to the end of the harvest.
 fn overheard(take state: Harvest) -> Set<Text> {
   var heard = Set<Text>()
-  while not state.is_in() {
+  var jams = JamWatch.new(state)
+  while jams.is_running(state) {
     state.tick()
     for id in 0..state.crews.size {
       heard.add("{loco_name(state, id)} ({status(state, id)}): {driver_says(state, id)}")
@@ -46,7 +48,8 @@ test "a driver says whom they're waiting for, and why" {
 // Checks each "Loop 1 holds only 9 bins, and I'd have 14", and returns how many there were.
 fn check_loads(take state: Harvest) -> Int {
   var checked = 0, last_said = List.filled(state.crews.size, Text(""))
-  while not state.is_in() {
+  var jams = JamWatch.new(state)
+  while jams.is_running(state) {
     state.tick()
     for id, edit last in last_said {
       said = driver_says(state, id)
@@ -127,7 +130,8 @@ test "whichever loops are closed and opened, a train that's unloading is first" 
 ) {
   var state = Harvest.new(layout.read(each(samples.random_railways(seed))), seed)
   var viewer = Viewer.new(seed, calm)
-  while not state.is_in() {
+  var jams = JamWatch.new(state)
+  while jams.is_running(state) {
     state.tick()
     _ = viewer.maybe_toggle(edit state)
     for id in 0..state.crews.size {
@@ -232,7 +236,8 @@ fn check_own_news(state: Harvest) {
 test "a driver says that she has the road, or has no job, just when it's so" (seed: u64, calm: u8) {
   var state = Harvest.new(layout.read(each(samples.random_railways(seed))), seed)
   var viewer = Viewer.new(seed, calm)
-  while not state.is_in() {
+  var jams = JamWatch.new(state)
+  while jams.is_running(state) {
     state.tick()
     check_own_news(state)
     if viewer.maybe_toggle(edit state) { check_own_news(state) }
@@ -243,7 +248,8 @@ test "a driver says that she has the road, or has no job, just when it's so" (se
 // loop is closed or opened.
 fn transcript(picture: Str, seed: u64, so_far: u32) -> u32 {
   var state = Harvest.new(layout.read(picture), seed), hash = so_far
-  while not state.is_in() {
+  var jams = JamWatch.new(state)
+  while jams.is_running(state) {
     state.tick()
     if state.ticks % 70 == 0 and not state.sections.is_empty() {
       state.toggle(state.ticks / 70 % state.sections.size)
@@ -292,7 +298,8 @@ test "a driver says that she's taking the long way just when she has the road on
   (shut, long_trip) = each((none, none), (0, "Farm B"), (1, "Farm C"))
   var state = Harvest.new(layout.read(samples.ring(["Ivy"])), 1), has_said_so = false
   if shut is some(id) { state.toggle(id) }
-  while not state.is_in() {
+  var jams = JamWatch.new(state)
+  while jams.is_running(state) {
     state.tick()
     is_long = state.train(0).has_the_road() and long_trip == destination(state, 0)[..]
     expect driver_says(state, 0).ends_with(". I'm taking the long way.") == is_long
@@ -322,7 +329,8 @@ test "a driver follows a train that's facing away from her, whichever of them is
   var surprises = 0
   for seed in 0..150 {
     var state = Harvest.new(layout.read(samples.random_network(u64(seed))), 1)
-    while not state.is_in() {
+    var jams = JamWatch.new(state)
+    while jams.is_running(state) {
       state.tick()
       for id in 0..state.crews.size {
         some(Wait { other, holds_track: true, .. }) = state.wait(id) else continue
@@ -381,7 +389,8 @@ test "whichever farms the locos have, a driver says so just when she's helping o
   var state = Harvest.new(layout.read(each(samples.random_railways(seed))), seed)
   var viewer = Viewer.patient(seed, calm), has_turned = List.filled(state.crews.size, false)
   viewer.give_every_loco_a_farm(edit state)
-  while not state.is_in() {
+  var jams = JamWatch.new(state)
+  while jams.is_running(state) {
     state.tick()
     viewer.maybe_give_farm(edit state)
     for id, crew in state.crews {

@@ -1,0 +1,37 @@
+// Runs a harvest to its end, for tests of any subject.
+import ./harvest { Harvest }
+import ./model
+
+// No test railway goes this long without crushing a bin, unless it has jammed.
+pub const patience = 5000
+
+// Any loop that runs until the harvest is in asks one of these, so that a jam fails the test there
+// and then.
+pub type JamWatch { bins_crushed: Int, last_crush: Int }
+
+pub fn JamWatch.new(state: Harvest) -> JamWatch {
+  JamWatch { bins_crushed: state.bins_crushed, last_crush: state.ticks }
+}
+
+pub fn JamWatch.is_running(edit self, state: Harvest) -> Bool {
+  if state.bins_crushed > @bins_crushed { self = JamWatch.new(state) }
+  expect state.ticks - @last_crush < patience
+  not state.is_in()
+}
+
+// Runs to the end, and checks every rule at every tick.
+pub fn bring_in(edit state: Harvest) {
+  bring_in_with(edit state, (edit _now) => {})
+}
+
+pub fn bring_in_with(edit state: Harvest, before_each_tick: fn(edit Harvest)) {
+  var jams = JamWatch.new(state)
+  while jams.is_running(state) {
+    before_each_tick(edit state)
+    state.tick()
+    model.check_rules(state)
+  }
+
+  expect state.railway.mill.empty == state.layout.drawing.bins
+  for id, field in state.fields { expect field.cut == state.layout.farms[id].field.size }
+}
