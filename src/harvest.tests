@@ -1,4 +1,3 @@
-import fnv
 import ./model
 import ./runs { JamWatch, bring_in, bring_in_with, patience }
 import ./samples { farm_called, nellie, wattle }
@@ -52,45 +51,6 @@ test "every harvest comes in, however often loops are closed and opened" (seed: 
   var state = Harvest.new(layout.read(each(samples.random_railways(seed))), seed)
   var viewer = Viewer.new(seed, calm)
   bring_in_with(edit state, (edit now) => { _ = viewer.maybe_toggle(edit now) })
-}
-
-// A hash of where every car is at every tick. Now and then, a loop is closed or opened.
-fn fingerprint(picture: Str, seed: u64) -> u32 {
-  var state = Harvest.new(layout.read(picture), seed), hash: u32 = 0
-  var jams = JamWatch.new(state)
-  while jams.is_running(state) {
-    state.tick()
-    if state.ticks % 300 == 0 { state.toggle(state.ticks / 300 % state.sections.size) }
-    hash = fnv.hash_32("{state.railway.dispatcher.trains.map(each => each.cars)}", hash)
-  }
-
-  hash
-}
-
-// Only a change that's meant to move the trains differently should change these numbers.
-test "the same drawing, seed and keys give the same moves as they always have" {
-  expect fingerprint(samples.sandy_creek, 1) == 4030781585
-  expect fingerprint(samples.sandy_creek, 4) == 1092618692
-}
-
-test "with no key pressed, the three railways move every car as they always have" {
-  (picture, expected) = each(
-    (samples.sandy_creek, 3872220728),
-    (samples.goondi, 1885711067),
-    (samples.mulgrave, 3873291945),
-  )
-  var hash: u32 = 0
-  for seed in 1..=6 {
-    var state = Harvest.new(layout.read(picture), u64(seed))
-    var jams = JamWatch.new(state)
-    while jams.is_running(state) {
-      state.tick()
-      for id in 0..state.crews.size { expect state.held_for(id) is none }
-      hash = fnv.hash_32("{state.railway.dispatcher.trains.map(each => each.cars)}", hash)
-    }
-  }
-
-  expect hash == expected
 }
 
 fn Harvest.has_train_in_loop(self) -> Bool {

@@ -28,7 +28,7 @@ fn starts(picture: Str) -> Text {
   (signs.farms + signs.sections).map(start => "{start.x},{start.y}").join(" ")
 }
 
-test "the signs of Sandy Creek and the Goondi Ring are where they always were" {
+test "the signs of Sandy Creek and the Goondi Ring are where they were pinned" {
   expect starts(samples.sandy_creek) == "61,11 62,8 0,2 34,2 55,2 15,10 31,10 47,10 46,5 29,5 27,1"
   expect starts(samples.goondi) == "35,2 35,10 64,2 58,10 17,1 15,10 56,1 58,13 19,4 49,5 26,13"
 }

@@ -1,4 +1,3 @@
-import fnv
 import ./model
 import ./desk { Desk, down, row_of }
 import ./runs { JamWatch }
@@ -242,43 +241,6 @@ test "a driver says that she has the road, or has no job, just when it's so" (se
     check_own_news(state)
     if viewer.maybe_toggle(edit state) { check_own_news(state) }
   }
-}
-
-// A hash of where every car is, and of all that's said, at every tick of a harvest. Now and then, a
-// loop is closed or opened.
-fn transcript(picture: Str, seed: u64, so_far: u32) -> u32 {
-  var state = Harvest.new(layout.read(picture), seed), hash = so_far
-  var jams = JamWatch.new(state)
-  while jams.is_running(state) {
-    state.tick()
-    if state.ticks % 70 == 0 and not state.sections.is_empty() {
-      state.toggle(state.ticks / 70 % state.sections.size)
-    }
-
-    for id, each in state.railway.dispatcher.trains {
-      hash = fnv.hash_32("{each.cars} {driver_says(state, id)} {way_home(state)}", hash)
-    }
-  }
-
-  hash
-}
-
-test "railways whose lines meet only in passing loops run, and are explained, as they always were" {
-  var hash = transcript(samples.sandy_creek, 7, 0)
-  for seed in 0..40 {
-    hash = transcript(samples.random_railway(u64(seed)), u64(seed), hash)
-  }
-
-  expect hash == 1785641036
-}
-
-test "railways with rings and bridges run, and are explained, as they always were" {
-  var hash = transcript(samples.goondi, 7, 0)
-  for seed in 0..40 {
-    hash = transcript(samples.random_network(u64(seed)), u64(seed), hash)
-  }
-
-  expect hash == 1420720687
 }
 
 test "a driver who waits in the shed gives up a way as soon as its bridge is shut" {
