@@ -24,8 +24,8 @@ pub type App {
   seed: u64,
 }
 
-pub fn App.new(take plan: Layout, seed: u64) -> App {
-  App { signs: signs.place(plan), harvest: Harvest.new(plan, seed), seed }
+pub fn App.new(take layout: Layout, seed: u64) -> App {
+  App { signs: Signs.new(layout), harvest: Harvest.new(layout, seed), seed }
 }
 
 // Called at a steady rate. A huge railway may be too slow to hurry, so this does fewer ticks if it
@@ -66,7 +66,7 @@ fn App.start_next_season(edit self) {
   @season += 1
 }
 
-// Moves so many places along the list of trains, which wraps round.
+// Moves so many steps along the list of trains, which wraps round.
 pub fn App.select_train(edit self, step: Int) {
   next = if @selection is :train(id) { id + step } else { min(step, 0) }
   @selection = :train(next.floor_mod(@harvest.crews.size))
@@ -89,7 +89,7 @@ pub fn App.give_next_farm(edit self, id: TrainId) {
   @harvest.give_farm(id, @harvest.layout.farm_after(@harvest.crews[id].farm))
 }
 
-// Moves so many places along the sections, which wrap round.
+// Moves so many steps along the sections, which wrap round.
 pub fn App.select_section(edit self, step: Int) {
   if @harvest.sections.is_empty() { return }
   next = if @selection is :section(id) { id + step } else { min(step, 0) }

@@ -12,10 +12,10 @@ const picture = """
 type Bench { layout: Layout, railway: Railway, trips: List<Trip>, trails: List<List<Cell>> }
 
 fn Bench.new(trips: [Trip], full: [Size], drawing: Str = picture) -> Bench {
-  plan = layout.read(drawing)
+  layout = layout.read(drawing)
   Bench {
-    layout: plan,
-    railway: Railway.new(plan.points.size, trips.size, 40, full),
+    layout,
+    railway: Railway.new(layout.points.size, trips.size, 40, full),
     trips,
     trails: List.filled(trips.size, List<Cell>()),
   }

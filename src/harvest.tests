@@ -188,8 +188,8 @@ test "a scribble is either refused, or its harvest comes in" {
     var rows = List.filled_by(3, _ => List.filled_by(5, _ => glyphs[rng.below(glyphs.size)]))
     for place in "@AB".chars { rows[rng.below(3)][rng.below(5)] = place }
     picture = rows.map(row => "\"\"\"\"{row.map(char => "{char}").join("")}\"\"\"\"").join("\n")
-    plan = layout.read(picture) catch _ { continue }
-    var state = Harvest.new(plan, 1)
+    layout = layout.read(picture) catch _ { continue }
+    var state = Harvest.new(layout, 1)
     bring_in_with(edit state, (edit now) => now.check_excuses())
     accepted += 1
   }

@@ -47,14 +47,14 @@ fn load(options: Options) -> Layout {
 
 fn main() -> u8 {
   options = cli.read<Options>("cane-railway") catch e { return cli.report(e) }
-  plan = load(options) catch e {
+  layout = load(options) catch e {
     return match e {
       io.Error(problem) => io.report(2, "cane-railway: {problem}")
       Mistake(mistake) => io.report(2, "cane-railway: {system.unquoted_line(mistake.message)}")
     }
   }
 
-  var app = App.new(plan, options.seed else Random.bytes(8).load_le64(0))
+  var app = App.new(layout, options.seed else Random.bytes(8).load_le64(0))
   ending = run_on_screen(edit app) catch e {
     return io.report(1, "cane-railway: can't use the terminal: {e}")
   }

@@ -2,8 +2,8 @@
 import extra/tui { Color, Frame, Style }
 import ./drawing { Point }
 import ./harvest { Harvest }
-import ./layout { Cell, Layout, SectionId, Side }
-import ./signs { Signs }
+import ./layout { Cell, Layout, SectionId, Side, step }
+import ./signs { Signs, farm_text, open_text, shut_text }
 import ./train { TrainId }
 
 // What the viewer has picked out.
@@ -25,19 +25,19 @@ fn Brush.put(self, edit frame: Frame, point: Point, text: Str, style: Style) {
   frame.put(point.x - @origin.x, point.y - @origin.y, text, Style { ..style, reverse })
 }
 
-pub fn paint(edit frame: Frame, state: Harvest, places: Signs, selection: Selection) {
+pub fn paint(edit frame: Frame, state: Harvest, signs: Signs, selection: Selection) {
   focus = state.layout.points[cell_of(state, selection)]
   brush = Brush {
     origin: Point {
-      x: first_shown(places.columns, frame.columns, focus.x),
-      y: first_shown(places.rows, frame.rows, focus.y),
+      x: first_shown(signs.columns, frame.columns, focus.x),
+      y: first_shown(signs.rows, frame.rows, focus.y),
     },
     marked: selected_track(state.layout, selection),
   }
 
   brush.scenery(edit frame, state)
   brush.track(edit frame, state)
-  brush.signs(edit frame, state, places, selection)
+  brush.signs(edit frame, state, signs, selection)
   expected = expected_train(state, selection)
   for id in 0..state.crews.size { brush.train(edit frame, state, id, selection, expected) }
   brush.put(edit frame, state.layout.points[state.layout.mill], "▓", straw)
@@ -55,9 +55,9 @@ fn cell_of(state: Harvest, selection: Selection) -> Cell {
   }
 }
 
-fn selected_track(plan: Layout, selection: Selection) -> Set<Point> {
+fn selected_track(layout: Layout, selection: Selection) -> Set<Point> {
   :section(id) = selection else return Set()
-  Set.of(plan.sections[id].road.map(cell => plan.points[cell]))
+  Set.of(layout.sections[id].road.map(cell => layout.points[cell]))
 }
 
 fn Brush.scenery(self, edit frame: Frame, state: Harvest) {
@@ -90,23 +90,23 @@ fn scenery_glyph(char: Char, phase: Int, is_crushing: Bool) -> (Char, Color) {
 }
 
 fn Brush.track(self, edit frame: Frame, state: Harvest) {
-  plan = state.layout
-  for cell, point in plan.points {
-    @put(edit frame, point, rails(plan, cell, is_granted: false), rail)
+  layout = state.layout
+  for cell, point in layout.points {
+    @put(edit frame, point, rails(layout, cell, is_granted: false), rail)
   }
 
-  for id, each in plan.sections {
+  for id, each in layout.sections {
     if state.sections[id] is :open { continue }
     for at, cell in each.road {
       is_crossed = state.sections[id] is :closed and (each.is_bridge or 0 < at < each.road.size - 1)
-      glyph = if is_crossed { "×" } else { rails(plan, cell, is_granted: false) }
-      @put(edit frame, plan.points[cell], glyph, warning)
+      glyph = if is_crossed { "×" } else { rails(layout, cell, is_granted: false) }
+      @put(edit frame, layout.points[cell], glyph, warning)
     }
   }
 
   for id, each in state.railway.dispatcher.trains {
     for cell in each.moves.filter_map(move => move.target()) {
-      @put(edit frame, plan.points[cell], rails(plan, cell, is_granted: true), Style {
+      @put(edit frame, layout.points[cell], rails(layout, cell, is_granted: true), Style {
         color: livery(id),
       })
     }
@@ -117,34 +117,34 @@ fn Brush.track(self, edit frame: Frame, state: Harvest) {
 const light_rails = "·╵╶╰╷│╭├╴╯─┴╮┤┬┼".char_list()
 const heavy_rails = "•╹╺┗╻┃┏┣╸┛━┻┓┫┳╋".char_list()
 
-fn rails(plan: Layout, cell: Cell, is_granted: Bool) -> Text {
-  if plan.is_stop(cell) { return "◆" }
-  if plan.is_bridge(cell) { return "═" }
+fn rails(layout: Layout, cell: Cell, is_granted: Bool) -> Text {
+  if layout.is_stop(cell) { return "◆" }
+  if layout.is_bridge(cell) { return "═" }
   var sides = 0
   for bit, side in Side.all {
-    next = layout.step(plan.points[cell], side)
-    if plan.joins[cell].any(other => plan.points[other] == next) { sides += 1 << bit }
+    next = step(layout.points[cell], side)
+    if layout.joins[cell].any(other => layout.points[other] == next) { sides += 1 << bit }
   }
 
   "{if is_granted { heavy_rails[sides] } else { light_rails[sides] }}"
 }
 
 // A loop's sign is red if the selected train is too long for it.
-fn Brush.signs(self, edit frame: Frame, state: Harvest, places: Signs, selection: Selection) {
+fn Brush.signs(self, edit frame: Frame, state: Harvest, signs: Signs, selection: Selection) {
   for id, farm in state.layout.farms {
     bins = state.railway.farms[id]
-    @put(edit frame, places.farms[id], signs.farm_text(farm.name, bins.empty, bins.full), straw)
+    @put(edit frame, signs.farms[id], farm_text(farm.name, bins.empty, bins.full), straw)
   }
 
   for id, each in state.layout.sections {
     is_closed = state.sections[id] is :closed
-    text = if is_closed { signs.shut_text(id) } else { signs.open_text(id, each) }
+    text = if is_closed { shut_text(id) } else { open_text(id, each) }
 
     is_too_short = not each.is_bridge
       and selection is :train(chosen)
       and state.train(chosen).bins() > each.room()
     style = if is_closed or is_too_short { warning } else { rail }
-    @put(edit frame, places.sections[id], text, Style {
+    @put(edit frame, signs.sections[id], text, Style {
       ..style,
       reverse: selection == :section(id),
     })

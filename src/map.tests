@@ -15,7 +15,7 @@ fn new_harvest() -> Harvest { Harvest.new(layout.read(samples.with_cane(picture)
 
 fn painted(state: Harvest, size: (Int, Int), selection: Selection = :train(0)) -> Text {
   var frame = Frame.new(size)
-  paint(edit frame, state, signs.place(state.layout), selection)
+  paint(edit frame, state, Signs.new(state.layout), selection)
   frame.text()
 }
 
@@ -74,9 +74,9 @@ fn odd_name(choices: [u8]) -> Text {
 
 // What's shown on each cell of track.
 fn track_shown(state: Harvest) -> List<Text> {
-  places = signs.place(state.layout)
-  var frame = Frame.new((places.columns, places.rows))
-  paint(edit frame, state, places, :train(0))
+  signs = Signs.new(state.layout)
+  var frame = Frame.new((signs.columns, signs.rows))
+  paint(edit frame, state, signs, :train(0))
   state.layout.points.map(point => {
     (before, through) = (row_up_to(frame, point.y, point.x), row_up_to(frame, point.y, point.x + 1))
     Text(through.trim_prefix(before).trim())
@@ -124,9 +124,9 @@ test "a bridge is painted, with its sign, and is crossed out when it's shut" {
 
 // The style of each cell of track.
 fn track_styles(state: Harvest, selection: Selection) -> List<Style> {
-  places = signs.place(state.layout)
-  var frame = Frame.new((places.columns, places.rows))
-  paint(edit frame, state, places, selection)
+  signs = Signs.new(state.layout)
+  var frame = Frame.new((signs.columns, signs.rows))
+  paint(edit frame, state, signs, selection)
   rows =
     frame.runs().map(runs => runs.flat_map(run => List.filled(run.text.char_count(), run.style)))
   state.layout.points.map(point => rows[point.y][point.x])
@@ -136,7 +136,7 @@ test "in a picture with no room for signs, just the selected loop's track is mar
   (top, settings) = samples.sandy_creek.cut_text("\n\nfarm A")
   dotted = top.lines()[2..].map(line => line.replace(" ", ".").pad_end(79, '.')).join("\n")
   state = Harvest.new(layout.read("{dotted}\nfarm A{settings else ""}"), 1)
-  expect signs.place(state.layout).sections.all(start => start.y >= 14)
+  expect Signs.new(state.layout).sections.all(start => start.y >= 14)
   for id in [1, 2] {
     for cell, style in track_styles(state, :section(id)) {
       expect style.reverse == state.layout.sections[id].road.has(cell)

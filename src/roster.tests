@@ -18,8 +18,16 @@ fn choose(
   haul: Size,
   only_to: FarmId? = none,
 ) -> Trip? {
-  plan = layout.read(samples.with_cane(picture))
-  next_trip(plan, [], Railway.new(plan.points.size, 1, bins, full), fields, underway, haul, only_to)
+  layout = layout.read(samples.with_cane(picture))
+  next_trip(
+    layout,
+    [],
+    Railway.new(layout.points.size, 1, bins, full),
+    fields,
+    underway,
+    haul,
+    only_to,
+  )
 }
 
 fn shares(chosen: Trip?) -> List<(Int, Int)> {

@@ -18,21 +18,21 @@ pub fn open_text(id: Int, section: Section) -> Text {
 
 pub fn shut_text(id: Int) -> Text { "#{id + 1} shut" }
 
-pub fn place(plan: Layout) -> Signs {
-  var taken = Set.of(plan.drawing.points().filter(point => plan.drawing.at(point) != ' '))
-  columns = plan.drawing.rows.map(row => row.size).max() else panic("there's a mill")
-  var signs = Signs { columns, rows: plan.drawing.rows.size }
-  for id, each in plan.sections {
+pub fn Signs.new(layout: Layout) -> Signs {
+  var taken = Set.of(layout.drawing.points().filter(point => layout.drawing.at(point) != ' '))
+  columns = layout.drawing.rows.map(row => row.size).max() else panic("there's a mill")
+  var signs = Signs { columns, rows: layout.drawing.rows.size }
+  for id, each in layout.sections {
     width = max(open_text(id, each).char_count(), shut_text(id).char_count())
     signs.sections.push(
-      signs.put_near(edit taken, plan.points[each.road[each.road.size / 2]], width)
+      signs.put_near(edit taken, layout.points[each.road[each.road.size / 2]], width)
     )
   }
 
-  for farm in plan.farms {
-    most = min(farm.field.size, plan.drawing.bins)
+  for farm in layout.farms {
+    most = min(farm.field.size, layout.drawing.bins)
     width = tui.display_width(farm_text(farm.name, most, most))
-    signs.farms.push(signs.put_near(edit taken, plan.points[farm.cell], width))
+    signs.farms.push(signs.put_near(edit taken, layout.points[farm.cell], width))
   }
 
   signs

@@ -1,11 +1,11 @@
-fn columns(railway: Layout, legs: [Leg]) -> List<List<List<Int>>> {
-  legs.map(leg => leg.roads.map(road => road.map(cell => railway.points[cell].x)))
+fn columns(layout: Layout, legs: [Leg]) -> List<List<List<Int>>> {
+  legs.map(leg => leg.roads.map(road => road.map(cell => layout.points[cell].x)))
 }
 
 test "a route runs out to the farm and back, with a choice of roads at a loop" {
-  railway = layout.read("  +-+ \" \"\n@-+-+-A-B")
-  legs = route(railway, WayId { farm: 1 })
-  expect columns(railway, legs) == [
+  layout = layout.read("  +-+ \" \"\n@-+-+-A-B")
+  legs = route(layout, WayId { farm: 1 })
+  expect columns(layout, legs) == [
     [[0, 1]],
     [[2, 3], [2, 2, 3, 4]],
     [[4, 5, 6]],
@@ -16,7 +16,7 @@ test "a route runs out to the farm and back, with a choice of roads at a loop" {
     [[2, 1, 0]],
   ]
   expect legs.map(leg => leg.loop_id) == [none, 0, none, none, none, none, 0, none]
-  expect railway.farms.map(farm => farm.ways[0].length) == [6, 8]
+  expect layout.farms.map(farm => farm.ways[0].length) == [6, 8]
 }
 
 test "a junction may touch the mill or a farm" {

@@ -98,10 +98,10 @@ test "once Perth is overdue on the line, only a driver who was overdue by then l
   while jams.is_running(state) {
     before = copy state
     state.tick()
-    place = before.turns.overdue.find(perth) else continue
+    position = before.turns.overdue.find(perth) else continue
     if not state.turns.overdue.has(perth) { continue }
     started = starter(before, state)
-    expect started is none or before.turns.overdue[..place].any(id => started == id)
+    expect started is none or before.turns.overdue[..position].any(id => started == id)
     for id in 0..state.crews.size {
       if state.held_for(id) == perth and not state.train(perth).is_home() {
         was_held_for_her = true

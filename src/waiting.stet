@@ -26,10 +26,10 @@ pub spec fn may_wait_for(dispatcher: Dispatcher, id: Int, other: Int) -> Bool {
     and not trains[other].is_home()
     and (not trains[other].moves.is_empty()
       or trains[id].is_home()
-      or place(dispatcher.order, other) < place(dispatcher.order, id))
+      or position(dispatcher.order, other) < position(dispatcher.order, id))
 }
 
-spec fn place(order: [TrainId], id: Int) -> Int {
+spec fn position(order: [TrainId], id: Int) -> Int {
   order.find_where(each => each == id) else order.size
 }
 

@@ -4,7 +4,7 @@ import ./layout { Cell, FarmId, Layout, SectionState, Stretch }
 
 pub const most_to_a_farm = 32
 
-// `rank` is the way's place among those to its farm, of which the shortest comes first.
+// `rank` is the way's position among those to its farm, of which the shortest comes first.
 pub data WayId { farm: FarmId, rank: Size = 0 }
 
 pub data Way {

@@ -7,8 +7,8 @@ import ./train { TrainId }
 // A few words for the list of trains.
 pub fn status(state: Harvest, id: TrainId) -> Text {
   if state.wait(id) is some(wait) {
-    place = if state.train(id).is_home() { "in shed, " } else { "" }
-    return "{place}waiting for {loco_name(state, wait.other)}"
+    prefix = if state.train(id).is_home() { "in shed, " } else { "" }
+    return "{prefix}waiting for {loco_name(state, wait.other)}"
   }
 
   if state.train(id).is_home() { return "in the shed" }
