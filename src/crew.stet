@@ -23,8 +23,8 @@ pub data Crew {
 // Whether they have a job, and were refused track when they last asked.
 pub fn Crew.is_waiting(self) -> Bool { @trip is not none and @ticks_waited > 0 }
 
-// Whether their loco has a farm, and their trip is to another.
-pub fn Crew.is_helping_out(self) -> Bool {
+// It's false for a loco with no farm of her own.
+pub fn Crew.has_trip_to_another_farm(self) -> Bool {
   @farm is some(own) and @trip is some(theirs) and theirs.way.farm != own
 }
 

@@ -11,9 +11,10 @@ import ./trip { Trip }
 // A request that's being put together, and the train and its trip as that would leave them.
 pub data Draft { trip: Trip, cars: List<Cell>, moves: List<Move> = [] }
 
-// The ways to run a leg, best first. A train keeps to the main road, unless only the loop holds it.
-pub fn Draft.choices(self, railway: Railway, layout: Layout, leg: Leg) -> List<Draft> {
-  claim @has_choices(railway, layout, leg, result)
+// The draft as it would be after each road of a leg, best first. A train keeps to the main road,
+// unless only the loop holds it.
+pub fn Draft.road_choices(self, railway: Railway, layout: Layout, leg: Leg) -> List<Draft> {
+  claim @has_road_choices(railway, layout, leg, result)
 
   var choices = leg.roads.map(road => @along(railway, layout, road))
 
@@ -151,7 +152,7 @@ pub spec fn Draft.becomes(
 }
 
 // There's a choice for each road of the leg, and no other.
-pub spec fn Draft.has_choices(
+pub spec fn Draft.has_road_choices(
   self,
   railway: Railway,
   layout: Layout,

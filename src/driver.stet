@@ -31,10 +31,10 @@ pub fn ask(
   layout: Layout,
   id: TrainId,
   edit trip: Trip,
-  options: [Plan],
+  plans: [Plan],
 ) -> Wait? {
   require railway.dispatcher.trains[id].moves.is_empty()
-  proved require railway.dispatcher.trains.get(id) is some(standing) and every plan in options {
+  proved require railway.dispatcher.trains.get(id) is some(standing) and every plan in plans {
     plan.route.size > 0
       and leads_home(layout, plan.way, standing.berth.first(), trip.has_turned, plan.route)
   }
@@ -42,12 +42,12 @@ pub fn ask(
   spec start = Draft { trip: old trip, cars: (old railway).dispatcher.trains[id].cars }
 
   // She waits only if she can have no track on any of them, and waiting changes nothing.
-  claim if result is not none { are_all_stuck(railway, layout, id, start, options) }
+  claim if result is not none { are_all_stuck(railway, layout, id, start, plans) }
   claim if result is not none { identical(railway, old railway) and trip == old trip }
 
   // What she says of it is true of her own way.
   claim if result is some(wait) {
-    any plan in options {
+    any plan in plans {
       plan.way == trip.way
         and is_true_excuse(railway.dispatcher, id, wait.other, plan.route)
         and if wait.snag is some(given) { is_true_snag(railway, layout, start, plan.route, given) }
@@ -56,8 +56,8 @@ pub fn ask(
 
   // She passes over a plan only if she can have no track on it.
   claim if result is none {
-    any at, plan in options {
-      plan.way == trip.way and are_all_stuck(old railway, layout, id, start, options[..at])
+    any at, plan in plans {
+      plan.way == trip.way and are_all_stuck(old railway, layout, id, start, plans[..at])
     }
   }
 
@@ -72,9 +72,9 @@ pub fn ask(
   }
 
   var wait: Wait? = none
-  for at, plan in options {
+  for at, plan in plans {
     invariant identical(railway, old railway) and trip == old trip
-    invariant are_all_stuck(railway, layout, id, start, options[..at])
+    invariant are_all_stuck(railway, layout, id, start, plans[..at])
 
     var planned = Trip { ..trip, way: plan.way }
     match ask_along(edit railway, layout, id, edit planned, plan.route) {
@@ -156,7 +156,7 @@ fn ask_along(
     invariant if wait is some(named) { is_true_excuse(railway.dispatcher, id, named.other, route) }
 
     var onward: Draft? = none
-    choices = draft.choices(railway, layout, leg)
+    choices = draft.road_choices(railway, layout, leg)
     proof choices_stay_on_course(railway, layout, start, draft, route[at..], choices)
     prove every choice in choices { start.comes_to(railway, layout, route[..at + 1], choice) }
     for tried, choice in choices {
@@ -215,7 +215,7 @@ fn ask_along(
 fn snag_at(railway: Railway, layout: Layout, leg: Leg, choices: [Draft]) -> Snag? {
   proved require matches_its_loop(layout, leg)
   claim every arriving: Draft {
-    if result is some(snag) and arriving.has_choices(railway, layout, leg, choices) {
+    if result is some(snag) and arriving.has_road_choices(railway, layout, leg, choices) {
       is_true_at(railway, layout, arriving, leg, snag)
     }
   }
@@ -232,9 +232,9 @@ pub spec fn are_all_stuck(
   layout: Layout,
   id: TrainId,
   standing: Draft,
-  options: [Plan],
+  plans: [Plan],
 ) -> Bool {
-  every plan in options {
+  every plan in plans {
     changed = Draft { ..standing, trip: Trip { ..standing.trip, way: plan.way } }
     is_stuck(railway, layout, id, changed, plan.route)
       and not is_clear(railway.dispatcher, id, plan.route)

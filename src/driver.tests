@@ -27,8 +27,8 @@ fn Bench.go(edit self, id: TrainId) -> Wait? {
   legs = if engine.is_home() { trip.route(@layout, @trips[id].way) } else { engine.route }
   states = @layout.sections.map(_ => SectionState.open)
   standing = Draft { trip: @trips[id], cars: engine.cars }
-  options = plans.choices(@layout, states, trip.routes(@layout), standing, @trails[id], legs)
-  wait = ask(edit @railway, @layout, id, edit @trips[id], options)
+  permitted = plans.permitted(@layout, states, trip.routes(@layout), standing, @trails[id], legs)
+  wait = ask(edit @railway, @layout, id, edit @trips[id], permitted)
   while not @railway.dispatcher.trains[id].moves.is_empty() {
     course.extend_trail(edit @trails[id], @railway.make_move(id))
   }
@@ -125,6 +125,6 @@ test "a driver who stands on a junction, at the signal for one that it touches, 
   engine = bench.railway.dispatcher.trains[0]
   standing = Draft { trip: bench.trips[0], cars: engine.cars }
   routes = trip.routes(bench.layout)
-  options = plans.choices(bench.layout, [], routes, standing, bench.trails[0], engine.route)
-  expect options.map(plan => plan.route[0].roads[0].size) == [3, 5]
+  permitted = plans.permitted(bench.layout, [], routes, standing, bench.trails[0], engine.route)
+  expect permitted.map(plan => plan.route[0].roads[0].size) == [3, 5]
 }

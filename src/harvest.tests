@@ -111,7 +111,7 @@ fn Harvest.check_excuse(self, id: TrainId) {
 
   var planned = @crews[id].trip else panic("a train that waits has a trip"), spare = copy @railway
   route = if @train(id).is_home() { trip.route(@layout, planned.way) } else { @train(id).route }
-  is_free_to_go = driver.ask(edit spare, @layout, id, edit planned, @options(id)) is none
+  is_free_to_go = driver.ask(edit spare, @layout, id, edit planned, @permitted_plans(id)) is none
   expect (@wait(id) is none) == is_free_to_go
 
   wait = @wait(id) else return
@@ -217,7 +217,7 @@ test "a driver may take just the ways that the rules allow" (seed: u64, calm: u8
     for id, crew in now.crews {
       watchers[id].check(now, id)
       if crew.trip is none or not now.train(id).moves.is_empty() { continue }
-      expect now.options(id).map(plan => plan.way) == model.permitted_ways(now, id)
+      expect now.permitted_plans(id).map(plan => plan.way) == model.permitted_ways(now, id)
     }
   })
 }
@@ -284,9 +284,9 @@ test "a driver takes a bridge that has just been opened, unless she couldn't dra
 // Runs one loco from the shed until it has turned at a farm, while the others stand still.
 fn Harvest.send_light(edit self, id: TrainId, farm: FarmId) {
   @crews[id].trip = Trip { way: WayId { farm }, haul: 6 }
-  options = @options(id)
+  plans = @permitted_plans(id)
   edit current = @crews[id].trip else panic("it was just set")
-  expect driver.ask(edit @railway, @layout, id, edit current, options) is none
+  expect driver.ask(edit @railway, @layout, id, edit current, plans) is none
   while @crews[id].last_move != :turn_round or @crews[id].ticks_busy > 0 { @work(id) }
 }
 
@@ -425,7 +425,7 @@ test "the harvest comes in though every loco has Abbott, and Abbott's is fetched
   var state = Harvest.new(layout.read(samples.sandy_creek), u64(each(1..=2)))
   abbott = farm_called(state.layout, "Abbott")
   for id in 0..state.crews.size { state.give_farm(id, abbott) }
-  _ = state.log_trips(now => if now.crews.any(crew => crew.is_helping_out()) {
+  _ = state.log_trips(now => if now.crews.any(crew => crew.has_trip_to_another_farm()) {
     expect now.fields[abbott].cut == now.layout.farms[abbott].field.size
     expect now.railway.farms[abbott].total() == 0
   })
@@ -470,7 +470,10 @@ test "a loco in the shed gives up a job at nobody's farm as soon as another loco
   var state = Harvest.new(layout.read(samples.sandy_creek), 1)
   abbott = farm_called(state.layout, "Abbott")
   for id in 0..state.crews.size { state.give_farm(id, abbott) }
-  while state.wait(wattle) is none or not state.crews[wattle].is_helping_out() { state.tick() }
+  while state.wait(wattle) is none or not state.crews[wattle].has_trip_to_another_farm() {
+    state.tick()
+  }
+
   expect state.train(wattle).is_home()
   state.give_farm(nellie, each(none, state.way(wattle).farm))
   expect state.crews[wattle].trip is none and state.wait(wattle) is none

@@ -11,7 +11,7 @@ pub data Plan { way: WayId, route: List<Leg> }
 
 // Returns the plan that she has and each that she may change to, shortest first. `standing` is her
 // train and her trip, and `trail` is the track that she has run since the mill or her farm.
-pub fn choices(
+pub fn permitted(
   layout: Layout,
   states: [SectionState],
   routes: Map<WayId, List<Leg>>,

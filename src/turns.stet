@@ -41,7 +41,7 @@ pub fn Turns.reset(edit self, id: TrainId) {
 }
 
 // A loco has started a trip. `was_waiting` says which drivers were waiting for a train.
-pub fn Turns.start_trip(edit self, id: TrainId, was_waiting: [Bool]) {
+pub fn Turns.count_departure(edit self, id: TrainId, was_waiting: [Bool]) {
   proved require was_waiting.size == @times_passed.size
   proved require every ahead, other in @overdue {
     not was_waiting[other] or @overdue[..=ahead].has(id)

@@ -79,13 +79,13 @@ test "a driver is passed over fewer than twice as many times as there are locos"
 
 test "those who become overdue together go by the list, and behind any who were before" {
   var turns = Turns.new(4)
-  turns.start_trip(0, [false, false, false, true])
-  for _ in 0..3 { turns.start_trip(0, [true, true, true, true]) }
+  turns.count_departure(0, [false, false, false, true])
+  for _ in 0..3 { turns.count_departure(0, [true, true, true, true]) }
   expect turns.overdue == [3] and turns.times_passed == [0, 3, 3, 4]
   turns.reset(0)
-  turns.start_trip(0, [false, true, true, false])
+  turns.count_departure(0, [false, true, true, false])
   expect turns.overdue == [3, 1, 2]
-  turns.start_trip(3, [false, true, false, true])
+  turns.count_departure(3, [false, true, false, true])
   expect turns.overdue == [1, 2] and turns.times_passed == [0, 5, 4, 0]
 }
 

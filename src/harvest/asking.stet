@@ -30,14 +30,14 @@ fn Harvest.start_trip(edit self, id: TrainId) -> Outcome {
   }
 
   if @choose_job(id) is not :free_to_ask { return :not_asked }
-  options = @options(id)
+  plans = @permitted_plans(id)
   edit job = @crews[id].trip else panic("she's free to ask only if she has a job")
 
   // A grant that takes her as far as a farm strikes its empties off her trip.
   deliveries = copy job.deliveries
-  if driver.ask(edit @railway, @layout, id, edit job, options) is not none { return :refused }
+  if driver.ask(edit @railway, @layout, id, edit job, plans) is not none { return :refused }
   for delivery in deliveries { @fields[delivery.farm].sent += delivery.bins }
-  @turns.start_trip(id, @crews.map(crew => crew.is_waiting()))
+  @turns.count_departure(id, @crews.map(crew => crew.is_waiting()))
   :granted
 }
 
@@ -52,16 +52,16 @@ fn Harvest.continue_trip(edit self, id: TrainId) -> Outcome {
     @turns.times_passed[other] == if other == id and result is :granted { 0 } else { times }
   }
 
-  options = @options(id)
+  plans = @permitted_plans(id)
   edit current = @crews[id].trip else panic("a train on the line has a trip")
-  if driver.ask(edit @railway, @layout, id, edit current, options) is not none { return :refused }
+  if driver.ask(edit @railway, @layout, id, edit current, plans) is not none { return :refused }
   @turns.reset(id)
   close_sections(edit @railway, @layout.sections, edit @sections)
   :granted
 }
 
-// The ways that a standing train may take, shortest first.
-fn Harvest.options(self, id: TrainId) -> List<Plan> {
+// A plan for each way that a standing train may take, shortest first.
+fn Harvest.permitted_plans(self, id: TrainId) -> List<Plan> {
   require @train(id).moves.is_empty()
   claim @crews[id].trip is some(theirs) and every plan in result {
     plan.way.farm == theirs.way.farm
@@ -79,7 +79,7 @@ fn Harvest.options(self, id: TrainId) -> List<Plan> {
 
   theirs = @crews[id].trip else panic("a train that asks for track has a trip")
   standing = Draft { trip: theirs, cars: @train(id).cars }
-  plans.choices(@layout, @sections, @routes, standing, @crews[id].trail, @route_ahead(id))
+  plans.permitted(@layout, @sections, @routes, standing, @crews[id].trail, @route_ahead(id))
 }
 
 fn Harvest.route_ahead(self, id: TrainId) -> List<Leg> {

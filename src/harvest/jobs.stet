@@ -77,6 +77,8 @@ pub fn Harvest.give_farm(edit self, id: TrainId, farm: FarmId?) {
 
   // Another may have a job at a farm that was nobody's, and not be needed there any more.
   for other in 0..@crews.size {
-    if @train(other).is_home() and @crews[other].is_helping_out() { _ = @choose_job(other) }
+    if @train(other).is_home() and @crews[other].has_trip_to_another_farm() {
+      _ = @choose_job(other)
+    }
   }
 }

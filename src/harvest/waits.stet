@@ -14,7 +14,7 @@ pub fn Harvest.wait(self, id: TrainId) -> Wait? {
         @layout,
         id,
         Draft { trip: theirs, cars: @train(id).cars },
-        @options(id),
+        @permitted_plans(id),
       )
   }
 
@@ -44,7 +44,7 @@ pub fn Harvest.wait(self, id: TrainId) -> Wait? {
 
   if not @stands_refused(id) { return none }
   var railway = copy @railway, planned = @crews[id].trip else panic("a train that waits has a trip")
-  driver.ask(edit railway, @layout, id, edit planned, @options(id))
+  driver.ask(edit railway, @layout, id, edit planned, @permitted_plans(id))
 }
 
 // Whether the two are running in the same direction, where `other` first holds the track ahead. On

@@ -28,7 +28,7 @@ pub proof fn choices_stay_on_course(
   choices: [Draft],
 ) {
   require rest.size > 0 and draft.is_on_course(layout, start, rest)
-  require draft.has_choices(railway, layout, rest[0], choices)
+  require draft.has_road_choices(railway, layout, rest[0], choices)
   claim every choice in choices {
     choice.is_on_course(layout, start, rest[1..]) and choice.moves.size > 0
   }
