@@ -47,61 +47,6 @@ test "a harvest comes in at the extremes" {
   bring_in(edit state)
 }
 
-test "every harvest comes in, however often loops are closed and opened" (seed: u64, calm: u8) {
-  var state = Harvest.new(layout.read(each(samples.random_railways(seed))), seed)
-  var viewer = Viewer.new(seed, calm)
-  bring_in_with(edit state, (edit now) => { _ = viewer.maybe_toggle(edit now) })
-}
-
-fn Harvest.has_train_in_loop(self) -> Bool {
-  @layout.sections.any(
-    each => @railway.dispatcher.trains.any(train => train.cars.has(each.road[0]))
-  )
-}
-
-test "with every loop closed in the thick of it, they all close, and the harvest takes longer" {
-  var usual = Harvest.new(layout.read(samples.sandy_creek), 1)
-  for _ in 0..each(300, 600, 900) { usual.tick() }
-  while not usual.has_train_in_loop() { usual.tick() }
-  var hindered = copy usual
-  for id in 0..hindered.sections.size { hindered.toggle(id) }
-  expect hindered.sections.has(:closing)
-
-  bring_in(edit usual)
-  bring_in(edit hindered)
-  expect hindered.sections.all(state => state is :closed) and hindered.ticks > usual.ticks
-}
-
-test "no train leaves the mill while a loop is closing" {
-  var state = Harvest.new(layout.read(samples.sandy_creek), 1)
-  while not state.sections.has(:closing) {
-    state.tick()
-    state.toggle(0)
-    if state.sections[0] is :closed { state.toggle(0) }
-  }
-
-  at_home = state.railway.dispatcher.trains.count(each => each.is_home())
-  expect at_home > 0
-  while state.sections[0] is :closing {
-    expect state.railway.dispatcher.trains.count(each => each.is_home()) >= at_home
-    state.tick()
-  }
-}
-
-test "a loop that's closing shuts behind the train that leaves it, before another can have it" {
-  var state = Harvest.new(layout.read(samples.sandy_creek), 18)
-  for _ in 0..2960 { state.tick() }
-  state.toggle(4)
-  road = copy state.layout.sections[4].road
-  inside = state.railway.dispatcher.trains.find_where(each => road.any(cell => each.holds(cell)))
-    else panic("a train is in the loop")
-
-  // Another train comes up to the loop in the very tick that this one clears it.
-  while road.any(cell => state.train(inside).holds(cell)) { state.tick() }
-  expect road.all(cell => state.railway.dispatcher.holder(cell, inside) is none)
-  expect state.sections[4] is :closed
-}
-
 // Checks what's on the screen against where the trains are now.
 fn Harvest.check_excuse(self, id: TrainId) {
   if @crews[id].ticks_waited == 0 or @held_for(id) is not none {

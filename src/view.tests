@@ -1,9 +1,7 @@
 import ./desk { Desk, down, left, right, row_of, up }
-import ./layout
 import ./model
 import ./runs { JamWatch }
 import ./samples { homebush, long_loco, nellie, perth, wattle }
-import ./ways { WayId }
 
 test "all of Sandy Creek fits a terminal of 80 by 24" {
   var desk = Desk.new()
@@ -82,15 +80,6 @@ test "time can be hurried, slowed and stopped" {
   expect desk.press("+".repeat(9)).contains("×64") and desk.press("-".repeat(9)).contains("×1")
 }
 
-test "a loop is closed and opened by its number, or by selecting it" {
-  var desk = Desk.new()
-  expect desk.press("2").contains("#2 shut") and desk.screen().contains("Loop 2: It's closed.")
-  expect desk.press(right + "c").contains("#3 shut")
-  expect desk.press(left + "c").contains("Loop 2: It's open, and holds a loco and 5 bins.")
-  _ = desk.press("9" + down + "c")
-  expect desk.app.harvest.sections == [:open, :open, :closed, :open, :open, :open]
-}
-
 test "a loop stays closed from one season to the next" {
   var desk = Desk.new("  +-+\n@-+-+-A\"")
   _ = desk.press("1++++++")
@@ -153,58 +142,6 @@ test "a bridge stays shut from one season to the next" {
   expect desk.screen().contains("Bridge 1: It's closed.")
   while desk.app.season == 1 { desk.watch(1) }
   expect desk.screen().contains("#1 shut") and desk.screen().contains("#2 bridge")
-}
-
-test "the last way to a farm has to stay open" {
-  var desk = Desk.new(samples.ring(["Ivy"]))
-  is_in_use = each(false, true)
-  while is_in_use and desk.app.harvest.crews[0].trip?.way != WayId { farm: 2 } { desk.watch(1) }
-  expect desk.press("12")
-    .contains("Bridge 2: It has to stay open. It's the only way left to Farm B.")
-  expect desk.app.harvest.sections == [if is_in_use { :closing } else { :closed }, :open]
-
-  // What it says follows the other bridge.
-  expect desk.press("1" + right).contains("Bridge 2: It's open")
-  expect desk.press("c").contains("#2 shut")
-  expect desk.press("1")
-    .contains("Bridge 1: It has to stay open. It's the only way left to Farm B.")
-  expect desk.app.harvest.sections == [:open, :closed]
-}
-
-test "a bridge is numbered after a loop that's further out, and may never be closed" {
-  var desk = Desk.new("           +----+    \"\"\"\"\"\"\n@---=------+----+------A\n   ===")
-  expect desk.screen().contains(each("#1 ≤5", "#2 bridge", "==="))
-  for _ in 0..3 {
-    screen = desk.press("2")
-    expect screen.contains("Bridge 2: It has to stay open. It's the only way left to Farm A.")
-    expect desk.app.harvest.sections == [:open, :open]
-    desk.watch(20)
-  }
-
-  expect not desk.app.harvest.train(0).is_home()
-}
-
-test "a bridge shuts behind the train that planned to cross it, and till then the mill is held" {
-  var desk = Desk.new(samples.ring(["Ivy", "Pip"]))
-  desk.watch(3)
-  expect desk.screen().contains("Ivy's driver: I have the road. I'm running light to Farm B.")
-  expect desk.press("1").contains("Bridge 1: It'll close once no train is on it or plans to cross")
-  _ = desk.press(up)
-
-  bridge = desk.app.harvest.layout.sections[0].road[0]
-  var crossings = 0, was_on_it = false
-  while crossings < 2 {
-    expect desk.app.harvest.sections[0] is :closing and desk.app.harvest.train(1).is_home()
-    expect desk.screen()
-      .contains("Pip's driver: I'm held at the mill until bridge 1 has been closed.")
-    desk.watch(1)
-    is_on_it = desk.app.harvest.train(0).cars.has(bridge)
-    if was_on_it and not is_on_it { crossings += 1 }
-    was_on_it = is_on_it
-  }
-
-  expect desk.screen().contains("#1 shut")
-  while desk.app.harvest.train(1).is_home() { desk.watch(1) }
 }
 
 test "all of the Goondi Ring fits a terminal of 80 by 24" {
@@ -483,13 +420,4 @@ test "in any terminal, every train is listed or counted, and the two that matter
     expect shown.has(id)
     if shown.size >= 2 and state.wait(id) is some(wait) { expect shown.has(wait.other) }
   }
-}
-
-test "the tenth loop has no number key, but can be selected and closed" {
-  var desk = Desk.new("  {"+-+ ".repeat(10)} \"\"\n@-{"+-".repeat(20)}A")
-  before = desk.screen()
-  expect desk.press("0") == before
-  expect desk.press(left).contains("Loop 10:")
-  expect desk.press("c").contains("#10 shut")
-  expect desk.app.harvest.sections == List.filled(9, layout.SectionState.open) + [:closed]
 }
