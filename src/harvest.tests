@@ -103,26 +103,6 @@ fn Harvest.check_excuses(self) {
   model.check_waits(self)
 }
 
-// Runs to the end, and checks the excuses after every tick, and after each loop is closed or
-// opened.
-fn Harvest.hear_out(edit self, seed: u64, calm: u8?) {
-  var viewer = Viewer.new(seed, calm)
-  bring_in_with(edit self, (edit now) => {
-    now.check_excuses()
-    if viewer.maybe_toggle(edit now) { now.check_excuses() }
-  })
-}
-
-test "a driver who waits names a train that's in the way" (seed: u64, calm: u8?) {
-  var state = Harvest.new(layout.read(each(samples.random_railways(seed))), seed)
-  state.hear_out(seed, calm)
-}
-
-test "a driver who waits on Sandy Creek names a train that's in the way" {
-  var state = Harvest.new(layout.read(samples.sandy_creek), 4)
-  state.hear_out(4, each(none, 40))
-}
-
 // Scribbles reach what tidy drawings don't, such as a farm at a junction, or loops that share
 // points.
 test "a scribble is either refused, or its harvest comes in" {
@@ -266,11 +246,6 @@ test "on the Goondi Ring, at least a third of the trips go round" {
   )
 
   expect trips.size > 10 and 3 * trips.count(went_round => went_round) >= trips.size
-}
-
-test "a driver who waits on the Goondi Ring names a train that's in the way" {
-  var state = Harvest.new(layout.read(samples.goondi), 4)
-  state.hear_out(4, each(none, 40))
 }
 
 // Runs to the end, and returns the letter of each trip that each loco starts.

@@ -1,6 +1,8 @@
 // Runs a harvest to its end, for tests of any subject.
 import ./harvest { Harvest }
+import ./layout
 import ./model
+import ./samples
 
 // No test railway goes this long without crushing a bin, unless it has jammed.
 pub const patience = 5000
@@ -34,4 +36,12 @@ pub fn bring_in_with(edit state: Harvest, before_each_tick: fn(edit Harvest)) {
 
   expect state.railway.mill.empty == state.layout.drawing.bins
   for id, field in state.fields { expect field.cut == state.layout.farms[id].field.size }
+}
+
+// `crushed` checks that the run has reached the scene that the test is about.
+pub fn sandy_creek_at(seed: u64, ticks: Int, crushed: Int) -> Harvest {
+  var state = Harvest.new(layout.read(samples.sandy_creek), seed)
+  for _ in 0..ticks { state.tick() }
+  expect state.bins_crushed == crushed
+  state
 }

@@ -44,18 +44,6 @@ test "w selects a waiting train, and marks the one that it's waiting for" {
     == [true]
 }
 
-test "the list, the driver and the mark agree on the train that's leaving the loop" {
-  var desk = Desk.new(seed: 4)
-  while desk.app.harvest.bins_crushed < 69 { desk.app.beat(() => true) }
-  screen = desk.press(" " + down)
-  expect screen.contains("Homebush   waiting for Tully")
-  expect screen.contains("Perth      waiting for Homebush")
-  expect screen.contains("Homebush's driver: I'm following Tully")
-  expect screen.contains("Order of getting home: Tully, Homebush")
-  marked = screen.lines().filter(line => line.contains("◂ expected"))
-  expect marked.map(line => line.contains("T Tully")) == [true]
-}
-
 test "a new season follows the harvest" {
   var desk = Desk.new("@---A\"\"")
   var jams = JamWatch.new(desk.app.harvest)

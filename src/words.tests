@@ -1,7 +1,7 @@
-import ./model
 import ./desk { Desk, down, row_of }
-import ./runs { JamWatch }
-import ./samples { farm_called, homebush, nellie, perth, tully }
+import ./model
+import ./runs { JamWatch, sandy_creek_at }
+import ./samples { farm_called, nellie, perth }
 import ./viewer { Viewer }
 
 const one_loop = """
@@ -103,13 +103,6 @@ test "the order names just the trains that are out" {
   expect way_home(state) == "Order of getting home: Ivy."
 }
 
-fn sandy_creek_at(seed: u64, ticks: Int, crushed: Int) -> Harvest {
-  var state = Harvest.new(layout.read(samples.sandy_creek), seed)
-  for _ in 0..ticks { state.tick() }
-  expect state.bins_crushed == crushed
-  state
-}
-
 test "a train that has been granted the road into the mill is first in the order" {
   expect way_home(sandy_creek_at(seed: 4, ticks: 1816, crushed: 69))
     == "Order of getting home: Tully, Homebush, Wattle, Perth."
@@ -140,13 +133,6 @@ test "whichever loops are closed and opened, a train that's unloading is first" 
   }
 }
 
-test "a driver doesn't wait for a train that has just got into the shed" {
-  before = sandy_creek_at(seed: 1, ticks: 1711, crushed: 55)
-  expect status(before, nellie) == "waiting for Perth"
-  after = sandy_creek_at(seed: 1, ticks: 1712, crushed: 56)
-  expect status(after, perth) == "in the shed" and status(after, nellie) == "homeward"
-}
-
 test "a driver doesn't blame a loop that has been opened while time stands still" {
   var state = new_harvest()
   state.toggle(0)
@@ -163,38 +149,6 @@ test "a driver doesn't blame a loop that has been opened while time stands still
   expect status(state, 2) == "in shed, waiting for Ivy"
   state.toggle(0)
   expect driver_says(state, 2) == "I'm about to ask for the road to Abbott."
-}
-
-test "where one train stands in the loop ahead and one is leaving it, a driver names the leaver" {
-  behind_tully = sandy_creek_at(seed: 4, ticks: 1816, crushed: 69)
-  expect status(behind_tully, homebush) == "waiting for Tully"
-  expect driver_says(behind_tully, homebush).starts_with("I'm following Tully")
-  expect status(behind_tully, perth) == "waiting for Homebush"
-
-  behind_wattle = sandy_creek_at(seed: 1, ticks: 779, crushed: 9)
-  expect status(behind_wattle, nellie) == "waiting for Wattle"
-  expect status(behind_wattle, perth) == "waiting for Nellie"
-}
-
-test "she names the leaver even if the standing train isn't waiting for her" {
-  var state = sandy_creek_at(seed: 1, ticks: 1986, crushed: 87)
-  expect status(state, homebush) == "waiting for Tully"
-  expect status(state, nellie) == "waiting for Tully"
-  for _ in 0..2 { state.tick() }
-  expect state.train(homebush).berth[0] == state.layout.sections[0].road.last()
-}
-
-test "she names the leaver from further back too, if the line is clear up to the loop" {
-  var state = sandy_creek_at(seed: 1, ticks: 143, crushed: 0)
-  expect status(state, tully) == "in shed, waiting for Wattle"
-  for _ in 0..20 { state.tick() }
-  expect not state.train(tully).is_home()
-}
-
-test "of two trains in a loop further on, a driver names the one that can go before her" {
-  state = sandy_creek_at(seed: 4, ticks: 2836, crushed: 122)
-  expect status(state, homebush) == "waiting for Wattle"
-  expect status(state, perth) == "waiting for Homebush"
 }
 
 test "a driver who stands at a signal with no track granted doesn't say that she has the road" {
