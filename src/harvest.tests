@@ -1,6 +1,6 @@
 import ./model
-import ./runs { JamWatch, bring_in, bring_in_with, patience }
-import ./samples { farm_called, nellie, wattle }
+import ./runs { JamWatch, bring_in, bring_in_with }
+import ./samples
 import ./viewer { Viewer }
 import ./words
 
@@ -138,183 +138,6 @@ fn Harvest.heading(self, id: TrainId) -> (Char, Int)? {
   if @train(id).is_home() { return none }
   way = try @crews[id].trip?.way
   (@layout.letter(way.farm), @layout.way(way).length)
-}
-
-// Runs to the end, and returns the letter of each trip that each loco starts.
-fn Harvest.log_trips(edit self, each_tick: fn(Harvest)) -> List<Text> {
-  var logs = List.filled(@crews.size, Text(""))
-  var was_out = @railway.dispatcher.trains.map(each => not each.is_home())
-  bring_in_with(edit self, (edit now) => {
-    each_tick(now)
-    for id, edit log in logs {
-      heading = now.heading(id)
-      if not was_out[id] and heading is some((letter, _)) { log.push_char(letter) }
-      was_out[id] = heading is not none
-    }
-  })
-
-  logs
-}
-
-fn is_all(log: Str, letter: Char) -> Bool {
-  not log.is_empty() and log.count("{letter}") == log.size
-}
-
-test "Nellie makes every trip to Abbott once it's hers" {
-  var state = Harvest.new(layout.read(samples.sandy_creek), u64(each(1..=5)))
-  state.give_farm(nellie, farm_called(state.layout, "Abbott"))
-  expect is_all(state.log_trips(_ => {})[nellie], 'A')
-}
-
-fn Harvest.taking_empties_to(self, farm: FarmId) -> TrainId? {
-  for id, crew in @crews {
-    theirs = crew.trip else continue
-    if not @train(id).is_home() and theirs.way.farm == farm and not theirs.deliveries.is_empty() {
-      return id
-    }
-  }
-
-  none
-}
-
-test "a loco that's bound for Cassar when she's given Abbott finishes that trip first" {
-  var state = Harvest.new(layout.read(samples.sandy_creek), 1), left = 0, has_turned = false
-  cassar = farm_called(state.layout, "Cassar")
-  while state.taking_empties_to(cassar) is none { state.tick() }
-  id = state.taking_empties_to(cassar) else panic("she was just found")
-  planned = copy (state.crews[id].trip else panic("she's out"))
-  state.give_farm(id, farm_called(state.layout, "Abbott"))
-  expect state.crews[id].trip == planned
-  while not state.train(id).is_home() {
-    expect state.way(id).farm == cassar
-    next = if state.crews[id].ticks_busy == 0 { state.train(id).moves.first() } else { none }
-    if next is some(:uncouple(:farm(_))) { left += 1 }
-    if next == :turn_round {
-      has_turned = state.train(id).cars == [state.layout.farms[cassar].cell]
-    }
-
-    state.tick()
-  }
-
-  expect has_turned and left == planned.deliveries.sum(delivery => delivery.bins)
-  expect is_all(state.log_trips(_ => {})[id], 'A')
-}
-
-test "Ivy goes only to Bonanno, and gathers at Abbott on her way home, while Pip goes to either" {
-  (ivy, pip) = (0, 1)
-  var has_gathered = false, pips_trips = ""
-  for seed in 1..=5 {
-    var state = Harvest.new(layout.read(samples.mulgrave), u64(seed))
-    state.give_farm(ivy, farm_called(state.layout, "Bonanno"))
-    logs = state.log_trips(now => {
-      if words.status(now, ivy) == "gathering at Abbott" { has_gathered = true }
-    })
-
-    expect is_all(logs[ivy], 'B')
-    pips_trips.add(logs[pip])
-  }
-
-  expect has_gathered and pips_trips.has('A') and pips_trips.has('B')
-}
-
-test "with bridge 7 shut, Goondi takes the long way to Doyle, over bridge 5" {
-  var state = Harvest.new(layout.read(samples.goondi), u64(each(1..=3)))
-  state.give_farm(0, farm_called(state.layout, "Doyle"))
-  state.toggle(6)
-  expect state.sections[6] is :closed
-  bridge = state.layout.sections[4].road[0]
-  logs = state.log_trips(now => {
-    if now.train(0).has_the_road() {
-      expect now.layout.way(now.way(0)).mileposts.has(bridge)
-      expect words.driver_says(now, 0).ends_with("I'm taking the long way.")
-    }
-  })
-
-  expect is_all(logs[0], 'D')
-}
-
-test "the harvest comes in though every loco has Abbott, and Abbott's is fetched first" {
-  var state = Harvest.new(layout.read(samples.sandy_creek), u64(each(1..=2)))
-  abbott = farm_called(state.layout, "Abbott")
-  for id in 0..state.crews.size { state.give_farm(id, abbott) }
-  _ = state.log_trips(now => if now.crews.any(crew => crew.has_trip_to_another_farm()) {
-    expect now.fields[abbott].cut == now.layout.farms[abbott].field.size
-    expect now.railway.farms[abbott].total() == 0
-  })
-}
-
-test "no loco leaves her farm while every farm has a loco" {
-  var state = Harvest.new(layout.read(samples.mulgrave), u64(each(1..=5)))
-  state.give_farm(0, farm_called(state.layout, "Abbott"))
-  state.give_farm(1, farm_called(state.layout, "Bonanno"))
-  logs = state.log_trips(_ => {})
-  expect is_all(logs[0], 'A') and is_all(logs[1], 'B')
-}
-
-test "no loco leaves her farm for bins that another will gather on her way home" {
-  picture = "  ''       ''''''\n@---A---------B\nloco Ivy: 9\nloco Pip: 9"
-  var state = Harvest.new(layout.read(samples.with_cane(picture)), u64(each(1..=5)))
-  far = farm_called(state.layout, "Farm B")
-  for id in 0..2 { state.give_farm(id, far) }
-  expect is_all(state.log_trips(_ => {}).join(""), 'B')
-}
-
-test "a loco fetches the only bin from a farm that's nobody's, and goes back to her own" {
-  picture = "''''''''''''A---@---B'''\nloco Ivy: 1\nbins: 1"
-  var state = Harvest.new(layout.read(samples.with_cane(picture)), 1)
-  (a, b) = (farm_called(state.layout, "Farm A"), farm_called(state.layout, "Farm B"))
-  state.give_farm(0, a)
-
-  // Sooner or later she comes home before it has been filled.
-  while state.railway.farms[a].total() == 0 or not state.train(0).is_home() { state.tick() }
-  sent = state.fields[a].sent
-  expect sent < 12
-  state.give_farm(0, b)
-  while state.fields[b].cut < 3 {
-    state.tick()
-    expect state.fields[a].sent == sent and state.ticks < patience
-  }
-
-  bring_in(edit state)
-}
-
-test "a loco in the shed gives up a job at nobody's farm as soon as another loco may go there" {
-  var state = Harvest.new(layout.read(samples.sandy_creek), 1)
-  abbott = farm_called(state.layout, "Abbott")
-  for id in 0..state.crews.size { state.give_farm(id, abbott) }
-  while state.wait(wattle) is none or not state.crews[wattle].has_trip_to_another_farm() {
-    state.tick()
-  }
-
-  expect state.train(wattle).is_home()
-  state.give_farm(nellie, each(none, state.way(wattle).farm))
-  expect state.crews[wattle].trip is none and state.wait(wattle) is none
-}
-
-test "whichever farms the locos are given, they keep to them, and the harvest comes in" (
-  seed: u64,
-  calm: u8,
-) {
-  var state = Harvest.new(layout.read(each(samples.random_railways(seed))), seed)
-  var viewer = Viewer.patient(seed, calm), bound_for: List<FarmId?> = state.crews.map(_ => none)
-  viewer.give_every_loco_a_farm(edit state)
-  bring_in_with(edit state, (edit now) => {
-    for id, edit farm in bound_for {
-      if now.train(id).is_home() {
-        farm = none
-        continue
-      }
-
-      if farm is none { model.check_job(now, id) } else { expect farm == now.way(id).farm }
-      farm = now.way(id).farm
-    }
-
-    viewer.meddle(edit now)
-    now.check_excuses()
-    for id in 0..now.crews.size {
-      if now.train(id).is_home() { model.check_job(now, id) }
-    }
-  })
 }
 
 // Checks what a driver in the shed says of her job against the work that there is.

@@ -45,3 +45,14 @@ pub fn sandy_creek_at(seed: u64, ticks: Int, crushed: Int) -> Harvest {
   expect state.bins_crushed == crushed
   state
 }
+
+// The name of a farm that has no cane left and no bins.
+pub fn finished_farm(state: Harvest) -> Text? {
+  for id, farm in state.layout.farms {
+    if state.fields[id].cut == farm.field.size and state.railway.farms[id].total() == 0 {
+      return farm.name
+    }
+  }
+
+  none
+}

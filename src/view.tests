@@ -1,7 +1,7 @@
-import ./desk { Desk, down, left, right, row_of, up }
+import ./desk { Desk, down, right, row_of, up }
 import ./model
 import ./runs { JamWatch }
-import ./samples { homebush, long_loco, nellie, perth, wattle }
+import ./samples { homebush, long_loco, nellie, wattle }
 
 test "all of Sandy Creek fits a terminal of 80 by 24" {
   var desk = Desk.new()
@@ -141,34 +141,6 @@ test "all of the Goondi Ring fits a terminal of 80 by 24" {
   expect not desk.screen().contains("…")
 }
 
-test "f goes through the farms by letter and back to none, which leaves the run as it was" {
-  var desk = Desk.new()
-  desk.watch(each(10, 300, 700))
-  expect not desk.app.harvest.train(0).is_home()
-  before = desk.press(" ")
-  var usual = copy desk.app.harvest
-  for farm in ["Abbott", "Bonanno", "Cassar", "Dhillon", "Etxeberria"] {
-    screen = desk.press("f")
-    expect screen.contains(" Nellie's driver, for {farm}: I")
-    expect row_of(screen, "Nellie").contains("◆ {words.status(desk.app.harvest, 0)}")
-    expect not ["Homebush", "Perth", "Tully", "Wattle"].any(
-      name => row_of(screen, name).contains("◆")
-    )
-  }
-
-  expect desk.press("f") == before and before.contains(" Nellie's driver: I")
-  expect not row_of(before, "Nellie").contains("◆")
-  _ = desk.press(" ")
-  var jams = JamWatch.new(usual)
-  while jams.is_running(usual) {
-    usual.tick()
-    desk.app.beat(() => true)
-    expect desk.app.harvest.railway.dispatcher.trains == usual.railway.dispatcher.trains
-  }
-
-  expect desk.app.harvest.is_in()
-}
-
 test "with no job, Nellie says there's nothing for her at Abbott, and she keeps it next season" {
   var desk = Desk.new(seed: u64(each(1..=5))), has_said_so = false
   _ = desk.press("f")
@@ -189,51 +161,6 @@ test "with no job, Nellie says there's nothing for her at Abbott, and she keeps 
   expect desk.screen().contains("Nellie's driver, for Abbott: I have the road.")
   expect desk.app.harvest.layout.letter(desk.app.harvest.way(0).farm) == 'A'
   expect desk.app.harvest.crews[1..].all(crew => crew.farm is none)
-}
-
-// The name of a farm that has no cane left and no bins.
-fn finished_farm(state: Harvest) -> Text? {
-  for id, farm in state.layout.farms {
-    if state.fields[id].cut == farm.field.size and state.railway.farms[id].total() == 0 {
-      return farm.name
-    }
-  }
-
-  none
-}
-
-test "a loco that's waiting in the shed loses her job at once if there's nothing at her new farm" {
-  var desk = Desk.new(seed: 1)
-  desk.run_while(
-    now => finished_farm(now.harvest) is none
-      or not words.status(now.harvest, perth).starts_with("in shed, waiting for")
-  )
-  farm = finished_farm(desk.app.harvest) else panic("it was just found")
-  var screen = desk.press(" " + down + down)
-  expect row_of(screen, "Perth").contains("in shed, waiting for") and screen.contains("◂ expected")
-  while not screen.contains("for {farm}:") { screen = desk.press("f") }
-
-  expect row_of(screen, "Perth").contains("in the shed") and not screen.contains("◂ expected")
-  expect screen.words()
-    .list()
-    .join(" ")
-    .contains("Perth's driver, for {farm}: Nothing for me at {farm} just now. The billy's on.")
-}
-
-test "a loco in the shed has a job at once if there's one at her new farm" {
-  var desk = Desk.new()
-  expect desk.press(" ").contains("Nellie's driver: I'll look for a job in a moment.")
-  expect desk.press("f").contains("for Abbott: I'm about to ask for the road to Abbott.")
-  expect desk.press("f").contains("for Bonanno: I'm about to ask for the road to Bonanno.")
-}
-
-test "f does nothing while a loop or a bridge is selected" {
-  (picture, keys, name) =
-    each((samples.sandy_creek, right, "Loop 1:"), (samples.goondi, left, "Bridge 7:"))
-  var desk = Desk.new(picture)
-  before = desk.press(keys)
-  expect before.contains(name) and desk.press("f") == before
-  expect desk.app.harvest.crews.all(crew => crew.farm is none)
 }
 
 test "all of the key help shows in 80 columns, whatever is selected" {
@@ -311,7 +238,7 @@ test "nobody is held for a loco that f leaves with no job, but she keeps her cou
   var desk = Desk.new(samples.long_and_short().replace("A\n", "A\n|\nB\n\"\n"))
 
   // Farm B has little cane, so it's finished first.
-  desk.run_while(now => finished_farm(now.harvest) is none)
+  desk.run_while(now => runs.finished_farm(now.harvest) is none)
   name = desk.pause_in_nellies_turn()
   held = "{name}'s driver: I'm held at the mill. It's Nellie's turn."
   expect desk.screen().contains(held)

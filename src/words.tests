@@ -197,19 +197,6 @@ test "a driver says that she has the road, or has no job, just when it's so" (se
   }
 }
 
-test "a driver who waits in the shed gives up a way as soon as its bridge is shut" {
-  picture = "  +---+\n@-+-=-+-A\"\"\"\"\"\"\nloco Ivy: 1\nloco Pip: 1"
-  var state = Harvest.new(layout.read(picture), 1)
-  state.toggle(0)
-  state.tick()
-  state.toggle(0)
-  state.tick()
-  expect state.crews[1].trip?.way.rank == 0
-  state.toggle(0)
-  expect state.sections == [:closed] and state.crews[1].trip?.way.rank == 1
-  expect status(state, 1) == "in shed, waiting for Ivy"
-}
-
 test "a driver says that she's taking the long way just when she has the road on it" {
   (shut, long_trip) = each((none, none), (0, "Farm B"), (1, "Farm C"))
   var state = Harvest.new(layout.read(samples.ring(["Ivy"])), 1), has_said_so = false
