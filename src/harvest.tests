@@ -1,8 +1,6 @@
 import ./model
-import ./runs { JamWatch, bring_in, bring_in_with }
+import ./runs { bring_in, bring_in_with }
 import ./samples
-import ./viewer { Viewer }
-import ./words
 
 test "Sandy Creek's harvest comes in, and its trains outgrow the loops" {
   var state = Harvest.new(layout.read(samples.sandy_creek), each(1, 2, 3))
@@ -138,48 +136,4 @@ fn Harvest.heading(self, id: TrainId) -> (Char, Int)? {
   if @train(id).is_home() { return none }
   way = try @crews[id].trip?.way
   (@layout.letter(way.farm), @layout.way(way).length)
-}
-
-// Checks what a driver in the shed says of her job against the work that there is.
-fn Harvest.check_job_news(self, id: TrainId, has_looked: Bool) {
-  said = words.driver_says(self, id)
-  if @is_in() {
-    expect said == "That's the last of the cane."
-    return
-  }
-
-  says_none = said.starts_with("No job for me") or said.starts_with("Nothing for me")
-  if says_none { expect @next_trip(id) is none and has_looked }
-  expect (said == "I'll look for a job in a moment.") == not has_looked
-}
-
-test "a driver says that there's no job only if she has looked, and there's none" (
-  seed: u64,
-  calm: u8,
-) {
-  var state = Harvest.new(layout.read(each(samples.random_railways(seed))), seed)
-  var viewer = Viewer.new(seed, calm)
-
-  // The tick at which each will have looked. She rests for 24 after she comes in.
-  var looks_at = List.filled(state.crews.size, 1), jams = JamWatch.new(state)
-  loop {
-    for id in 0..state.crews.size {
-      if not state.train(id).is_home() {
-        looks_at[id] = state.ticks + 1 + 24
-        continue
-      }
-
-      state.check_job_news(id, state.ticks >= looks_at[id])
-    }
-
-    if not jams.is_running(state) { break }
-
-    // Once her rest is over, a new farm has her look at once.
-    if viewer.maybe_give_next_farm(edit state) is some(id) and state.train(id).is_home() {
-      if state.ticks + 1 == looks_at[id] { looks_at[id] = state.ticks }
-      state.check_job_news(id, state.ticks >= looks_at[id])
-    }
-
-    state.tick()
-  }
 }

@@ -3,6 +3,7 @@ import ./harvest { Harvest }
 import ./layout
 import ./model
 import ./samples
+import ./words
 
 // No test railway goes this long without crushing a bin, unless it has jammed.
 pub const patience = 5000
@@ -55,4 +56,20 @@ pub fn finished_farm(state: Harvest) -> Text? {
   }
 
   none
+}
+
+// Everything that the drivers say, from now to the end of the harvest.
+pub fn overheard(take state: Harvest) -> Set<Text> {
+  var heard = Set<Text>()
+  var jams = JamWatch.new(state)
+  while jams.is_running(state) {
+    state.tick()
+    for id in 0..state.crews.size {
+      heard.add(
+        "{words.loco_name(state, id)} ({words.status(state, id)}): {words.driver_says(state, id)}"
+      )
+    }
+  }
+
+  heard
 }

@@ -21,6 +21,19 @@ pub fn farm_called(layout: Layout, name: Str) -> FarmId {
   layout.farms.find_where(farm => farm.name == name) else panic("there's no such farm")
 }
 
+// Only Pip is short enough for the loop.
+pub fn one_loop() -> Text {
+  picture = """
+              +---+         ''''''''''''''''''''''''
+    @---------+---+--------------A  ''''''''''''''''
+    farm A: Abbott
+    loco Ivy: 9
+    loco Tom: 9
+    loco Pip: 2
+    """
+  with_cane(picture)
+}
+
 // The ways to A are 12 and 40 long, to B 24 and 28, and to C 18 and 34. Bridge 1 is the upper one.
 pub fn ring(locos: [Str]) -> Text {
   picture = """

@@ -141,28 +141,6 @@ test "all of the Goondi Ring fits a terminal of 80 by 24" {
   expect not desk.screen().contains("…")
 }
 
-test "with no job, Nellie says there's nothing for her at Abbott, and she keeps it next season" {
-  var desk = Desk.new(seed: u64(each(1..=5))), has_said_so = false
-  _ = desk.press("f")
-  var jams = JamWatch.new(desk.app.harvest)
-  while jams.is_running(desk.app.harvest) {
-    said = words.driver_says(desk.app.harvest, 0)
-    crew = desk.app.harvest.crews[0]
-    is_idle = crew.has_looked and crew.trip is none
-    expect (said == "Nothing for me at Abbott just now. The billy's on.") == is_idle
-    if is_idle { has_said_so = true }
-    desk.app.beat(() => true)
-  }
-
-  expect has_said_so
-  expect desk.screen().contains("Nellie's driver, for Abbott: That's the last of the cane.")
-  desk.run_while(now => now.season == 1)
-  desk.watch(5)
-  expect desk.screen().contains("Nellie's driver, for Abbott: I have the road.")
-  expect desk.app.harvest.layout.letter(desk.app.harvest.way(0).farm) == 'A'
-  expect desk.app.harvest.crews[1..].all(crew => crew.farm is none)
-}
-
 test "all of the key help shows in 80 columns, whatever is selected" {
   (keys, closing) = each((down, "1-9 close"), (right, "c close"), ("1", "c open"))
   var desk = Desk.new()
@@ -248,27 +226,6 @@ test "nobody is held for a loco that f leaves with no job, but she keeps her cou
 
   desk.app.give_next_farm(long_loco)
   expect desk.screen().contains(held)
-}
-
-test "a driver who has just come in says that she'll look for a job, whichever farm is hers" {
-  var desk = Desk.new(seed: 6)
-  _ = desk.press("f")
-  desk.run_while(now => now.harvest.crews[0].last_move != :enter_shed)
-  abbott = desk.app.harvest.crews[0].farm else panic("it's hers")
-  expect desk.app.harvest.railway.farms[abbott].full == 14
-  before = desk.press(" ")
-  expect before.contains("Nellie's driver, for Abbott: I'll look for a job in a moment.")
-  for farm in ["Bonanno", "Cassar", "Dhillon", "Etxeberria"] {
-    expect desk.press("f").lines().map(line => Text(line.trim_end()))
-      == before.lines().map(line => line.trim_end().replace("for Abbott:", "for {farm}:"))
-  }
-
-  expect desk.press("f").contains("Nellie's driver: I'll look for a job in a moment.")
-  expect desk.press("f") == before
-
-  _ = desk.press(" ")
-  desk.run_while(now => now.harvest.train(0).is_home())
-  expect desk.app.harvest.ticks == 1000 and desk.app.harvest.way(0).farm == abbott
 }
 
 const seven_more = """

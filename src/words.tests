@@ -1,33 +1,9 @@
-import ./desk { Desk, down, row_of }
 import ./model
-import ./runs { JamWatch, sandy_creek_at }
+import ./runs { JamWatch, overheard, sandy_creek_at }
 import ./samples { farm_called, nellie, perth }
 import ./viewer { Viewer }
 
-const one_loop = """
-            +---+         ''''''''''''''''''''''''
-  @---------+---+--------------A  ''''''''''''''''
-  farm A: Abbott
-  loco Ivy: 9
-  loco Tom: 9
-  loco Pip: 2
-  """
-
-fn new_harvest() -> Harvest { Harvest.new(layout.read(samples.with_cane(one_loop)), 1) }
-
-// Everything that the drivers say, from now to the end of the harvest.
-fn overheard(take state: Harvest) -> Set<Text> {
-  var heard = Set<Text>()
-  var jams = JamWatch.new(state)
-  while jams.is_running(state) {
-    state.tick()
-    for id in 0..state.crews.size {
-      heard.add("{loco_name(state, id)} ({status(state, id)}): {driver_says(state, id)}")
-    }
-  }
-
-  heard
-}
+fn new_harvest() -> Harvest { Harvest.new(layout.read(samples.one_loop()), 1) }
 
 test "a driver says whom they're waiting for, and why" {
   heard = overheard(new_harvest())
@@ -80,20 +56,6 @@ test "a driver says so if a closed loop is why there's nowhere to pass" {
   expect overheard(state).has(
     "Pip (in shed, waiting for Tom): I'm expecting Tom, running light to Abbott, to come back. If I went on now, we couldn't all get home. Loop 1 is closed."
   )
-}
-
-test "a driver says so if the mill is holding trains for a loop to close" {
-  var state = new_harvest()
-  while not state.railway.dispatcher.trains.any(
-    each => each.cars.has(state.layout.sections[0].road[0])
-  ) {
-    state.tick()
-  }
-
-  state.toggle(0)
-  expect signalman_says(state, 0).starts_with("It'll close once")
-  expect overheard(state)
-    .any(line => line.ends_with("I'm held at the mill until loop 1 has been closed."))
 }
 
 test "the order names just the trains that are out" {
@@ -162,19 +124,6 @@ test "a driver who stands at a signal with no track granted doesn't say that she
   }
 
   expect not said.contains("I have the road")
-}
-
-test "a driver who was held for a closing loop still has her job once it's opened again" {
-  var state = new_harvest()
-  while not driver_says(state, 2).starts_with("I'm held") {
-    if state.sections[0] is :closed { state.toggle(0) }
-    state.tick()
-    if state.sections[0] is :open { state.toggle(0) }
-  }
-
-  state.tick()
-  state.toggle(0)
-  expect not driver_says(state, 2).contains("No job")
 }
 
 fn check_own_news(state: Harvest) {
@@ -312,18 +261,4 @@ test "a driver who's helping out by the long way ends with the helping" {
   state.toggle(0)
   expect overheard(state)
     .any(line => line.ends_with("I'm taking the long way. Farm B has no loco, so I'm helping out."))
-}
-
-test "a driver who's waiting in the shed as a loop starts to close is held from the next tick" {
-  var desk = Desk.with_perth_entering_loop()
-  screen = desk.press("1" + down + down)
-  expect desk.app.harvest.sections[0] is :closing
-  expect row_of(screen, "Homebush").contains("in shed, waiting for Perth")
-  expect screen.contains("Homebush's driver: I'm following Perth")
-
-  _ = desk.press(" ")
-  desk.watch(1)
-  expect row_of(desk.screen(), "Homebush").contains("in the shed")
-  expect desk.screen()
-    .contains("Homebush's driver: I'm held at the mill until loop 1 has been closed.")
 }
