@@ -126,23 +126,20 @@ test "a driver who stands at a signal with no track granted doesn't say that she
   expect not said.contains("I have the road")
 }
 
-fn check_own_news(state: Harvest) {
-  for id, crew in state.crews {
-    said = driver_says(state, id)
-    expect said.contains("I have the road") == model.will_move_on(state.train(id))
-    expect ["No job", "look for a job", "last of the cane"].any(news => said.contains(news))
-      == (crew.trip is none)
+fn check_who_has_the_road(state: Harvest) {
+  for id in 0..state.crews.size {
+    expect driver_says(state, id).contains("I have the road") == model.will_move_on(state.train(id))
   }
 }
 
-test "a driver says that she has the road, or has no job, just when it's so" (seed: u64, calm: u8) {
+test "a driver says that she has the road just when she has" (seed: u64, calm: u8) {
   var state = Harvest.new(layout.read(each(samples.random_railways(seed))), seed)
   var viewer = Viewer.new(seed, calm)
   var jams = JamWatch.new(state)
   while jams.is_running(state) {
     state.tick()
-    check_own_news(state)
-    if viewer.maybe_toggle(edit state) { check_own_news(state) }
+    check_who_has_the_road(state)
+    if viewer.maybe_toggle(edit state) { check_who_has_the_road(state) }
   }
 }
 

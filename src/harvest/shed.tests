@@ -50,48 +50,59 @@ test "a driver who has just come in says that she'll look for a job, whichever f
   expect desk.app.harvest.ticks == 1000 and desk.app.harvest.way(0).farm == abbott
 }
 
-// Checks what a driver in the shed says of her job against the work that there is.
-fn Harvest.check_job_news(self, id: TrainId, has_looked: Bool) {
-  said = words.driver_says(self, id)
+// Checks what a driver says of her job against the work that there is. `looks_at` has the tick by
+// which each will have looked for one.
+fn Harvest.check_job_news(self, id: TrainId, looks_at: [Int]) {
+  (crew, said) = (@crews[id], words.driver_says(self, id))
   if @is_in() {
-    expect said == "That's the last of the cane."
-    return
+    expect said == "That's the last of the cane." and crew.trip is none
+  } else if @train(id).is_home() and @ticks < looks_at[id] {
+    expect said == "I'll look for a job in a moment." and crew.trip is none
+  } else if crew.trip is none {
+    expect said.starts_with(if crew.farm is none { "No job for me" } else { "Nothing for me" })
+    expect @next_trip(id) is none
+  } else {
+    jobless = ["last of the cane", "look for a job", "No job", "Nothing for me"]
+    expect not jobless.any(news => said.contains(news))
   }
-
-  says_none = said.starts_with("No job for me") or said.starts_with("Nothing for me")
-  if says_none { expect @next_trip(id) is none and has_looked }
-  expect (said == "I'll look for a job in a moment.") == not has_looked
 }
 
-test "a driver says that there's no job only if she has looked, and there's none" (
+fn Harvest.check_all_job_news(self, looks_at: [Int]) {
+  for id in 0..@crews.size { @check_job_news(id, looks_at) }
+}
+
+test "a driver says that there's no job just when she has looked, and there's none" (
   seed: u64,
   calm: u8,
 ) {
   var state = Harvest.new(layout.read(each(samples.random_railways(seed))), seed)
-  var viewer = Viewer.new(seed, calm)
-
-  // The tick at which each will have looked. She rests for 24 after she comes in.
-  var looks_at = List.filled(state.crews.size, 1), jams = JamWatch.new(state)
-  loop {
-    for id in 0..state.crews.size {
-      if not state.train(id).is_home() {
-        looks_at[id] = state.ticks + 1 + 24
-        continue
-      }
-
-      state.check_job_news(id, state.ticks >= looks_at[id])
-    }
-
-    if not jams.is_running(state) { break }
-
-    // Once her rest is over, a new farm has her look at once.
-    if viewer.maybe_give_next_farm(edit state) is some(id) and state.train(id).is_home() {
+  var viewer = Viewer.new(seed, calm), jams = JamWatch.new(state)
+  var looks_at = List.filled(state.crews.size, 1)
+  gives_farms = each(false, true)
+  state.check_all_job_news(looks_at)
+  while jams.is_running(state) {
+    if not gives_farms {
+      if viewer.maybe_toggle(edit state) { state.check_all_job_news(looks_at) }
+    } else if viewer.maybe_give_next_farm(edit state) is some(id) {
+      // Once her rest is over, a new farm has her look at once. It may make work for another driver
+      // too, but she won't look until the next tick.
       if state.ticks + 1 == looks_at[id] { looks_at[id] = state.ticks }
-      state.check_job_news(id, state.ticks >= looks_at[id])
+      state.check_job_news(id, looks_at)
     }
 
     state.tick()
+
+    // She rests for 24 ticks after she comes in.
+    for id, edit tick in looks_at {
+      if not state.train(id).is_home() { tick = state.ticks + 1 + 24 }
+    }
+
+    state.check_all_job_news(looks_at)
   }
+
+  // The viewer can still act once the harvest is in.
+  _ = viewer.maybe_toggle(edit state)
+  state.check_all_job_news(looks_at)
 }
 
 // Being held for a closure
