@@ -1,5 +1,12 @@
 import ./desk { Desk, down, left, right, up }
 
+test "the arrows go round the trains" {
+  var desk = Desk.new()
+  expect desk.press(down).contains("Homebush's driver")
+  expect desk.press(up + up).contains("Wattle's driver")
+  expect desk.press("\t").contains("Nellie's driver")
+}
+
 test "from a train, ← selects the last loop, and → goes round to the first" {
   var desk = Desk.new()
   expect desk.press(left).contains("Loop 6:")
@@ -11,6 +18,18 @@ test "from a loop, ↑ selects the last train, and ↓ the first" {
   var desk = Desk.new()
   expect desk.press(right + right).contains("Loop 2:")
   expect desk.press(key).contains("{name}'s driver:")
+}
+
+test "w selects a waiting train, and marks the one that it's waiting for" {
+  var desk = Desk.new()
+  expect desk.press("w").contains("Nellie's driver")
+  desk.watch(5)
+  screen = desk.press("w")
+  expect screen.contains("Homebush's driver: I'm following Nellie")
+  expect screen.lines()
+      .filter(line => line.contains("◂ expected"))
+      .map(line => line.contains("Nellie"))
+    == [true]
 }
 
 test "from a loop, w selects the first in the list who's waiting" {

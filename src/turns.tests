@@ -1,3 +1,4 @@
+import ./desk { Desk, down, row_of }
 import ./harvest { Harvest }
 import ./layout
 import ./runs { JamWatch }
@@ -12,6 +13,26 @@ fn starter(before: Harvest, now: Harvest) -> TrainId? {
   }
 
   none
+}
+
+// A random railway with more cane, and more locos, of which one is long.
+fn busy_railway(seed: u64) -> Text {
+  picture = each(samples.random_railways(seed))
+  "{"{"\"".repeat(20)}\n".repeat(4)}{picture}\nloco Long: 14\nloco Pip: 2\nloco Tom: 3"
+}
+
+// Counting who has been passed over
+
+test "those who become overdue together go by the list, and behind any who were before" {
+  var turns = Turns.new(4)
+  turns.count_departure(0, [false, false, false, true])
+  for _ in 0..3 { turns.count_departure(0, [true, true, true, true]) }
+  expect turns.overdue == [3] and turns.times_passed == [0, 3, 3, 4]
+  turns.reset(0)
+  turns.count_departure(0, [false, true, true, false])
+  expect turns.overdue == [3, 1, 2]
+  turns.count_departure(3, [false, true, false, true])
+  expect turns.overdue == [1, 2] and turns.times_passed == [0, 5, 4, 0]
 }
 
 // Runs to the end. For each trip, returns who started it, and whether the long loco was waiting.
@@ -55,12 +76,6 @@ fn tick_and_count(edit state: Harvest, edit times_passed: List<Int>) {
   }
 }
 
-// A random railway with more cane, and more locos, of which one is long.
-fn busy_railway(seed: u64) -> Text {
-  picture = each(samples.random_railways(seed))
-  "{"{"\"".repeat(20)}\n".repeat(4)}{picture}\nloco Long: 14\nloco Pip: 2\nloco Tom: 3"
-}
-
 test "a driver is passed over fewer than twice as many times as there are locos" (
   seed: u64,
   calm: u8?,
@@ -77,16 +92,69 @@ test "a driver is passed over fewer than twice as many times as there are locos"
   }
 }
 
-test "those who become overdue together go by the list, and behind any who were before" {
-  var turns = Turns.new(4)
-  turns.count_departure(0, [false, false, false, true])
-  for _ in 0..3 { turns.count_departure(0, [true, true, true, true]) }
-  expect turns.overdue == [3] and turns.times_passed == [0, 3, 3, 4]
-  turns.reset(0)
-  turns.count_departure(0, [false, true, true, false])
-  expect turns.overdue == [3, 1, 2]
-  turns.count_departure(3, [false, true, false, true])
-  expect turns.overdue == [1, 2] and turns.times_passed == [0, 5, 4, 0]
+// Holding the mill
+
+// A loco other than Nellie, who's last, that's in the shed with a job.
+fn ready_in_shed(state: Harvest) -> TrainId? {
+  for id, crew in state.crews[..long_loco] {
+    if state.train(id).is_home() and crew.trip is not none { return id }
+  }
+
+  none
+}
+
+// Pauses once Nellie is overdue, and selects another loco that's ready to go. Returns her name.
+fn pause_in_nellies_turn(edit desk: Desk) -> Text {
+  desk.run_while(
+    now => now.harvest.turns.times_passed[long_loco] < 5 or ready_in_shed(now.harvest) is none
+  )
+  id = ready_in_shed(desk.app.harvest) else panic("she was just found")
+  _ = desk.press(" " + down.repeat(id))
+  words.loco_name(desk.app.harvest, id)
+}
+
+test "a driver who's held for Nellie's turn says so, and Nellie still names a train" {
+  var desk = Desk.new(samples.long_and_short())
+  name = pause_in_nellies_turn(edit desk)
+  screen = desk.screen()
+  expect screen.contains("{name}'s driver: I'm held at the mill. It's Nellie's turn.")
+  expect row_of(screen, name).contains("in the shed") and not screen.contains("◂ expected")
+
+  other = desk.app.harvest.wait(long_loco)?.other else panic("Nellie is waiting")
+  expected = words.loco_name(desk.app.harvest, other)
+  expect row_of(screen, "Nellie").contains("in shed, waiting for {expected}")
+  while desk.app.selection != :train(long_loco) { _ = desk.press(down) }
+  expect desk.screen().contains("Nellie's driver: I'm ")
+  expect row_of(desk.screen(), expected).contains("◂ expected")
+}
+
+test "a closing loop holds everyone, whoever's turn it is" {
+  var desk = Desk.new(samples.long_and_short())
+  name = pause_in_nellies_turn(edit desk)
+  _ = desk.press("123 ")
+  desk.watch(1)
+  closing = desk.app.harvest.sections.find(:closing) else panic("a loop is in use")
+  for id, loco in desk.app.harvest.layout.drawing.locos {
+    if loco.name != name and loco.name != "Nellie" { continue }
+    expect words.driver_says(desk.app.harvest, id)
+      == "I'm held at the mill until loop {closing + 1} has been closed."
+  }
+}
+
+test "nobody is held for a loco that f leaves with no job, but she keeps her count" {
+  var desk = Desk.new(samples.long_and_short().replace("A\n", "A\n|\nB\n\"\n"))
+
+  // Farm B has little cane, so it's finished first.
+  desk.run_while(now => runs.finished_farm(now.harvest) is none)
+  name = pause_in_nellies_turn(edit desk)
+  held = "{name}'s driver: I'm held at the mill. It's Nellie's turn."
+  expect desk.screen().contains(held)
+  while desk.app.harvest.crews[long_loco].trip is not none { desk.app.give_next_farm(long_loco) }
+  expect not desk.screen().contains("held") and desk.app.harvest.crews[long_loco].ticks_waited == 0
+  expect desk.app.harvest.turns.times_passed[long_loco] == 5
+
+  desk.app.give_next_farm(long_loco)
+  expect desk.screen().contains(held)
 }
 
 test "once Perth is overdue on the line, only a driver who was overdue by then leaves the mill" {

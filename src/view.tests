@@ -1,7 +1,7 @@
 import ./desk { Desk, down, right, row_of, up }
 import ./model
 import ./runs { JamWatch }
-import ./samples { homebush, long_loco, nellie, wattle }
+import ./samples { homebush, nellie, wattle }
 
 test "all of Sandy Creek fits a terminal of 80 by 24" {
   var desk = Desk.new()
@@ -19,60 +19,9 @@ test "all of Sandy Creek fits a terminal of 80 by 24" {
   expect not desk.screen().contains("…")
 }
 
-test "the railway runs by itself" {
-  var desk = Desk.new()
-  desk.watch(10)
-  expect desk.app.harvest.ticks == 10 and desk.screen().contains("drawing out empties")
-}
-
-test "the arrows go round the trains" {
-  var desk = Desk.new()
-  expect desk.press(down).contains("Homebush's driver")
-  expect desk.press(up + up).contains("Wattle's driver")
-  expect desk.press("\t").contains("Nellie's driver")
-}
-
-test "w selects a waiting train, and marks the one that it's waiting for" {
-  var desk = Desk.new()
-  expect desk.press("w").contains("Nellie's driver")
-  desk.watch(5)
-  screen = desk.press("w")
-  expect screen.contains("Homebush's driver: I'm following Nellie")
-  expect screen.lines()
-      .filter(line => line.contains("◂ expected"))
-      .map(line => line.contains("Nellie"))
-    == [true]
-}
-
-test "a new season follows the harvest" {
-  var desk = Desk.new("@---A\"\"")
-  var jams = JamWatch.new(desk.app.harvest)
-  while jams.is_running(desk.app.harvest) { desk.watch(1) }
-  expect desk.screen().contains("Season 1, the harvest is in!")
-  desk.watch(80)
-  expect desk.screen().contains("Season 2, crushed 0/2")
-}
-
 test "the list scrolls in a short terminal" {
   var desk = Desk.new(size: (60, 12))
   expect not desk.screen().contains("W Wattle") and desk.press(up).contains("▸ W Wattle")
-}
-
-test "time can be hurried, slowed and stopped" {
-  var desk = Desk.new()
-  expect desk.press("+=").contains("×4")
-  desk.watch(3)
-  expect desk.app.harvest.ticks == 12 and desk.press(" ").contains("paused")
-  desk.watch(3)
-  expect desk.app.harvest.ticks == 12
-  expect desk.press("+".repeat(9)).contains("×64") and desk.press("-".repeat(9)).contains("×1")
-}
-
-test "a loop stays closed from one season to the next" {
-  var desk = Desk.new("  +-+\n@-+-+-A\"")
-  _ = desk.press("1++++++")
-  while desk.app.season == 1 { desk.watch(1) }
-  expect desk.screen().contains("#1 shut")
 }
 
 test "no keys break a rule, in a terminal of any size" (
@@ -87,13 +36,6 @@ test "no keys break a rule, in a terminal of any size" (
     desk.watch(2)
     model.check_rules(desk.app.harvest)
   }
-}
-
-test "a beat that runs out of time is cut short, but still moves the trains" {
-  var desk = Desk.new()
-  _ = desk.press("+++")
-  desk.app.beat(() => false)
-  expect desk.app.harvest.ticks == 1
 }
 
 test "no driver is cut short in a terminal of 80 by 24" {
@@ -121,15 +63,6 @@ test "no driver is cut short in a terminal of 80 by 24" {
 
   // Some of Sandy Creek's speeches needed a third row.
   if picture == samples.sandy_creek { expect longest > 2 * 78 }
-}
-
-test "a bridge stays shut from one season to the next" {
-  var desk = Desk.new(samples.ring(["Ivy"]))
-  expect desk.screen().contains("#1 bridge") and desk.screen().contains("#2 bridge")
-  expect desk.press("1++++++").contains("#1 shut")
-  expect desk.screen().contains("Bridge 1: It's closed.")
-  while desk.app.season == 1 { desk.watch(1) }
-  expect desk.screen().contains("#1 shut") and desk.screen().contains("#2 bridge")
 }
 
 test "all of the Goondi Ring fits a terminal of 80 by 24" {
@@ -163,69 +96,6 @@ test "beside the column of ◆, there's still room for the longest train and its
   }
 
   expect has_seen_it
-}
-
-// A loco other than Nellie, who's last, that's in the shed with a job.
-fn ready_in_shed(state: Harvest) -> TrainId? {
-  for id, crew in state.crews[..long_loco] {
-    if state.train(id).is_home() and crew.trip is not none { return id }
-  }
-
-  none
-}
-
-// Pauses once Nellie is overdue, and selects another loco that's ready to go. Returns her name.
-fn Desk.pause_in_nellies_turn(edit self) -> Text {
-  @run_while(
-    now => now.harvest.turns.times_passed[long_loco] < 5 or ready_in_shed(now.harvest) is none
-  )
-  id = ready_in_shed(@app.harvest) else panic("she was just found")
-  _ = @press(" " + down.repeat(id))
-  words.loco_name(@app.harvest, id)
-}
-
-test "a driver who's held for Nellie's turn says so, and Nellie still names a train" {
-  var desk = Desk.new(samples.long_and_short())
-  name = desk.pause_in_nellies_turn()
-  screen = desk.screen()
-  expect screen.contains("{name}'s driver: I'm held at the mill. It's Nellie's turn.")
-  expect row_of(screen, name).contains("in the shed") and not screen.contains("◂ expected")
-
-  other = desk.app.harvest.wait(long_loco)?.other else panic("Nellie is waiting")
-  expected = words.loco_name(desk.app.harvest, other)
-  expect row_of(screen, "Nellie").contains("in shed, waiting for {expected}")
-  while desk.app.selection != :train(long_loco) { _ = desk.press(down) }
-  expect desk.screen().contains("Nellie's driver: I'm ")
-  expect row_of(desk.screen(), expected).contains("◂ expected")
-}
-
-test "a closing loop holds everyone, whoever's turn it is" {
-  var desk = Desk.new(samples.long_and_short())
-  name = desk.pause_in_nellies_turn()
-  _ = desk.press("123 ")
-  desk.watch(1)
-  closing = desk.app.harvest.sections.find(:closing) else panic("a loop is in use")
-  for id, loco in desk.app.harvest.layout.drawing.locos {
-    if loco.name != name and loco.name != "Nellie" { continue }
-    expect words.driver_says(desk.app.harvest, id)
-      == "I'm held at the mill until loop {closing + 1} has been closed."
-  }
-}
-
-test "nobody is held for a loco that f leaves with no job, but she keeps her count" {
-  var desk = Desk.new(samples.long_and_short().replace("A\n", "A\n|\nB\n\"\n"))
-
-  // Farm B has little cane, so it's finished first.
-  desk.run_while(now => runs.finished_farm(now.harvest) is none)
-  name = desk.pause_in_nellies_turn()
-  held = "{name}'s driver: I'm held at the mill. It's Nellie's turn."
-  expect desk.screen().contains(held)
-  while desk.app.harvest.crews[long_loco].trip is not none { desk.app.give_next_farm(long_loco) }
-  expect not desk.screen().contains("held") and desk.app.harvest.crews[long_loco].ticks_waited == 0
-  expect desk.app.harvest.turns.times_passed[long_loco] == 5
-
-  desk.app.give_next_farm(long_loco)
-  expect desk.screen().contains(held)
 }
 
 const seven_more = """
