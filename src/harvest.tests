@@ -2,6 +2,8 @@ import ./model
 import ./runs { bring_in, bring_in_with }
 import ./samples
 
+// Every harvest comes in
+
 test "Sandy Creek's harvest comes in, and its trains outgrow the loops" {
   var state = Harvest.new(layout.read(samples.sandy_creek), each(1, 2, 3))
   var longest = 0, was_too_long = false
@@ -19,6 +21,45 @@ test "every harvest comes in" (seed: u64) {
   var state = Harvest.new(layout.read(each(samples.random_railways(seed))), seed)
   bring_in(edit state)
 }
+
+test "a harvest comes in at the extremes" {
+  picture = each("@A-\"\"\"", "\"\"A-@-B\"\"", "@+A-\"\"\"\n |", "@-----------A\"\"\"\"")
+  settings = each("bins: 1", "bins: 4294967295\nloco A: 4294967295\nloco B: 4294967295")
+  var state = Harvest.new(layout.read("{picture}\n{settings}"), 0)
+  bring_in(edit state)
+}
+
+test "a harvest comes in by 32 ways, and by the one that's left when five bridges are shut" {
+  var state = Harvest.new(layout.read(samples.pairs_of_roads(5)), 1)
+  is_shut = each(false, true)
+  for id in 0..5 {
+    if is_shut { state.toggle(id) }
+  }
+
+  state.watch_trains()
+  expect state.sections.all(now => (now is :closed) == is_shut)
+}
+
+// Scribbles reach what tidy drawings don't, such as a farm at a junction, or loops that share
+// points.
+test "a scribble is either refused, or its harvest comes in" {
+  set_time_limit(120s)
+  var rng = random.new(1), accepted = 0
+  glyphs = "     ---|++++".char_list()
+  for _ in 0..40_000 {
+    var rows = List.filled_by(3, _ => List.filled_by(5, _ => glyphs[rng.below(glyphs.size)]))
+    for place in "@AB".chars { rows[rng.below(3)][rng.below(5)] = place }
+    picture = rows.map(row => "\"\"\"\"{row.map(char => "{char}").join("")}\"\"\"\"").join("\n")
+    layout = layout.read(picture) catch _ { continue }
+    var state = Harvest.new(layout, 1)
+    bring_in_with(edit state, (edit now) => now.check_excuses())
+    accepted += 1
+  }
+
+  expect accepted > 100
+}
+
+// Trains keep to the track
 
 fn Harvest.watch_trains(edit self) {
   var watchers = List.filled(@crews.size, model.Watcher.new())
@@ -38,11 +79,18 @@ test "Sandy Creek's trains keep to the track, and turn and load where they shoul
   state.watch_trains()
 }
 
-test "a harvest comes in at the extremes" {
-  picture = each("@A-\"\"\"", "\"\"A-@-B\"\"", "@+A-\"\"\"\n |", "@-----------A\"\"\"\"")
-  settings = each("bins: 1", "bins: 4294967295\nloco A: 4294967295\nloco B: 4294967295")
-  var state = Harvest.new(layout.read("{picture}\n{settings}"), 0)
-  bring_in(edit state)
+// Helpers that the tests in harvest/ share
+
+// The farm that a train on the line turns at, and the length of its way.
+fn Harvest.heading(self, id: TrainId) -> (Char, Int)? {
+  if @train(id).is_home() { return none }
+  way = try @crews[id].trip?.way
+  (@layout.letter(way.farm), @layout.way(way).length)
+}
+
+fn Harvest.check_excuses(self) {
+  for id in 0..@crews.size { @check_excuse(id) }
+  model.check_waits(self)
 }
 
 // Checks what's on the screen against where the trains are now.
@@ -94,46 +142,4 @@ fn Harvest.leaving_beside_another(self, id: TrainId, route: [Leg]) -> TrainId? {
   }
 
   none
-}
-
-fn Harvest.check_excuses(self) {
-  for id in 0..@crews.size { @check_excuse(id) }
-  model.check_waits(self)
-}
-
-// Scribbles reach what tidy drawings don't, such as a farm at a junction, or loops that share
-// points.
-test "a scribble is either refused, or its harvest comes in" {
-  set_time_limit(120s)
-  var rng = random.new(1), accepted = 0
-  glyphs = "     ---|++++".char_list()
-  for _ in 0..40_000 {
-    var rows = List.filled_by(3, _ => List.filled_by(5, _ => glyphs[rng.below(glyphs.size)]))
-    for place in "@AB".chars { rows[rng.below(3)][rng.below(5)] = place }
-    picture = rows.map(row => "\"\"\"\"{row.map(char => "{char}").join("")}\"\"\"\"").join("\n")
-    layout = layout.read(picture) catch _ { continue }
-    var state = Harvest.new(layout, 1)
-    bring_in_with(edit state, (edit now) => now.check_excuses())
-    accepted += 1
-  }
-
-  expect accepted > 100
-}
-
-test "a harvest comes in by 32 ways, and by the one that's left when five bridges are shut" {
-  var state = Harvest.new(layout.read(samples.pairs_of_roads(5)), 1)
-  is_shut = each(false, true)
-  for id in 0..5 {
-    if is_shut { state.toggle(id) }
-  }
-
-  state.watch_trains()
-  expect state.sections.all(now => (now is :closed) == is_shut)
-}
-
-// The farm that a train on the line turns at, and the length of its way.
-fn Harvest.heading(self, id: TrainId) -> (Char, Int)? {
-  if @train(id).is_home() { return none }
-  way = try @crews[id].trip?.way
-  (@layout.letter(way.farm), @layout.way(way).length)
 }

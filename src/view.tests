@@ -3,6 +3,8 @@ import ./model
 import ./runs { JamWatch }
 import ./samples { homebush, nellie, wattle }
 
+// Fitting the terminal
+
 test "all of Sandy Creek fits a terminal of 80 by 24" {
   var desk = Desk.new()
   expect desk.screen().contains(
@@ -19,23 +21,20 @@ test "all of Sandy Creek fits a terminal of 80 by 24" {
   expect not desk.screen().contains("…")
 }
 
-test "the list scrolls in a short terminal" {
-  var desk = Desk.new(size: (60, 12))
-  expect not desk.screen().contains("W Wattle") and desk.press(up).contains("▸ W Wattle")
+test "all of the Goondi Ring fits a terminal of 80 by 24" {
+  var desk = Desk.new(samples.goondi)
+  expect desk.app.signs.columns <= 80 and desk.app.signs.rows <= 14
+  expect desk.screen().contains(
+    each("Amato", "Camuglia", "#4 ≤6", "#5 bridge", "#7 bridge", "K Kidner", "Every train is home.")
+  )
+  expect not desk.screen().contains("…")
 }
 
-test "no keys break a rule, in a terminal of any size" (
-  seed: u64,
-  choices: List<u8>,
-  size: (u8, u8),
-) {
-  var desk = Desk.new(each(samples.random_railways(seed)), (size.0 / 2, size.1 / 4))
-  for choice in choices.first_items(60) {
-    events = desk.session.active_events()
-    desk.session.send_event(events[choice % events.size])
-    desk.watch(2)
-    model.check_rules(desk.app.harvest)
-  }
+test "all of the key help shows in 80 columns, whatever is selected" {
+  (keys, closing) = each((down, "1-9 close"), (right, "c close"), ("1", "c open"))
+  var desk = Desk.new()
+  expect desk.press(keys).lines()[23].trim_end()
+    == " ↑↓ train  w waiting  f farm  ←→ loop  {closing}  +- speed  space pause  q quit"
 }
 
 test "no driver is cut short in a terminal of 80 by 24" {
@@ -65,22 +64,6 @@ test "no driver is cut short in a terminal of 80 by 24" {
   if picture == samples.sandy_creek { expect longest > 2 * 78 }
 }
 
-test "all of the Goondi Ring fits a terminal of 80 by 24" {
-  var desk = Desk.new(samples.goondi)
-  expect desk.app.signs.columns <= 80 and desk.app.signs.rows <= 14
-  expect desk.screen().contains(
-    each("Amato", "Camuglia", "#4 ≤6", "#5 bridge", "#7 bridge", "K Kidner", "Every train is home.")
-  )
-  expect not desk.screen().contains("…")
-}
-
-test "all of the key help shows in 80 columns, whatever is selected" {
-  (keys, closing) = each((down, "1-9 close"), (right, "c close"), ("1", "c open"))
-  var desk = Desk.new()
-  expect desk.press(keys).lines()[23].trim_end()
-    == " ↑↓ train  w waiting  f farm  ←→ loop  {closing}  +- speed  space pause  q quit"
-}
-
 test "beside the column of ◆, there's still room for the longest train and its mark" {
   var desk = Desk.new(), has_seen_it = false
   _ = desk.press(up + "f")
@@ -96,6 +79,27 @@ test "beside the column of ◆, there's still room for the longest train and its
   }
 
   expect has_seen_it
+}
+
+test "no keys break a rule, in a terminal of any size" (
+  seed: u64,
+  choices: List<u8>,
+  size: (u8, u8),
+) {
+  var desk = Desk.new(each(samples.random_railways(seed)), (size.0 / 2, size.1 / 4))
+  for choice in choices.first_items(60) {
+    events = desk.session.active_events()
+    desk.session.send_event(events[choice % events.size])
+    desk.watch(2)
+    model.check_rules(desk.app.harvest)
+  }
+}
+
+// The list of trains
+
+test "the list scrolls in a short terminal" {
+  var desk = Desk.new(size: (60, 12))
+  expect not desk.screen().contains("W Wattle") and desk.press(up).contains("▸ W Wattle")
 }
 
 const seven_more = """

@@ -5,6 +5,8 @@ import ./viewer { Viewer }
 
 fn new_harvest() -> Harvest { Harvest.new(layout.read(samples.one_loop()), 1) }
 
+// Why a driver is waiting. Whom she names is in harvest/waits.tests.
+
 test "a driver says whom they're waiting for, and why" {
   heard = overheard(new_harvest())
   expect heard.has(
@@ -18,6 +20,35 @@ test "a driver says whom they're waiting for, and why" {
       "Pip (in the shed): That's the last of the cane.",
     )
   )
+}
+
+// If the first track that's held on her next leg has two cars of the train that she names, whether
+// that train is facing away from her.
+fn sees_its_back(state: Harvest, id: TrainId, other: TrainId) -> Bool? {
+  road = (try state.train(id).route.first()).roads[0]
+  at = try road.find_where(cell => state.train(other).holds(cell))
+  near = try state.train(other).cars.find(road[at])
+  far = try state.train(other).cars.find(try road.get(at + 1))
+  if (near - far).abs() == 1 { far < near } else { none }
+}
+
+test "a driver follows a train that's facing away from her, whichever of them is homeward" {
+  var surprises = 0
+  for seed in 0..150 {
+    var state = Harvest.new(layout.read(samples.random_network(u64(seed))), 1)
+    var jams = JamWatch.new(state)
+    while jams.is_running(state) {
+      state.tick()
+      for id in 0..state.crews.size {
+        some(Wait { other, holds_track: true, .. }) = state.wait(id) else continue
+        is_following = sees_its_back(state, id, other) else continue
+        expect driver_says(state, id).starts_with("I'm following") == is_following
+        if is_following != (state.is_homeward(id) == state.is_homeward(other)) { surprises += 1 }
+      }
+    }
+  }
+
+  expect surprises > 0
 }
 
 // Checks each "Loop 1 holds only 9 bins, and I'd have 14", and returns how many there were.
@@ -58,43 +89,6 @@ test "a driver says so if a closed loop is why there's nowhere to pass" {
   )
 }
 
-test "the order names just the trains that are out" {
-  var state = new_harvest()
-  expect way_home(state) == "Every train is home."
-  state.tick()
-  expect way_home(state) == "Order of getting home: Ivy."
-}
-
-test "a train that has been granted the road into the mill is first in the order" {
-  expect way_home(sandy_creek_at(seed: 4, ticks: 1816, crushed: 69))
-    == "Order of getting home: Tully, Homebush, Wattle, Perth."
-  expect way_home(sandy_creek_at(seed: 1, ticks: 779, crushed: 9))
-    == "Order of getting home: Wattle, Nellie, Tully, Homebush, Perth."
-}
-
-test "a train that's unloading is first in the order" {
-  state = sandy_creek_at(seed: 1, ticks: 580, crushed: 0)
-  expect status(state, perth) == "unloading"
-  expect way_home(state) == "Order of getting home: Perth, Nellie, Homebush, Tully, Wattle."
-}
-
-test "whichever loops are closed and opened, a train that's unloading is first" (
-  seed: u64,
-  calm: u8,
-) {
-  var state = Harvest.new(layout.read(each(samples.random_railways(seed))), seed)
-  var viewer = Viewer.new(seed, calm)
-  var jams = JamWatch.new(state)
-  while jams.is_running(state) {
-    state.tick()
-    _ = viewer.maybe_toggle(edit state)
-    for id in 0..state.crews.size {
-      if status(state, id) != "unloading" { continue }
-      expect way_home(state).starts_with("Order of getting home: {loco_name(state, id)}")
-    }
-  }
-}
-
 test "a driver doesn't blame a loop that has been opened while time stands still" {
   var state = new_harvest()
   state.toggle(0)
@@ -112,6 +106,8 @@ test "a driver doesn't blame a loop that has been opened while time stands still
   state.toggle(0)
   expect driver_says(state, 2) == "I'm about to ask for the road to Abbott."
 }
+
+// Having the road
 
 test "a driver who stands at a signal with no track granted doesn't say that she has the road" {
   // Perth has come up to track that another train holds, and Nellie is turning round at her farm.
@@ -143,6 +139,8 @@ test "a driver says that she has the road just when she has" (seed: u64, calm: u
   }
 }
 
+// Taking the long way
+
 test "a driver says that she's taking the long way just when she has the road on it" {
   (shut, long_trip) = each((none, none), (0, "Farm B"), (1, "Farm C"))
   var state = Harvest.new(layout.read(samples.ring(["Ivy"])), 1), has_said_so = false
@@ -164,34 +162,7 @@ test "a way that ties with the shortest isn't the long way" {
   expect not overheard(state).any(line => line.contains("long way"))
 }
 
-// If the first track that's held on her next leg has two cars of the train that she names, whether
-// that train is facing away from her.
-fn sees_its_back(state: Harvest, id: TrainId, other: TrainId) -> Bool? {
-  road = (try state.train(id).route.first()).roads[0]
-  at = try road.find_where(cell => state.train(other).holds(cell))
-  near = try state.train(other).cars.find(road[at])
-  far = try state.train(other).cars.find(try road.get(at + 1))
-  if (near - far).abs() == 1 { far < near } else { none }
-}
-
-test "a driver follows a train that's facing away from her, whichever of them is homeward" {
-  var surprises = 0
-  for seed in 0..150 {
-    var state = Harvest.new(layout.read(samples.random_network(u64(seed))), 1)
-    var jams = JamWatch.new(state)
-    while jams.is_running(state) {
-      state.tick()
-      for id in 0..state.crews.size {
-        some(Wait { other, holds_track: true, .. }) = state.wait(id) else continue
-        is_following = sees_its_back(state, id, other) else continue
-        expect driver_says(state, id).starts_with("I'm following") == is_following
-        if is_following != (state.is_homeward(id) == state.is_homeward(other)) { surprises += 1 }
-      }
-    }
-  }
-
-  expect surprises > 0
-}
+// Helping out
 
 test "a driver with Abbott who has the road to Cassar says that she's helping out" {
   var state = Harvest.new(layout.read(samples.sandy_creek), 1)
@@ -217,6 +188,14 @@ test "a driver with Abbott who has the road to Cassar says that she's helping ou
     expect not driver_says(state, nellie).contains("helping out")
     state.tick()
   }
+}
+
+test "a driver who's helping out by the long way ends with the helping" {
+  var state = Harvest.new(layout.read(samples.ring(["Ivy"])), 1)
+  state.give_farm(0, state.layout.farm_after(none))
+  state.toggle(0)
+  expect overheard(state)
+    .any(line => line.ends_with("I'm taking the long way. Farm B has no loco, so I'm helping out."))
 }
 
 // `has_turned` is whether she has been seen to turn round on this trip.
@@ -252,10 +231,41 @@ test "whichever farms the locos have, a driver says so just when she's helping o
   }
 }
 
-test "a driver who's helping out by the long way ends with the helping" {
-  var state = Harvest.new(layout.read(samples.ring(["Ivy"])), 1)
-  state.give_farm(0, state.layout.farm_after(none))
-  state.toggle(0)
-  expect overheard(state)
-    .any(line => line.ends_with("I'm taking the long way. Farm B has no loco, so I'm helping out."))
+// The order of getting home
+
+test "the order names just the trains that are out" {
+  var state = new_harvest()
+  expect way_home(state) == "Every train is home."
+  state.tick()
+  expect way_home(state) == "Order of getting home: Ivy."
+}
+
+test "a train that has been granted the road into the mill is first in the order" {
+  expect way_home(sandy_creek_at(seed: 4, ticks: 1816, crushed: 69))
+    == "Order of getting home: Tully, Homebush, Wattle, Perth."
+  expect way_home(sandy_creek_at(seed: 1, ticks: 779, crushed: 9))
+    == "Order of getting home: Wattle, Nellie, Tully, Homebush, Perth."
+}
+
+test "a train that's unloading is first in the order" {
+  state = sandy_creek_at(seed: 1, ticks: 580, crushed: 0)
+  expect status(state, perth) == "unloading"
+  expect way_home(state) == "Order of getting home: Perth, Nellie, Homebush, Tully, Wattle."
+}
+
+test "whichever loops are closed and opened, a train that's unloading is first" (
+  seed: u64,
+  calm: u8,
+) {
+  var state = Harvest.new(layout.read(each(samples.random_railways(seed))), seed)
+  var viewer = Viewer.new(seed, calm)
+  var jams = JamWatch.new(state)
+  while jams.is_running(state) {
+    state.tick()
+    _ = viewer.maybe_toggle(edit state)
+    for id in 0..state.crews.size {
+      if status(state, id) != "unloading" { continue }
+      expect way_home(state).starts_with("Order of getting home: {loco_name(state, id)}")
+    }
+  }
 }
