@@ -48,9 +48,7 @@ pub fn ask(
   // What she says of it is true of her own way.
   claim if result is some(wait) {
     any plan in plans {
-      plan.way == trip.way
-        and is_true_excuse(railway.dispatcher, id, wait.other, plan.route)
-        and if wait.snag is some(given) { is_true_snag(railway, layout, start, plan.route, given) }
+      plan.way == trip.way and wait.is_true(railway, layout, id, start, plan.route)
     }
   }
 
@@ -61,14 +59,8 @@ pub fn ask(
     }
   }
 
-  // What she's granted keeps to the track.
   claim if result is none {
-    train = railway.dispatcher.trains[id]
-    changes_only((old railway).dispatcher, railway.dispatcher, id)
-      and train.cars == start.cars
-      and train.moves.size > 0
-      and is_on_course(layout, trip.way, trip.has_turned, train)
-      and is_heading_home(trip.has_turned, train) == start.trip.has_turned
+    is_granted_on_course(old railway, railway, layout, id, start, trip)
   }
 
   var wait: Wait? = none
@@ -111,23 +103,11 @@ fn ask_along(
 
   // Waiting changes nothing, and what she says of it is true.
   claim if result is :refused(_) { identical(railway, old railway) and trip == old trip }
-  claim if result is :refused(some(wait)) {
-    is_true_excuse(railway.dispatcher, id, wait.other, route)
-  }
+  claim if result is :refused(some(wait)) { wait.is_true(railway, layout, id, start, route) }
 
-  claim if result is :refused(some(wait)) and wait.snag is some(given) {
-    is_true_snag(railway, layout, start, route, given)
-  }
-
-  // What she's granted keeps to the track.
   claim if result is :granted {
-    train = railway.dispatcher.trains[id]
-    changes_only((old railway).dispatcher, railway.dispatcher, id)
-      and train.cars == start.cars
-      and train.moves.size > 0
-      and trip.way == start.trip.way
-      and is_on_course(layout, trip.way, trip.has_turned, train)
-      and is_heading_home(trip.has_turned, train) == start.trip.has_turned
+    trip.way == start.trip.way
+      and is_granted_on_course(old railway, railway, layout, id, start, trip)
   }
 
   // It's worked out in the same way as the load that she says she'd have in a loop.
@@ -226,6 +206,37 @@ fn snag_at(railway: Railway, layout: Layout, leg: Leg, choices: [Draft]) -> Snag
   if railway.dispatcher.closed[layout.sections[id].road[0]] { :closed(id) } else { none }
 }
 
+// She has been granted some moves, which keep to the track, and no other train has changed. `start`
+// is how she stood before, and `trip` is hers now.
+pub spec fn is_granted_on_course(
+  before: Railway,
+  now: Railway,
+  layout: Layout,
+  id: TrainId,
+  start: Draft,
+  trip: Trip,
+) -> Bool {
+  train = now.dispatcher.trains.get(id) else return false
+  changes_only(before.dispatcher, now.dispatcher, id)
+    and train.cars == start.cars
+    and train.moves.size > 0
+    and is_on_course(layout, trip.way, trip.has_turned, train)
+    and is_heading_home(trip.has_turned, train) == start.trip.has_turned
+}
+
+// The train that she names is on her route and can move before her, and any snag is as she says.
+pub spec fn Wait.is_true(
+  self,
+  railway: Railway,
+  layout: Layout,
+  id: TrainId,
+  start: Draft,
+  route: [Leg],
+) -> Bool {
+  is_true_excuse(railway.dispatcher, id, @other, route)
+    and if @snag is some(given) { is_true_snag(railway, layout, start, route, given) }
+}
+
 // On none of the plans has she a clear road home, or any signal that she could be granted.
 pub spec fn are_all_stuck(
   railway: Railway,
@@ -274,7 +285,7 @@ pub spec fn is_stuck(
 }
 
 // The snag is at a loop on the route, and is true of the train as she'd come up to that loop.
-pub spec fn is_true_snag(
+spec fn is_true_snag(
   railway: Railway,
   layout: Layout,
   start: Draft,

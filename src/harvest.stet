@@ -10,7 +10,7 @@ import ./course {
 import ./crew { Crew }
 import ./dispatcher { can_spare, is_clear }
 import ./draft { Draft }
-import ./driver { Wait, are_all_stuck, is_stuck, is_true_snag }
+import ./driver { Wait, are_all_stuck, is_stuck }
 import ./layout { Cell, FarmId, Layout, Section, SectionId, SectionState, are_separate }
 import ./plans { Plan }
 import ./railway { Bins, Railway }
@@ -18,7 +18,6 @@ import ./roster { Field }
 import ./train { Leg, Move, Train, TrainId }
 import ./trip { Trip }
 import ./turns { Turns }
-import ./waiting { is_in_the_way, may_wait_for }
 import ./ways { WayId, reach_every_farm }
 
 // On average, a farm fills a bin in this many ticks.

@@ -5,41 +5,19 @@ part of harvest
 // Why a train that was refused track still can't go on. Other trains and the viewer may have acted
 // since, so the driver asks again, on a copy.
 pub fn Harvest.wait(self, id: TrainId) -> Wait? {
-  claim if result is some(wait) { may_wait_for(@railway.dispatcher, id, wait.other) }
-  claim if result is some(wait) { is_in_the_way(@train(wait.other), @route_ahead(id)) }
+  spec standing = @crews[id].trip.map(theirs => Draft { trip: theirs, cars: @train(id).cars })
+
+  // She was refused, and can still have no track, on her own way or on any that she may change to.
   claim if result is not none {
-    @crews[id].trip is some(theirs)
-      and are_all_stuck(
-        @railway,
-        @layout,
-        id,
-        Draft { trip: theirs, cars: @train(id).cars },
-        @permitted_plans(id),
-      )
+    @crews[id].is_waiting()
+      and standing is some(start)
+      and is_stuck(@railway, @layout, id, start, @route_ahead(id))
+      and not is_clear(@railway.dispatcher, id, @route_ahead(id))
+      and are_all_stuck(@railway, @layout, id, start, @permitted_plans(id))
   }
 
-  claim if result is not none { @crews[id].is_waiting() }
-  claim if result is not none { not is_clear(@railway.dispatcher, id, @route_ahead(id)) }
-  claim if result is not none {
-    @crews[id].trip is some(theirs)
-      and is_stuck(
-        @railway,
-        @layout,
-        id,
-        Draft { trip: theirs, cars: @train(id).cars },
-        @route_ahead(id),
-      )
-  }
-
-  claim if result?.snag is some(snag) {
-    @crews[id].trip is some(theirs)
-      and is_true_snag(
-        @railway,
-        @layout,
-        Draft { trip: theirs, cars: @train(id).cars },
-        @route_ahead(id),
-        snag,
-      )
+  claim if result is some(wait) {
+    standing is some(start) and wait.is_true(@railway, @layout, id, start, @route_ahead(id))
   }
 
   if not @stands_refused(id) { return none }
