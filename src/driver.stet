@@ -1,7 +1,9 @@
 // What a driver does at a signal: works out the moves to the signals ahead, and asks the dispatcher
 // for the nearest one that it will grant, on the shortest way that has one.
+part lemmas/driver
+
 import ./course { is_heading_home, is_on_course, leads_home, matches_its_loop }
-import ./dispatcher { changes_only, is_clear, is_obstructed, would_jam }
+import ./dispatcher { changes_only, is_clear, is_grant, is_obstructed, would_jam }
 import ./draft { Draft, choices_stay_on_course, ends_in_the_shed }
 import ./layout { Layout, SectionId }
 import ./plans { Plan }
@@ -23,6 +25,14 @@ pub type Snag = closed(SectionId) | too_short(SectionId, bins: Size)
 
 // A way that she hadn't planned may be refused with no train that she could wait for.
 type Reply = granted | refused(Wait?)
+
+// What came of asking for each road to one signal. A number is an index into the choices.
+type LegReply =
+  | granted(Size)
+  // This is the first that's free, though there'd be no order of getting home if she stopped there.
+  | would_jam(Size)
+  // Each is closed, or held by another train.
+  | obstructed
 
 // Takes the first of the plans on which she can be granted track, and then updates the trip and
 // returns none. Otherwise she keeps the way that she has, which has to be one of them.
@@ -124,54 +134,15 @@ fn ask_along(
   next_loop = route.find_where(leg => leg.loop_id is not none)
   for at, leg in route {
     invariant identical(railway, old railway) and trip == old trip
-    invariant draft.is_on_course(layout, start, route[at..])
-    invariant not is_obstructed(railway.dispatcher, id, draft.moves)
-    invariant start.comes_to(railway, layout, route[..at], draft)
-    invariant if snag is some(given) { is_true_snag(railway, layout, start, route, given) }
-    invariant at < route.size or at == 0
-    invariant if is_stuck(railway, layout, id, draft, route[at..]) {
-      is_stuck(railway, layout, id, start, route)
-    }
+    invariant has_asked_up_to(railway, layout, id, start, route, at, draft)
+    invariant are_true_so_far(railway, layout, id, start, route, wait, snag)
 
-    invariant if wait is some(named) { is_true_excuse(railway.dispatcher, id, named.other, route) }
-
-    var onward: Draft? = none
     choices = draft.road_choices(railway, layout, leg)
-    proof choices_stay_on_course(railway, layout, start, draft, route[at..], choices)
-    prove every choice in choices { start.comes_to(railway, layout, route[..at + 1], choice) }
-    for tried, choice in choices {
-      invariant every each in choices[..tried] {
-        is_obstructed(railway.dispatcher, id, each.moves)
-          or (onward is not none and would_jam(railway.dispatcher, id, each.moves, route[at + 1..]))
-      }
-
-      invariant identical(railway, old railway) and trip == old trip
-      invariant if onward is some(next) {
-        choices.has(next)
-          and not is_obstructed(railway.dispatcher, id, next.moves)
-          and would_jam(railway.dispatcher, id, next.moves, route[at + 1..])
-      }
-
-      invariant if wait is some(named) {
-        is_true_excuse(railway.dispatcher, id, named.other, route)
-      }
-
-      match railway.request(id, choice.moves, route[at + 1..]) {
-        :granted => {
-          trip = choice.trip
-          return :granted
-        }
-        :would_meet(ahead) => {
-          if wait is none and ahead is some(other) { wait = Wait { other, holds_track: false } }
-          if onward is none { onward = choice }
-        }
-        :held_by(other) => {
-          if wait is none and waiting.will_clear(railway.dispatcher, id, other, leg) {
-            wait = Wait { other, holds_track: true }
-          }
-        }
-        :closed => {}
-      }
+    proof one_leg_on(railway, layout, start, route, at, draft, choices)
+    reply = ask_for_leg(edit railway, id, route, at, choices, edit wait)
+    if reply is :granted(index) {
+      trip = choices[index].trip
+      return :granted
     }
 
     if next_loop == at and waiting.leaving_loop(railway.dispatcher, id, leg) is some(other) {
@@ -180,15 +151,63 @@ fn ask_along(
 
     if snag is none { snag = snag_at(railway, layout, leg, choices) }
     prove if snag is some(given) { is_true_snag(railway, layout, start, route, given) }
-    proof if at + 1 == route.size and onward is some(next) {
-      ends_in_the_shed(layout, start, next)
-      dispatcher.going_home_never_jams(railway.dispatcher, id, next.moves)
-    }
-
-    draft = onward else break
+    :would_jam(index) = reply else break
+    proof has_a_leg_left(railway, layout, id, start, route[at + 1..], choices[index])
+    draft = choices[index]
   }
 
   :refused(wait.map(named => Wait { ..named, snag }))
+}
+
+// Asks for each of `choices`, which end at the signal after leg `at`, until one is granted. If she
+// has no train to name yet, `wait` gets the first that she may.
+fn ask_for_leg(
+  edit railway: Railway,
+  id: TrainId,
+  route: [Leg],
+  at: Size,
+  choices: [Draft],
+  edit wait: Wait?,
+) -> LegReply {
+  require railway.dispatcher.trains[id].moves.is_empty() and at < route.size
+
+  spec before = (old railway).dispatcher
+  spec rest = route[at + 1..]
+  claim match result {
+    :granted(index) =>
+      index < choices.size and is_grant(before, railway.dispatcher, id, choices[index].moves, rest)
+    :would_jam(index) =>
+      index < choices.size and not is_obstructed(before, id, choices[index].moves)
+    :obstructed => every each in choices { is_obstructed(before, id, each.moves) }
+  }
+
+  claim result is :granted(_) or identical(railway, old railway)
+  claim result is :granted(_) or every each in choices {
+    is_obstructed(before, id, each.moves) or would_jam(before, id, each.moves, rest)
+  }
+
+  claim wait == old wait or (wait is some(named) and is_true_excuse(before, id, named.other, route))
+
+  var reply = LegReply.obstructed
+  for index, choice in choices {
+    invariant identical(railway, old railway)
+
+    match railway.request(id, choice.moves, route[at + 1..]) {
+      :granted => return :granted(index)
+      :would_meet(ahead) => {
+        if wait is none and ahead is some(other) { wait = Wait { other, holds_track: false } }
+        if reply is :obstructed { reply = :would_jam(index) }
+      }
+      :held_by(other) => {
+        if wait is none and waiting.will_clear(railway.dispatcher, id, other, route[at]) {
+          wait = Wait { other, holds_track: true }
+        }
+      }
+      :closed => {}
+    }
+  }
+
+  reply
 }
 
 // `choices` has the train as she'd be at the end of each road of the leg.
