@@ -15,10 +15,11 @@ import ./layout { Cell, FarmId, Layout, Section, SectionId, SectionState, are_se
 import ./plans { Plan }
 import ./railway { Bins, Railway }
 import ./roster { Field }
-import ./train { Leg, Move, Train, TrainId }
+import ./train { Leg, Move, Train, TrainId, has_made }
 import ./trip { Trip }
 import ./turns { Turns }
 import ./ways { WayId, reach_every_farm }
+import ./finishing { has_no_repeats }
 
 // On average, a farm fills a bin in this many ticks.
 const ticks_to_fill = 16
@@ -88,6 +89,11 @@ pub fn Harvest.way(self, id: TrainId) -> WayId {
 }
 
 pub fn Harvest.tick(edit self) {
+  // A driver's count never goes down unless she's granted track.
+  claim every id, times in old @turns.times_passed {
+    @turns.times_passed[id] >= times or was_granted((old self).train(id), @train(id))
+  }
+
   @ticks += 1
   @cut_cane()
   if @ticks % ticks_to_tip == 0 and @railway.mill.full > 0 {
@@ -97,7 +103,15 @@ pub fn Harvest.tick(edit self) {
 
   // Trains on the line ask before those in the shed, and then whoever has waited longest.
   ids = List.filled_by(@crews.size, id => TrainId(id))
-  for id in ids.sorted_by(each => (@train(each).is_home(), -@crews[each].ticks_waited)) {
+  queue = ids.sorted_by(each => (@train(each).is_home(), -@crews[each].ticks_waited))
+  prove has_no_repeats(queue)
+  for at, id in queue {
+    invariant every other, times in old @turns.times_passed {
+      (before, now) = ((old @railway).dispatcher.trains[other], @railway.dispatcher.trains[other])
+      (queue[..at].has(other) or now == before)
+        and (@turns.times_passed[other] >= times or was_granted(before, now))
+    }
+
     @work(id)
   }
 }
@@ -117,6 +131,20 @@ fn Harvest.work(edit self, id: TrainId) {
     (old self).train(other).is_home()
       or @train(other).is_home()
       or @crews[other].trip?.way.farm == crew.trip?.way.farm
+  }
+
+  claim @changes_only(old self, id)
+
+  // A grant clears her own count, and nothing else changes it.
+  claim @turns.times_passed[id]
+    == if was_granted((old self).train(id), @train(id)) { 0 } else { (old @turns).times_passed[id] }
+
+  // Each trip that starts counts against every driver who's waiting, and nothing else does.
+  claim every other, times in old @turns.times_passed {
+    has_started = (old self).train(id).is_home() and not @train(id).is_home()
+    other == id
+      or @turns.times_passed[other]
+        == if has_started and (old @crews)[other].is_waiting() { times + 1 } else { times }
   }
 
   if @crews[id].ticks_busy > 0 {
@@ -146,7 +174,8 @@ fn Harvest.make_move(edit self, id: TrainId) -> Move {
       result,
     )
 
-  claim @changes_only(old self, id)
+  claim @changes_only(old self, id) and has_made((old self).train(id), result, @train(id))
+  claim result is :turn_round or @train(id).cars != (old self).train(id).cars
   claim @train(id).is_home() or @crews[id].trip == (old @crews)[id].trip
 
   // No train runs over the same track twice going out, or twice coming home.
@@ -193,3 +222,6 @@ spec fn Harvest.changes_only(self, before: Harvest, id: TrainId) -> Bool {
         and @railway.dispatcher.trains.get(other) == before.railway.dispatcher.trains.get(other))
   }
 }
+
+// A train that had no moves left to make has some now, or has made one.
+spec fn was_granted(before: Train, now: Train) -> Bool { before.moves.is_empty() and now != before }

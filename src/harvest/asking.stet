@@ -48,6 +48,17 @@ fn Harvest.continue_trip(edit self, id: TrainId) -> Outcome {
   claim @crews[id].trail == (old @crews)[id].trail
   claim @crews[id].trip?.way.farm == (old @crews)[id].trip?.way.farm
   claim @changes_only(old self, id)
+
+  // A grant, and only a grant, still shows in her train once she has made its first move.
+  claim if result is :granted {
+    train = @train(id)
+    train.cars == (old self).train(id).cars
+      and train.moves.size > 0
+      and (train.moves != [:turn_round] or train.route != (old self).train(id).route)
+  } else {
+    @train(id) == (old self).train(id)
+  }
+
   claim every other, times in old @turns.times_passed {
     @turns.times_passed[other] == if other == id and result is :granted { 0 } else { times }
   }
