@@ -1,7 +1,7 @@
 // The toy's state, and what the viewer can do to it.
 import ./harvest { Harvest }
 import ./layout { Layout, SectionId }
-import ./map { Selection }
+import ./selection { Selection }
 import ./signs { Signs }
 import ./train { TrainId }
 

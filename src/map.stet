@@ -2,19 +2,14 @@
 import extra/tui { Color, Frame, Style }
 import ./drawing { Point }
 import ./harvest { Harvest }
-import ./layout { Cell, Layout, SectionId, Side, step }
+import ./layout { Cell, Layout, Side, step }
+import ./looks { bin_glyph, initial, livery, loco_style, straw }
+import ./selection { Selection, expected_train }
 import ./signs { Signs, farm_text, open_text, shut_text }
 import ./train { TrainId }
 
-// What the viewer has picked out.
-pub type Selection = train(TrainId) | section(SectionId)
-
-const liveries: List<u8> = [203, 39, 214, 177, 44, 211, 105, 185]
 const rail = Style { color: :numbered(244) }
 const warning = Style { color: :numbered(196) }
-pub const straw = Style { color: :numbered(179) }
-
-pub fn livery(id: TrainId) -> Color { :numbered(liveries[id % liveries.size]) }
 
 // `origin` is the point of the drawing that's at the frame's top left. Whatever is painted on a
 // `marked` point is inverted, so the mark shows through granted track and trains too.
@@ -168,26 +163,9 @@ fn Brush.train(
   for at, cell in state.train(id).cars {
     point = state.layout.points[cell]
     if at == 0 {
-      @put(edit frame, point, initial(state, id), Style {
-        color: livery(id),
-        reverse: true,
-        bold: true,
-      })
+      @put(edit frame, point, initial(state, id), loco_style(id))
     } else {
       @put(edit frame, point, bin_glyph(state, id), style)
     }
   }
-}
-
-// The train that the selected one is waiting for.
-pub fn expected_train(state: Harvest, selection: Selection) -> TrainId? {
-  if selection is :train(chosen) { state.wait(chosen)?.other } else { none }
-}
-
-pub fn initial(state: Harvest, id: TrainId) -> Text {
-  "{state.layout.drawing.locos[id].name.char_list()[0]}"
-}
-
-pub fn bin_glyph(state: Harvest, id: TrainId) -> Str {
-  if state.is_homeward(id) { "■" } else { "□" }
 }

@@ -3,7 +3,9 @@ import extra/term_ui as ui
 import extra/tui { Run, Style }
 import ./app { App }
 import ./harvest { Harvest }
-import ./map { Selection }
+import ./looks
+import ./map
+import ./selection { Selection, expected_train }
 import ./signs
 import ./train { TrainId }
 import ./words
@@ -82,7 +84,7 @@ fn heading(app: App) {
   ui.row(gap: 2, padding: (1, 0), () => {
     ui.label(state.layout.drawing.title, style: Style { bold: true }, width: :fill)
     ui.label("Season {app.season}, {progress}")
-    ui.label(signs.farm_text("Mill", mill.empty, mill.full), style: map.straw)
+    ui.label(signs.farm_text("Mill", mill.empty, mill.full), style: looks.straw)
     ui.label(if app.is_paused { "paused" } else { "×{app.speed}" }, style: Style {
       reverse: app.is_paused,
     })
@@ -92,7 +94,7 @@ fn heading(app: App) {
 // The number of trains that are left out takes no row of its own. It goes at the end of the last
 // one that has no other mark there.
 fn train_list(state: Harvest, selection: Selection, columns: Int, rows: Int) {
-  expected = map.expected_train(state, selection)
+  expected = expected_train(state, selection)
   shown = trains_shown(rows, selection, expected)
   left_out = state.crews.size - shown.size
   last_unmarked = shown.last_where(id => expected != id)
@@ -121,13 +123,13 @@ fn trains_shown(rows: Int, selection: Selection, expected: TrainId?) -> List<Tra
 }
 
 fn train_row(state: Harvest, id: TrainId, selection: Selection, expected: TrainId?, columns: Size) {
-  livery = Style { color: map.livery(id) }
+  livery = Style { color: looks.livery(id) }
   is_selected = selection == :train(id)
   is_waiting = state.wait(id) is not none
   bins = state.train(id).bins()
   ui.row(width: :fixed(columns), gap: 1, () => {
     ui.label(if is_selected { "▸" } else { " " }, style: livery)
-    ui.label(map.initial(state, id), style: Style { ..livery, reverse: true, bold: true })
+    ui.label(looks.initial(state, id), style: looks.loco_style(id))
     ui.label(
       words.loco_name(state, id),
       style: Style { ..livery, bold: is_selected },
@@ -145,7 +147,7 @@ fn train_row(state: Harvest, id: TrainId, selection: Selection, expected: TrainI
       width: :fixed(status_columns),
     )
     ui.label("{bins}/{state.layout.drawing.locos[id].haul}".pad_start(5), style: faint)
-    ui.label(map.bin_glyph(state, id).repeat(bins), style: livery, width: :fill)
+    ui.label(looks.bin_glyph(state, id).repeat(bins), style: livery, width: :fill)
     if expected == id { ui.label("◂ expected ", style: livery) }
   })
 }
@@ -153,7 +155,7 @@ fn train_row(state: Harvest, id: TrainId, selection: Selection, expected: TrainI
 // The dispatcher's order gives way to a long speech.
 fn speech(state: Harvest, selection: Selection) {
   (speaker, color, said) = match selection {
-    :train(id) => (words.driver_name(state, id), map.livery(id), words.driver_says(state, id))
+    :train(id) => (words.driver_name(state, id), looks.livery(id), words.driver_says(state, id))
     :section(id) =>
       (words.section_name(state, id), tui.Color.usual, words.signalman_says(state, id))
   }

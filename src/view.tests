@@ -73,7 +73,7 @@ test "beside the column of ◆, there's still room for the longest train and its
     state = desk.app.harvest
     if state.wait(wattle)?.other != nellie or state.train(nellie).bins() < 14 { continue }
     expect row_of(desk.screen(), "Nellie")
-      .contains("14/14 {map.bin_glyph(state, nellie).repeat(14)} ◂ expected")
+      .contains("14/14 {looks.bin_glyph(state, nellie).repeat(14)} ◂ expected")
     has_seen_it = true
     break
   }
