@@ -58,6 +58,8 @@ fn App.start_next_season(edit self) {
     if state is not :open { next.toggle(id) }
   }
 
+  // Giving a loco a farm, even none, has her look for a job at once. So one with no farm is left
+  // alone, and opens the season as she did the first, saying that she'll look in a moment.
   for id, crew in @harvest.crews {
     if crew.farm is not none { next.give_farm(id, crew.farm) }
   }

@@ -90,6 +90,9 @@ pub fn distance(a: Point, b: Point) -> Int { (a.x - b.x).abs() + 2 * (a.y - b.y)
 // The most bins that a loco can have behind it, and stand clear of both ends of the loop.
 pub fn Section.room(self) -> Int { @road.size - 1 }
 
+// Where its sign points, and where the map scrolls to when it's selected.
+pub fn Section.middle(self) -> Cell { @road[@road.size / 2] }
+
 pub spec fn are_separate(sections: [Section]) -> Bool {
   every later in 0..sections.size {
     every earlier in 0..later {

@@ -46,7 +46,7 @@ fn first_shown(size: Int, room: Int, focus: Int) -> Int {
 fn cell_of(state: Harvest, selection: Selection) -> Cell {
   match selection {
     :train(id) => state.train(id).cars.first() else state.layout.mill
-    :section(id) => state.layout.sections[id].road[state.layout.sections[id].road.size / 2]
+    :section(id) => state.layout.sections[id].middle()
   }
 }
 

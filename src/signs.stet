@@ -3,7 +3,8 @@ import extra/tui
 import ./drawing { Point }
 import ./layout { Layout, Section }
 
-// Signs may go to the right of a picture that's narrower than this.
+// Signs may go to the right of a picture that's narrower than this. With the space that follows the
+// last of them, that fills a terminal of 80 columns, so they never make its map scroll sideways.
 const usable_columns = 79
 
 // Where each sign begins, and the size of the picture with its signs.
@@ -24,9 +25,7 @@ pub fn Signs.new(layout: Layout) -> Signs {
   var signs = Signs { columns, rows: layout.drawing.rows.size }
   for id, each in layout.sections {
     width = max(open_text(id, each).char_count(), shut_text(id).char_count())
-    signs.sections.push(
-      signs.put_near(edit taken, layout.points[each.road[each.road.size / 2]], width)
-    )
+    signs.sections.push(signs.put_near(edit taken, layout.points[each.middle()], width))
   }
 
   for farm in layout.farms {

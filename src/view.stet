@@ -29,12 +29,9 @@ pub fn show(edit app: App) {
   handle_keys(edit app)
 
   ui.with_size((columns, rows) => {
-    // The map comes first, but the list always gets a few rows.
-    train_rows =
-      min(app.harvest.crews.size, max(rows - fixed_rows - app.signs.rows, max(rows / 6, 1)))
     heading(app)
     ui.canvas((edit frame) => map.paint(edit frame, app.harvest, app.signs, app.selection))
-    train_list(app.harvest, app.selection, columns, train_rows)
+    train_list(app.harvest, app.selection, columns, list_rows(app, rows))
     ui.column(
       height: :fixed(speech_rows),
       padding: (1, 0),
@@ -42,6 +39,14 @@ pub fn show(edit app: App) {
     )
     ui.label(key_help(app.harvest, app.selection), style: faint)
   })
+}
+
+// The list gets the rows that the map doesn't need. A tall map would leave it none, so it always
+// has a sixth of the terminal, which is four rows of 24, and the map scrolls instead.
+fn list_rows(app: App, terminal_rows: Int) -> Int {
+  spare = terminal_rows - fixed_rows - app.signs.rows
+  fewest = max(terminal_rows / 6, 1)
+  min(app.harvest.crews.size, max(spare, fewest))
 }
 
 fn handle_keys(edit app: App) {
