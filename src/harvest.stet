@@ -3,10 +3,7 @@
 part harvest/asking, harvest/closures, harvest/jobs, harvest/safety, harvest/shed, harvest/waits
 
 import random
-import ./course {
-  is_allowed, is_heading_home, is_in_one_piece, is_on_course, is_on_trail, is_round_trip,
-  trail_after,
-}
+import ./course { is_allowed, is_heading_home, is_round_trip, trail_after }
 import ./crew { Crew }
 import ./dispatcher { can_spare, is_clear }
 import ./draft { Draft }
