@@ -194,7 +194,7 @@ fn flood(layout: Layout, way: Way, start: Cell, is_blocked: [Bool]) -> List<Bool
   is_reached
 }
 
-// A train and the farms' full bins, as the loading rules in NOTES.md would have them.
+// A train and the farms' full bins, as the loading rules in README.md and NOTES.md have them.
 data Load { cars: List<Cell>, trip: Trip, full: List<Size> }
 
 fn Load.run_onto(edit self, layout: Layout, cell: Cell) {
@@ -262,7 +262,7 @@ pub fn barred_bridges(state: Harvest) -> List<Cell> {
   barred
 }
 
-// The ways that a standing train may take, by the rules in README.md, shortest first.
+// The ways that a standing train may take, by the rules in NOTES.md, shortest first.
 pub fn permitted_ways(state: Harvest, id: TrainId) -> List<WayId> {
   (layout, barred, trail) = (state.layout, barred_bridges(state), state.crews[id].trail)
   trip = state.crews[id].trip else panic("she has a trip")
