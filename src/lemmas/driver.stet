@@ -70,6 +70,7 @@ proof fn has_a_leg_left(
   claim rest.size > 0
 
   if rest.size == 0 {
+    // With no leg left, her moves would take her off the line, where she's in nobody's way.
     ends_in_the_shed(layout, start, draft)
     dispatcher.going_home_never_jams(railway.dispatcher, id, draft.moves)
   }
